@@ -1,0 +1,34 @@
+fn line(x1: sheet.X, y1: sheet.Y, x2: sheet.X, y2: sheet.Y) -> Line {
+  Line { from: Point { x: x1, y: y1 }, to: Point { x: x2, y: y2 } }
+}
+
+test "lines cross if they pass through each other, or only touch" {
+  across = line(10, 50, 90, 50)
+  expect cross(across, line(50, 10, 50, 90))
+  expect cross(across, line(50, 10, 50, 50))
+  expect cross(across, line(50, 50, 50, 90))
+  expect cross(across, line(90, 10, 90, 50))
+  expect cross(across, line(80, 50, 120, 50))
+}
+
+test "a near miss isn't a crossing" {
+  expect not cross(line(10, 50, 90, 50), line(50, 10, 50, 49))
+  expect not cross(line(10, 50, 90, 50), line(91, 50, 120, 50))
+  expect not cross(line(0, 0, 100, 100), line(1, 0, 101, 100))
+  expect not cross(line(0, 0, 100, 100), line(60, 0, 51, 50))
+}
+
+test "a line may carry on or fork from another, but not run along it" {
+  across = line(10, 50, 90, 50)
+  expect not cross(across, line(90, 50, 150, 50))
+  expect not cross(across, line(90, 50, 20, 51))
+  expect not cross(across, line(10, 50, 90, 51))
+  expect cross(across, line(90, 50, 70, 50))
+  expect cross(across, line(10, 50, 30, 50))
+}
+
+test "a line is short, but has some length" {
+  start = Point { x: 0, y: 0 }
+  expect between(start, Point { x: 128, y: 128 }) == line(0, 0, 128, 128)
+  expect between(start, Point { x: 129, y: 0 }) is none and between(start, start) is none
+}
