@@ -21,6 +21,9 @@ pub fn between(from: Point, to: Point) -> Line? {
 // Even a touch counts as crossing. The one exception is that a later line may start at either end
 // of an earlier one, so long as it doesn't run along it.
 pub fn cross(earlier: Line, later: Line) -> Bool {
+  claim if result { (earlier.from.x - later.from.x).abs() <= 2 * max_step }
+  claim if result { (earlier.from.y - later.from.y).abs() <= 2 * max_step }
+
   if not boxes_overlap(earlier, later) { return false }
   if later.from == earlier.to { return head_the_same_way(later.from, earlier.from, later.to) }
   if later.from == earlier.from { return head_the_same_way(later.from, earlier.to, later.to) }
