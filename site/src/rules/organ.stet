@@ -1,0 +1,157 @@
+// An organ is its tissue, its vessels, and the blood that flows through them. Other modules can
+// only change one through these methods, so the rules here hold whatever they do.
+import ./network { Network, Route, Segment, SegmentId, can_join, is_laid }
+import ./sheet { CellId }
+
+part proofs/organ
+
+// How much blood a cell takes. Bare paper takes none, and plain tissue takes 1.
+pub const max_hunger = 4
+pub type Hunger = Int where 0 <= it <= max_hunger
+
+// `tip` is the segment that feeds the cell. The cells that share a tip are a patch.
+pub data Cell { hunger: Hunger, tip: SegmentId? = none }
+
+pub fn Cell.is_waiting(self) -> Bool { @hunger > 0 and @tip is none }
+
+pub type Organ {
+  pub readonly network: Network,
+  pub readonly cells: List<Cell>,
+  pub readonly flows: List<Int>,
+} where cells.size == sheet.cell_count
+  claim @flows.size == @network.segments.size
+  claim every cell in @cells {
+    if cell.tip is some(tip) { tip < @flows.size }
+  }
+
+  // The flow through every vessel equals the total demand of the tissue beyond it.
+  claim every id in 0..@flows.size { @flows[id] == demand_beyond(@network.segments, @cells, id) }
+
+pub spec fn demand_beyond(segments: [Segment], cells: [Cell], vessel: Int) -> Int {
+  cells.sum(cell => drawn_through(segments, cell, vessel))
+}
+
+pub spec fn drawn_through(segments: [Segment], cell: Cell, vessel: Int) -> Int {
+  if cell.tip is some(tip) and is_beyond(segments, tip, vessel) { cell.hunger } else { 0 }
+}
+
+// Whether blood has to pass through `vessel` to reach the end of the segment `id`.
+pub spec fn is_beyond(segments: [Segment], id: Int, vessel: Int) -> Bool {
+  decreases id
+  claim if result { vessel <= id }
+
+  if not 0 <= id < segments.size { return false }
+  id == vessel
+    or (segments[id].parent is some(parent) and parent < id and is_beyond(segments, parent, vessel))
+}
+
+// Every vessel that `before` had is where it was, and carries at least as much blood.
+pub spec fn has_only_grown(before: Organ, after: Organ) -> Bool {
+  before.flows.size <= after.flows.size and every id in 0..before.flows.size {
+    after.network.segments[id] == before.network.segments[id]
+      and after.flows[id] >= before.flows[id]
+  }
+}
+
+pub fn Organ.new(hungers: [Hunger]) -> Organ {
+  require hungers.size == sheet.cell_count
+
+  Organ { network: Network(), cells: hungers.map(hunger => Cell { hunger }), flows: [] }
+}
+
+// Paints, marks or erases a cell that isn't fed yet. One that's fed is left as it is.
+pub fn Organ.paint(edit self, id: CellId, hunger: Hunger) {
+  claim has_only_grown(old self, self)
+
+  if @cells[id].tip is none { @set_cell(id, Cell { hunger }) }
+}
+
+// Has a segment feed a cell that's waiting, and widens every vessel upstream to match.
+pub fn Organ.feed(edit self, id: CellId, tip: SegmentId) {
+  require tip < @flows.size
+  claim has_only_grown(old self, self) and @network.segments == old @network.segments
+  claim if (old @cells[id]).is_waiting() { @cells[id] == Cell { ..old @cells[id], tip } }
+
+  if @cells[id].is_waiting() { @set_cell(id, Cell { hunger: @cells[id].hunger, tip }) }
+}
+
+// Doubles a cell's hunger, up to the limit. To make room, its patch lets go of `spare`, which then
+// waits for a branch of its own. That's skipped if it would leave the patch needing less blood.
+pub fn Organ.double_hunger(edit self, id: CellId, spare: CellId? = none) {
+  claim has_only_grown(old self, self)
+  claim @cells[id].hunger == min(2 * old @cells[id].hunger, max_hunger)
+
+  Cell { hunger, tip } = @cells[id]
+  gain = min(hunger, max_hunger - hunger)
+  @set_cell(id, Cell { hunger: hunger + gain, tip })
+  if spare is some(other) and @cells[other].tip == tip and @cells[other].hunger <= gain {
+    @set_cell(other, Cell { hunger: @cells[other].hunger })
+  }
+}
+
+// Starts a new tree. Returns false, and does nothing, if its stalk doesn't fit.
+pub fn Organ.add_inlet(edit self, stalk: Route) -> Bool {
+  claim has_only_grown(old self, self)
+  claim result == (stalk.junction is none and can_join(old @network.segments, stalk))
+
+  if stalk.junction is not none or not @network.fits(stalk) { return false }
+  @lay(stalk)
+  true
+}
+
+// A new vessel has no tissue beyond it yet, so it carries nothing.
+fn Organ.lay(edit self, route: Route) {
+  proved require can_join(@network.segments, route)
+  claim is_laid(old @network.segments, route, @network.segments)
+  claim has_only_grown(old self, self) and @cells == old @cells
+
+  spec before = @network.segments
+  @network.lay(route)
+  @flows.grow_by(route.lines.size, 0)
+  prove every id in 0..@flows.size {
+    @flows[id] == demand_beyond(@network.segments, @cells, id)
+  } by {
+    new_segments_change_no_demand(before, @network.segments, @cells, id)
+  }
+}
+
+fn Organ.set_cell(edit self, id: CellId, cell: Cell) {
+  proved require if cell.tip is some(tip) { tip < @flows.size }
+  claim @cells == (old @cells).with_item_at(id, cell) and identical(@network, old @network)
+  claim every vessel in 0..@flows.size {
+    lost = drawn_through(@network.segments, old @cells[id], vessel)
+    @flows[vessel] == (old @flows)[vessel] - lost + drawn_through(@network.segments, cell, vessel)
+  }
+
+  spec before = @cells
+  replaced = replace(edit @cells[id], cell)
+  add_upstream(edit @flows, @network, replaced.tip, -replaced.hunger)
+  add_upstream(edit @flows, @network, cell.tip, cell.hunger)
+  prove every vessel in 0..@flows.size {
+    @flows[vessel] == demand_beyond(@network.segments, @cells, vessel)
+  } by {
+    sum_with(before, id, cell, other => drawn_through(@network.segments, other, vessel))
+  }
+}
+
+fn add_upstream(edit flows: [Int], network: Network, start: SegmentId?, amount: Int) {
+  proved require flows.size == network.segments.size and (if start is some(id) { id < flows.size })
+  claim every vessel in 0..flows.size {
+    is_upstream = start is some(id) and is_beyond(network.segments, id, vessel)
+    flows[vessel] == (old flows)[vessel] + (if is_upstream { amount } else { 0 })
+  }
+
+  var next = start
+  while next is some(id) {
+    invariant if next is some(id) { id < flows.size }
+    invariant every vessel in 0..flows.size {
+      is_upstream = start is some(first) and is_beyond(network.segments, first, vessel)
+      is_to_come = next is some(id) and is_beyond(network.segments, id, vessel)
+      flows[vessel] + (if is_to_come { amount } else { 0 })
+        == (old flows)[vessel] + (if is_upstream { amount } else { 0 })
+    }
+
+    flows[id] += amount
+    next = network.segments[id].parent
+  }
+}
