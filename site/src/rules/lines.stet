@@ -18,6 +18,17 @@ pub fn between(from: Point, to: Point) -> Line? {
   Line { from, to }
 }
 
+// The length, to the nearest whole unit.
+pub fn Line.length(self) -> u8 { u8(@from.distance(@to).round().to_int_clamped(0, 255)) }
+
+// How far a point is from the nearest part of the line.
+pub fn Line.distance_to(self, point: Point) -> F64 {
+  (across, down) = (F64(@to.x - @from.x), F64(@to.y - @from.y))
+  (x, y) = (F64(point.x - @from.x), F64(point.y - @from.y))
+  along = ((x * across + y * down) / (across * across + down * down)).clamp(0.0, 1.0)
+  ((x - along * across).powi(2) + (y - along * down).powi(2)).sqrt()
+}
+
 // Even a touch counts as crossing. The one exception is that a later line may start at either end
 // of an earlier one, so long as it doesn't run along it.
 pub fn cross(earlier: Line, later: Line) -> Bool {

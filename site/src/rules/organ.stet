@@ -1,9 +1,13 @@
 // An organ is its tissue, its vessels, and the blood that flows through them. Other modules can
 // only change one through these methods, so the rules here hold whatever they do.
+import ./caliber { exact_volume }
+import ./lines
 import ./network { Network, Route, Segment, SegmentId, can_join, is_laid }
 import ./sheet { CellId }
 
+part junctions
 part proofs/organ
+part proofs/junctions
 
 // How much blood a cell takes. Bare paper takes none, and plain tissue takes 1.
 pub const max_hunger = 4
@@ -45,6 +49,10 @@ pub spec fn is_beyond(segments: [Segment], id: Int, vessel: Int) -> Bool {
     or (segments[id].parent is some(parent) and parent < id and is_beyond(segments, parent, vessel))
 }
 
+spec fn is_upstream(segments: [Segment], vessel: Int, start: SegmentId?) -> Bool {
+  start is some(id) and is_beyond(segments, id, vessel)
+}
+
 // Every vessel that `before` had is where it was, and carries at least as much blood.
 pub spec fn has_only_grown(before: Organ, after: Organ) -> Bool {
   before.flows.size <= after.flows.size and every id in 0..before.flows.size {
@@ -70,7 +78,13 @@ pub fn Organ.paint(edit self, id: CellId, hunger: Hunger) {
 pub fn Organ.feed(edit self, id: CellId, tip: SegmentId) {
   require tip < @flows.size
   claim has_only_grown(old self, self) and @network.segments == old @network.segments
-  claim if (old @cells[id]).is_waiting() { @cells[id] == Cell { ..old @cells[id], tip } }
+  claim if (old @cells[id]).is_waiting() {
+    @cells == (old @cells).with_item_at(id, Cell { ..old @cells[id], tip })
+      and every vessel in 0..@flows.size {
+        @flows[vessel]
+          == (old @flows)[vessel] + drawn_through(@network.segments, @cells[id], vessel)
+      }
+  }
 
   if @cells[id].is_waiting() { @set_cell(id, Cell { hunger: @cells[id].hunger, tip }) }
 }
@@ -104,6 +118,7 @@ fn Organ.lay(edit self, route: Route) {
   proved require can_join(@network.segments, route)
   claim is_laid(old @network.segments, route, @network.segments)
   claim has_only_grown(old self, self) and @cells == old @cells
+  claim every id, flow in @flows { flow == ((old @flows).get(id) else 0) }
 
   spec before = @network.segments
   @network.lay(route)
@@ -137,18 +152,19 @@ fn Organ.set_cell(edit self, id: CellId, cell: Cell) {
 fn add_upstream(edit flows: [Int], network: Network, start: SegmentId?, amount: Int) {
   proved require flows.size == network.segments.size and (if start is some(id) { id < flows.size })
   claim every vessel in 0..flows.size {
-    is_upstream = start is some(id) and is_beyond(network.segments, id, vessel)
-    flows[vessel] == (old flows)[vessel] + (if is_upstream { amount } else { 0 })
+    flows[vessel]
+      == (old flows)[vessel]
+        + (if is_upstream(network.segments, vessel, start) { amount } else { 0 })
   }
 
   var next = start
   while next is some(id) {
     invariant if next is some(id) { id < flows.size }
     invariant every vessel in 0..flows.size {
-      is_upstream = start is some(first) and is_beyond(network.segments, first, vessel)
-      is_to_come = next is some(id) and is_beyond(network.segments, id, vessel)
+      is_due = is_upstream(network.segments, vessel, start)
+      is_to_come = is_upstream(network.segments, vessel, next)
       flows[vessel] + (if is_to_come { amount } else { 0 })
-        == (old flows)[vessel] + (if is_upstream { amount } else { 0 })
+        == (old flows)[vessel] + (if is_due { amount } else { 0 })
     }
 
     flows[id] += amount

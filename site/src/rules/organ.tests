@@ -53,3 +53,52 @@ test "an inlet can't cross a vessel, or be a branch" {
   expect not organ.add_inlet(route(1, [(300, 100), (400, 100)]))
   expect organ.add_inlet(route(none, [(350, 50), (350, 150)])) and organ.flows.size == 4
 }
+
+// ## Junctions
+
+// All the sheet is tissue but for one cell. A vessel runs to the right along y = 1000, from x = 100
+// to x = 1100, and segment k ends at x = 200 + 100 k. It feeds one cell.
+fn meadow() -> Organ {
+  var organ = Organ(List.filled(sheet.cell_count, 1))
+  organ.paint(sheet.Point { x: 500, y: 800 }.cell(), 0)
+  expect organ.add_inlet(route(none, List.filled_by(11, k => (100 + 100 * k, 1000))))
+  organ.feed(0, 9)
+  organ
+}
+
+// A straight route from the end of a segment of the meadow's vessel, in ten steps.
+fn straight(junction: SegmentId, x: Int, y: Int) -> Route {
+  start = 200 + 100 * junction
+  route(
+    junction,
+    List.filled_by(11, k => (start + (x - start) * k / 10, 1000 + (y - 1000) * k / 10)),
+  )
+}
+
+// For equal flows, the best fork is at 54 degrees, which here is 290 upstream of the nearest place.
+test "the cheapest junction is upstream of the nearest, since that leaves less to widen" {
+  var organ = meadow()
+  choice = organ.sprout(List.filled_by(10, k => straight(k, 1000, 1400)), [1])
+  expect choice.chosen == 5
+  expect organ.flows[..11] == [2, 2, 2, 2, 2, 2, 1, 1, 1, 1, 1] and organ.cells[1].tip == 19
+}
+
+test "a route's price is the blood in its branch, and in the widening upstream" {
+  var organ = meadow()
+  choice = organ.sprout([straight(2, 400, 1400)], [1, 2, 3, 4, 5, 6, 7])
+
+  // A flow of 1 has a radius of 5, one of 7 has 9.565, and one of 8 has 10.
+  cubic_units = 3.14159 * (400.0 * 9.565 * 9.565 + 300.0 * (100.0 - 25.0))
+  [:valid(volume)] = choice.verdicts else panic("the route is valid")
+  expect (caliber.microliters(volume) * 128.0.powi(3) / cubic_units - 1.0).abs() < 0.001
+}
+
+test "routes are refused if they cross, leave the tissue or hug a vessel" {
+  var organ = meadow()
+  crossing = route(3, [(500, 1000), (560, 1100), (620, 990), (620, 900)])
+  routes = [crossing, straight(3, 500, 600), straight(1, 1000, 1030)]
+  expect organ.sprout(routes, [1])
+    == Choice { verdicts: [:crosses, :leaves_tissue, :cramped], chosen: none }
+  expect organ.flows.size == 10 and organ.cells[1].is_waiting()
+  expect organ.sprout(routes + [straight(9, 1900, 1700)], [1]).chosen == 3
+}

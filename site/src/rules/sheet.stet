@@ -33,5 +33,7 @@ pub fn Point.distance_squared(self, other: Point) -> Int {
   dx * dx + dy * dy
 }
 
+pub fn Point.distance(self, other: Point) -> F64 { F64(@distance_squared(other)).sqrt() }
+
 expect Point { x: 130, y: 64 }.cell() == cell_at(2, 1)
 expect point_at(width, 0) is none and cell_at(columns, 0) is none and cell_at(0, -1) is none

@@ -1,0 +1,214 @@
+// How a patch of tissue chooses its junction. This is the only way that an organ gains a branch.
+part of organ
+
+// What came of trying a route. A valid one has the volume of blood that it would add.
+pub type Verdict = valid(Int) | crosses | leaves_tissue | cramped
+
+// There's a verdict for each route that was tried, and `chosen` is the one that was built.
+pub data Choice { verdicts: List<Verdict>, chosen: Size? }
+
+// Tries each route, and feeds the patch by the valid one that needs the least blood.
+pub fn Organ.sprout(edit self, routes: [Route], patch: [CellId]) -> Choice {
+  require is_patch(@cells, patch)
+  spec demand = demand_of(old @cells, patch)
+
+  claim has_only_grown(old self, self)
+  claim (result.chosen is none) == every route in routes { not is_valid(old self, route) }
+  claim if result.chosen is none { identical(self, old self) }
+  claim if result.chosen is some(k) {
+    k < routes.size
+      and is_valid(old self, routes[k])
+      and is_laid(old @network.segments, routes[k], @network.segments)
+      and every id in patch { @cells[id].tip == some(@flows.size - 1) }
+  }
+
+  // No valid route would have added less blood than the organ has really gained.
+  claim every route in routes {
+    if is_valid(old self, route) {
+      blood(self) - blood(old self) <= cost(old self, route, demand)
+    }
+  }
+
+  choice = @choose(routes, patch.sum(id => Int(@cells[id].hunger)))
+  if choice.chosen is some(k) { @build(routes[k], patch) }
+  choice
+}
+
+// A patch's cells are all waiting to be fed, and none is listed twice.
+fn is_patch(cells: [Cell], patch: [CellId]) -> Bool {
+  require cells.size == sheet.cell_count
+  claim result == every k, id in patch {
+    cells[id].is_waiting() and every earlier in 0..k { patch[earlier] != id }
+  }
+
+  for k, id in patch {
+    if not cells[id].is_waiting() or patch[..k].has(id) { return false }
+  }
+
+  true
+}
+
+spec fn demand_of(cells: [Cell], patch: [CellId]) -> Int {
+  require cells.size == sheet.cell_count
+
+  patch.sum(id => Int(cells[id].hunger))
+}
+
+spec fn is_valid(organ: Organ, route: Route) -> Bool {
+  route.junction is not none
+    and can_join(organ.network.segments, route)
+    and organ.stays_in_tissue(route)
+    and organ.has_room_for(route)
+}
+
+// All the blood in an organ's vessels.
+pub spec fn blood(organ: Organ) -> Int {
+  range_list(0, organ.flows.size)
+    .sum(id => exact_volume(organ.network.segments[id].line, organ.flows[id]))
+}
+
+// The blood that a new branch would hold, and what it takes to widen the vessels upstream of it.
+spec fn cost(organ: Organ, route: Route, demand: Int) -> Int {
+  route.lines.sum(line => exact_volume(line, demand)) + widening(organ, route.junction, demand)
+}
+
+spec fn widening(organ: Organ, junction: SegmentId?, demand: Int) -> Int {
+  range_list(0, organ.flows.size).sum(id => widening_of(organ, id, junction, demand))
+}
+
+spec fn widening_of(organ: Organ, id: Int, junction: SegmentId?, demand: Int) -> Int {
+  if not 0 <= id < organ.flows.size or not is_upstream(organ.network.segments, id, junction) {
+    return 0
+  }
+
+  (line, flow) = (organ.network.segments[id].line, organ.flows[id])
+  exact_volume(line, flow + demand) - exact_volume(line, flow)
+}
+
+// If several routes tie, the first of them is chosen.
+fn Organ.choose(self, routes: [Route], demand: Int) -> Choice {
+  claim (result.chosen is none) == every route in routes { not is_valid(self, route) }
+  claim if result.chosen is some(k) {
+    k < routes.size and is_valid(self, routes[k]) and every route in routes {
+      if is_valid(self, route) { cost(self, routes[k], demand) <= cost(self, route, demand) }
+    }
+  }
+
+  var verdicts = List<Verdict>(), chosen: Size? = none, least = 0
+  for k, route in routes {
+    invariant if chosen is some(best) {
+      best < k and is_valid(self, routes[best]) and least == cost(self, routes[best], demand)
+    }
+
+    invariant every other in routes[..k] {
+      if is_valid(self, other) { chosen is not none and least <= cost(self, other, demand) }
+    }
+
+    verdict = @judge(route, demand)
+    if verdict is :valid(volume) and (chosen is none or volume < least) {
+      (chosen, least) = (k, volume)
+    }
+
+    verdicts.push(verdict)
+  }
+
+  Choice { verdicts, chosen }
+}
+
+fn Organ.judge(self, route: Route, demand: Int) -> Verdict {
+  claim (result is :valid(_)) == is_valid(self, route)
+  claim if result is :valid(volume) { volume == cost(self, route, demand) }
+
+  if not @stays_in_tissue(route) { return :leaves_tissue }
+  if route.junction is none or not @network.fits(route) { return :crosses }
+  if not @has_room_for(route) { return :cramped }
+  :valid(
+    route.lines.sum(line => caliber.volume(line, demand)) + @volume_to_widen(route.junction, demand)
+  )
+}
+
+fn Organ.volume_to_widen(self, junction: SegmentId?, demand: Int) -> Int {
+  proved require if junction is some(id) { id < @flows.size }
+  claim result == widening(self, junction, demand)
+
+  var volume = 0, next = junction
+  while next is some(id) {
+    invariant if next is some(id) { id < @flows.size }
+    invariant volume + widening(self, next, demand) == widening(self, junction, demand)
+
+    proof widening_goes_upstream(self, id, demand)
+    segment = @network.segments[id]
+    volume += caliber.volume(segment.line, @flows[id] + demand)
+      - caliber.volume(segment.line, @flows[id])
+    next = segment.parent
+  }
+
+  volume
+}
+
+fn Organ.stays_in_tissue(self, route: Route) -> Bool {
+  route.lines.all(line => @cells[line.to.cell()].hunger > 0)
+}
+
+// A branch keeps this far from the walls of other vessels.
+const clearance = 36.0
+
+// It can't do that close to its junction. There it only has to draw away from them, by this much
+// for each unit that it goes.
+const parting = 0.42
+
+fn Organ.has_room_for(self, route: Route) -> Bool {
+  for k, line in route.lines {
+    is_tip = k == route.lines.size - 1
+    enough = route.lines[0].from.distance(line.to) * parting
+    for id in @network.near(line.to, 2 * lines.max_step) {
+      distance = @network.segments[id].line.distance_to(line.to)
+      if (is_tip or distance < enough) and caliber.is_wider_than(@flows[id], distance - clearance) {
+        return false
+      }
+    }
+  }
+
+  true
+}
+
+fn Organ.build(edit self, route: Route, patch: [CellId]) {
+  proved require can_join(@network.segments, route) and is_patch(@cells, patch)
+  claim has_only_grown(old self, self) and is_laid(old @network.segments, route, @network.segments)
+  claim every id in patch { @cells[id].tip == some(@flows.size - 1) }
+  claim blood(self) == blood(old self) + cost(old self, route, demand_of(old @cells, patch))
+
+  @lay(route)
+  @feed_all(patch, @flows.size - 1)
+  proof building_costs_its_price(old self, route, demand_of(old @cells, patch), self)
+}
+
+fn Organ.feed_all(edit self, patch: [CellId], tip: SegmentId) {
+  proved require tip < @flows.size and is_patch(@cells, patch)
+  claim @network.segments == old @network.segments
+  claim every id in patch { @cells[id].tip == some(tip) }
+  claim every id, flow in @flows {
+    flow
+      == (old @flows)[id]
+        + (if is_beyond(@network.segments, tip, id) { demand_of(old @cells, patch) } else { 0 })
+  }
+
+  for k, cell in patch {
+    invariant @network.segments == old @network.segments
+    invariant every j, id in patch {
+      if j < k { @cells[id].tip == some(tip) } else { @cells[id] == (old @cells)[id] }
+    }
+
+    invariant every id, flow in @flows {
+      flow
+        == (old @flows)[id]
+          + (if is_beyond(@network.segments, tip, id) {
+            demand_of(old @cells, patch[..k])
+          } else {
+            0
+          })
+    }
+
+    @feed(cell, tip)
+  }
+}
