@@ -1,0 +1,37 @@
+// Small organs for tests, and slow, plain checks of a whole organ.
+import shading { Vec2 }
+import ./growth/grower { Grower }
+import ./mosaic
+import ./rules/organ { Organ }
+import ./rules/sheet
+
+// An organ that's made of discs, each with a center, a radius and a hunger.
+pub fn discs(all: [(Vec2, F32, organ.Hunger)]) -> Organ {
+  var made = Organ(List.filled(sheet.cell_count, 0))
+  for (center, radius, hunger) in all {
+    for id in mosaic.cells_near(center, radius) { made.paint(id, hunger) }
+  }
+
+  made
+}
+
+pub fn grow_fully(edit subject: Organ, seed: Int = 1) {
+  var growth = Grower(subject, seed)
+  while not growth.is_done() { _ = growth.step(edit subject) }
+}
+
+pub fn waiting_count(subject: Organ) -> Int { subject.cells.count(cell => cell.is_waiting()) }
+
+// Works out every flow afresh from the cells, by passing each segment's total to its parent.
+pub fn flows_from_cells(subject: Organ) -> List<Int> {
+  var flows = List.filled(subject.flows.size, 0)
+  for cell in subject.cells {
+    if cell.tip is some(tip) { flows[tip] += cell.hunger }
+  }
+
+  for id, segment in reverse subject.network.segments {
+    if segment.parent is some(parent) { flows[parent] += flows[id] }
+  }
+
+  flows
+}
