@@ -15,6 +15,10 @@ pub fn point_at(place: Vec2) -> Point? {
 
 pub fn cell_at(place: Vec2) -> CellId? { (try point_at(place)).cell() }
 
+pub fn square_center(id: CellId) -> Vec2 {
+  vec2(F32(id % sheet.columns), F32(id / sheet.columns)) + 0.5
+}
+
 // Each cell's nucleus is somewhere in its square, and the cell is drawn round that.
 pub fn nucleus_at(column: i32, row: i32) -> Vec2 {
   seed = (row *% sheet.columns +% column) *% 2

@@ -14,24 +14,26 @@ const depth: F32 = 6
 // Opens an inlet at `mouth`, with a stalk that runs into the tissue nearby. Returns false if
 // there's none, or if a vessel is in the way.
 pub fn open(edit organ: Organ, mouth: Vec2) -> Bool {
-  organ.add_inlet(stalk(organ, mouth) else return false)
+  end = stalk_end(organ, mouth) else return false
+  open_between(edit organ, mouth, end)
 }
 
-fn stalk(organ: Organ, mouth: Vec2) -> Route? {
+pub fn open_between(edit organ: Organ, mouth: Vec2, end: Vec2) -> Bool {
+  (some(from), some(to)) = (mosaic.point_at(mouth), mosaic.point_at(end)) else return false
+  lines = routes.meander(from, to, 0) else return false
+  organ.add_inlet(Route { junction: none, lines })
+}
+
+// A stalk heads for the bulk of the tissue round where it enters.
+fn stalk_end(organ: Organ, mouth: Vec2) -> Vec2? {
   tissue =
     mosaic.cells_near(mouth, reach).filter(id => organ.cells[id].hunger > 0).map(mosaic.nucleus)
   entry = try tissue.min_by(place => (place - mouth).length())
-
-  // The stalk heads for the bulk of the tissue round where it enters.
   var pull = Vec2.zero()
   for place in tissue {
     if (place - entry).length() < 2 * depth { pull += place - entry }
   }
 
   goal = entry + pull.normalize_or_zero() * depth
-  end = try tissue.min_by(place => (place - goal).length())
-  Route {
-    junction: none,
-    lines: try routes.meander(try mosaic.point_at(mouth), try mosaic.point_at(end), 0),
-  }
+  tissue.min_by(place => (place - goal).length())
 }

@@ -6,7 +6,7 @@ import ../rules/organ { Organ }
 import ../rules/sheet { CellId }
 
 // Every full patch needs about this much blood, so they're smaller where the tissue is hungry.
-pub const full_demand = 10
+pub const full_demand = 8
 
 // A crumb of tissue that can't have its own branch may share a tip that's this many cells away.
 pub const tip_reach: F32 = 7

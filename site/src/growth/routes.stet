@@ -76,15 +76,17 @@ fn bend(gone: F32, length: F32, angle: F32) -> F32 {
   clamp(angle.tan(), -1, 1) * gone * max(1 - gone / min(length, 45), 0).powi(2)
 }
 
-// Real vessels wind at every scale. This fades to nothing at both ends.
+// Real vessels wind at every scale. A long one will become a trunk, so it's spared the smallest
+// wiggles. This fades to nothing at both ends.
 fn wander(gone: F32, length: F32, seed: F32) -> F32 {
   var offset: F32 = 0
   for wavelength in wavelengths {
     ease = smoothstep(0, wavelength, gone) * min((length - gone) / wavelength, 1)
-    offset += (noise(vec2(gone / wavelength + seed * 0.37, seed)) - 0.5) * wavelength * 0.36 * ease
+    swing = wavelength * 0.5 * min(wavelength * 4 / length, 1)
+    offset += (noise(vec2(gone / wavelength + seed * 0.37, seed)) - 0.5) * swing * ease
   }
 
   offset
 }
 
-const wavelengths: [F32; 3] = [24, 8, 2.8]
+const wavelengths: [F32; 3] = [24, 8, 2.4]

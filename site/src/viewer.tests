@@ -1,0 +1,49 @@
+// What page tests use to look at the picture. Places are in cells, as they are on the sheet.
+import shading { Vec2 }
+import test_tabs { BrowserTab, TestColor, css, open_blank_tab, wait }
+
+// The GPU is drawn in software, so frames are few, and are only drawn when a test looks.
+pub fn open_page() -> BrowserTab {
+  tab = open_blank_tab()
+  tab.add_gpu()
+  tab.resize(900, 708)
+  tab.set_frame_rate(10)
+  tab.visit("/")
+  tab.set_gpu_drawing(false)
+  wait(200ms)
+  tab
+}
+
+pub fn look(tab: BrowserTab) {
+  tab.set_gpu_drawing(true)
+  wait(200ms)
+  tab.set_gpu_drawing(false)
+}
+
+// In this window the sheet is drawn three pixels to a cell, with six cells of margin.
+pub fn pixel(place: Vec2) -> (F64, F64) { (F64(place.x + 6) * 3.0, F64(place.y + 6) * 3.0) }
+
+pub type Paint = paper | starved | amber | blush | artery | other
+
+pub fn paint_at(tab: BrowserTab, place: Vec2) -> Paint {
+  (x, y) = pixel(place)
+  paint_of(tab.color_at(css("canvas"), x, y))
+}
+
+fn paint_of(color: TestColor) -> Paint {
+  TestColor { r, g, b, .. } = color
+  if r > 110 and r > 2 * g and r > 2 * b { return :artery }
+  if r < 190 { return :other }
+  if r - g < 12 and 10 <= g - b < 24 and r > 235 { return :paper }
+  if r - g < 18 and (g - b).abs() < 8 { return :starved }
+  if g - b >= 24 { return :amber }
+  if r - g >= 25 { return :blush }
+  :other
+}
+
+// How many of 25 places, a cell apart round `center`, have this paint.
+pub fn count_near(tab: BrowserTab, center: Vec2, paint: Paint) -> Int {
+  List
+    .filled_by(25, k => center + shading.vec2(F32(k % 5 - 2), F32(k / 5 - 2)))
+    .count(place => paint_at(tab, place) == paint)
+}
