@@ -2,6 +2,7 @@
 import shading { Vec2 }
 import ./growth/grower { Grower }
 import ./mosaic
+import ./rules/network { SegmentId }
 import ./rules/organ { Organ }
 import ./rules/sheet
 
@@ -34,4 +35,11 @@ pub fn flows_from_cells(subject: Organ) -> List<Int> {
   }
 
   flows
+}
+
+// Whether a segment is downstream of `vessel`, found by walking back from it toward its inlet.
+pub fn passes_through(subject: Organ, segment: SegmentId?, vessel: SegmentId) -> Bool {
+  var next = segment
+  while next is some(id) and id != vessel { next = subject.network.segments[id].parent }
+  next == vessel
 }

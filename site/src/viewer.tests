@@ -6,7 +6,7 @@ import test_tabs { BrowserTab, TestColor, css, open_blank_tab, wait }
 pub fn open_page() -> BrowserTab {
   tab = open_blank_tab()
   tab.add_gpu()
-  tab.resize(900, 708)
+  tab.resize(1200, 768)
   tab.set_frame_rate(10)
   tab.visit("/")
   tab.set_gpu_drawing(false)
@@ -23,7 +23,23 @@ pub fn look(tab: BrowserTab) {
 // In this window the sheet is drawn three pixels to a cell, with six cells of margin.
 pub fn pixel(place: Vec2) -> (F64, F64) { (F64(place.x + 6) * 3.0, F64(place.y + 6) * 3.0) }
 
-pub type Paint = paper | starved | amber | blush | artery | other
+pub fn point(tab: BrowserTab, place: Vec2) {
+  (x, y) = pixel(place)
+  tab.point_at(css("canvas"), x, y)
+}
+
+pub fn tap(tab: BrowserTab, place: Vec2) {
+  point(tab, place)
+  tab.pointer_down()
+  tab.pointer_up()
+}
+
+pub fn caption(tab: BrowserTab) -> Text { tab.texts(css("figcaption")).join("") }
+
+// How much is fed, the branches, the flow and the blood that's held.
+pub fn figures(tab: BrowserTab) -> List<Text> { tab.texts(css(".figures dd")) }
+
+pub type Paint = paper | starved | amber | blush | artery | dye | stain | other
 
 pub fn paint_at(tab: BrowserTab, place: Vec2) -> Paint {
   (x, y) = pixel(place)
@@ -33,6 +49,8 @@ pub fn paint_at(tab: BrowserTab, place: Vec2) -> Paint {
 fn paint_of(color: TestColor) -> Paint {
   TestColor { r, g, b, .. } = color
   if r > 110 and r > 2 * g and r > 2 * b { return :artery }
+  if b > 2 * r { return :dye }
+  if b - r > 25 { return :stain }
   if r < 190 { return :other }
   if r - g < 12 and 10 <= g - b < 24 and r > 235 { return :paper }
   if r - g < 18 and (g - b).abs() < 8 { return :starved }

@@ -5,6 +5,7 @@ import graphics { Frame, Texture }
 import shading { Camera2d, Rgb, rgb }
 import ../mosaic
 import ../world { World }
+import ./dye
 import ./paper
 import ./scene { Scene }
 import ./tissue
@@ -15,15 +16,22 @@ pub type Picture {
   cells: gpu.Buffer<u32>,
   tubes: gpu.Buffer<Tube>,
   inlets: gpu.Buffer<Tube>,
+  upstream: gpu.Buffer<Tube>,
 }
 
 pub fn Picture.new(world: World) -> Picture {
-  tubes = vessels.tubes(world.organ, world.timeline)
+  var tubes = vessels.tubes(world.organ, world.timeline), upstream = List<Tube>()
+  if world.touched is some(touched) {
+    dye.inject(edit tubes, world.organ, touched)
+    upstream = dye.upstream(tubes, world.organ, touched.vessel)
+  }
+
   Picture {
     revision: world.revision,
     cells: gpu.Buffer.of(tissue.pack(world.organ)),
     tubes: gpu.Buffer.of(tubes),
     inlets: gpu.Buffer.of(tubes.filter(tube => tube.moments.distance == 0)),
+    upstream: gpu.Buffer.of(upstream),
   }
 }
 
@@ -44,6 +52,12 @@ pub fn Picture.draw(edit self, canvas: HTMLCanvasElement, world: World, camera: 
       (@ground_at(at, wash, scene) * shade).mix(vessels.color(vessel), vessel.a) * paper.grain(at)
     })
 
+    pass.draw_quads(
+      @upstream,
+      :alpha,
+      tube => tube.quad(scene),
+      (pixel, tube) => dye.thread_at(tube, pixel.position_2d(), scene),
+    )
     pass.draw_quads(
       @inlets,
       :alpha,

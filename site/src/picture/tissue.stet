@@ -99,29 +99,39 @@ const starved_and_hungry: Rgb = rgb(0.86, 0.6, 0.24)
 const fed: Rgb = rgb(0.95, 0.63, 0.52)
 const fed_and_hungry: Rgb = rgb(0.97, 0.5, 0.16)
 
-// A patch blushes once its branch has reached it, and flushes a little at each heartbeat.
-fn patch_color(patch: u32, hunger: F32, tubes: gpu.Buffer<Tube>, scene: Scene) -> Rgb {
+const dyed: Rgb = rgb(0.42, 0.68, 0.9)
+const dyed_and_hungry: Rgb = rgb(0.25, 0.62, 0.72)
+
+// The color of a patch, and as its alpha, how much of that is dye. A patch blushes once its branch
+// has reached it, and flushes a little at each heartbeat.
+fn patch_color(patch: u32, hunger: F32, tubes: gpu.Buffer<Tube>, scene: Scene) -> Rgba {
   appetite = shading.saturate(shading.log2(max(hunger, 1)) / 2)
   waiting = starved.mix(starved_and_hungry, appetite)
-  if patch == 0 { return waiting }
-  tip = tubes.items().get(patch - 1) else return waiting
+  if patch == 0 { return waiting.with_alpha(0) }
+  tip = tubes.items().get(patch - 1) else return waiting.with_alpha(0)
 
   age = scene.time - tip.moments.ends
   flush = random(patch) * 0.14
     + scene.pulse(tip.moments.distance + 25) * 0.07
-    + exp(-max(age, 0) * 1.3) * 0.6
-  waiting.mix(
-    fed.mix(fed_and_hungry, appetite).mix(rgb(0.86, 0.17, 0.15), flush),
-    smoothstep(0, 0.3, age),
-  )
+    + exp(-max(age, 0) * 0.8) * 0.65
+  blush = fed.mix(fed_and_hungry, appetite).mix(rgb(0.86, 0.17, 0.15), flush)
+  stain = dyed.mix(dyed_and_hungry, appetite) * (1 - flush * 0.6)
+  waiting.mix(blush, smoothstep(0, 0.3, age)).mix(stain, tip.dye(scene)).with_alpha(tip.dye(scene))
 }
 
 // `blurred` is the wash at this place.
 pub fn color_at(at: Vec2, spot: Spot, blurred: Rgba, tubes: gpu.Buffer<Tube>, scene: Scene) -> Rgb {
   hunger = blurred.g / max(blurred.r, 0.01)
-  color = patch_color(spot.other_patch, hunger, tubes, scene)
-    .mix(patch_color(spot.patch, hunger, tubes, scene), scene.coverage(-spot.margin))
+  own = patch_color(spot.patch, hunger, tubes, scene)
+  other = patch_color(spot.other_patch, hunger, tubes, scene)
+  color = other.mix(own, scene.coverage(-spot.margin)).rgb() * (0.94 + noise(at * 0.09) * 0.12)
 
+  // A territory has a line round it, along the very walls of its cells.
+  border = (own.a - other.a).abs() * scene.coverage(spot.margin - scene.pixel * 0.55)
+  under_a_microscope(color, spot, scene).mix(rgb(0.02, 0.1, 0.4), border * 0.8)
+}
+
+fn under_a_microscope(color: Rgb, spot: Spot, scene: Scene) -> Rgb {
   // Membranes and nuclei only show from close up. The walls between patches always do.
   closeness = smoothstep(0.2, 0.06, scene.pixel)
   membrane = smoothstep(0.04 + scene.pixel * 0.7, 0, spot.margin)
@@ -134,7 +144,6 @@ pub fn color_at(at: Vec2, spot: Spot, blurred: Rgba, tubes: gpu.Buffer<Tube>, sc
 
   nucleus = scene.coverage(spot.to_nucleus - 0.13) * (0.1 + closeness * 0.3)
   color.mix(rgb(1, 0.92, 0.84), pale).mix(color * rgb(0.55, 0.4, 0.65), nucleus)
-    * (0.94 + noise(at * 0.09) * 0.12)
 }
 
 // The organ is shaded as a low dome, and its paint pools at the rim.

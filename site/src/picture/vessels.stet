@@ -9,8 +9,17 @@ import ../rules/sheet
 import ../timeline { Moments, Timeline }
 import ./scene { Scene }
 
-// A segment, as the GPU sees it.
-pub data Tube { from: Vec2, to: Vec2, start_radius: F32, end_radius: F32, moments: Moments }
+// A segment, as the GPU sees it. `dyed_at` is when dye reaches it.
+pub data Tube {
+  from: Vec2,
+  to: Vec2,
+  start_radius: F32,
+  end_radius: F32,
+  moments: Moments,
+  dyed_at: F32 = never_dyed,
+}
+
+const never_dyed: F32 = 1e30
 
 // A vessel narrows over a few segments after a fork, and a side branch flares where it starts.
 pub fn tubes(organ: Organ, timeline: Timeline) -> List<Tube> {
@@ -54,6 +63,8 @@ fn Tube.grown(self, scene: Scene) -> F32 {
   saturate((scene.time - @moments.starts) / max(@moments.ends - @moments.starts, 0.001))
 }
 
+pub fn Tube.dye(self, scene: Scene) -> F32 { saturate((scene.time - @dyed_at) * 12) }
+
 // A segment that hasn't started to grow gets an empty quad.
 pub fn Tube.quad(self, scene: Scene, margin: F32 = 0) -> Quad {
   if @grown(scene) == 0 { return Quad.square(@from, 0) }
@@ -62,9 +73,9 @@ pub fn Tube.quad(self, scene: Scene, margin: F32 = 0) -> Quad {
 
 // How a place lies beside a tube. `across` is measured sideways from its axis, and `away` from the
 // nearest part of what has grown.
-data Bearing { along: F32, across: F32, away: F32, radius: F32, pulse: F32 }
+pub data Bearing { along: F32, across: F32, away: F32, radius: F32, pulse: F32 }
 
-fn Tube.bearing(self, at: Vec2, scene: Scene) -> Bearing {
+pub fn Tube.bearing(self, at: Vec2, scene: Scene) -> Bearing {
   (forward, length) = ((@to - @from).normalize_or_zero(), (@to - @from).length())
   along = (at - @from).dot(forward)
   nearest = shading.clamp(along, 0, length * @grown(scene))
@@ -79,6 +90,7 @@ fn Tube.bearing(self, at: Vec2, scene: Scene) -> Bearing {
 }
 
 // The layer's red is how light the body is, its green is the highlight, and its alpha is coverage.
+// Blue is the same as red for dyed tubes alone, so the two only match where a dyed one is on top.
 pub fn Tube.layer_at(self, at: Vec2, scene: Scene) -> Rgba {
   here = @bearing(at, scene)
 
@@ -94,12 +106,16 @@ pub fn Tube.layer_at(self, at: Vec2, scene: Scene) -> Rgba {
   streak = @bearing(at - toward_light * (radius * 0.45), scene).away
   gloss = smoothstep(radius * 0.26 + scene.pixel * 0.4, 0, streak)
     * smoothstep(0.7, 4, radius / scene.pixel) * (0.3 + noise(at * 0.22) * 0.7)
-  rgba(body, gloss, 0, coverage)
+  lightness = body + coverage * 0.05
+  rgba(lightness, gloss, lightness * @dye(scene), coverage)
 }
 
 pub fn color(layer: Rgba) -> Rgb {
-  (wall, body) = (rgb(0.2, 0.003, 0.012), rgb(0.8, 0.03, 0.028))
-  wall.mix(body, layer.r).mix(rgb(1, 0.72, 0.62), layer.g * layer.g * 0.85)
+  blood = rgb(0.18, 0.002, 0.012).mix(rgb(0.76, 0.028, 0.026), layer.r)
+  dye = rgb(0.003, 0.012, 0.11).mix(rgb(0.02, 0.17, 0.72), layer.r)
+  blood
+    .mix(dye, smoothstep(0.75, 0.97, layer.b / max(layer.r, 0.0001)))
+    .mix(rgb(1, 0.76, 0.68), layer.g * layer.g * 0.85)
 }
 
 // An inlet's first segment is drawn cut open, as a ring of wall round a dark hollow.

@@ -1,0 +1,39 @@
+// The figures that the page gives, in a doctor's units.
+import ./rules/caliber
+import ./rules/network { SegmentId }
+import ./rules/organ { Organ }
+import ./rules/sheet
+import ./rules/territory { Territory }
+
+// A cell of plain tissue takes this many milliliters a minute.
+const unit_flow = 0.01
+
+// `percent_fed` is by demand, and is rounded down, so that 100 means all of it.
+pub data Totals { branches: Int = 0, percent_fed: Int = 0, flow: F64 = 0.0, microliters: F64 = 0.0 }
+
+pub fn totals(organ: Organ) -> Totals {
+  var flow = 0, volume = 0
+  for id, segment in organ.network.segments {
+    if segment.parent is none { flow += organ.flows[id] }
+    volume += caliber.volume(segment.line, organ.flows[id])
+  }
+
+  Totals {
+    branches: Set.of(organ.cells.filter_map(cell => cell.tip)).size,
+    percent_fed: flow * 100 / max(total_demand(organ), 1),
+    flow: F64(flow) * unit_flow,
+    microliters: caliber.microliters(volume),
+  }
+}
+
+fn total_demand(organ: Organ) -> Int { organ.cells.sum(cell => Int(cell.hunger)) }
+
+pub fn describe_vessel(organ: Organ, vessel: SegmentId) -> Text {
+  territory = Territory.of(organ, vessel)
+  patches = Set.of(organ.cells.filter(cell => territory.has(cell)).map(cell => cell.tip)).size
+  flow = organ.flows[vessel]
+  millimeters = 2.0 * caliber.radius(flow) / F64(sheet.units_per_mm)
+  percent = 100.0 * F64(flow) / F64(max(total_demand(organ), 1))
+  "This vessel is {millimeters.to_fixed(2)} mm wide and carries {(F64(flow) * unit_flow).to_fixed(2)} mL a minute"
+    + " to {patches.with_noun("patch", "patches")}, which is {percent.to_fixed(if percent < 1.0 { 2 } else { 1 })}% of the organ's demand."
+}

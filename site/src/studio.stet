@@ -1,0 +1,83 @@
+// Runs the world, and stands between it and the page's controls. The world is too large to keep in
+// a var, which is copied whenever it's edited. So commands are queued for the task that holds it,
+// and that reports back.
+import browser
+import gpu
+import graphics
+import shading { vec2 }
+import ./lens { Lens }
+import ./picture/picture { Picture }
+import ./report { Totals }
+import ./world { Command, World }
+
+pub var has_gpu: Bool? = none
+pub var lens = Lens {}
+pub var totals = Totals {}
+pub var caption = ""
+
+var screen: HTMLCanvasElement? = none
+var commands: List<Command> = []
+
+pub fn attach(canvas: HTMLCanvasElement) { @screen = canvas }
+
+pub fn send(command: Command) { @commands.push(command) }
+
+// A browser may take its GPU away, as after a long sleep, and then have none for a while.
+task find_gpu {
+  loop {
+    @has_gpu = await gpu.start()
+    if @has_gpu == true {
+      await gpu.lost()
+      @has_gpu = none
+    }
+
+    await sleep(2s)
+  }
+}
+
+// Adding up the figures takes a while, so a growing tree only has that done this often.
+const seconds_between_reports = 0.15
+
+// The world outlasts the GPU, so that nobody's painting is lost with it.
+task play {
+  run while @screen is some(canvas)
+
+  var world = World(:kidney, 1), picture: Picture? = none
+  var reported = -1, report_due = 0.0, last_frame = await Window.next_frame()
+  loop {
+    now = await Window.next_frame()
+
+    // A hidden tab gets no frames, so the gap is limited.
+    seconds = min(now - last_frame, 100.0) / 1000.0
+    last_frame = now
+    if @has_gpu != true {
+      picture = none
+      continue
+    }
+
+    for command in replace(edit @commands, []) { world.obey(command) }
+    world.step(seconds)
+    if world.revision != reported and world.time >= report_due {
+      (reported, report_due) = (world.revision, world.time + seconds_between_reports)
+      publish(world)
+    }
+
+    fit_to(canvas)
+    if picture is none { picture = Picture(world) }
+    if edit picture is some(shown) { shown.draw(canvas, world, @lens.camera()) }
+  }
+}
+
+fn fit_to(canvas: HTMLCanvasElement) {
+  graphics.resize_to_display(canvas)
+  @lens.window = vec2(F32(max(canvas.client_width, 1)), F32(max(canvas.client_height, 1)))
+}
+
+fn publish(world: World) {
+  @totals = report.totals(world.organ)
+  @caption = if world.touched is some(touched) {
+    report.describe_vessel(world.organ, touched.vessel)
+  } else {
+    "Touch any branch to shade the territory that it supplies."
+  }
+}

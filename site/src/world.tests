@@ -1,0 +1,41 @@
+import shading { vec2 }
+import ./mosaic
+
+fn run_for(edit world: World, seconds: Int) {
+  for _ in 0..seconds * 10 { world.step(0.1) }
+}
+
+// The end of one of the kidney's segments. The first forty are its stalk.
+fn at_segment(world: World, id: SegmentId) -> Aim {
+  Aim { place: mosaic.place_of(world.organ.network.segments[id].line.to), slack: 2 }
+}
+
+const bare_paper = Aim { place: vec2(5, 5), slack: 2 }
+
+test "hovering shades a vessel until the pointer leaves it" {
+  var world = World(:kidney, 1)
+  world.obey(:hover(at_segment(world, 5)))
+  expect world.touched?.vessel is some(5 | 6)
+  world.obey(:hover(bare_paper))
+  expect world.touched is none
+}
+
+test "injected dye stays until something else is pressed" {
+  var world = World(:kidney, 1)
+  world.obey(:inject(at_segment(world, 5)))
+  world.obey(:hover(at_segment(world, 20)))
+  world.obey(:hover(none))
+  expect world.touched?.vessel is some(5 | 6)
+  world.obey(:inject(bare_paper))
+  expect world.touched is none
+}
+
+test "no segment is shown growing before its parent has finished" {
+  var world = World(:kidney, 1)
+  run_for(edit world, 8)
+  moments = world.timeline.segments
+  expect moments.size == world.organ.flows.size > 500
+  for id, segment in world.organ.network.segments {
+    if segment.parent is some(parent) { expect moments[id].starts >= moments[parent].ends }
+  }
+}
