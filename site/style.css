@@ -47,6 +47,12 @@ figcaption {
 .panel h1 { margin: 0 0 6px; font: 400 25px/1.1 var(--serif); color: #8e121b; }
 .panel p { margin: 0; color: var(--faded-ink); }
 
+.panel section { display: grid; gap: 8px; }
+.panel h2 { margin: 0; font: 600 11px/1 var(--font-sans); letter-spacing: 0.1em; text-transform: uppercase; color: var(--faded-ink); }
+.panel button { min-width: 0; padding-inline: 4px; color: var(--ink); background: #fbf7ee; border-color: var(--rule); }
+.panel button:hover { background: white; }
+.choices { display: grid; grid-template-columns: repeat(3, 1fr); gap: 4px; }
+
 .figures { display: grid; grid-template-columns: 1fr 1fr; gap: 10px 12px; margin: auto 0 0; }
 .figures dt { font-size: 12px; color: var(--faded-ink); }
 .figures dd { margin: 0; font: 17px/1.2 var(--serif); font-variant-numeric: lining-nums tabular-nums; }

@@ -32,7 +32,7 @@ test "the page opens on a pale kidney with a hungry rim, and its stalk is still 
 // A seed always grows the same tree, so the test grows its own and expects to see that.
 test "the grown tree is drawn where it is, and a touch shades just what a branch supplies" {
   set_time_limit(5m)
-  var kidney = Specimen.kidney.prepare(1)
+  var kidney = Specimen.kidney.draft(1).organ
   audit.grow_fully(edit kidney, 1)
   tab = open_page()
   wait(50s)
@@ -105,4 +105,18 @@ test "the picture comes back after the GPU is lost" {
 
 test "a browser that has no GPU is told so" {
   expect open_tab("/").is_visible("This page needs WebGPU.")
+}
+
+test "a specimen replaces the kidney, and regrowing starts its tree again" {
+  set_time_limit(3m)
+  tab = open_page()
+  tab.click("Lungs")
+  wait(10s)
+  look(tab)
+  expect paint_at(tab, rim) == :paper and count_near(tab, vec2(80, 100), :starved) > 5
+  expect figures(tab)[0] != "0%"
+
+  tab.click("Regrow")
+  wait(300ms)
+  expect figures(tab)[0] == "0%"
 }

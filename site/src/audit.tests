@@ -1,6 +1,7 @@
 // Small organs for tests, and slow, plain checks of a whole organ.
 import shading { Vec2 }
 import ./growth/grower { Grower }
+import ./growth/inlets
 import ./mosaic
 import ./rules/network { SegmentId }
 import ./rules/organ { Organ }
@@ -16,12 +17,28 @@ pub fn discs(all: [(Vec2, F32, organ.Hunger)]) -> Organ {
   made
 }
 
+pub fn open_inlet(edit subject: Organ, mouth: Vec2) -> Bool {
+  inlets.open(edit subject, inlets.propose(subject, mouth) else return false)
+}
+
 pub fn grow_fully(edit subject: Organ, seed: Int = 1) {
   var growth = Grower(subject, seed)
   while not growth.is_done() { _ = growth.step(edit subject) }
 }
 
 pub fn waiting_count(subject: Organ) -> Int { subject.cells.count(cell => cell.is_waiting()) }
+
+// How many cells of tissue are joined to the end of the newest segment.
+pub fn reachable_count(subject: Organ) -> Int {
+  newest = subject.network.segments.last() else return 0
+  var found = Set.of([newest.line.to.cell()]), done = 0
+  while done < found.size {
+    found.extend(mosaic.neighbors(found.key_at(done)).filter(id => subject.cells[id].hunger > 0))
+    done += 1
+  }
+
+  found.size
+}
 
 // Works out every flow afresh from the cells, by passing each segment's total to its parent.
 pub fn flows_from_cells(subject: Organ) -> List<Int> {

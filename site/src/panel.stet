@@ -1,4 +1,6 @@
 // The controls and figures beside the picture.
+import icons { Icon }
+import ./specimens { Specimen }
 import ./studio
 
 pub view Panel() {
@@ -7,8 +9,21 @@ pub view Panel() {
       <h1>"Arteries for a Shape"</h1>
       <p>"Each patch of tissue joins the tree wherever that takes the least blood."</p>
     </hgroup>
+    <Specimens/>
     <Figures/>
   </aside>
+}
+
+view Specimens() {
+  <section>
+    <h2>"Start from"</h2>
+    <div class="choices">
+      for specimen in Specimen.all {
+        <button on.click={studio.send(:load(specimen))}>{specimen.title}</button>
+      }
+    </div>
+    <button on.click={studio.send(:regrow)}><Icon name={icons.sprout}/>"Regrow"</button>
+  </section>
 }
 
 view Figures() {

@@ -74,9 +74,9 @@ fn fit_to(canvas: HTMLCanvasElement) {
 }
 
 fn publish(world: World) {
-  @totals = report.totals(world.organ)
+  @totals = report.totals(world.organ())
   @caption = if world.touched is some(touched) {
-    report.describe_vessel(world.organ, touched.vessel)
+    report.describe_vessel(world.organ(), touched.vessel)
   } else {
     "Touch any branch to shade the territory that it supplies."
   }

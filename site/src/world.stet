@@ -1,6 +1,7 @@
 // An organ as time passes, and what a person is doing to it.
 import shading { Vec2 }
-import ./growth/grower { Grower }
+import ./draft { Draft }
+import ./growth/grower { Grower, Trial }
 import ./rules/network { SegmentId }
 import ./rules/organ { Organ }
 import ./specimens { Specimen }
@@ -11,56 +12,82 @@ import ./touch
 pub data Aim { place: Vec2, slack: F32 }
 
 // All that a person can do to the world.
-pub type Command = hover(Aim?) | inject(Aim)
+pub type Command = hover(Aim?) | inject(Aim) | load(Specimen) | regrow
 
 // The vessel whose territory is shaded. If dye was injected there, it stays when the pointer moves.
 pub data Touched { vessel: SegmentId, injected_at: F64? }
 
-// `revision` goes up whenever there's something new to draw. `owed` is how many branches are due.
+// `revision` goes up whenever there's something new to draw. No branch starts before `busy_until`.
 pub type World {
-  pub readonly organ: Organ,
+  pub readonly draft: Draft,
   pub readonly timeline: Timeline,
   pub readonly touched: Touched? = none,
   pub readonly time: F64 = 0.0,
   pub readonly revision: Int = 0,
   grower: Grower,
-  owed: F64 = 0.0,
-  branches: Int = 0,
+  seed: Int,
+  busy_until: F64 = 0.0,
 }
 
 // There are no more tries than this, which take about a third of a processor.
 const tries_a_second = 720.0
 
+// How fast a new vessel is shown lengthening.
+const cells_a_second: F32 = 70
+
 pub fn World.new(specimen: Specimen, seed: Int) -> World {
-  organ = specimen.prepare(seed)
-  var timeline = Timeline()
-  timeline.extend(organ.network, 0, 70)
-  World { grower: Grower(organ, seed), organ, timeline }
+  draft = specimen.draft(seed)
+  var world = World { grower: Grower(draft.organ, seed), draft, timeline: Timeline(), seed }
+  world.show_new_segments()
+  world
 }
 
-// Growth starts slowly enough to follow, and speeds up as the branches get smaller.
+pub fn World.organ(self) -> read Organ { @draft.organ }
+
+// ## Growing
+
 pub fn World.step(edit self, seconds: F64) {
+  @busy_until = max(@busy_until, @time)
   @time += seconds
-  @owed = min(@owed + seconds * min(3.0 + F64(@branches) * 0.25, 240.0), 1.0 + seconds * 240.0)
   for _ in 0..(seconds * tries_a_second).ceil().to_int_clamped() {
-    if @owed < 1.0 or @grower.is_done() { break }
+    if @busy_until >= @time or @grower.is_done() { break }
     @revision += 1
-    if @grower.step(edit @organ) is none { continue }
-    @owed -= 1.0
-    @branches += 1
-    @timeline.extend(@organ.network, F32(@time), 70)
+    trial = @grower.step(edit @draft.organ) else continue
+    @busy_until += pause_after(trial)
+    @show_new_segments()
   }
 }
+
+// Long branches come slowly enough to follow, and twigs come in a rush.
+fn pause_after(trial: Trial) -> F64 {
+  (F64(trial.built().lines.size).powi(2) / 5000.0).clamp(0.004, 0.3)
+}
+
+fn World.show_new_segments(edit self) {
+  @timeline.extend(@draft.organ.network, F32(@time), cells_a_second)
+}
+
+// ## Commands
 
 pub fn World.obey(edit self, command: Command) {
   match command {
     :hover(aim) => if @touched?.injected_at is none { @shade(aim, injected_at: none) }
     :inject(aim) => @shade(aim, injected_at: @time)
+    :load(specimen) => @start_over(specimen.draft(@seed + 1))
+    :regrow => @start_over(@draft.cleared())
   }
 }
 
+// Each tree has a new seed, so that no two are alike.
+fn World.start_over(edit self, take draft: Draft) {
+  @seed += 1
+  (@grower, @timeline, @touched) = (Grower(draft.organ, @seed), Timeline(), none)
+  (@draft, @revision) = (draft, @revision + 1)
+  @show_new_segments()
+}
+
 fn World.shade(edit self, aim: Aim?, injected_at: F64? = none) {
-  vessel = if aim is some(at) { touch.vessel_at(@organ, at.place, at.slack) } else { none }
+  vessel = if aim is some(at) { touch.vessel_at(@organ(), at.place, at.slack) } else { none }
   touched = vessel.map(id => Touched { vessel: id, injected_at })
   if touched != @touched { (@touched, @revision) = (touched, @revision + 1) }
 }

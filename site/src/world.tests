@@ -7,7 +7,7 @@ fn run_for(edit world: World, seconds: Int) {
 
 // The end of one of the kidney's segments. The first forty are its stalk.
 fn at_segment(world: World, id: SegmentId) -> Aim {
-  Aim { place: mosaic.place_of(world.organ.network.segments[id].line.to), slack: 2 }
+  Aim { place: mosaic.place_of(world.organ().network.segments[id].line.to), slack: 2 }
 }
 
 const bare_paper = Aim { place: vec2(5, 5), slack: 2 }
@@ -34,8 +34,20 @@ test "no segment is shown growing before its parent has finished" {
   var world = World(:kidney, 1)
   run_for(edit world, 8)
   moments = world.timeline.segments
-  expect moments.size == world.organ.flows.size > 500
-  for id, segment in world.organ.network.segments {
+  expect moments.size == world.organ().flows.size > 500
+  for id, segment in world.organ().network.segments {
     if segment.parent is some(parent) { expect moments[id].starts >= moments[parent].ends }
   }
+}
+
+test "regrowing keeps the tissue and the inlets, and grows a different tree" {
+  var world = World(:lungs, 1)
+  start = copy world.organ()
+  run_for(edit world, 3)
+  first = copy world.organ().network.segments
+  world.obey(:inject(at_segment(world, first.size - 1)))
+  world.obey(:regrow)
+  expect world.organ() == start and world.touched is none
+  run_for(edit world, 3)
+  expect world.organ().network.segments[start.flows.size] != first[start.flows.size]
 }

@@ -11,6 +11,10 @@ import ./routes
 // A patch, the routes that it tried, and what came of them.
 pub data Trial { patch: List<CellId>, routes: List<Route>, choice: Choice }
 
+pub fn Trial.built(self) -> read Route {
+  @routes[@choice.chosen else panic("a trial makes a branch")]
+}
+
 // A cell that can't be fed yet is `put_off`. Those are tried again once the rest have been, unless
 // nothing has been fed since they last were.
 pub type Grower {

@@ -1,6 +1,5 @@
 import shading { Vec2, vec2 }
-import ../audit { discs, flows_from_cells, grow_fully, waiting_count }
-import ./inlets
+import ../audit { discs, flows_from_cells, grow_fully, open_inlet, waiting_count }
 
 fn tips_near(organ: Organ, place: Vec2, radius: F32) -> Int {
   Set.of(mosaic.cells_near(place, radius).filter_map(id => organ.cells[id].tip)).size
@@ -9,7 +8,7 @@ fn tips_near(organ: Organ, place: Vec2, radius: F32) -> Int {
 test "a tree grows until all the tissue is fed, and forks only in two" {
   seed = each(1, 2, 3)
   var organ = discs([(vec2(60, 60), 20, 1)])
-  expect inlets.open(edit organ, vec2(30, 60))
+  expect open_inlet(edit organ, vec2(30, 60))
   grow_fully(edit organ, seed)
   expect waiting_count(organ) == 0
   expect organ.flows[0] == organ.cells.count(cell => cell.hunger == 1)
@@ -19,7 +18,7 @@ test "a tree grows until all the tissue is fed, and forks only in two" {
 
 test "most patches try several junctions" {
   var organ = discs([(vec2(60, 60), 20, 1)]), tries = List<Int>()
-  expect inlets.open(edit organ, vec2(30, 60))
+  expect open_inlet(edit organ, vec2(30, 60))
   var grower = Grower(organ, 1)
   while not grower.is_done() {
     if grower.step(edit organ) is some(trial) { tries.push(trial.routes.size) }
@@ -30,7 +29,7 @@ test "most patches try several junctions" {
 
 test "hungry tissue gets more branches" {
   var organ = discs([(vec2(60, 60), 24, 1), (vec2(60, 48), 10, 4)])
-  expect inlets.open(edit organ, vec2(30, 60))
+  expect open_inlet(edit organ, vec2(30, 60))
   grow_fully(edit organ)
   expect tips_near(organ, vec2(60, 48), 9) > 2 * tips_near(organ, vec2(60, 72), 9)
 }
@@ -41,16 +40,16 @@ test "vessels find their way round a bend, but not to an island" {
   )
   island = mosaic.cells_near(vec2(80, 80), 12)
   for id in island { organ.paint(id, 1) }
-  expect inlets.open(edit organ, vec2(111, 70))
+  expect open_inlet(edit organ, vec2(111, 70))
   grow_fully(edit organ)
   expect waiting_count(organ) == island.size and island.all(id => organ.cells[id].is_waiting())
 }
 
 test "two inlets share the tissue between them" {
   var organ = discs([(vec2(60, 60), 20, 1)])
-  expect inlets.open(edit organ, vec2(32, 60))
+  expect open_inlet(edit organ, vec2(32, 60))
   second = organ.flows.size
-  expect inlets.open(edit organ, vec2(88, 60))
+  expect open_inlet(edit organ, vec2(88, 60))
   grow_fully(edit organ)
   total = organ.cells.count(cell => cell.hunger == 1)
   expect organ.flows[0] + organ.flows[second] == total
@@ -59,6 +58,6 @@ test "two inlets share the tissue between them" {
 
 test "nothing grows without an inlet, and an inlet needs tissue nearby" {
   var organ = discs([(vec2(60, 60), 20, 1)])
-  expect not inlets.open(edit organ, vec2(160, 60))
+  expect not open_inlet(edit organ, vec2(160, 60))
   expect Grower(organ, 1).is_done() and organ.flows.is_empty()
 }

@@ -11,21 +11,18 @@ const reach: F32 = 22
 // Its stalk goes on for this many once it's inside.
 const depth: F32 = 6
 
-// Opens an inlet at `mouth`, with a stalk that runs into the tissue nearby. Returns false if
-// there's none, or if a vessel is in the way.
-pub fn open(edit organ: Organ, mouth: Vec2) -> Bool {
-  end = stalk_end(organ, mouth) else return false
-  open_between(edit organ, mouth, end)
+// An inlet's first stretch of vessel.
+pub data Stalk { mouth: Vec2, end: Vec2 }
+
+// Returns false if a vessel is in the way.
+pub fn open(edit organ: Organ, stalk: Stalk) -> Bool {
+  from = mosaic.point_at(stalk.mouth) else return false
+  to = mosaic.point_at(stalk.end) else return false
+  organ.add_inlet(Route { junction: none, lines: routes.meander(from, to, 0) else return false })
 }
 
-pub fn open_between(edit organ: Organ, mouth: Vec2, end: Vec2) -> Bool {
-  (some(from), some(to)) = (mosaic.point_at(mouth), mosaic.point_at(end)) else return false
-  lines = routes.meander(from, to, 0) else return false
-  organ.add_inlet(Route { junction: none, lines })
-}
-
-// A stalk heads for the bulk of the tissue round where it enters.
-fn stalk_end(organ: Organ, mouth: Vec2) -> Vec2? {
+// A stalk from `mouth` that heads for the bulk of the tissue nearby, if there's any.
+pub fn propose(organ: Organ, mouth: Vec2) -> Stalk? {
   tissue =
     mosaic.cells_near(mouth, reach).filter(id => organ.cells[id].hunger > 0).map(mosaic.nucleus)
   entry = try tissue.min_by(place => (place - mouth).length())
@@ -35,5 +32,5 @@ fn stalk_end(organ: Organ, mouth: Vec2) -> Vec2? {
   }
 
   goal = entry + pull.normalize_or_zero() * depth
-  tissue.min_by(place => (place - goal).length())
+  Stalk { mouth, end: try tissue.min_by(place => (place - goal).length()) }
 }

@@ -20,15 +20,15 @@ pub type Picture {
 }
 
 pub fn Picture.new(world: World) -> Picture {
-  var tubes = vessels.tubes(world.organ, world.timeline), upstream = List<Tube>()
+  var tubes = vessels.tubes(world.organ(), world.timeline), upstream = List<Tube>()
   if world.touched is some(touched) {
-    dye.inject(edit tubes, world.organ, touched)
-    upstream = dye.upstream(tubes, world.organ, touched.vessel)
+    dye.inject(edit tubes, world.organ(), touched)
+    upstream = dye.upstream(tubes, world.organ(), touched.vessel)
   }
 
   Picture {
     revision: world.revision,
-    cells: gpu.Buffer.of(tissue.pack(world.organ)),
+    cells: gpu.Buffer.of(tissue.pack(world.organ())),
     tubes: gpu.Buffer.of(tubes),
     inlets: gpu.Buffer.of(tubes.filter(tube => tube.moments.distance == 0)),
     upstream: gpu.Buffer.of(upstream),

@@ -1,0 +1,17 @@
+import ./audit
+
+test "every specimen is fed to the last cell, and keeps its flows" {
+  set_time_limit(2m)
+  specimen = each(Specimen.kidney, :lungs, :retina, :hand, :invented)
+  var draft = specimen.draft(2)
+  expect draft.stalks.size == specimen.stalks().size
+  audit.grow_fully(edit draft.organ)
+  expect audit.waiting_count(draft.organ) == 0
+  expect draft.organ.flows == audit.flows_from_cells(draft.organ)
+}
+
+test "an invented organ is all one piece, which is joined to its inlet" {
+  set_time_limit(2m)
+  organ = Specimen.invented.draft(each(3..15)).organ
+  expect audit.reachable_count(organ) == audit.waiting_count(organ) > 10_000
+}
