@@ -8,10 +8,11 @@ test "every specimen is fed to the last cell, and keeps its flows" {
   audit.grow_fully(edit draft.organ)
   expect audit.waiting_count(draft.organ) == 0
   expect draft.organ.flows == audit.flows_from_cells(draft.organ)
+  expect draft.organ.flows.all(flow => flow > 0)
 }
 
 test "an invented organ is all one piece, which is joined to its inlet" {
   set_time_limit(2m)
   organ = Specimen.invented.draft(each(3..15)).organ
-  expect audit.reachable_count(organ) == audit.waiting_count(organ) > 10_000
+  expect audit.reachable_count(organ) == organ.cells.count(cell => cell.hunger > 0) > 10_000
 }

@@ -3,6 +3,7 @@ import shading { Vec2 }
 import ../mosaic
 import ../rules/network { Route }
 import ../rules/organ { Organ }
+import ./patches
 import ./routes
 
 // An inlet can be this many cells from the tissue that it feeds.
@@ -18,7 +19,12 @@ pub data Stalk { mouth: Vec2, end: Vec2 }
 pub fn open(edit organ: Organ, stalk: Stalk) -> Bool {
   from = mosaic.point_at(stalk.mouth) else return false
   to = mosaic.point_at(stalk.end) else return false
-  organ.add_inlet(Route { junction: none, lines: routes.meander(from, to, 0) else return false })
+  lines = routes.meander(from, to, 0) else return false
+  if not organ.add_inlet(Route { junction: none, lines }) { return false }
+
+  // The stalk feeds the patch where it ends, or branches would pass it by and leave it dry.
+  for id in patches.gather(organ, to.cell()) { organ.feed(id, organ.flows.size - 1) }
+  true
 }
 
 // A stalk from `mouth` that heads for the bulk of the tissue nearby, if there's any.
