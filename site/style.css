@@ -19,9 +19,19 @@ body { margin: 0; }
 /* The picture */
 
 .plate { display: grid; grid-template-rows: minmax(0, 1fr) 60px; margin: 0; }
-.frame { position: relative; }
-.frame canvas { position: absolute; inset: 0; width: 100%; height: 100%; touch-action: none; }
+.frame { position: relative; overflow: hidden; }
+.frame canvas { position: absolute; inset: 0; width: 100%; height: 100%; touch-action: none; cursor: crosshair; }
 .frame .alert { position: absolute; top: 40%; left: 50%; translate: -50%; }
+
+.brush-ring {
+  position: absolute;
+  aspect-ratio: 1;
+  translate: -50% -50%;
+  border: 1px solid var(--ink);
+  border-radius: 50%;
+  box-shadow: 0 0 0 1px #fff8;
+  pointer-events: none;
+}
 
 figcaption {
   margin: 0;
@@ -51,6 +61,12 @@ figcaption {
 .panel h2 { margin: 0; font: 600 11px/1 var(--font-sans); letter-spacing: 0.1em; text-transform: uppercase; color: var(--faded-ink); }
 .panel button { min-width: 0; padding-inline: 4px; color: var(--ink); background: #fbf7ee; border-color: var(--rule); }
 .panel button:hover { background: white; }
+.panel button[aria-pressed="true"] { color: #fff6ea; background: #8e121b; }
+.tools { display: grid; grid-auto-flow: column; grid-auto-columns: 1fr; gap: 4px; }
+.tools button { flex-direction: column; gap: 3px; height: 54px; padding: 0; font-size: 12px; }
+.tools svg { width: 20px; height: 20px; }
+.hint { min-height: 3lh; font-size: 13px; }
+.brush-size { display: flex; align-items: center; gap: 12px; font-size: 13px; white-space: nowrap; }
 .choices { display: grid; grid-template-columns: repeat(3, 1fr); gap: 4px; }
 
 .figures { display: grid; grid-template-columns: 1fr 1fr; gap: 10px 12px; margin: auto 0 0; }

@@ -9,7 +9,7 @@ import ./rules/organ { Organ }
 import ./rules/sheet
 import ./specimens { Specimen }
 import ./touch
-import ./viewer { caption, count_near, figures, look, open_page, paint_at, tap }
+import ./viewer { caption, count_near, figures, look, open_page, paint_at, stroke, tap }
 
 with test_tabs
 
@@ -119,4 +119,18 @@ test "a specimen replaces the kidney, and regrowing starts its tree again" {
   tab.click("Regrow")
   wait(300ms)
   expect figures(tab)[0] == "0%"
+}
+
+test "the brushes paint tissue, mark hunger and erase, where they're dragged" {
+  set_time_limit(3m)
+  tab = open_page()
+  tab.click("Blank sheet")
+  stroke(tab, "Tissue", vec2(60, 60), vec2(200, 60))
+  stroke(tab, "Hunger", vec2(100, 60), vec2(100, 70))
+  tab.type("Brush size", "6")
+  stroke(tab, "Erase", vec2(160, 20), vec2(160, 100))
+  look(tab)
+  across = [40, 70, 100, 130, 160, 175, 220].map(x => paint_at(tab, vec2(F32(x), 60)))
+  expect across == [:paper, :starved, :amber, :starved, :paper, :starved, :paper]
+  expect paint_at(tab, vec2(70, 90)) == :paper
 }

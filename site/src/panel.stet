@@ -2,6 +2,7 @@
 import icons { Icon }
 import ./specimens { Specimen }
 import ./studio
+import ./tools { Tool }
 
 pub view Panel() {
   <aside class="panel">
@@ -9,9 +10,36 @@ pub view Panel() {
       <h1>"Arteries for a Shape"</h1>
       <p>"Each patch of tissue joins the tree wherever that takes the least blood."</p>
     </hgroup>
+    <Tools/>
     <Specimens/>
     <Figures/>
   </aside>
+}
+
+view Tools() {
+  <section>
+    <h2>"Tools"</h2>
+    <div class="tools">
+      for tool in Tool.all {
+        <button aria-pressed={tools.held == tool} on.click={tools.pick(tool)}>
+          <Icon name={tool.icon()}/>
+          {tool.title}
+        </button>
+      }
+    </div>
+    <p class="hint">{tools.held.hint}</p>
+    <label class="brush-size">
+      "Brush size"
+      <input
+        type="range"
+        min="4"
+        max="32"
+        disabled={tools.brush is none}
+        value={tools.radius}
+        on.input={tools.set_radius(value)}
+      />
+    </label>
+  </section>
 }
 
 view Specimens() {

@@ -34,6 +34,16 @@ pub fn tap(tab: BrowserTab, place: Vec2) {
   tab.pointer_up()
 }
 
+// Picks a tool and drags it, and then takes the pointer off the picture.
+pub fn stroke(tab: BrowserTab, tool: Str, from: Vec2, to: Vec2) {
+  tab.click(tool)
+  point(tab, from)
+  tab.pointer_down()
+  point(tab, to)
+  tab.pointer_up()
+  tab.hover(css("h1"))
+}
+
 pub fn caption(tab: BrowserTab) -> Text { tab.texts(css("figcaption")).join("") }
 
 // How much is fed, the branches, the flow and the blood that's held.

@@ -1,5 +1,6 @@
 // An organ as time passes, and what a person is doing to it.
 import shading { Vec2 }
+import ./brush { Brush, Stroke }
 import ./draft { Draft }
 import ./growth/grower { Grower, Trial }
 import ./rules/network { SegmentId }
@@ -12,7 +13,14 @@ import ./touch
 pub data Aim { place: Vec2, slack: F32 }
 
 // All that a person can do to the world.
-pub type Command = hover(Aim?) | inject(Aim) | load(Specimen) | regrow
+pub type Command =
+  | hover(Aim?)
+  | inject(Aim)
+  | start_stroke(Brush, Vec2)
+  | extend_stroke(Vec2)
+  | end_stroke
+  | load(Specimen)
+  | regrow
 
 // The vessel whose territory is shaded. If dye was injected there, it stays when the pointer moves.
 pub data Touched { vessel: SegmentId, injected_at: F64? }
@@ -25,6 +33,7 @@ pub type World {
   pub readonly time: F64 = 0.0,
   pub readonly revision: Int = 0,
   grower: Grower,
+  stroke: Stroke? = none,
   seed: Int,
   busy_until: F64 = 0.0,
 }
@@ -49,6 +58,9 @@ pub fn World.organ(self) -> read Organ { @draft.organ }
 pub fn World.step(edit self, seconds: F64) {
   @busy_until = max(@busy_until, @time)
   @time += seconds
+
+  // Growth waits for the brush to lift, so that it can plan trunks for the whole of a new shape.
+  if @stroke is not none { return }
   for _ in 0..(seconds * tries_a_second).ceil().to_int_clamped() {
     if @busy_until >= @time or @grower.is_done() { break }
     @revision += 1
@@ -73,15 +85,36 @@ pub fn World.obey(edit self, command: Command) {
   match command {
     :hover(aim) => if @touched?.injected_at is none { @shade(aim, injected_at: none) }
     :inject(aim) => @shade(aim, injected_at: @time)
+    :start_stroke(brush, place) => @start_stroke(brush, place)
+    :extend_stroke(place) => @extend_stroke(place)
+    :end_stroke => if @stroke.take() is not none { @resume_growth() }
     :load(specimen) => @start_over(specimen.draft(@seed + 1))
     :regrow => @start_over(@draft.cleared())
   }
 }
 
+fn World.start_stroke(edit self, brush: Brush, place: Vec2) {
+  @stroke = Stroke.start(edit @draft.organ, brush, place)
+  @revision += 1
+}
+
+fn World.extend_stroke(edit self, place: Vec2) {
+  if edit @stroke is some(stroke) {
+    stroke.extend(edit @draft.organ, place)
+    @revision += 1
+  }
+}
+
+fn World.resume_growth(edit self) {
+  @grower.survey(@draft.organ)
+  @revision += 1
+}
+
 // Each tree has a new seed, so that no two are alike.
 fn World.start_over(edit self, take draft: Draft) {
   @seed += 1
-  (@grower, @timeline, @touched) = (Grower(draft.organ, @seed), Timeline(), none)
+  (@grower, @timeline) = (Grower(draft.organ, @seed), Timeline())
+  (@touched, @stroke) = (none, none)
   (@draft, @revision) = (draft, @revision + 1)
   @show_new_segments()
 }

@@ -51,3 +51,16 @@ test "regrowing keeps the tissue and the inlets, and grows a different tree" {
   run_for(edit world, 3)
   expect world.organ().network.segments[start.flows.size] != first[start.flows.size]
 }
+
+test "nothing grows while the brush is down, and then new tissue is fed" {
+  var world = World(:kidney, 1)
+  segments = world.organ().flows.size
+  world.obey(:start_stroke(Brush { paint: :tissue, radius: 8 }, vec2(144, 30)))
+  world.obey(:extend_stroke(vec2(144, 8)))
+  run_for(edit world, 2)
+  expect world.organ().flows.size == segments
+
+  world.obey(:end_stroke)
+  run_for(edit world, 20)
+  expect mosaic.cells_near(vec2(144, 8), 6).any(id => world.organ().cells[id].tip is not none)
+}

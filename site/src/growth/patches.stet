@@ -24,6 +24,15 @@ pub fn gather(organ: Organ, center: CellId) -> List<CellId> {
   patch
 }
 
+// The cells that a tip feeds, with the nearest first. Even a patch that's strung out along a thin
+// strip of tissue has no more cells in a row than its demand.
+pub fn cells_of(organ: Organ, tip: SegmentId) -> List<CellId> {
+  place = tip_place(organ, tip)
+  mosaic.cells_near(place, F32(full_demand + 1))
+    .filter(id => organ.cells[id].tip == tip)
+    .sorted_by(id => (nucleus(id) - place).length())
+}
+
 pub fn demand(organ: Organ, patch: [CellId]) -> Int { patch.sum(id => Int(organ.cells[id].hunger)) }
 
 pub fn tip_place(organ: Organ, tip: SegmentId) -> Vec2 {

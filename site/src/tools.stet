@@ -1,0 +1,30 @@
+// The tools that a person can hold.
+import icons
+import ./brush { Brush, Paint }
+
+pub table Tool | title: Str | paint: Paint? | hint: Str {
+  trace        | "Trace"    | none          | "Point at a branch to see what it supplies, or press it to inject dye."
+  tissue       | "Tissue"   | :tissue       | "Paint living tissue. Vessels grow into it when you let go."
+  hunger       | "Hunger"   | :hunger       | "Mark tissue as hungry. Each stroke doubles its demand, up to four times the usual."
+  erase        | "Erase"    | :eraser       | "Rub out tissue that no vessel has reached yet."
+}
+
+pub fn Tool.icon(self) -> icons.Drawing {
+  match self {
+    :trace => icons.syringe
+    :tissue => icons.paintbrush
+    :hunger => icons.flame
+    :erase => icons.eraser
+  }
+}
+
+// The brush's radius, in cells. A thinner stroke would leave no room for a vessel to wind.
+pub type Radius = Int where 4 <= it <= 32
+
+pub var held = Tool.trace
+pub var radius: Radius = 14
+pub live brush = @held.paint.map(paint => Brush { paint, radius: F32(@radius) })
+
+pub fn pick(tool: Tool) { @held = tool }
+
+pub fn set_radius(cells: Radius) { @radius = cells }
