@@ -42,6 +42,8 @@ figcaption {
   text-wrap: balance;
 }
 
+.toasts { --toasts-inset: 24px 24px auto auto; }
+
 /* The panel */
 
 .panel {

@@ -1,4 +1,5 @@
 // The page. studio.stet runs the world that it shows.
+import widgets/toasts
 import ./panel { Panel }
 import ./plate { Plate }
 
@@ -6,5 +7,6 @@ view Page() {
   <main class="studio light">
     <Panel/>
     <Plate/>
+    <toasts.ToastList/>
   </main>
 }

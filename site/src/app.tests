@@ -134,3 +134,36 @@ test "the brushes paint tissue, mark hunger and erase, where they're dragged" {
   expect across == [:paper, :starved, :amber, :starved, :paper, :starved, :paper]
   expect paint_at(tab, vec2(70, 90)) == :paper
 }
+
+test "a person is led from a blank sheet to a fed organ, and can change its inlets" {
+  set_time_limit(3m)
+  tab = open_page()
+  tab.click("Blank sheet")
+  wait(300ms)
+  expect caption(tab) == "Paint the shape of an organ with the Tissue brush."
+  stroke(tab, "Tissue", vec2(60, 60), vec2(100, 60))
+  stroke(tab, "Tissue", vec2(200, 160), vec2(201, 160))
+  wait(300ms)
+  expect caption(tab) == "Now choose the Inlet tool, and press where the blood should come in."
+
+  tab.click("Inlet")
+  tap(tab, vec2(250, 30))
+  wait(300ms)
+  expect tab.is_visible("An inlet has to be on the sheet, and near some tissue.")
+  tap(tab, vec2(30, 60))
+  wait(8s)
+  look(tab)
+  expect paint_at(tab, vec2(30, 60)) == :hollow and count_near(tab, vec2(40, 60), :artery) > 4
+  expect count_near(tab, vec2(80, 52), :blush) > 8 and paint_at(tab, vec2(200, 160)) == :starved
+  expect caption(tab).starts_with("No vessel can reach the pale tissue.")
+
+  tap(tab, vec2(130, 60))
+  wait(300ms)
+  tab.click("Regrow with this inlet")
+  tap(tab, vec2(30, 60))
+  wait(300ms)
+  tab.click("Regrow without it")
+  wait(1s)
+  look(tab)
+  expect paint_at(tab, vec2(30, 60)) == :paper and paint_at(tab, vec2(130, 60)) == :hollow
+}

@@ -28,6 +28,12 @@ pub fn Stroke.extend(edit self, edit organ: Organ, place: Vec2) {
   @last = place
 }
 
+// The tissue that the eraser passed over, but couldn't take because of its vessels.
+pub fn Stroke.spared(self, organ: Organ) -> List<CellId> {
+  if @brush.paint != :eraser { return [] }
+  @covered.keys().filter(id => organ.cells[id].hunger > 0)
+}
+
 fn Stroke.dab(edit self, edit organ: Organ, place: Vec2) {
   for id in mosaic.cells_near(place, @brush.radius) {
     if not @covered.add(id) { continue }

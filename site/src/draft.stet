@@ -1,21 +1,58 @@
 // A person's work: the organ, and the inlets that they chose for it.
+import shading { Vec2 }
 import ./growth/inlets { Stalk }
 import ./rules/organ { Hunger, Organ }
+import ./rules/sheet { CellId }
 
 pub type Draft { pub organ: Organ, pub readonly stalks: List<Stalk> }
 
+// Vessels never move, so these can only be had by growing new ones.
+pub type Change = add_inlet(Vec2) | remove_inlet(Stalk) | erase(List<CellId>)
+
+pub type Refusal = no_tissue | in_the_way | needs_regrowth(Change)
+
+// A stalk whose tissue has gone looks for some more, and is left out if there's none.
 pub fn Draft.new(hungers: [Hunger], stalks: [Stalk]) -> Draft {
   var draft = Draft { organ: Organ(hungers), stalks: [] }
-  for stalk in stalks { _ = draft.open(stalk) }
+  for stalk in stalks {
+    if not draft.open(stalk) and inlets.propose(draft.organ, stalk.mouth) is some(other) {
+      _ = draft.open(other)
+    }
+  }
+
   draft
 }
 
-// Returns false if a vessel is in the way.
-pub fn Draft.open(edit self, stalk: Stalk) -> Bool {
+// The same work with nothing grown, and with one change if that's given.
+pub fn Draft.cleared(self, change: Change? = none) -> Draft {
+  var hungers = @organ.cells.map(cell => cell.hunger)
+  if change is some(:erase(cells)) {
+    for id in cells { hungers[id] = 0 }
+  }
+
+  var draft = Draft(hungers, @stalks.filter(stalk => change != :remove_inlet(stalk)))
+  if change is some(:add_inlet(mouth)) {
+    stalk = inlets.propose(draft.organ, mouth) else fail Refusal.no_tissue
+    if not draft.open(stalk) { fail Refusal.in_the_way }
+  }
+
+  draft
+}
+
+// No two inlets are nearer than this many cells.
+const inlet_spacing: F32 = 5
+
+pub fn Draft.open_inlet(edit self, mouth: Vec2) {
+  if @stalks.first_where(stalk => (stalk.mouth - mouth).length() < inlet_spacing) is some(stalk) {
+    fail Refusal.needs_regrowth(:remove_inlet(stalk))
+  }
+
+  stalk = inlets.propose(@organ, mouth) else fail Refusal.no_tissue
+  if not @open(stalk) { fail Refusal.needs_regrowth(:add_inlet(mouth)) }
+}
+
+fn Draft.open(edit self, stalk: Stalk) -> Bool {
   if not inlets.open(edit @organ, stalk) { return false }
   @stalks.push(stalk)
   true
 }
-
-// The same tissue and inlets, with nothing grown.
-pub fn Draft.cleared(self) -> Draft { Draft(@organ.cells.map(cell => cell.hunger), @stalks) }

@@ -42,15 +42,21 @@ view Tools() {
   </section>
 }
 
+// There's nothing to do on a blank sheet but paint.
+fn load(specimen: Specimen) {
+  studio.send(:load(specimen))
+  if specimen == :blank { tools.pick(:tissue) }
+}
+
 view Specimens() {
   <section>
     <h2>"Start from"</h2>
     <div class="choices">
       for specimen in Specimen.all {
-        <button on.click={studio.send(:load(specimen))}>{specimen.title}</button>
+        <button on.click={load(specimen)}>{specimen.title}</button>
       }
     </div>
-    <button on.click={studio.send(:regrow)}><Icon name={icons.sprout}/>"Regrow"</button>
+    <button on.click={studio.send(:regrow(none))}><Icon name={icons.sprout}/>"Regrow"</button>
   </section>
 }
 

@@ -30,6 +30,7 @@ fn move(event: PointerEvent) {
 fn lift(event: PointerEvent) {
   studio.send(:end_stroke)
   if tools.held == :trace { studio.send(:inject(aim(event))) }
+  if tools.held == :inlet { studio.send(:open_inlet(place(event))) }
 }
 
 fn leave() {

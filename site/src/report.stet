@@ -1,9 +1,10 @@
-// The figures that the page gives, in a doctor's units.
+// The figures and captions that the page gives, in a doctor's units.
 import ./rules/caliber
 import ./rules/network { SegmentId }
 import ./rules/organ { Organ }
 import ./rules/sheet
 import ./rules/territory { Territory }
+import ./world { World }
 
 // A cell of plain tissue takes this many milliliters a minute.
 const unit_flow = 0.01
@@ -27,6 +28,22 @@ pub fn totals(organ: Organ) -> Totals {
 }
 
 fn total_demand(organ: Organ) -> Int { organ.cells.sum(cell => Int(cell.hunger)) }
+
+// The words under the picture, which say what's shown or what to do next.
+pub fn caption(world: World) -> Text {
+  organ = world.organ()
+  if world.touched is some(touched) { return describe_vessel(organ, touched.vessel) }
+  if total_demand(organ) == 0 { return "Paint the shape of an organ with the Tissue brush." }
+  if organ.flows.is_empty() {
+    return "Now choose the Inlet tool, and press where the blood should come in."
+  }
+
+  if not world.is_growing() and organ.cells.any(cell => cell.is_waiting()) {
+    return "No vessel can reach the pale tissue. Paint a bridge to it, or give it an inlet."
+  }
+
+  "Touch any branch to shade the territory that it supplies."
+}
 
 pub fn describe_vessel(organ: Organ, vessel: SegmentId) -> Text {
   territory = Territory.of(organ, vessel)

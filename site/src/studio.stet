@@ -5,6 +5,8 @@ import browser
 import gpu
 import graphics
 import shading { vec2 }
+import widgets/toasts
+import ./draft { Change, Refusal }
 import ./lens { Lens }
 import ./picture/picture { Picture }
 import ./report { Totals }
@@ -55,7 +57,10 @@ task play {
       continue
     }
 
-    for command in replace(edit @commands, []) { world.obey(command) }
+    for command in replace(edit @commands, []) {
+      world.obey(command) catch refusal { explain(refusal) }
+    }
+
     world.step(seconds)
     if world.revision != reported and world.time >= report_due {
       (reported, report_due) = (world.revision, world.time + seconds_between_reports)
@@ -75,9 +80,24 @@ fn fit_to(canvas: HTMLCanvasElement) {
 
 fn publish(world: World) {
   @totals = report.totals(world.organ())
-  @caption = if world.touched is some(touched) {
-    report.describe_vessel(world.organ(), touched.vessel)
-  } else {
-    "Touch any branch to shade the territory that it supplies."
+  @caption = report.caption(world)
+}
+
+action explain(refusal: Refusal) {
+  overlap if running
+
+  match refusal {
+    :no_tissue => toasts.show("An inlet has to be on the sheet, and near some tissue.")
+    :in_the_way => toasts.show("Another inlet is in the way.")
+    :needs_regrowth(change) => {
+      (reason, offer) = words_for(change)
+      if await toasts.show_with_button(reason, offer) { send(:regrow(change)) }
+    }
   }
+}
+
+table words_for(change: Change) -> (Str, Str) {
+  :add_inlet(_)    => ("Other vessels got there first.", "Regrow with this inlet")
+  :remove_inlet(_) => ("There's an inlet here.", "Regrow without it")
+  :erase(_)        => ("Vessels already hold that tissue.", "Erase and regrow")
 }

@@ -6,7 +6,8 @@ pub table Tool | title: Str | paint: Paint? | hint: Str {
   trace        | "Trace"    | none          | "Point at a branch to see what it supplies, or press it to inject dye."
   tissue       | "Tissue"   | :tissue       | "Paint living tissue. Vessels grow into it when you let go."
   hunger       | "Hunger"   | :hunger       | "Mark tissue as hungry. Each stroke doubles its demand, up to four times the usual."
-  erase        | "Erase"    | :eraser       | "Rub out tissue that no vessel has reached yet."
+  inlet        | "Inlet"    | none          | "Press on or beside the tissue to let blood in there. Press an inlet to take it away."
+  erase        | "Erase"    | :eraser       | "Rub out tissue. If vessels have reached it, the tree has to be grown again."
 }
 
 pub fn Tool.icon(self) -> icons.Drawing {
@@ -14,6 +15,7 @@ pub fn Tool.icon(self) -> icons.Drawing {
     :trace => icons.syringe
     :tissue => icons.paintbrush
     :hunger => icons.flame
+    :inlet => icons.circle_dot
     :erase => icons.eraser
   }
 }

@@ -49,7 +49,7 @@ pub fn caption(tab: BrowserTab) -> Text { tab.texts(css("figcaption")).join("") 
 // How much is fed, the branches, the flow and the blood that's held.
 pub fn figures(tab: BrowserTab) -> List<Text> { tab.texts(css(".figures dd")) }
 
-pub type Paint = paper | starved | amber | blush | artery | dye | stain | other
+pub type Paint = paper | starved | amber | blush | artery | hollow | dye | stain | other
 
 pub fn paint_at(tab: BrowserTab, place: Vec2) -> Paint {
   (x, y) = pixel(place)
@@ -58,6 +58,7 @@ pub fn paint_at(tab: BrowserTab, place: Vec2) -> Paint {
 
 fn paint_of(color: TestColor) -> Paint {
   TestColor { r, g, b, .. } = color
+  if r < 135 and g < 20 and b < 25 { return :hollow }
   if r > 110 and r > 2 * g and r > 2 * b { return :artery }
   if b > 2 * r { return :dye }
   if b - r > 25 { return :stain }

@@ -1,7 +1,7 @@
 // An organ as time passes, and what a person is doing to it.
 import shading { Vec2 }
 import ./brush { Brush, Stroke }
-import ./draft { Draft }
+import ./draft { Change, Draft, Refusal }
 import ./growth/grower { Grower, Trial }
 import ./rules/network { SegmentId }
 import ./rules/organ { Organ }
@@ -19,8 +19,9 @@ pub type Command =
   | start_stroke(Brush, Vec2)
   | extend_stroke(Vec2)
   | end_stroke
+  | open_inlet(Vec2)
   | load(Specimen)
-  | regrow
+  | regrow(Change?)
 
 // The vessel whose territory is shaded. If dye was injected there, it stays when the pointer moves.
 pub data Touched { vessel: SegmentId, injected_at: F64? }
@@ -53,6 +54,8 @@ pub fn World.new(specimen: Specimen, seed: Int) -> World {
 
 pub fn World.organ(self) -> read Organ { @draft.organ }
 
+pub fn World.is_growing(self) -> Bool { not @grower.is_done() or @stroke is not none }
+
 // ## Growing
 
 pub fn World.step(edit self, seconds: F64) {
@@ -81,15 +84,17 @@ fn World.show_new_segments(edit self) {
 
 // ## Commands
 
+// Fails with a Refusal if some of the command can't be done.
 pub fn World.obey(edit self, command: Command) {
   match command {
     :hover(aim) => if @touched?.injected_at is none { @shade(aim, injected_at: none) }
     :inject(aim) => @shade(aim, injected_at: @time)
     :start_stroke(brush, place) => @start_stroke(brush, place)
     :extend_stroke(place) => @extend_stroke(place)
-    :end_stroke => if @stroke.take() is not none { @resume_growth() }
+    :end_stroke => @end_stroke()
+    :open_inlet(mouth) => @open_inlet(mouth)
     :load(specimen) => @start_over(specimen.draft(@seed + 1))
-    :regrow => @start_over(@draft.cleared())
+    :regrow(change) => @start_over(@draft.cleared(change))
   }
 }
 
@@ -103,6 +108,19 @@ fn World.extend_stroke(edit self, place: Vec2) {
     stroke.extend(edit @draft.organ, place)
     @revision += 1
   }
+}
+
+fn World.end_stroke(edit self) {
+  stroke = @stroke.take() else return
+  @resume_growth()
+  spared = stroke.spared(@draft.organ)
+  if not spared.is_empty() { fail Refusal.needs_regrowth(:erase(spared)) }
+}
+
+fn World.open_inlet(edit self, mouth: Vec2) {
+  @draft.open_inlet(mouth)
+  @show_new_segments()
+  @resume_growth()
 }
 
 fn World.resume_growth(edit self) {

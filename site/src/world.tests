@@ -1,4 +1,5 @@
 import shading { vec2 }
+import ./draft { Refusal }
 import ./mosaic
 
 fn run_for(edit world: World, seconds: Int) {
@@ -46,7 +47,7 @@ test "regrowing keeps the tissue and the inlets, and grows a different tree" {
   run_for(edit world, 3)
   first = copy world.organ().network.segments
   world.obey(:inject(at_segment(world, first.size - 1)))
-  world.obey(:regrow)
+  world.obey(:regrow(none))
   expect world.organ() == start and world.touched is none
   run_for(edit world, 3)
   expect world.organ().network.segments[start.flows.size] != first[start.flows.size]
@@ -63,4 +64,35 @@ test "nothing grows while the brush is down, and then new tissue is fed" {
   world.obey(:end_stroke)
   run_for(edit world, 20)
   expect mosaic.cells_near(vec2(144, 8), 6).any(id => world.organ().cells[id].tip is not none)
+}
+
+test "an inlet is refused far from tissue, off the sheet, or on top of another" {
+  var world = World(:kidney, 1)
+  first = copy world.draft.stalks[0]
+  expect world.obey(:open_inlet(vec2(3, 3))) fails Refusal.no_tissue
+  expect world.obey(:open_inlet(vec2(144, -1))) fails Refusal.no_tissue
+  expect world.obey(:open_inlet(first.mouth + 1)) fails Refusal.needs_regrowth(:remove_inlet(first))
+  world.obey(:open_inlet(vec2(144, 100)))
+  expect world.draft.stalks.size == 2 and world.timeline.segments.size == world.organ().flows.size
+}
+
+test "tissue that has vessels is only erased by growing a new tree" {
+  var world = World(:kidney, 1), offered: Change? = none
+  end = world.draft.stalks[0].end
+  world.obey(:start_stroke(Brush { paint: :eraser, radius: 6 }, end))
+  world.obey(:end_stroke) catch refusal {
+    if refusal is :needs_regrowth(change) { offered = change }
+  }
+
+  expect mosaic.cells_near(end, 6).any(id => world.organ().cells[id].hunger > 0)
+  world.obey(:regrow(offered))
+  expect mosaic.cells_near(end, 6).all(id => world.organ().cells[id].hunger == 0)
+}
+
+test "an inlet that can't be had even by regrowing leaves the tree alone" {
+  var world = World(:kidney, 1)
+  run_for(edit world, 1)
+  before = copy world.organ()
+  expect world.obey(:regrow(:add_inlet(vec2(3, 3)))) fails Refusal.no_tissue
+  expect world.organ() == before
 }

@@ -1,5 +1,5 @@
 // Where blood comes into an organ.
-import shading { Vec2 }
+import shading { Vec2, vec2 }
 import ../mosaic
 import ../rules/network { Route }
 import ../rules/organ { Organ }
@@ -15,12 +15,13 @@ const depth: F32 = 6
 // An inlet's first stretch of vessel.
 pub data Stalk { mouth: Vec2, end: Vec2 }
 
-// Returns false if a vessel is in the way.
+// Returns false if a vessel is in the way, or if there's no waiting tissue where the stalk ends.
 pub fn open(edit organ: Organ, stalk: Stalk) -> Bool {
   from = mosaic.point_at(stalk.mouth) else return false
   to = mosaic.point_at(stalk.end) else return false
   lines = routes.meander(from, to, 0) else return false
-  if not organ.add_inlet(Route { junction: none, lines }) { return false }
+  is_needed = organ.cells[to.cell()].is_waiting()
+  if not is_needed or not organ.add_inlet(Route { junction: none, lines }) { return false }
 
   // The stalk feeds the patch where it ends, or branches would pass it by and leave it dry.
   for id in patches.gather(organ, to.cell()) { organ.feed(id, organ.flows.size - 1) }
@@ -29,6 +30,7 @@ pub fn open(edit organ: Organ, stalk: Stalk) -> Bool {
 
 // A stalk from `mouth` that heads for the bulk of the tissue nearby, if there's any.
 pub fn propose(organ: Organ, mouth: Vec2) -> Stalk? {
+  if mosaic.point_at(mouth) is none { return none }
   tissue =
     mosaic.cells_near(mouth, reach).filter(id => organ.cells[id].hunger > 0).map(mosaic.nucleus)
   entry = try tissue.min_by(place => (place - mouth).length())
@@ -37,6 +39,12 @@ pub fn propose(organ: Organ, mouth: Vec2) -> Stalk? {
     if (place - entry).length() < 2 * depth { pull += place - entry }
   }
 
-  goal = entry + pull.normalize_or_zero() * depth
-  Stalk { mouth, end: try tissue.min_by(place => (place - goal).length()) }
+  // In the middle of the tissue no way is better than another, but the stalk has to go somewhere.
+  goal = entry + (pull.normalize() else vec2(0, -1)) * depth
+  Stalk {
+    mouth,
+    end: try tissue
+      .filter(place => (place - mouth).length() > 2)
+      .min_by(place => (place - goal).length()),
+  }
 }
