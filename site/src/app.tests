@@ -10,6 +10,7 @@ import ./rules/sheet
 import ./specimens { Specimen }
 import ./touch
 import ./viewer { caption, count_near, figures, look, open_page, paint_at, stroke, tap }
+import ./world { World }
 
 with test_tabs
 
@@ -166,4 +167,28 @@ test "a person is led from a blank sheet to a fed organ, and can change its inle
   wait(1s)
   look(tab)
   expect paint_at(tab, vec2(30, 60)) == :paper and paint_at(tab, vec2(130, 60)) == :hollow
+}
+
+// The test grows a world of its own in step with the page's, to know where the trial will be.
+test "a studied patch sketches its routes, and the green one grows" {
+  set_time_limit(3m)
+  var twin = World(:kidney, 1)
+  twin.obey(:set_pace(:study))
+  twin.obey(:load(:retina))
+  twin.step(0.1)
+  trial = twin.growth.showings[0].trial
+  midway = mosaic.place_of(trial.built().lines[trial.built().lines.size / 2].to)
+
+  tab = open_page()
+  tab.click("One by one")
+  tab.click("Retina")
+  wait(1100ms)
+  look(tab)
+  expect caption(tab) == report.caption(twin) and caption(tab).starts_with("This patch tried")
+  expect paint_at(tab, midway) == :green
+
+  tab.click("Pause")
+  wait(5s)
+  look(tab)
+  expect paint_at(tab, midway) is not :green | :starved | :amber and figures(tab)[1] == "3"
 }

@@ -1,5 +1,6 @@
 // The controls and figures beside the picture.
 import icons { Icon }
+import ./growth/growth { Pace }
 import ./specimens { Specimen }
 import ./studio
 import ./tools { Tool }
@@ -11,6 +12,7 @@ pub view Panel() {
       <p>"Each patch of tissue joins the tree wherever that takes the least blood."</p>
     </hgroup>
     <Tools/>
+    <Paces/>
     <Specimens/>
     <Figures/>
   </aside>
@@ -42,6 +44,20 @@ view Tools() {
   </section>
 }
 
+view Paces() {
+  <section>
+    <h2>"Growth"</h2>
+    <div class="choices">
+      for pace in Pace.all {
+        <button aria-pressed={studio.pace == pace} on.click={studio.set_pace(pace)}>
+          {pace.title}
+        </button>
+      }
+    </div>
+    <button on.click={studio.send(:regrow(none))}><Icon name={icons.sprout}/>"Regrow"</button>
+  </section>
+}
+
 // There's nothing to do on a blank sheet but paint.
 fn load(specimen: Specimen) {
   studio.send(:load(specimen))
@@ -56,7 +72,6 @@ view Specimens() {
         <button on.click={load(specimen)}>{specimen.title}</button>
       }
     </div>
-    <button on.click={studio.send(:regrow(none))}><Icon name={icons.sprout}/>"Regrow"</button>
   </section>
 }
 

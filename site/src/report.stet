@@ -1,7 +1,7 @@
 // The figures and captions that the page gives, in a doctor's units.
 import ./rules/caliber
 import ./rules/network { SegmentId }
-import ./rules/organ { Organ }
+import ./rules/organ { Choice, Organ }
 import ./rules/sheet
 import ./rules/territory { Territory }
 import ./world { World }
@@ -42,6 +42,10 @@ pub fn caption(world: World) -> Text {
     return "No vessel can reach the pale tissue. Paint a bridge to it, or give it an inlet."
   }
 
+  if world.pace == :study and world.is_growing() and world.growth.showings.last() is some(showing) {
+    return describe_choice(showing.trial.choice)
+  }
+
   "Touch any branch to shade the territory that it supplies."
 }
 
@@ -53,4 +57,21 @@ pub fn describe_vessel(organ: Organ, vessel: SegmentId) -> Text {
   percent = 100.0 * F64(flow) / F64(max(total_demand(organ), 1))
   "This vessel is {millimeters.to_fixed(2)} mm wide and carries {(F64(flow) * unit_flow).to_fixed(2)} mL a minute"
     + " to {patches.with_noun("patch", "patches")}, which is {percent.to_fixed(if percent < 1.0 { 2 } else { 1 })}% of the organ's demand."
+}
+
+fn describe_choice(choice: Choice) -> Text {
+  volumes = choice.verdicts.filter_map(verdict => if verdict is :valid(volume) {
+    some(volume)
+  } else {
+    none
+  })
+
+  (some(least), some(most)) = (volumes.min(), volumes.max()) else return ""
+  tried = "This patch tried {choice.verdicts.size.with_noun("junction", "junctions")}, of which {volumes.size} had a clear route."
+  best = "{tried} The one in green adds {caliber.microliters(least).to_fixed(3)} µL of blood"
+  if volumes.size == 1 {
+    "{best}."
+  } else {
+    "{best}, where the worst would add {caliber.microliters(most).to_fixed(3)}."
+  }
 }

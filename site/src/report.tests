@@ -32,3 +32,19 @@ test "a vessel is described by what lies beyond it" {
 test "an empty sheet has nothing to count" {
   expect totals(Organ(List.filled(sheet.cell_count, 0))) == Totals {}
 }
+
+test "a choice is described by its valid routes" {
+  microliter = 64 * 128 * 128 * 128
+  verdicts: List<organ.Verdict> = [
+    :valid(3 * microliter),
+    :crosses,
+    :valid(microliter / 2),
+    :cramped,
+  ]
+  expect describe_choice(Choice { verdicts, chosen: 2 })
+    == "This patch tried 4 junctions, of which 2 had a clear route."
+      + " The one in green adds 0.500 µL of blood, where the worst would add 3.000."
+  expect describe_choice(Choice { verdicts: [:valid(microliter)], chosen: 0 })
+    == "This patch tried 1 junction, of which 1 had a clear route."
+      + " The one in green adds 1.000 µL of blood."
+}

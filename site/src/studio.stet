@@ -7,6 +7,7 @@ import graphics
 import shading { vec2 }
 import widgets/toasts
 import ./draft { Change, Refusal }
+import ./growth/growth { Pace }
 import ./lens { Lens }
 import ./picture/picture { Picture }
 import ./report { Totals }
@@ -16,6 +17,7 @@ pub var has_gpu: Bool? = none
 pub var lens = Lens {}
 pub var totals = Totals {}
 pub var caption = ""
+pub var pace = Pace.flowing
 
 var screen: HTMLCanvasElement? = none
 var commands: List<Command> = []
@@ -23,6 +25,11 @@ var commands: List<Command> = []
 pub fn attach(canvas: HTMLCanvasElement) { @screen = canvas }
 
 pub fn send(command: Command) { @commands.push(command) }
+
+pub fn set_pace(chosen: Pace) {
+  @pace = chosen
+  send(:set_pace(chosen))
+}
 
 // A browser may take its GPU away, as after a long sleep, and then have none for a while.
 task find_gpu {
@@ -69,7 +76,7 @@ task play {
 
     fit_to(canvas)
     if picture is none { picture = Picture(world) }
-    if edit picture is some(shown) { shown.draw(canvas, world, @lens.camera()) }
+    if edit picture is some(shown) { shown.draw(canvas, world, @lens) }
   }
 }
 

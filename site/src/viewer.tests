@@ -49,7 +49,7 @@ pub fn caption(tab: BrowserTab) -> Text { tab.texts(css("figcaption")).join("") 
 // How much is fed, the branches, the flow and the blood that's held.
 pub fn figures(tab: BrowserTab) -> List<Text> { tab.texts(css(".figures dd")) }
 
-pub type Paint = paper | starved | amber | blush | artery | hollow | dye | stain | other
+pub type Paint = paper | starved | amber | blush | artery | hollow | dye | stain | green | other
 
 pub fn paint_at(tab: BrowserTab, place: Vec2) -> Paint {
   (x, y) = pixel(place)
@@ -60,6 +60,7 @@ fn paint_of(color: TestColor) -> Paint {
   TestColor { r, g, b, .. } = color
   if r < 135 and g < 20 and b < 25 { return :hollow }
   if r > 110 and r > 2 * g and r > 2 * b { return :artery }
+  if g > r + 30 and g > b + 15 { return :green }
   if b > 2 * r { return :dye }
   if b - r > 25 { return :stain }
   if r < 190 { return :other }

@@ -2,11 +2,10 @@
 import shading { Vec2 }
 import ./brush { Brush, Stroke }
 import ./draft { Change, Draft, Refusal }
-import ./growth/grower { Grower, Trial }
+import ./growth/growth { Growth, Pace }
 import ./rules/network { SegmentId }
 import ./rules/organ { Organ }
 import ./specimens { Specimen }
-import ./timeline { Timeline }
 import ./touch
 
 // A place that's pointed at, and how many cells from it a vessel can be and still be meant.
@@ -20,69 +19,42 @@ pub type Command =
   | extend_stroke(Vec2)
   | end_stroke
   | open_inlet(Vec2)
+  | set_pace(Pace)
   | load(Specimen)
   | regrow(Change?)
 
 // The vessel whose territory is shaded. If dye was injected there, it stays when the pointer moves.
 pub data Touched { vessel: SegmentId, injected_at: F64? }
 
-// `revision` goes up whenever there's something new to draw. No branch starts before `busy_until`.
+// `revision` goes up whenever there's something new to draw.
 pub type World {
   pub readonly draft: Draft,
-  pub readonly timeline: Timeline,
+  pub readonly growth: Growth,
+  pub readonly pace: Pace = :flowing,
   pub readonly touched: Touched? = none,
   pub readonly time: F64 = 0.0,
   pub readonly revision: Int = 0,
-  grower: Grower,
   stroke: Stroke? = none,
   seed: Int,
-  busy_until: F64 = 0.0,
 }
-
-// There are no more tries than this, which take about a third of a processor.
-const tries_a_second = 720.0
-
-// How fast a new vessel is shown lengthening.
-const cells_a_second: F32 = 70
 
 pub fn World.new(specimen: Specimen, seed: Int) -> World {
   draft = specimen.draft(seed)
-  var world = World { grower: Grower(draft.organ, seed), draft, timeline: Timeline(), seed }
-  world.show_new_segments()
-  world
+  World { growth: Growth(draft.organ, seed, 0.0), draft, seed }
 }
 
 pub fn World.organ(self) -> read Organ { @draft.organ }
 
-pub fn World.is_growing(self) -> Bool { not @grower.is_done() or @stroke is not none }
-
-// ## Growing
+pub fn World.is_growing(self) -> Bool { not @growth.is_done() or @stroke is not none }
 
 pub fn World.step(edit self, seconds: F64) {
-  @busy_until = max(@busy_until, @time)
   @time += seconds
 
   // Growth waits for the brush to lift, so that it can plan trunks for the whole of a new shape.
-  if @stroke is not none { return }
-  for _ in 0..(seconds * tries_a_second).ceil().to_int_clamped() {
-    if @busy_until >= @time or @grower.is_done() { break }
+  if @stroke is none and @growth.advance(edit @draft.organ, @pace, @time, seconds) {
     @revision += 1
-    trial = @grower.step(edit @draft.organ) else continue
-    @busy_until += pause_after(trial)
-    @show_new_segments()
   }
 }
-
-// Long branches come slowly enough to follow, and twigs come in a rush.
-fn pause_after(trial: Trial) -> F64 {
-  (F64(trial.built().lines.size).powi(2) / 5000.0).clamp(0.004, 0.3)
-}
-
-fn World.show_new_segments(edit self) {
-  @timeline.extend(@draft.organ.network, F32(@time), cells_a_second)
-}
-
-// ## Commands
 
 // Fails with a Refusal if some of the command can't be done.
 pub fn World.obey(edit self, command: Command) {
@@ -93,6 +65,7 @@ pub fn World.obey(edit self, command: Command) {
     :extend_stroke(place) => @extend_stroke(place)
     :end_stroke => @end_stroke()
     :open_inlet(mouth) => @open_inlet(mouth)
+    :set_pace(pace) => @set_pace(pace)
     :load(specimen) => @start_over(specimen.draft(@seed + 1))
     :regrow(change) => @start_over(@draft.cleared(change))
   }
@@ -119,22 +92,25 @@ fn World.end_stroke(edit self) {
 
 fn World.open_inlet(edit self, mouth: Vec2) {
   @draft.open_inlet(mouth)
-  @show_new_segments()
   @resume_growth()
 }
 
 fn World.resume_growth(edit self) {
-  @grower.survey(@draft.organ)
+  @growth.resume(@draft.organ, @time)
   @revision += 1
+}
+
+fn World.set_pace(edit self, pace: Pace) {
+  if pace != :paused { @growth.hurry() }
+  (@pace, @revision) = (pace, @revision + 1)
 }
 
 // Each tree has a new seed, so that no two are alike.
 fn World.start_over(edit self, take draft: Draft) {
   @seed += 1
-  (@grower, @timeline) = (Grower(draft.organ, @seed), Timeline())
-  (@touched, @stroke) = (none, none)
-  (@draft, @revision) = (draft, @revision + 1)
-  @show_new_segments()
+  @growth = Growth(draft.organ, @seed, @time)
+  (@draft, @touched, @stroke) = (draft, none, none)
+  @revision += 1
 }
 
 fn World.shade(edit self, aim: Aim?, injected_at: F64? = none) {

@@ -1,6 +1,7 @@
 import shading { vec2 }
 import ./draft { Refusal }
 import ./mosaic
+import ./report
 
 fn run_for(edit world: World, seconds: Int) {
   for _ in 0..seconds * 10 { world.step(0.1) }
@@ -34,7 +35,7 @@ test "injected dye stays until something else is pressed" {
 test "no segment is shown growing before its parent has finished" {
   var world = World(:kidney, 1)
   run_for(edit world, 8)
-  moments = world.timeline.segments
+  moments = world.growth.timeline.segments
   expect moments.size == world.organ().flows.size > 500
   for id, segment in world.organ().network.segments {
     if segment.parent is some(parent) { expect moments[id].starts >= moments[parent].ends }
@@ -73,7 +74,8 @@ test "an inlet is refused far from tissue, off the sheet, or on top of another" 
   expect world.obey(:open_inlet(vec2(144, -1))) fails Refusal.no_tissue
   expect world.obey(:open_inlet(first.mouth + 1)) fails Refusal.needs_regrowth(:remove_inlet(first))
   world.obey(:open_inlet(vec2(144, 100)))
-  expect world.draft.stalks.size == 2 and world.timeline.segments.size == world.organ().flows.size
+  expect world.draft.stalks.size == 2
+    and world.growth.timeline.segments.size == world.organ().flows.size
 }
 
 test "tissue that has vessels is only erased by growing a new tree" {
@@ -95,4 +97,14 @@ test "an inlet that can't be had even by regrowing leaves the tree alone" {
   before = copy world.organ()
   expect world.obey(:regrow(:add_inlet(vec2(3, 3)))) fails Refusal.no_tissue
   expect world.organ() == before
+}
+
+test "a paused tree doesn't grow, and a studied one gains a branch every few seconds" {
+  var world = World(:kidney, 1)
+  world.obey(:set_pace(:paused))
+  run_for(edit world, 2)
+  expect report.totals(world.organ()).branches == 1
+  world.obey(:set_pace(:study))
+  run_for(edit world, 9)
+  expect report.totals(world.organ()).branches == 4 and world.growth.showings.size == 1
 }

@@ -2,12 +2,14 @@
 import browser
 import gpu
 import graphics { Frame, Texture }
-import shading { Camera2d, Rgb, rgb }
+import shading { Rgb, rgb }
+import ../lens { Lens }
 import ../mosaic
 import ../world { World }
 import ./dye
 import ./paper
 import ./scene { Scene }
+import ./sketches { Sketch }
 import ./tissue
 import ./vessels { Tube }
 
@@ -17,10 +19,11 @@ pub type Picture {
   tubes: gpu.Buffer<Tube>,
   inlets: gpu.Buffer<Tube>,
   upstream: gpu.Buffer<Tube>,
+  sketches: gpu.Buffer<Sketch>,
 }
 
 pub fn Picture.new(world: World) -> Picture {
-  var tubes = vessels.tubes(world.organ(), world.timeline), upstream = List<Tube>()
+  var tubes = vessels.tubes(world.organ(), world.growth.timeline), upstream = List<Tube>()
   if world.touched is some(touched) {
     dye.inject(edit tubes, world.organ(), touched)
     upstream = dye.upstream(tubes, world.organ(), touched.vessel)
@@ -32,14 +35,22 @@ pub fn Picture.new(world: World) -> Picture {
     tubes: gpu.Buffer.of(tubes),
     inlets: gpu.Buffer.of(tubes.filter(tube => tube.moments.distance == 0)),
     upstream: gpu.Buffer.of(upstream),
+    sketches: gpu.Buffer.of(world.growth.showings.flat_map(showing => sketches.of(showing))),
   }
 }
 
-pub fn Picture.draw(edit self, canvas: HTMLCanvasElement, world: World, camera: Camera2d) {
+pub fn Picture.draw(edit self, canvas: HTMLCanvasElement, world: World, lens: Lens) {
   if @revision != world.revision { self = Picture(world) }
 
   var frame = Frame(canvas)
-  scene = Scene { camera, pixel: camera.size.y / F32(frame.height), time: F32(world.time) }
+  camera = lens.camera()
+  scene = Scene {
+    camera,
+    pixel: camera.size.y / F32(frame.height),
+    point: lens.pixel(),
+    time: F32(world.time),
+  }
+
   wash = tissue.wash(edit frame, @cells)
   shadows = @shadow_layer(edit frame, scene)
   layer = @vessel_layer(edit frame, scene)
@@ -63,6 +74,12 @@ pub fn Picture.draw(edit self, canvas: HTMLCanvasElement, world: World, camera: 
       :alpha,
       tube => tube.mouth_quad(),
       (pixel, tube) => tube.mouth_at(pixel.uv, scene),
+    )
+    pass.draw_quads(
+      @sketches,
+      :alpha,
+      sketch => sketch.quad(scene),
+      (pixel, sketch) => sketch.color_at(pixel.position_2d(), scene),
     )
   })
 }

@@ -1,8 +1,9 @@
 // What every shader knows about the frame that it's drawing.
 import shading { Camera2d, exp, fract, smoothstep }
 
-// `pixel` is the width of one pixel, in cells.
-pub data Scene { camera: Camera2d, pixel: F32, time: F32 }
+// `pixel` is the width of one of the screen's pixels, in cells. `point` is that of one of the
+// page's, which is more on a sharp screen.
+pub data Scene { camera: Camera2d, pixel: F32, point: F32, time: F32 }
 
 const beats_a_second: F32 = 0.9
 const pulse_speed: F32 = 260

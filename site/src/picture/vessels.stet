@@ -6,7 +6,7 @@ import ../mosaic { place_of }
 import ../rules/caliber
 import ../rules/organ { Organ }
 import ../rules/sheet
-import ../timeline { Moments, Timeline }
+import ../growth/timeline { Moments, Timeline }
 import ./scene { Scene }
 
 // A segment, as the GPU sees it. `dyed_at` is when dye reaches it.

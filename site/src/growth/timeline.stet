@@ -1,7 +1,7 @@
 // The rules add a whole branch at once, but it's shown growing. This says when each segment
 // appears.
-import ./rules/network { Network }
-import ./rules/sheet
+import ../rules/network { Network }
+import ../rules/sheet
 
 // Times are in seconds. `distance` is how many cells the blood travels to reach the segment's
 // start.
