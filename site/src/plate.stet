@@ -1,12 +1,17 @@
 // The picture and its caption, and what the pointer does there.
 import browser
 import shading { Vec2 }
+import extra/gestures
+import extra/zoomable/buttons
+import ./lens { most_zoom }
 import ./studio
 import ./tools
 import ./world { Aim }
 
 // Where the pointer is over the canvas, in pixels.
 var cursor: (F64, F64)? = none
+var pointers = gestures.Pointers.new()
+var is_painting = false
 
 fn place(event: PointerEvent) -> Vec2 { studio.lens.place_under(event.x, event.y) }
 
@@ -16,21 +21,42 @@ fn aim(event: PointerEvent) -> Aim {
   Aim { place: place(event), slack: pixels * studio.lens.pixel() }
 }
 
+// With a brush, one pointer paints. A second finger or another button moves the sheet instead.
 fn press(event: PointerEvent) {
-  if tools.brush is some(brush) and event.button == 0 {
+  @pointers.press(event)
+  stop_painting()
+  if tools.brush is some(brush) and event.button == 0 and @pointers.count() == 1 {
+    @is_painting = true
     studio.send(:start_stroke(brush, place(event)))
   }
 }
 
 fn move(event: PointerEvent) {
   @cursor = (event.x, event.y)
-  studio.send(if tools.held == :trace { :hover(aim(event)) } else { :extend_stroke(place(event)) })
+  motion = @pointers.move(event)
+  if @is_painting {
+    studio.send(:extend_stroke(place(event)))
+  } else if motion is some(drag) {
+    studio.move_lens(drag)
+  } else if tools.held == :trace {
+    studio.send(:hover(aim(event)))
+  }
 }
 
 fn lift(event: PointerEvent) {
-  studio.send(:end_stroke)
+  stop_painting()
+  if not @pointers.lift(event) or event.button != 0 { return }
   if tools.held == :trace { studio.send(:inject(aim(event))) }
   if tools.held == :inlet { studio.send(:open_inlet(place(event))) }
+}
+
+fn cancel(event: PointerEvent) {
+  stop_painting()
+  @pointers.cancel(event)
+}
+
+fn stop_painting() {
+  if replace(edit @is_painting, false) { studio.send(:end_stroke) }
 }
 
 fn leave() {
@@ -48,10 +74,17 @@ pub view Plate() {
         on.pointerdown={press(event)}
         on.pointermove={move(event)}
         on.pointerup={lift(event)}
-        on.pointercancel={studio.send(:end_stroke)}
+        on.pointercancel={cancel(event)}
         on.pointerleave={leave()}
+        on.wheel.prevent={studio.move_lens(gestures.wheel(event, always_zooms: true))}
+        on.contextmenu.prevent={}
       ></canvas>
       <BrushRing/>
+      <buttons.Buttons
+        can_zoom_in={studio.lens.zoom < most_zoom}
+        can_zoom_out={studio.lens.zoom > 1}
+        on.zoom={studio.zoom(value)}
+      />
       if studio.has_gpu == false { <p class="alert">"This page needs WebGPU."</p> }
     </div>
     <figcaption>{studio.caption}</figcaption>

@@ -4,7 +4,7 @@
 import browser
 import gpu
 import graphics
-import shading { vec2 }
+import extra/gestures { Motion }
 import widgets/toasts
 import ./draft { Change, Refusal }
 import ./growth/growth { Pace }
@@ -14,7 +14,7 @@ import ./report { Totals }
 import ./world { Command, World }
 
 pub var has_gpu: Bool? = none
-pub var lens = Lens {}
+pub var lens = Lens()
 pub var totals = Totals {}
 pub var caption = ""
 pub var pace = Pace.flowing
@@ -25,6 +25,10 @@ var commands: List<Command> = []
 pub fn attach(canvas: HTMLCanvasElement) { @screen = canvas }
 
 pub fn send(command: Command) { @commands.push(command) }
+
+pub fn move_lens(motion: Motion) { @lens.follow(motion) }
+
+pub fn zoom(scale: F64) { @lens.zoom_about_middle(scale) }
 
 pub fn set_pace(chosen: Pace) {
   @pace = chosen
@@ -82,7 +86,7 @@ task play {
 
 fn fit_to(canvas: HTMLCanvasElement) {
   graphics.resize_to_display(canvas)
-  @lens.window = vec2(F32(max(canvas.client_width, 1)), F32(max(canvas.client_height, 1)))
+  @lens.resize(canvas.client_width, canvas.client_height)
 }
 
 fn publish(world: World) {
