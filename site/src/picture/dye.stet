@@ -35,6 +35,6 @@ pub fn upstream(tubes: [Tube], organ: Organ, vessel: SegmentId) -> List<Tube> {
 pub fn thread_at(tube: Tube, at: Vec2, scene: Scene) -> Rgba {
   here = tube.bearing(at, scene)
   bead = smoothstep(-0.6, 0.6, (here.along * 1.4 - scene.time * 12).sin())
-  width = max(here.radius * 0.17, scene.pixel * 0.7)
+  width = max(min(here.radius * 0.17, 0.3), scene.pixel * 0.7)
   rgb(1, 0.5, 0.05).mix(rgb(1, 0.9, 0.45), bead).with_alpha(scene.coverage(here.away - width))
 }

@@ -89,8 +89,9 @@ pub fn Tube.bearing(self, at: Vec2, scene: Scene) -> Bearing {
   }
 }
 
-// The layer's red is how light the body is, its green is the highlight, and its alpha is coverage.
-// Blue is the same as red for dyed tubes alone, so the two only match where a dyed one is on top.
+// The layer's red is how light the body is, and its alpha is coverage. Green is that lightness with
+// a little added for the highlight, and blue is the lightness of dyed tubes alone. So a twig's
+// highlight and dye don't show where it's under a trunk, which is lighter.
 pub fn Tube.layer_at(self, at: Vec2, scene: Scene) -> Rgba {
   here = @bearing(at, scene)
 
@@ -100,22 +101,39 @@ pub fn Tube.layer_at(self, at: Vec2, scene: Scene) -> Rgba {
 
   lit = @bearing(at - toward_light * (radius * 0.22), scene).away / (radius * 0.95)
   roundness = sqrt(saturate(1 - lit * lit)) * smoothstep(1, 0.75, here.away / radius)
-  blood = noise(vec2(here.along * 0.7 - scene.time * 9, here.across * 3.5))
-  body = roundness * (0.36 + 0.4 * smoothstep(0, 1.6, radius) + here.pulse * 0.2 + blood * 0.14)
+  body = roundness * (0.4 + 0.44 * smoothstep(0, 1.6, radius) + here.pulse * 0.2)
 
   streak = @bearing(at - toward_light * (radius * 0.45), scene).away
   gloss = smoothstep(radius * 0.26 + scene.pixel * 0.4, 0, streak)
     * smoothstep(0.7, 4, radius / scene.pixel) * (0.3 + noise(at * 0.22) * 0.7)
+  shine = max(gloss, @corpuscle(here, scene) * roundness * 0.36)
   lightness = body + coverage * 0.05
-  rgba(lightness, gloss, lightness * @dye(scene), coverage)
+  rgba(lightness, lightness + shine * gloss_weight, lightness * @dye(scene), coverage)
+}
+
+const gloss_weight: F32 = 0.1
+
+// From close up, red cells can be seen streaming along in lanes, fastest in the middle.
+fn Tube.corpuscle(self, here: Bearing, scene: Scene) -> F32 {
+  if not 0 <= here.along - @moments.distance <= @moments.length { return 0 }
+  lane = (here.across / 0.3).round()
+  travelled = (here.along - scene.time * (3.4 - lane.abs() * 0.25)) / 0.55 + lane * 0.37
+  is_taken = noise(vec2(travelled.floor() * 1.7, lane * 3.1 + 0.5)) > 0.42
+  offset = vec2((shading.fract(travelled) - 0.5) * 0.4, here.across - lane * 0.3)
+  if is_taken {
+    scene.coverage(offset.length() - 0.1) * smoothstep(0.16, 0.07, scene.pixel)
+  } else {
+    0
+  }
 }
 
 pub fn color(layer: Rgba) -> Rgb {
+  gloss = saturate((layer.g - layer.r) / gloss_weight)
   blood = rgb(0.18, 0.002, 0.012).mix(rgb(0.76, 0.028, 0.026), layer.r)
   dye = rgb(0.003, 0.012, 0.11).mix(rgb(0.02, 0.17, 0.72), layer.r)
   blood
     .mix(dye, smoothstep(0.75, 0.97, layer.b / max(layer.r, 0.0001)))
-    .mix(rgb(1, 0.76, 0.68), layer.g * layer.g * 0.85)
+    .mix(rgb(1, 0.8, 0.76), gloss * gloss * 0.85)
 }
 
 // An inlet's first segment is drawn cut open, as a ring of wall round a dark hollow.
