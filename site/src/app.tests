@@ -208,3 +208,24 @@ test "the sheet can be zoomed and dragged, and a brush still paints under the po
   across = [15, 50, 90, 155].map(x => count_near(tab, vec2(F32(x), 112), :starved) > 15)
   expect across == [false, true, true, false] and count_near(tab, vec2(220, 50), :starved) > 15
 }
+
+// The blob is 9 cells in radius, so it only reaches 24 cells from its center if it's magnified.
+test "a small trial is seen through a magnifying glass" {
+  set_time_limit(3m)
+  tab = open_page()
+  tab.click("Pause")
+  tab.click("Blank sheet")
+  tab.type("Brush size", "9")
+  stroke(tab, "Tissue", vec2(144, 112), vec2(145, 112))
+  tab.click("Inlet")
+  tap(tab, vec2(130, 112))
+  across = List.filled_by(16, k => vec2(144, 112) + shading.direction(F32(k) * 0.39) * 24)
+  look(tab)
+  expect across.all(place => paint_at(tab, place) == :paper)
+
+  tab.click("One by one")
+  wait(1s)
+  look(tab)
+  expect across.count(place => paint_at(tab, place) != :paper) > 4
+  expect paint_at(tab, vec2(20, 112)) == :paper
+}

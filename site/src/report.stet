@@ -46,6 +46,10 @@ pub fn caption(world: World) -> Text {
     return describe_choice(showing.trial.choice)
   }
 
+  if world.pace == :study and not world.is_growing() {
+    return "All the tissue is fed. Paint some more, or press Regrow, to watch branches being chosen."
+  }
+
   "Touch any branch to shade the territory that it supplies."
 }
 

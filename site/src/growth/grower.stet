@@ -4,7 +4,7 @@ import random
 import ../mosaic { nucleus, place_of }
 import ../rules/network { Route }
 import ../rules/organ { Choice, Organ }
-import ../rules/sheet { CellId }
+import ../rules/sheet { CellId, Point }
 import ./patches
 import ./routes
 
@@ -14,6 +14,9 @@ pub data Trial { patch: List<CellId>, routes: List<Route>, choice: Choice }
 pub fn Trial.built(self) -> read Route {
   @routes[@choice.chosen else panic("a trial makes a branch")]
 }
+
+// Where all of its routes end.
+pub fn Trial.patch_point(self) -> Point { @built().lines[@built().lines.size - 1].to }
 
 // A cell that can't be fed yet is `put_off`. Those are tried again once the rest have been, unless
 // nothing has been fed since they last were.

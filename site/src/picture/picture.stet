@@ -1,12 +1,13 @@
 // Draws a world. A Picture only holds copies, so a new one can be made if the GPU is lost.
 import browser
 import gpu
-import graphics { Frame, Texture }
+import graphics { Frame, RenderPass, Texture }
 import shading { Rgb, rgb }
 import ../lens { Lens }
 import ../mosaic
 import ../world { World }
 import ./dye
+import ./magnifier { Magnifier }
 import ./paper
 import ./scene { Scene }
 import ./sketches { Sketch }
@@ -52,55 +53,28 @@ pub fn Picture.draw(edit self, canvas: HTMLCanvasElement, world: World, lens: Le
   }
 
   wash = tissue.wash(edit frame, @cells)
-  shadows = @shadow_layer(edit frame, scene)
-  layer = @vessel_layer(edit frame, scene)
-  frame.render_to_screen(shading.white, (edit pass) => {
-    pass.camera = camera
-    pass.fill(pixel => {
-      at = pixel.position_2d()
-      shade = shading.white.mix(rgb(0.55, 0.3, 0.33), shadows.sample(pixel.uv).r * 0.6)
-      vessel = layer.sample(pixel.uv)
-      (@ground_at(at, wash, scene) * shade).mix(vessels.color(vessel), vessel.a) * paper.grain(at)
+  layers = @layers(edit frame, wash, scene)
+  if world.pace == :study and world.growth.showings.last() is some(showing) and magnifier.over(showing, scene) is some(glass) {
+    enlarged = @enlarge(edit frame, wash, glass.inside)
+    frame.render_to_screen(shading.white, (edit pass) => {
+      @paint(edit pass, layers, scene)
+      hold_glass(edit pass, glass, enlarged, scene)
     })
-
-    pass.draw_quads(
-      @upstream,
-      :alpha,
-      tube => tube.quad(scene),
-      (pixel, tube) => dye.thread_at(tube, pixel.position_2d(), scene),
-    )
-    pass.draw_quads(
-      @inlets,
-      :alpha,
-      tube => tube.mouth_quad(),
-      (pixel, tube) => tube.mouth_at(pixel.uv, scene),
-    )
-    pass.draw_quads(
-      @sketches,
-      :alpha,
-      sketch => sketch.quad(scene),
-      (pixel, sketch) => sketch.color_at(pixel.position_2d(), scene),
-    )
-  })
+  } else {
+    frame.render_to_screen(shading.white, (edit pass) => @paint(edit pass, layers, scene))
+  }
 }
 
-fn Picture.vessel_layer(self, edit frame: Frame, scene: Scene) -> Texture {
-  frame.render_to_texture(frame.width, frame.height, shading.transparent, (edit pass) => {
-    pass.camera = scene.camera
-    pass.draw_quads(
-      @tubes,
-      :max,
-      tube => tube.quad(scene),
-      (pixel, tube) => tube.layer_at(pixel.position_2d(), scene),
-    )
-  })
-}
+// What has to be drawn before a scene can be painted.
+data Layers { wash: Texture, shadows: Texture, vessels: Texture }
 
-// Shadows are soft, so half as many pixels each way will do.
-fn Picture.shadow_layer(self, edit frame: Frame, scene: Scene) -> Texture {
-  frame.render_to_texture(
-    (frame.width + 1) / 2,
-    (frame.height + 1) / 2,
+fn Picture.layers(self, edit frame: Frame, wash: Texture, scene: Scene) -> Layers {
+  (width, height) = scene.resolution()
+
+  // Shadows are soft, so half as many pixels each way will do.
+  shadows = frame.render_to_texture(
+    (width + 1) / 2,
+    (height + 1) / 2,
     shading.transparent,
     (edit pass) => {
       pass.camera = scene.camera
@@ -110,6 +84,75 @@ fn Picture.shadow_layer(self, edit frame: Frame, scene: Scene) -> Texture {
         tube => tube.shadow_quad(scene),
         (pixel, tube) => shading.gray(tube.shadow_at(pixel.position_2d(), scene)).opaque(),
       )
+    },
+  )
+
+  layer = frame.render_to_texture(width, height, shading.transparent, (edit pass) => {
+    pass.camera = scene.camera
+    pass.draw_quads(
+      @tubes,
+      :max,
+      tube => tube.quad(scene),
+      (pixel, tube) => tube.layer_at(pixel.position_2d(), scene),
+    )
+  })
+
+  Layers { wash, shadows, vessels: layer }
+}
+
+fn Picture.paint(self, edit pass: RenderPass, layers: Layers, scene: Scene) {
+  pass.camera = scene.camera
+  pass.fill(pixel => {
+    at = pixel.position_2d()
+    shade = shading.white.mix(rgb(0.55, 0.3, 0.33), layers.shadows.sample(pixel.uv).r * 0.6)
+    vessel = layers.vessels.sample(pixel.uv)
+    (@ground_at(at, layers.wash, scene) * shade).mix(vessels.color(vessel), vessel.a)
+      * paper.grain(at)
+  })
+
+  @annotate(edit pass, scene)
+}
+
+fn Picture.annotate(self, edit pass: RenderPass, scene: Scene) {
+  pass.draw_quads(
+    @upstream,
+    :alpha,
+    tube => tube.quad(scene),
+    (pixel, tube) => dye.thread_at(tube, pixel.position_2d(), scene),
+  )
+  pass.draw_quads(
+    @inlets,
+    :alpha,
+    tube => tube.mouth_quad(),
+    (pixel, tube) => tube.mouth_at(pixel.uv, scene),
+  )
+  pass.draw_quads(
+    @sketches,
+    :alpha,
+    sketch => sketch.quad(scene),
+    (pixel, sketch) => sketch.color_at(pixel.position_2d(), scene),
+  )
+}
+
+fn Picture.enlarge(self, edit frame: Frame, wash: Texture, scene: Scene) -> Texture {
+  layers = @layers(edit frame, wash, scene)
+  (width, height) = scene.resolution()
+  frame.render_to_texture(
+    width,
+    height,
+    shading.transparent,
+    (edit pass) => @paint(edit pass, layers, scene),
+  )
+}
+
+fn hold_glass(edit pass: RenderPass, glass: Magnifier, enlarged: Texture, scene: Scene) {
+  pass.draw_quads(
+    gpu.Buffer.of([glass]),
+    :alpha,
+    held => held.quad(),
+    (pixel, held) => {
+      at = pixel.position_2d()
+      held.color_at(at, enlarged.sample(held.uv(at)).rgb(), scene)
     },
   )
 }

@@ -1,9 +1,16 @@
 // What every shader knows about the frame that it's drawing.
+import graphics { Extent }
 import shading { Camera2d, exp, fract, smoothstep }
 
 // `pixel` is the width of one of the screen's pixels, in cells. `point` is that of one of the
 // page's, which is more on a sharp screen.
 pub data Scene { camera: Camera2d, pixel: F32, point: F32, time: F32 }
+
+// How many pixels the scene is across and down.
+pub fn Scene.resolution(self) -> (Extent, Extent) {
+  pixels = @camera.size / @pixel + 0.5
+  (pixels.x.to_int_clamped(1, 8192), pixels.y.to_int_clamped(1, 8192))
+}
 
 const beats_a_second: F32 = 0.9
 const pulse_speed: F32 = 260

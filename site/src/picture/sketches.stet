@@ -47,7 +47,7 @@ pub fn of(showing: Showing) -> List<Sketch> {
 
     sketches.push(dot)
     if kind == :chosen {
-      patch = place_of(route.lines[route.lines.size - 1].to)
+      patch = place_of(showing.trial.patch_point())
       sketches.push(Sketch { ..dot, from: patch, to: patch, share: 0, ring: 7 })
     }
   }
