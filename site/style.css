@@ -64,7 +64,7 @@ figcaption {
 .panel button { min-width: 0; padding-inline: 4px; color: var(--ink); background: #fbf7ee; border-color: var(--rule); }
 .panel button:hover { background: white; }
 .panel button[aria-pressed="true"] { color: #fff6ea; background: #8e121b; }
-.tools { display: grid; grid-auto-flow: column; grid-auto-columns: 1fr; gap: 4px; }
+.tools, .actions { display: grid; grid-auto-flow: column; grid-auto-columns: 1fr; gap: 4px; }
 .tools button { flex-direction: column; gap: 3px; height: 54px; padding: 0; font-size: 12px; }
 .tools svg { width: 20px; height: 20px; }
 .hint { min-height: 3lh; font-size: 13px; }

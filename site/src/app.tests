@@ -1,5 +1,5 @@
 import shading { Vec2, vec2 }
-import test_tabs { BrowserTab, open_tab, wait }
+import test_tabs { BrowserTab, css, open_tab, wait }
 import ./audit
 import ./mosaic
 import ./report
@@ -228,4 +228,27 @@ test "a small trial is seen through a magnifying glass" {
   look(tab)
   expect across.count(place => paint_at(tab, place) != :paper) > 4
   expect paint_at(tab, vec2(20, 112)) == :paper
+}
+
+test "the keys pick tools and undo, and a pinch leaves no paint" {
+  set_time_limit(3m)
+  tab = open_page()
+  expect tab.is_disabled("Undo")
+  tab.press("p")
+  tab.press("2")
+  expect tab.texts(css("[aria-pressed=true]")) == ["Tissue", "Pause"]
+  tap(tab, margin)
+  look(tab)
+  expect paint_at(tab, margin) == :starved
+  tab.press("ctrl+z")
+  look(tab)
+  expect paint_at(tab, margin) == :paper
+
+  (x, y) = viewer.pixel(margin)
+  tab.finger_down(css("canvas"), x, y)
+  tab.finger_down(css("canvas"), x + 100.0, y, finger: 2)
+  tab.finger_up(finger: 2)
+  tab.finger_up()
+  look(tab)
+  expect paint_at(tab, margin) == :paper and tab.is_disabled("Undo")
 }

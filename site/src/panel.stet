@@ -23,7 +23,12 @@ view Tools() {
     <h2>"Tools"</h2>
     <div class="tools">
       for tool in Tool.all {
-        <button aria-pressed={tools.held == tool} on.click={tools.pick(tool)}>
+        <button
+          aria-pressed={tools.held == tool}
+          data-tip={tool.title}
+          data-tip-keys={tool.shortcut}
+          on.click={tools.pick(tool)}
+        >
           <Icon name={tool.icon()}/>
           {tool.title}
         </button>
@@ -54,7 +59,20 @@ view Paces() {
         </button>
       }
     </div>
-    <button on.click={studio.send(:regrow(none))}><Icon name={icons.sprout}/>"Regrow"</button>
+    <div class="actions">
+      <button
+        data-tip="Grow a new tree in the same tissue"
+        data-tip-keys="R"
+        on.click={studio.send(:regrow(none))}
+      >
+        <Icon name={icons.sprout}/>
+        "Regrow"
+      </button>
+      <button disabled={not studio.can_undo} on.click={studio.send(:undo)}>
+        <Icon name={icons.undo_2}/>
+        "Undo"
+      </button>
+    </div>
   </section>
 }
 

@@ -24,7 +24,9 @@ fn aim(event: PointerEvent) -> Aim {
 // With a brush, one pointer paints. A second finger or another button moves the sheet instead.
 fn press(event: PointerEvent) {
   @pointers.press(event)
-  stop_painting()
+
+  // The first finger of a pinch has already made a mark.
+  if replace(edit @is_painting, false) { studio.send(:undo) }
   if tools.brush is some(brush) and event.button == 0 and @pointers.count() == 1 {
     @is_painting = true
     studio.send(:start_stroke(brush, place(event)))

@@ -17,6 +17,7 @@ pub var has_gpu: Bool? = none
 pub var lens = Lens()
 pub var totals = Totals {}
 pub var caption = ""
+pub var can_undo = false
 pub var pace = Pace.flowing
 
 var screen: HTMLCanvasElement? = none
@@ -92,6 +93,7 @@ fn fit_to(canvas: HTMLCanvasElement) {
 fn publish(world: World) {
   @totals = report.totals(world.organ())
   @caption = report.caption(world)
+  @can_undo = world.can_undo()
 }
 
 action explain(refusal: Refusal) {

@@ -2,12 +2,12 @@
 import icons
 import ./brush { Brush, Paint }
 
-pub table Tool | title: Str | paint: Paint? | hint: Str {
-  trace        | "Trace"    | none          | "Point at a branch to see what it supplies, or press it to inject dye."
-  tissue       | "Tissue"   | :tissue       | "Paint living tissue. Vessels grow into it when you let go."
-  hunger       | "Hunger"   | :hunger       | "Mark tissue as hungry. Each stroke doubles its demand, up to four times the usual."
-  inlet        | "Inlet"    | none          | "Press on or beside the tissue to let blood in there. Press an inlet to take it away."
-  erase        | "Erase"    | :eraser       | "Rub out tissue. If vessels have reached it, the tree has to be grown again."
+pub table Tool | title: Str | shortcut: Str | paint: Paint? | hint: Str {
+  trace        | "Trace"    | "1"           | none          | "Point at a branch to see what it supplies, or press it to inject dye."
+  tissue       | "Tissue"   | "2"           | :tissue       | "Paint living tissue. Vessels grow into it when you let go."
+  hunger       | "Hunger"   | "3"           | :hunger       | "Mark tissue as hungry. Each stroke doubles its demand, up to four times the usual."
+  inlet        | "Inlet"    | "4"           | none          | "Press on or beside the tissue to let blood in there. Press an inlet to take it away."
+  erase        | "Erase"    | "5"           | :eraser       | "Rub out tissue. If vessels have reached it, the tree has to be grown again."
 }
 
 pub fn Tool.icon(self) -> icons.Drawing {

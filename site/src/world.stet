@@ -1,5 +1,6 @@
 // An organ as time passes, and what a person is doing to it.
 import shading { Vec2 }
+import extra/undo { History }
 import ./brush { Brush, Stroke }
 import ./draft { Change, Draft, Refusal }
 import ./growth/growth { Growth, Pace }
@@ -22,6 +23,7 @@ pub type Command =
   | set_pace(Pace)
   | load(Specimen)
   | regrow(Change?)
+  | undo
 
 // The vessel whose territory is shaded. If dye was injected there, it stays when the pointer moves.
 pub data Touched { vessel: SegmentId, injected_at: F64? }
@@ -35,6 +37,7 @@ pub type World {
   pub readonly time: F64 = 0.0,
   pub readonly revision: Int = 0,
   stroke: Stroke? = none,
+  history: History<Draft> = History<Draft>.new(max_steps: 20),
   seed: Int,
 }
 
@@ -46,6 +49,8 @@ pub fn World.new(specimen: Specimen, seed: Int) -> World {
 pub fn World.organ(self) -> read Organ { @draft.organ }
 
 pub fn World.is_growing(self) -> Bool { not @growth.is_done() or @stroke is not none }
+
+pub fn World.can_undo(self) -> Bool { @history.can_undo() }
 
 pub fn World.step(edit self, seconds: F64) {
   @time += seconds
@@ -68,10 +73,12 @@ pub fn World.obey(edit self, command: Command) {
     :set_pace(pace) => @set_pace(pace)
     :load(specimen) => @start_over(specimen.draft(@seed + 1))
     :regrow(change) => @start_over(@draft.cleared(change))
+    :undo => @undo()
   }
 }
 
 fn World.start_stroke(edit self, brush: Brush, place: Vec2) {
+  @history.record(copy @draft)
   @stroke = Stroke.start(edit @draft.organ, brush, place)
   @revision += 1
 }
@@ -91,7 +98,9 @@ fn World.end_stroke(edit self) {
 }
 
 fn World.open_inlet(edit self, mouth: Vec2) {
+  before = copy @draft
   @draft.open_inlet(mouth)
+  @history.record(before)
   @resume_growth()
 }
 
@@ -105,11 +114,21 @@ fn World.set_pace(edit self, pace: Pace) {
   (@pace, @revision) = (pace, @revision + 1)
 }
 
-// Each tree has a new seed, so that no two are alike.
 fn World.start_over(edit self, take draft: Draft) {
+  @history.record(replace(edit @draft, draft))
+  @restart_growth(@time)
+}
+
+// This brings back the tree as it was, and doesn't show it growing again.
+fn World.undo(edit self) {
+  if @history.undo(edit @draft) { @restart_growth(@time - 600.0) }
+}
+
+// Each tree has a new seed, so that no two are alike.
+fn World.restart_growth(edit self, shown_from: F64) {
   @seed += 1
-  @growth = Growth(draft.organ, @seed, @time)
-  (@draft, @touched, @stroke) = (draft, none, none)
+  @growth = Growth(@draft.organ, @seed, shown_from)
+  (@touched, @stroke) = (none, none)
   @revision += 1
 }
 

@@ -108,3 +108,22 @@ test "a paused tree doesn't grow, and a studied one gains a branch every few sec
   run_for(edit world, 9)
   expect report.totals(world.organ()).branches == 4 and world.growth.showings.size == 1
 }
+
+test "undo brings back the tree as it was before each change, fully drawn" {
+  var world = World(:kidney, 1)
+  run_for(edit world, 2)
+  expect not world.can_undo()
+  first = copy world.draft
+  world.obey(:start_stroke(Brush { paint: :hunger, radius: 30 }, vec2(144, 100)))
+  world.obey(:end_stroke)
+  run_for(edit world, 1)
+  second = copy world.draft
+  world.obey(:load(:hand))
+  world.obey(:inject(at_segment(world, 5)))
+
+  world.obey(:undo)
+  expect world.draft == second and world.touched is none
+  world.obey(:undo)
+  expect world.draft == first and not world.can_undo()
+  expect world.growth.timeline.segments.all(moments => F64(moments.ends) < world.time)
+}

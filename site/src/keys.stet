@@ -1,0 +1,29 @@
+// The keyboard's shortcuts.
+import widgets/shortcuts { Command }
+import ./studio
+import ./tools { Tool }
+
+type Deed = pick(Tool) | pause | regrow | undo
+
+const commands: List<Command<Deed>> = Tool.all.map(tool => Command {
+  id: Deed.pick(tool),
+  label: tool.title,
+  keys: tool.shortcut,
+})
+  + [
+    Command { id: Deed.pause, label: "Pause", keys: "p" },
+    Command { id: Deed.regrow, label: "Regrow", keys: "r" },
+    Command { id: Deed.undo, label: "Undo", keys: "mod+z" },
+  ]
+
+var listener = shortcuts.Listener()
+
+pub fn press(event: KeyEvent) {
+  deed = @listener.press(event, commands) else return
+  match deed {
+    :pick(tool) => tools.pick(tool)
+    :pause => studio.set_pace(if studio.pace == :paused { :flowing } else { :paused })
+    :regrow => studio.send(:regrow(none))
+    :undo => studio.send(:undo)
+  }
+}
