@@ -8,6 +8,7 @@ import ./rules/network { SegmentId }
 import ./rules/organ { Organ }
 import ./rules/sheet
 import ./specimens { Specimen }
+import ./svg
 import ./touch
 import ./viewer { caption, count_near, figures, look, open_page, paint_at, stroke, tap }
 import ./world { World }
@@ -251,4 +252,15 @@ test "the keys pick tools and undo, and a pinch leaves no paint" {
   tab.finger_up()
   look(tab)
   expect paint_at(tab, margin) == :paper and tab.is_disabled("Undo")
+}
+
+test "the organ can be saved as a drawing" {
+  set_time_limit(3m)
+  tab = open_page()
+  tab.click("Pause")
+  tab.click("Hand")
+  tab.click("Save as SVG")
+  wait(300ms)
+  expect tab.downloads().map(file => (file.name, file.text()))
+    == [("arteries.svg", svg.of(Specimen.hand.draft(2).organ))]
 }

@@ -15,6 +15,7 @@ pub view Panel() {
     <Paces/>
     <Specimens/>
     <Figures/>
+    <button on.click={studio.download()}><Icon name={icons.download}/>"Save as SVG"</button>
   </aside>
 }
 

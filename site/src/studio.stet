@@ -11,6 +11,7 @@ import ./growth/growth { Pace }
 import ./lens { Lens }
 import ./picture/picture { Picture }
 import ./report { Totals }
+import ./svg
 import ./world { Command, World }
 
 pub var has_gpu: Bool? = none
@@ -22,10 +23,13 @@ pub var pace = Pace.flowing
 
 var screen: HTMLCanvasElement? = none
 var commands: List<Command> = []
+var wants_download = false
 
 pub fn attach(canvas: HTMLCanvasElement) { @screen = canvas }
 
 pub fn send(command: Command) { @commands.push(command) }
+
+pub fn download() { @wants_download = true }
 
 pub fn move_lens(motion: Motion) { @lens.follow(motion) }
 
@@ -69,10 +73,7 @@ task play {
       continue
     }
 
-    for command in replace(edit @commands, []) {
-      world.obey(command) catch refusal { explain(refusal) }
-    }
-
+    pass_on_requests(edit world)
     world.step(seconds)
     if world.revision != reported and world.time >= report_due {
       (reported, report_due) = (world.revision, world.time + seconds_between_reports)
@@ -82,6 +83,16 @@ task play {
     fit_to(canvas)
     if picture is none { picture = Picture(world) }
     if edit picture is some(shown) { shown.draw(canvas, world, @lens) }
+  }
+}
+
+fn pass_on_requests(edit world: World) {
+  for command in replace(edit @commands, []) {
+    world.obey(command) catch refusal { explain(refusal) }
+  }
+
+  if replace(edit @wants_download, false) {
+    Files.download(File([svg.of(world.organ())], "arteries.svg"))
   }
 }
 
