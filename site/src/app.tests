@@ -18,17 +18,17 @@ with test_tabs
 // These are places on the first screen's kidney.
 const margin = vec2(20, 20)
 const core = vec2(110, 100)
-const rim = vec2(144, 28)
+const rim = vec2(224, 57)
 const stalk = vec2(140.5, 180)
 
-test "the page opens on a pale kidney with a hungry rim, and its stalk is still thin" {
+test "the page opens on a pale kidney with a hungry rim, and a young tree" {
   set_time_limit(3m)
   tab = open_page()
   look(tab)
   expect paint_at(tab, margin) == :paper
   expect count_near(tab, core, :starved) > 20 and count_near(tab, rim, :amber) > 20
-  expect count_near(tab, stalk, :artery) < 10
-  expect figures(tab)[0] == "0%"
+  expect 0 < count_near(tab, stalk, :artery) < 12
+  expect figures(tab)[0] == "2%"
 }
 
 // A seed always grows the same tree, so the test grows its own and expects to see that.
@@ -37,7 +37,7 @@ test "the grown tree is drawn where it is, and a touch shades just what a branch
   var kidney = Specimen.kidney.draft(1).organ
   audit.grow_fully(edit kidney, 1)
   tab = open_page()
-  wait(50s)
+  wait(40s)
   look(tab)
   expect figures(tab)[..2] == ["100%", report.totals(kidney).branches.with_commas()]
   expect count_near(tab, core, :blush) > 12 and count_near(tab, stalk, :artery) > 15
@@ -115,7 +115,7 @@ test "a specimen replaces the kidney, and regrowing starts its tree again" {
   tab.click("Lungs")
   wait(10s)
   look(tab)
-  expect paint_at(tab, rim) == :paper and count_near(tab, vec2(80, 100), :starved) > 5
+  expect paint_at(tab, vec2(144, 28)) == :paper and count_near(tab, vec2(80, 100), :starved) > 5
   expect figures(tab)[0] != "0%"
 
   tab.click("Regrow")

@@ -60,7 +60,7 @@ const seconds_between_reports = 0.15
 task play {
   run while @screen is some(canvas)
 
-  var world = World(:kidney, 1), picture: Picture? = none
+  var world = World.opening(), picture: Picture? = none
   var reported = -1, report_due = 0.0, last_frame = await Window.next_frame()
   loop {
     now = await Window.next_frame()

@@ -46,6 +46,13 @@ pub fn World.new(specimen: Specimen, seed: Int) -> World {
   World { growth: Growth(draft.organ, seed, 0.0), draft, seed }
 }
 
+// The page opens a few seconds into a kidney's growth, so that there's a tree to see at once.
+pub fn World.opening() -> World {
+  var world = World(:kidney, 1)
+  for _ in 0..80 { world.step(0.1) }
+  world
+}
+
 pub fn World.organ(self) -> read Organ { @draft.organ }
 
 pub fn World.is_growing(self) -> Bool { not @growth.is_done() or @stroke is not none }
