@@ -61,3 +61,12 @@ test "nothing grows without an inlet, and an inlet needs tissue nearby" {
   expect not open_inlet(edit organ, vec2(160, 60))
   expect Grower(organ, 1).is_done() and organ.flows.is_empty()
 }
+
+test "the largest organ, a whole sheet of the hungriest tissue, is fed to the last cell" {
+  set_time_limit(10m)
+  var organ = Organ(List.filled(sheet.cell_count, 4))
+  expect open_inlet(edit organ, vec2(0.5, 0.5))
+  grow_fully(edit organ)
+  expect waiting_count(organ) == 0 and organ.flows[0] == 4 * sheet.cell_count
+  expect organ.flows == flows_from_cells(organ)
+}

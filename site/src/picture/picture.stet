@@ -14,8 +14,13 @@ import ./sketches { Sketch }
 import ./tissue
 import ./vessels { Tube }
 
+// Copying a large tree takes most of a frame, so the larger it is, the less often that's done.
+const segments_copied_a_second = 700_000.0
+
+// It shows this `revision` of the world, and isn't brought up to date before the time `rests_until`.
 pub type Picture {
   revision: Int,
+  rests_until: F64,
   cells: gpu.Buffer<u32>,
   tubes: gpu.Buffer<Tube>,
   inlets: gpu.Buffer<Tube>,
@@ -32,6 +37,7 @@ pub fn Picture.new(world: World) -> Picture {
 
   Picture {
     revision: world.revision,
+    rests_until: world.time + F64(tubes.size) / segments_copied_a_second,
     cells: gpu.Buffer.of(tissue.pack(world.organ())),
     tubes: gpu.Buffer.of(tubes),
     inlets: gpu.Buffer.of(tubes.filter(tube => tube.moments.distance == 0)),
@@ -41,7 +47,7 @@ pub fn Picture.new(world: World) -> Picture {
 }
 
 pub fn Picture.draw(edit self, canvas: HTMLCanvasElement, world: World, lens: Lens) {
-  if @revision != world.revision { self = Picture(world) }
+  if @revision != world.revision and world.time >= @rests_until { self = Picture(world) }
 
   var frame = Frame(canvas)
   camera = lens.camera()
