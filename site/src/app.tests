@@ -264,3 +264,16 @@ test "the organ can be saved as a drawing" {
   expect tab.downloads().map(file => (file.name, file.text()))
     == [("arteries.svg", svg.of(Specimen.hand.draft(2).organ))]
 }
+
+test "pointing at the stalk shades all that's fed, until another tool is held" {
+  set_time_limit(3m)
+  tab = open_page()
+  tab.click("Pause")
+  viewer.point(tab, stalk)
+  wait(300ms)
+  expect caption(tab).contains("to {figures(tab)[1]} patches")
+  tab.press("2")
+  viewer.point(tab, stalk + 0.5)
+  wait(300ms)
+  expect caption(tab) == "Touch any branch to shade the territory that it supplies."
+}

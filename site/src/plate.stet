@@ -40,8 +40,8 @@ fn move(event: PointerEvent) {
     studio.send(:extend_stroke(place(event)))
   } else if motion is some(drag) {
     studio.move_lens(drag)
-  } else if tools.held == :trace {
-    studio.send(:hover(aim(event)))
+  } else {
+    studio.send(:hover(if tools.held == :trace { aim(event) } else { none }))
   }
 }
 

@@ -68,12 +68,12 @@ task play {
     // A hidden tab gets no frames, so the gap is limited.
     seconds = min(now - last_frame, 100.0) / 1000.0
     last_frame = now
+    pass_on_requests(edit world)
     if @has_gpu != true {
       picture = none
       continue
     }
 
-    pass_on_requests(edit world)
     world.step(seconds)
     if world.revision != reported and world.time >= report_due {
       (reported, report_due) = (world.revision, world.time + seconds_between_reports)

@@ -8,8 +8,8 @@ import ../rules/sheet { CellId, Point }
 import ./patches
 import ./routes
 
-// A patch, the routes that it tried, and what came of them.
-pub data Trial { patch: List<CellId>, routes: List<Route>, choice: Choice }
+// The routes that a patch tried, and what came of them.
+pub data Trial { routes: List<Route>, choice: Choice }
 
 pub fn Trial.built(self) -> read Route {
   @routes[@choice.chosen else panic("a trial makes a branch")]
@@ -82,7 +82,7 @@ fn try_junctions(edit organ: Organ, patch: [CellId], gap: F32) -> Trial? {
   tried = routes.to_patch(organ.network, try mosaic.point_at(nucleus(patch[0])), gap)
   choice = organ.sprout(tried, patch)
   if choice.chosen is none { return none }
-  Trial { patch, routes: tried, choice }
+  Trial { routes: tried, choice }
 }
 
 // Takes a cell out of the queue, and returns it with its distance from the nearest vessel.
