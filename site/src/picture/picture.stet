@@ -17,7 +17,8 @@ import ./vessels { Tube }
 // Copying a large tree takes most of a frame, so the larger it is, the less often that's done.
 const segments_copied_a_second = 700_000.0
 
-// It shows this `revision` of the world, and isn't brought up to date before the time `rests_until`.
+// It shows this `revision` of the world, and isn't brought up to date before the time
+// `rests_until`.
 pub type Picture {
   revision: Int,
   rests_until: F64,

@@ -194,7 +194,6 @@ fn Organ.feed_all(edit self, patch: [CellId], tip: SegmentId) {
   }
 
   for k, cell in patch {
-    invariant @network.segments == old @network.segments
     invariant every j, id in patch {
       if j < k { @cells[id].tip == some(tip) } else { @cells[id] == (old @cells)[id] }
     }

@@ -59,11 +59,6 @@ pub fn Network.near(self, point: Point, reach: Size) -> List<SegmentId> {
   bottom = min(point.y + reach, sheet.height - 1) / bucket_size
   var found = List<SegmentId>()
   for row in top..bottom + 1 {
-    invariant every id, segment in @segments {
-      from = segment.line.from
-      if is_within(from, point, reach) and from.y / bucket_size < row { found.has(id) }
-    }
-
     for column in left..right + 1 {
       invariant every id, segment in @segments {
         from = segment.line.from

@@ -138,15 +138,9 @@ fn Organ.set_cell(edit self, id: CellId, cell: Cell) {
     @flows[vessel] == (old @flows)[vessel] - lost + drawn_through(@network.segments, cell, vessel)
   }
 
-  spec before = @cells
   replaced = replace(edit @cells[id], cell)
   add_upstream(edit @flows, @network, replaced.tip, -replaced.hunger)
   add_upstream(edit @flows, @network, cell.tip, cell.hunger)
-  prove every vessel in 0..@flows.size {
-    @flows[vessel] == demand_beyond(@network.segments, @cells, vessel)
-  } by {
-    sum_with(before, id, cell, other => drawn_through(@network.segments, other, vessel))
-  }
 }
 
 fn add_upstream(edit flows: [Int], network: Network, start: SegmentId?, amount: Int) {
@@ -159,7 +153,6 @@ fn add_upstream(edit flows: [Int], network: Network, start: SegmentId?, amount: 
 
   var next = start
   while next is some(id) {
-    invariant if next is some(id) { id < flows.size }
     invariant every vessel in 0..flows.size {
       is_due = is_upstream(network.segments, vessel, start)
       is_to_come = is_upstream(network.segments, vessel, next)

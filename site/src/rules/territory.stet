@@ -18,7 +18,7 @@ pub fn Territory.of(organ: Organ, vessel: SegmentId) -> Territory {
 
   var is_downstream = List<Bool>()
   for id, segment in organ.network.segments {
-    invariant is_downstream.size == id
+    // A parent is older than its children, so it has always been settled first.
     invariant every done in 0..id {
       is_downstream[done] == is_beyond(organ.network.segments, done, vessel)
     }

@@ -30,13 +30,7 @@ proof fn upstream_of_a_branch(
   claim is_beyond(after, before.size + k, vessel)
     == (before.size <= vessel <= before.size + k or is_upstream(before, vessel, route.junction))
 
-  prove after[before.size + k].line == route.lines[k]
-
-  if k > 0 {
-    upstream_of_a_branch(before, route, after, k - 1, vessel)
-  } else if route.junction is some(id) {
-    new_segments_change_no_path(before, after, id, vessel)
-  }
+  if k > 0 { upstream_of_a_branch(before, route, after, k - 1, vessel) }
 }
 
 proof fn building_costs_its_price(before: Organ, route: Route, demand: Int, after: Organ) {

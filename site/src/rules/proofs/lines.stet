@@ -10,6 +10,7 @@ proof fn meeting_boxes_overlap(a: Line, b: Line, s: Int, t: Int, n: Int) {
   require meet_at(a, b, s, t, n)
   claim boxes_overlap(a, b)
 
+  // The meeting place is inside both boxes, across and down.
   stays_between(a.from.x, a.to.x, s, n)
   stays_between(a.from.y, a.to.y, s, n)
   stays_between(b.from.x, b.to.x, t, n)
@@ -31,7 +32,5 @@ proof fn meeting_rays_agree(start: Point, a: Point, b: Point, s: Int, t: Int) {
   require (a.x - start.x) * s == (b.x - start.x) * t and (a.y - start.y) * s == (b.y - start.y) * t
   claim head_the_same_way(start, a, b)
 
-  prove turn(start, a, b) * t == 0
-  prove s > 0
   prove (a.x - start.x) * (b.x - start.x) >= 0 and (a.y - start.y) * (b.y - start.y) >= 0
 }
