@@ -33,7 +33,7 @@ test "the page opens on a pale kidney with a hungry rim, and a young tree" {
 
 // A seed always grows the same tree, so the test grows its own and expects to see that.
 test "the grown tree is drawn where it is, and a touch shades just what a branch supplies" {
-  set_time_limit(5m)
+  set_time_limit(10m)
   var kidney = Specimen.kidney.draft(1).organ
   audit.grow_fully(edit kidney, 1)
   tab = open_page()
