@@ -19,7 +19,7 @@ pub fn Organ.sprout(edit self, routes: [Route], patch: [CellId]) -> Choice {
     k < routes.size
       and is_valid(old self, routes[k])
       and is_laid(old @network.segments, routes[k], @network.segments)
-      and every id in patch { @cells[id].tip == some(@flows.size - 1) }
+      and is_fed_by(old @cells, patch, @flows.size - 1, @cells)
   }
 
   // No valid route would have added less blood than the organ has really gained.
@@ -46,6 +46,14 @@ fn is_patch(cells: [Cell], patch: [CellId]) -> Bool {
   }
 
   true
+}
+
+// Whether the patch's cells have gained this tip, and nothing else about any cell has changed.
+spec fn is_fed_by(before: [Cell], patch: [CellId], tip: Int, after: [Cell]) -> Bool {
+  after.size == before.size and every id, was in before {
+    after[id].hunger == was.hunger
+      and if patch.has(id) { after[id].tip == some(tip) } else { after[id].tip == was.tip }
+  }
 }
 
 spec fn demand_of(cells: [Cell], patch: [CellId]) -> Int {
@@ -175,7 +183,7 @@ fn Organ.has_room_for(self, route: Route) -> Bool {
 fn Organ.build(edit self, route: Route, patch: [CellId]) {
   proved require can_join(@network.segments, route) and is_patch(@cells, patch)
   claim has_only_grown(old self, self) and is_laid(old @network.segments, route, @network.segments)
-  claim every id in patch { @cells[id].tip == some(@flows.size - 1) }
+  claim is_fed_by(old @cells, patch, @flows.size - 1, @cells)
   claim blood(self) == blood(old self) + cost(old self, route, demand_of(old @cells, patch))
 
   @lay(route)
@@ -186,7 +194,7 @@ fn Organ.build(edit self, route: Route, patch: [CellId]) {
 fn Organ.feed_all(edit self, patch: [CellId], tip: SegmentId) {
   proved require tip < @flows.size and is_patch(@cells, patch)
   claim @network.segments == old @network.segments
-  claim every id in patch { @cells[id].tip == some(tip) }
+  claim is_fed_by(old @cells, patch, tip, @cells)
   claim every id, flow in @flows {
     flow
       == (old @flows)[id]
@@ -194,10 +202,7 @@ fn Organ.feed_all(edit self, patch: [CellId], tip: SegmentId) {
   }
 
   for k, cell in patch {
-    invariant every j, id in patch {
-      if j < k { @cells[id].tip == some(tip) } else { @cells[id] == (old @cells)[id] }
-    }
-
+    invariant is_fed_by(old @cells, patch[..k], tip, @cells)
     invariant every id, flow in @flows {
       flow
         == (old @flows)[id]

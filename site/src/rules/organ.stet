@@ -24,8 +24,10 @@ pub type Organ {
   pub readonly flows: List<Int>,
 } where cells.size == sheet.cell_count
   claim @flows.size == @network.segments.size
+
+  // Bare paper is never fed.
   claim every cell in @cells {
-    if cell.tip is some(tip) { tip < @flows.size }
+    if cell.tip is some(tip) { tip < @flows.size and cell.hunger > 0 }
   }
 
   // The flow through every vessel equals the total demand of the tissue beyond it.
@@ -63,6 +65,8 @@ pub spec fn has_only_grown(before: Organ, after: Organ) -> Bool {
 
 pub fn Organ.new(hungers: [Hunger]) -> Organ {
   require hungers.size == sheet.cell_count
+  claim result.network.segments.is_empty()
+  claim every id, cell in result.cells { cell == Cell { hunger: hungers[id], tip: none } }
 
   Organ { network: Network(), cells: hungers.map(hunger => Cell { hunger }), flows: [] }
 }
@@ -70,6 +74,12 @@ pub fn Organ.new(hungers: [Hunger]) -> Organ {
 // Paints, marks or erases a cell that isn't fed yet. One that's fed is left as it is.
 pub fn Organ.paint(edit self, id: CellId, hunger: Hunger) {
   claim has_only_grown(old self, self)
+  claim @network.segments == old @network.segments and @flows == old @flows
+  claim if (old @cells[id]).tip is none {
+    @cells == (old @cells).with_item_at(id, Cell { hunger })
+  } else {
+    @cells == old @cells
+  }
 
   if @cells[id].tip is none { @set_cell(id, Cell { hunger }) }
 }
@@ -84,6 +94,8 @@ pub fn Organ.feed(edit self, id: CellId, tip: SegmentId) {
         @flows[vessel]
           == (old @flows)[vessel] + drawn_through(@network.segments, @cells[id], vessel)
       }
+  } else {
+    identical(self, old self)
   }
 
   if @cells[id].is_waiting() { @set_cell(id, Cell { hunger: @cells[id].hunger, tip }) }
@@ -92,8 +104,19 @@ pub fn Organ.feed(edit self, id: CellId, tip: SegmentId) {
 // Doubles a cell's hunger, up to the limit. To make room, its patch lets go of `spare`, which then
 // waits for a branch of its own. That's skipped if it would leave the patch needing less blood.
 pub fn Organ.double_hunger(edit self, id: CellId, spare: CellId? = none) {
-  claim has_only_grown(old self, self)
-  claim @cells[id].hunger == min(2 * old @cells[id].hunger, max_hunger)
+  spec doubled = Cell { ..old @cells[id], hunger: min(2 * old @cells[id].hunger, max_hunger) }
+  claim has_only_grown(old self, self) and @network.segments == old @network.segments
+  claim @cells[id] == doubled
+
+  // Every other cell keeps its hunger, and only `spare` can lose its tip.
+  claim every other, was in old @cells {
+    if other != id {
+      is_let_go = spare == some(other)
+        and was.tip == doubled.tip
+        and was.hunger <= doubled.hunger - old @cells[id].hunger
+      @cells[other] == if is_let_go { Cell { hunger: was.hunger } } else { was }
+    }
+  }
 
   Cell { hunger, tip } = @cells[id]
   gain = min(hunger, max_hunger - hunger)
@@ -107,6 +130,11 @@ pub fn Organ.double_hunger(edit self, id: CellId, spare: CellId? = none) {
 pub fn Organ.add_inlet(edit self, stalk: Route) -> Bool {
   claim has_only_grown(old self, self)
   claim result == (stalk.junction is none and can_join(old @network.segments, stalk))
+  claim if result {
+    is_laid(old @network.segments, stalk, @network.segments) and @cells == old @cells
+  } else {
+    identical(self, old self)
+  }
 
   if stalk.junction is not none or not @network.fits(stalk) { return false }
   @lay(stalk)
@@ -131,7 +159,7 @@ fn Organ.lay(edit self, route: Route) {
 }
 
 fn Organ.set_cell(edit self, id: CellId, cell: Cell) {
-  proved require if cell.tip is some(tip) { tip < @flows.size }
+  proved require if cell.tip is some(tip) { tip < @flows.size and cell.hunger > 0 }
   claim @cells == (old @cells).with_item_at(id, cell) and identical(@network, old @network)
   claim every vessel in 0..@flows.size {
     lost = drawn_through(@network.segments, old @cells[id], vessel)
