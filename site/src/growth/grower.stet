@@ -9,7 +9,10 @@ import ./patches
 import ./routes
 
 // The routes that a patch tried, and what came of them.
-pub data Trial { routes: List<Route>, choice: Choice }
+pub type Trial { pub readonly routes: List<Route>, pub readonly choice: Choice }
+  // So "One by one" has a verdict for each route that it sketches, and the green one is cheapest.
+  claim @choice.verdicts.size == @routes.size
+  claim @choice.chosen is not none and @choice.is_cheapest()
 
 pub fn Trial.built(self) -> read Route {
   @routes[@choice.chosen else panic("a trial makes a branch")]

@@ -1,5 +1,9 @@
+import math { pi }
 import shading { Vec2, vec2 }
 import ../audit { discs, flows_from_cells, grow_fully, open_inlet, waiting_count }
+import ../rules/caliber
+import ../rules/lines { Line }
+import ../rules/network { Segment }
 
 fn tips_near(organ: Organ, place: Vec2, radius: F32) -> Int {
   Set.of(mosaic.cells_near(place, radius).filter_map(id => organ.cells[id].tip)).size
@@ -69,4 +73,55 @@ test "the largest organ, a whole sheet of the hungriest tissue, is fed to the la
   grow_fully(edit organ)
   expect waiting_count(organ) == 0 and organ.flows[0] == 4 * sheet.cell_count
   expect organ.flows == flows_from_cells(organ)
+}
+
+// The blood in a tree, in microliters, worked out from Murray's law without the rules' helpers.
+fn plain_blood(segments: [Segment], flows: [Int]) -> F64 {
+  var cubic_units = 0.0
+  for id, segment in segments {
+    Line { from, to } = segment.line
+    length = F64((to.x - from.x).pow(2) + (to.y - from.y).pow(2)).sqrt().round()
+    cubic_units += pi * 25.0 * F64(flows[id]).pow(2.0 / 3.0) * length
+  }
+
+  cubic_units / 128.0.powi(3)
+}
+
+// What a tree would gain if it fed `demand` more by this route.
+fn plain_price(segments: [Segment], flows: [Int], route: Route, demand: Int) -> F64 {
+  var widened = flows.list(), next = route.junction
+  while next is some(id) {
+    widened[id] += demand
+    next = segments[id].parent
+  }
+
+  branch = route.lines.map(line => Segment { line, parent: none })
+  plain_blood(segments, widened)
+    - plain_blood(segments, flows)
+    + plain_blood(branch, List.filled(branch.size, demand))
+}
+
+test "each price in a trial is the blood that its route would add, and the cheapest is built" {
+  var organ = discs([(vec2(60, 60), 12, 1), (vec2(60, 54), 5, 4)]), prices_seen = 0
+  expect open_inlet(edit organ, vec2(40, 60)) and open_inlet(edit organ, vec2(80, 60))
+  var grower = Grower(organ, 1)
+  while not grower.is_done() {
+    (segments, flows) = (copy organ.network.segments, copy organ.flows)
+    trial = grower.step(edit organ) else continue
+    expect organ.network.segments[segments.size..].map(segment => segment.line)
+      == trial.built().lines
+
+    demand = organ.flows[organ.flows.size - 1]
+    least = plain_price(segments, flows, trial.built(), demand)
+    for k, route in trial.routes {
+      :valid(volume) = trial.choice.verdicts[k] else continue
+      price = plain_price(segments, flows, route, demand)
+
+      // The rules round each vessel's opening down, to a 64th of a square unit.
+      expect (caliber.microliters(volume) / price - 1.0).abs() < 0.001 and least < price * 1.001
+      prices_seen += 1
+    }
+  }
+
+  expect prices_seen > 200
 }

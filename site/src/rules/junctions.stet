@@ -7,6 +7,14 @@ pub type Verdict = valid(Int) | crosses | leaves_tissue | cramped
 // There's a verdict for each route that was tried, and `chosen` is the one that was built.
 pub data Choice { verdicts: List<Verdict>, chosen: Size? }
 
+// Whether the chosen route is valid, and no verdict has a lower price.
+pub spec fn Choice.is_cheapest(self) -> Bool {
+  k = @chosen else return every verdict in @verdicts { verdict is not :valid(_) }
+  @verdicts.get(k) is some(:valid(least)) and every verdict in @verdicts {
+    if verdict is :valid(price) { least <= price }
+  }
+}
+
 // Tries each route, and feeds the patch by the valid one that needs the least blood.
 pub fn Organ.sprout(edit self, routes: [Route], patch: [CellId]) -> Choice {
   require is_patch(@cells, patch)
@@ -28,6 +36,14 @@ pub fn Organ.sprout(edit self, routes: [Route], patch: [CellId]) -> Choice {
       blood(self) - blood(old self) <= cost(old self, route, demand)
     }
   }
+
+  // Each route gets a true verdict, and the chosen one's price is what the organ has really gained.
+  claim are_fair(old self, routes, demand, result.verdicts)
+  claim if result.chosen is some(k) {
+    result.verdicts[k] is :valid(price) and price == blood(self) - blood(old self)
+  }
+
+  claim result.is_cheapest()
 
   choice = @choose(routes, patch.sum(id => Int(@cells[id].hunger)))
   if choice.chosen is some(k) { @build(routes[k], patch) }
@@ -69,6 +85,21 @@ spec fn is_valid(organ: Organ, route: Route) -> Bool {
     and organ.has_room_for(route)
 }
 
+// A valid route is given its real cost, and any other is given a reason that's true of it.
+spec fn is_fair(organ: Organ, route: Route, demand: Int, verdict: Verdict) -> Bool {
+  match verdict {
+    :valid(price) => is_valid(organ, route) and price == cost(organ, route, demand)
+    :crosses => route.junction is none or not can_join(organ.network.segments, route)
+    :leaves_tissue => not organ.stays_in_tissue(route)
+    :cramped => not organ.has_room_for(route)
+  }
+}
+
+spec fn are_fair(organ: Organ, routes: [Route], demand: Int, verdicts: [Verdict]) -> Bool {
+  verdicts.size == routes.size
+    and every k, route in routes { is_fair(organ, route, demand, verdicts[k]) }
+}
+
 // All the blood in an organ's vessels.
 pub spec fn blood(organ: Organ) -> Int {
   range_list(0, organ.flows.size)
@@ -95,6 +126,7 @@ spec fn widening_of(organ: Organ, id: Int, junction: SegmentId?, demand: Int) ->
 
 // If several routes tie, the first of them is chosen.
 fn Organ.choose(self, routes: [Route], demand: Int) -> Choice {
+  claim are_fair(self, routes, demand, result.verdicts) and result.is_cheapest()
   claim (result.chosen is none) == every route in routes { not is_valid(self, route) }
   claim if result.chosen is some(k) {
     k < routes.size and is_valid(self, routes[k]) and every route in routes {
@@ -104,6 +136,7 @@ fn Organ.choose(self, routes: [Route], demand: Int) -> Choice {
 
   var verdicts = List<Verdict>(), chosen: Size? = none, least = 0
   for k, route in routes {
+    invariant are_fair(self, routes[..k], demand, verdicts)
     invariant if chosen is some(best) {
       best < k and is_valid(self, routes[best]) and least == cost(self, routes[best], demand)
     }
@@ -125,7 +158,7 @@ fn Organ.choose(self, routes: [Route], demand: Int) -> Choice {
 
 fn Organ.judge(self, route: Route, demand: Int) -> Verdict {
   claim (result is :valid(_)) == is_valid(self, route)
-  claim if result is :valid(volume) { volume == cost(self, route, demand) }
+  claim is_fair(self, route, demand, result)
 
   if not @stays_in_tissue(route) { return :leaves_tissue }
   if route.junction is none or not @network.fits(route) { return :crosses }
