@@ -60,3 +60,16 @@ pub fn passes_through(subject: Organ, segment: SegmentId?, vessel: SegmentId) ->
   while next is some(id) and id != vessel { next = subject.network.segments[id].parent }
   next == vessel
 }
+
+// How many cells each fed cell's nucleus is from the end of the vessel that feeds it, in order.
+pub fn distances_to_tips(subject: Organ) -> List<F32> {
+  var distances = List<F32>()
+  for id, cell in subject.cells {
+    tip = cell.tip else continue
+    end = mosaic.place_of(subject.network.segments[tip].line.to)
+    distances.push((mosaic.nucleus(id) - end).length())
+  }
+
+  distances.sort_with((a, b) => a < b)
+  distances
+}

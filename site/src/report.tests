@@ -1,32 +1,32 @@
+import ./mosaic
 import ./rules/drafts { route }
 
-// An inlet 2 mm long feeds two patches of 4,000 cells, at its middle and its end. 1,000 more cells
-// that are twice as hungry aren't fed.
+// An inlet 16 mm long feeds two patches, at its middle and its end. Each has 125 of the hungriest
+// cells. 125 more cells that are half as hungry aren't fed.
 fn sample() -> Organ {
-  var organ = Organ(List.filled_by(sheet.cell_count, id => if id < 8000 {
-    1
-  } else if id < 9000 {
-    2
-  } else {
-    0
-  }))
+  var organ = Organ(List.filled_by(sheet.cell_count, id => if id < 125 { 2 } else { 0 }))
+  expect organ.add_inlet(route(none, List.filled_by(17, k => (128 * k, 2000))))
+  for tip in [SegmentId(7), 15] {
+    for id in mosaic.cells_near(mosaic.place_of(organ.network.segments[tip].line.to), 7)[..125] {
+      organ.paint(id, 4)
+      expect organ.feed(id, tip)
+    }
+  }
 
-  expect organ.add_inlet(route(none, [(0, 0), (128, 0), (256, 0)]))
-  for id in 0..8000 { organ.feed(id, id / 4000) }
   organ
 }
 
-// The radii are 100 and 79.37 units, or 0.7813 and 0.6201 mm.
+// The radii are 50 and 39.69 units, or 0.3906 and 0.3100 mm.
 test "the totals agree with sums done by hand" {
   Totals { branches, percent_fed, flow, microliters } = totals(sample())
-  expect (branches, percent_fed, flow, microliters.to_fixed(2)) == (2, 80, 80.0, "3.13")
+  expect (branches, percent_fed, flow, microliters.to_fixed(2)) == (2, 80, 10.0, "6.25")
 }
 
 test "a vessel is described by what lies beyond it" {
   expect describe_vessel(sample(), 0)
-    == "This vessel is 1.56 mm wide and carries 80.00 mL a minute to 2 patches, which is 80.0% of the organ's demand."
-  expect describe_vessel(sample(), 1)
-    == "This vessel is 1.24 mm wide and carries 40.00 mL a minute to 1 patch, which is 40.0% of the organ's demand."
+    == "This vessel is 0.78 mm wide and carries 10.00 mL a minute to 2 patches, which is 80.0% of the organ's demand."
+  expect describe_vessel(sample(), 8)
+    == "This vessel is 0.62 mm wide and carries 5.00 mL a minute to 1 patch, which is 40.0% of the organ's demand."
 }
 
 test "an empty sheet has nothing to count" {

@@ -2,7 +2,7 @@
 import shading { Vec2 }
 import ../mosaic { nucleus, place_of }
 import ../rules/network { SegmentId }
-import ../rules/organ { Organ }
+import ../rules/organ { Organ, max_reach }
 import ../rules/sheet { CellId }
 
 // Every full patch needs about this much blood, so they're smaller where the tissue is hungry.
@@ -24,11 +24,11 @@ pub fn gather(organ: Organ, center: CellId) -> List<CellId> {
   patch
 }
 
-// The cells that a tip feeds, with the nearest first. Even a patch that's strung out along a thin
-// strip of tissue has no more cells in a row than its demand.
+// The cells that a tip feeds, with the nearest first. A nucleus is less than a cell from its
+// center.
 pub fn cells_of(organ: Organ, tip: SegmentId) -> List<CellId> {
   place = tip_place(organ, tip)
-  mosaic.cells_near(place, F32(full_demand + 1))
+  mosaic.cells_near(place, F32(max_reach + 1))
     .filter(id => organ.cells[id].tip == tip)
     .sorted_by(id => (nucleus(id) - place).length())
 }
@@ -45,5 +45,4 @@ pub fn join_neighbor(edit organ: Organ, id: CellId) -> Bool {
   tip = tips.min_by(tip => (tip_place(organ, tip) - nucleus(id)).length()) else return false
   if (tip_place(organ, tip) - nucleus(id)).length() > tip_reach { return false }
   organ.feed(id, tip)
-  true
 }

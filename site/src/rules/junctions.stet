@@ -2,7 +2,7 @@
 part of organ
 
 // What came of trying a route. A valid one has the volume of blood that it would add.
-pub type Verdict = valid(Int) | crosses | leaves_tissue | cramped
+pub type Verdict = valid(Int) | misses | crosses | leaves_tissue | cramped
 
 // There's a verdict for each route that was tried, and `chosen` is the one that was built.
 pub data Choice { verdicts: List<Verdict>, chosen: Size? }
@@ -21,31 +21,32 @@ pub fn Organ.sprout(edit self, routes: [Route], patch: [CellId]) -> Choice {
   spec demand = demand_of(old @cells, patch)
 
   claim has_only_grown(old self, self)
-  claim (result.chosen is none) == every route in routes { not is_valid(old self, route) }
+  claim (result.chosen is none) == every route in routes { not is_valid(old self, route, patch) }
   claim if result.chosen is none { identical(self, old self) }
   claim if result.chosen is some(k) {
     k < routes.size
-      and is_valid(old self, routes[k])
+      and is_valid(old self, routes[k], patch)
       and is_laid(old @network.segments, routes[k], @network.segments)
       and is_fed_by(old @cells, patch, @flows.size - 1, @cells)
+      and patch.has(@network.segments[@flows.size - 1].line.to.cell())
   }
 
   // No valid route would have added less blood than the organ has really gained.
   claim every route in routes {
-    if is_valid(old self, route) {
+    if is_valid(old self, route, patch) {
       blood(self) - blood(old self) <= cost(old self, route, demand)
     }
   }
 
   // Each route gets a true verdict, and the chosen one's price is what the organ has really gained.
-  claim are_fair(old self, routes, demand, result.verdicts)
+  claim are_fair(old self, routes, patch, demand, result.verdicts)
   claim if result.chosen is some(k) {
     result.verdicts[k] is :valid(price) and price == blood(self) - blood(old self)
   }
 
   claim result.is_cheapest()
 
-  choice = @choose(routes, patch.sum(id => Int(@cells[id].hunger)))
+  choice = @choose(routes, patch, patch.sum(id => Int(@cells[id].hunger)))
   if choice.chosen is some(k) { @build(routes[k], patch) }
   choice
 }
@@ -78,26 +79,40 @@ spec fn demand_of(cells: [Cell], patch: [CellId]) -> Int {
   patch.sum(id => Int(cells[id].hunger))
 }
 
-spec fn is_valid(organ: Organ, route: Route) -> Bool {
+spec fn is_valid(organ: Organ, route: Route, patch: [CellId]) -> Bool {
   route.junction is not none
+    and reaches(route, patch)
     and can_join(organ.network.segments, route)
     and organ.stays_in_tissue(route)
     and organ.has_room_for(route)
 }
 
 // A valid route is given its real cost, and any other is given a reason that's true of it.
-spec fn is_fair(organ: Organ, route: Route, demand: Int, verdict: Verdict) -> Bool {
+spec fn is_fair(
+  organ: Organ,
+  route: Route,
+  patch: [CellId],
+  demand: Int,
+  verdict: Verdict,
+) -> Bool {
   match verdict {
-    :valid(price) => is_valid(organ, route) and price == cost(organ, route, demand)
+    :valid(price) => is_valid(organ, route, patch) and price == cost(organ, route, demand)
+    :misses => not reaches(route, patch)
     :crosses => route.junction is none or not can_join(organ.network.segments, route)
     :leaves_tissue => not organ.stays_in_tissue(route)
     :cramped => not organ.has_room_for(route)
   }
 }
 
-spec fn are_fair(organ: Organ, routes: [Route], demand: Int, verdicts: [Verdict]) -> Bool {
+spec fn are_fair(
+  organ: Organ,
+  routes: [Route],
+  patch: [CellId],
+  demand: Int,
+  verdicts: [Verdict],
+) -> Bool {
   verdicts.size == routes.size
-    and every k, route in routes { is_fair(organ, route, demand, verdicts[k]) }
+    and every k, route in routes { is_fair(organ, route, patch, demand, verdicts[k]) }
 }
 
 // All the blood in an organ's vessels.
@@ -125,27 +140,27 @@ spec fn widening_of(organ: Organ, id: Int, junction: SegmentId?, demand: Int) ->
 }
 
 // If several routes tie, the first of them is chosen.
-fn Organ.choose(self, routes: [Route], demand: Int) -> Choice {
-  claim are_fair(self, routes, demand, result.verdicts) and result.is_cheapest()
-  claim (result.chosen is none) == every route in routes { not is_valid(self, route) }
+fn Organ.choose(self, routes: [Route], patch: [CellId], demand: Int) -> Choice {
+  claim are_fair(self, routes, patch, demand, result.verdicts) and result.is_cheapest()
+  claim (result.chosen is none) == every route in routes { not is_valid(self, route, patch) }
   claim if result.chosen is some(k) {
-    k < routes.size and is_valid(self, routes[k]) and every route in routes {
-      if is_valid(self, route) { cost(self, routes[k], demand) <= cost(self, route, demand) }
+    k < routes.size and is_valid(self, routes[k], patch) and every route in routes {
+      if is_valid(self, route, patch) { cost(self, routes[k], demand) <= cost(self, route, demand) }
     }
   }
 
   var verdicts = List<Verdict>(), chosen: Size? = none, least = 0
   for k, route in routes {
-    invariant are_fair(self, routes[..k], demand, verdicts)
+    invariant are_fair(self, routes[..k], patch, demand, verdicts)
     invariant if chosen is some(best) {
-      best < k and is_valid(self, routes[best]) and least == cost(self, routes[best], demand)
+      best < k and is_valid(self, routes[best], patch) and least == cost(self, routes[best], demand)
     }
 
     invariant every other in routes[..k] {
-      if is_valid(self, other) { chosen is not none and least <= cost(self, other, demand) }
+      if is_valid(self, other, patch) { chosen is not none and least <= cost(self, other, demand) }
     }
 
-    verdict = @judge(route, demand)
+    verdict = @judge(route, patch, demand)
     if verdict is :valid(volume) and (chosen is none or volume < least) {
       (chosen, least) = (k, volume)
     }
@@ -156,10 +171,11 @@ fn Organ.choose(self, routes: [Route], demand: Int) -> Choice {
   Choice { verdicts, chosen }
 }
 
-fn Organ.judge(self, route: Route, demand: Int) -> Verdict {
-  claim (result is :valid(_)) == is_valid(self, route)
-  claim is_fair(self, route, demand, result)
+fn Organ.judge(self, route: Route, patch: [CellId], demand: Int) -> Verdict {
+  claim (result is :valid(_)) == is_valid(self, route, patch)
+  claim is_fair(self, route, patch, demand, result)
 
+  if not reaches(route, patch) { return :misses }
   if not @stays_in_tissue(route) { return :leaves_tissue }
   if route.junction is none or not @network.fits(route) { return :crosses }
   if not @has_room_for(route) { return :cramped }
@@ -185,6 +201,12 @@ fn Organ.volume_to_widen(self, junction: SegmentId?, demand: Int) -> Int {
   }
 
   volume
+}
+
+// A branch ends in one of its patch's cells, and within reach of them all.
+fn reaches(route: Route, patch: [CellId]) -> Bool {
+  end = route.lines.last()?.to else return false
+  patch.has(end.cell()) and patch.all(id => is_in_reach(id, end))
 }
 
 fn Organ.stays_in_tissue(self, route: Route) -> Bool {
@@ -215,6 +237,7 @@ fn Organ.has_room_for(self, route: Route) -> Bool {
 
 fn Organ.build(edit self, route: Route, patch: [CellId]) {
   proved require can_join(@network.segments, route) and is_patch(@cells, patch)
+  proved require reaches(route, patch)
   claim has_only_grown(old self, self) and is_laid(old @network.segments, route, @network.segments)
   claim is_fed_by(old @cells, patch, @flows.size - 1, @cells)
   claim blood(self) == blood(old self) + cost(old self, route, demand_of(old @cells, patch))
@@ -226,6 +249,7 @@ fn Organ.build(edit self, route: Route, patch: [CellId]) {
 
 fn Organ.feed_all(edit self, patch: [CellId], tip: SegmentId) {
   proved require tip < @flows.size and is_patch(@cells, patch)
+  proved require every id in patch { is_in_reach(id, @network.segments[tip].line.to) }
   claim @network.segments == old @network.segments
   claim is_fed_by(old @cells, patch, tip, @cells)
   claim every id, flow in @flows {

@@ -3,7 +3,7 @@
 import ./caliber { exact_volume }
 import ./lines
 import ./network { Network, Route, Segment, SegmentId, can_join, is_laid }
-import ./sheet { CellId }
+import ./sheet { CellId, Point }
 
 part junctions
 part proofs/organ
@@ -18,6 +18,14 @@ pub data Cell { hunger: Hunger, tip: SegmentId? = none }
 
 pub fn Cell.is_waiting(self) -> Bool { @hunger > 0 and @tip is none }
 
+// A vessel only feeds cells whose centers are within this many cells of its end, which is 4 mm.
+pub const max_reach = 8
+
+fn is_in_reach(id: CellId, end: Point) -> Bool {
+  reach = max_reach * sheet.cell_size
+  sheet.center_of(id).distance_squared(end) <= reach * reach
+}
+
 pub type Organ {
   pub readonly network: Network,
   pub readonly cells: List<Cell>,
@@ -28,6 +36,11 @@ pub type Organ {
   // Bare paper is never fed.
   claim every cell in @cells {
     if cell.tip is some(tip) { tip < @flows.size and cell.hunger > 0 }
+  }
+
+  // A cell is close to the end of the vessel that feeds it.
+  claim every id, cell in @cells {
+    if cell.tip is some(tip) { is_in_reach(id, @network.segments[tip].line.to) }
   }
 
   // The flow through every vessel equals the total demand of the tissue beyond it.
@@ -84,11 +97,14 @@ pub fn Organ.paint(edit self, id: CellId, hunger: Hunger) {
   if @cells[id].tip is none { @set_cell(id, Cell { hunger }) }
 }
 
-// Has a segment feed a cell that's waiting, and widens every vessel upstream to match.
-pub fn Organ.feed(edit self, id: CellId, tip: SegmentId) {
+// Has a segment feed a cell that's waiting, and widens every vessel upstream to match. Returns
+// false, and does nothing, if the cell isn't waiting or is out of the segment's reach.
+pub fn Organ.feed(edit self, id: CellId, tip: SegmentId) -> ignorable Bool {
   require tip < @flows.size
   claim has_only_grown(old self, self) and @network.segments == old @network.segments
-  claim if (old @cells[id]).is_waiting() {
+  claim result
+    == ((old @cells[id]).is_waiting() and is_in_reach(id, @network.segments[tip].line.to))
+  claim if result {
     @cells == (old @cells).with_item_at(id, Cell { ..old @cells[id], tip })
       and every vessel in 0..@flows.size {
         @flows[vessel]
@@ -98,7 +114,12 @@ pub fn Organ.feed(edit self, id: CellId, tip: SegmentId) {
     identical(self, old self)
   }
 
-  if @cells[id].is_waiting() { @set_cell(id, Cell { hunger: @cells[id].hunger, tip }) }
+  if not @cells[id].is_waiting() or not is_in_reach(id, @network.segments[tip].line.to) {
+    return false
+  }
+
+  @set_cell(id, Cell { hunger: @cells[id].hunger, tip })
+  true
 }
 
 // Doubles a cell's hunger, up to the limit. To make room, its patch lets go of `spare`, which then
@@ -159,7 +180,10 @@ fn Organ.lay(edit self, route: Route) {
 }
 
 fn Organ.set_cell(edit self, id: CellId, cell: Cell) {
-  proved require if cell.tip is some(tip) { tip < @flows.size and cell.hunger > 0 }
+  proved require if cell.tip is some(tip) {
+    tip < @flows.size and cell.hunger > 0 and is_in_reach(id, @network.segments[tip].line.to)
+  }
+
   claim @cells == (old @cells).with_item_at(id, cell) and identical(@network, old @network)
   claim every vessel in 0..@flows.size {
     lost = drawn_through(@network.segments, old @cells[id], vessel)

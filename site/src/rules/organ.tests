@@ -22,10 +22,23 @@ test "feeding a cell widens the vessels upstream of it, and no others" {
 
 test "a cell is only fed once, and bare paper is never fed" {
   var organ = fork()
-  organ.feed(0, 1)
-  organ.feed(0, 2)
-  organ.feed(9, 2)
+  expect organ.feed(0, 1) and not organ.feed(0, 2) and not organ.feed(9, 2)
   expect organ.flows == [1, 1, 0] and organ.cells[9].tip is none
+}
+
+// The vessel ends at the center of the cell (20, 20).
+test "a vessel feeds cells up to 4 mm from its end, and none that are farther" {
+  var organ = Organ(List.filled(sheet.cell_count, 1))
+  expect organ.add_inlet(route(none, [(1200, 1312), (1312, 1312)]))
+  for (column, row) in [(28, 20), (20, 12), (25, 26)] {
+    expect organ.feed(row * sheet.columns + column, 0)
+  }
+
+  for (column, row) in [(29, 20), (28, 21), (20, 11), (26, 26), (287, 223)] {
+    expect not organ.feed(row * sheet.columns + column, 0)
+  }
+
+  expect organ.flows == [3]
 }
 
 test "tissue can be erased until it's fed" {
@@ -56,13 +69,15 @@ test "an inlet can't cross a vessel, or be a branch" {
 
 // ## Junctions
 
+fn cell(x: sheet.X, y: sheet.Y) -> CellId { Point { x, y }.cell() }
+
 // All the sheet is tissue but for one cell. A vessel runs to the right along y = 1000, from x = 100
 // to x = 1100, and segment k ends at x = 200 + 100 k. It feeds one cell.
 fn meadow() -> Organ {
   var organ = Organ(List.filled(sheet.cell_count, 1))
-  organ.paint(sheet.Point { x: 500, y: 800 }.cell(), 0)
+  organ.paint(cell(500, 800), 0)
   expect organ.add_inlet(route(none, List.filled_by(11, k => (100 + 100 * k, 1000))))
-  organ.feed(0, 9)
+  expect organ.feed(cell(1100, 1000), 9)
   organ
 }
 
@@ -78,14 +93,15 @@ fn straight(junction: SegmentId, x: Int, y: Int) -> Route {
 // For equal flows, the best fork is at 54 degrees, which here is 290 upstream of the nearest place.
 test "the cheapest junction is upstream of the nearest, since that leaves less to widen" {
   var organ = meadow()
-  choice = organ.sprout(List.filled_by(10, k => straight(k, 1000, 1400)), [1])
+  choice = organ.sprout(List.filled_by(10, k => straight(k, 1000, 1400)), [cell(1000, 1400)])
   expect choice.chosen == 5
-  expect organ.flows[..11] == [2, 2, 2, 2, 2, 2, 1, 1, 1, 1, 1] and organ.cells[1].tip == 19
+  expect organ.flows[..11] == [2, 2, 2, 2, 2, 2, 1, 1, 1, 1, 1]
+    and organ.cells[cell(1000, 1400)].tip == 19
 }
 
 test "a route's price is the blood in its branch, and in the widening upstream" {
   var organ = meadow()
-  choice = organ.sprout([straight(2, 400, 1400)], [1, 2, 3, 4, 5, 6, 7])
+  choice = organ.sprout([straight(2, 400, 1400)], List.filled_by(7, k => cell(400 + 64 * k, 1400)))
 
   // A flow of 1 has a radius of 5, one of 7 has 9.565, and one of 8 has 10.
   cubic_units = 3.14159 * (400.0 * 9.565 * 9.565 + 300.0 * (100.0 - 25.0))
@@ -97,8 +113,23 @@ test "routes are refused if they cross, leave the tissue or hug a vessel" {
   var organ = meadow()
   crossing = route(3, [(500, 1000), (560, 1100), (620, 990), (620, 900)])
   routes = [crossing, straight(3, 500, 600), straight(1, 1000, 1030)]
-  expect organ.sprout(routes, [1])
-    == Choice { verdicts: [:crosses, :leaves_tissue, :cramped], chosen: none }
-  expect organ.flows.size == 10 and organ.cells[1].is_waiting()
-  expect organ.sprout(routes + [straight(9, 1900, 1700)], [1]).chosen == 3
+  for k, verdict in [Verdict.crosses, :leaves_tissue, :cramped] {
+    end = routes[k].lines[routes[k].lines.size - 1].to.cell()
+    expect organ.sprout([routes[k]], [end]) == Choice { verdicts: [verdict], chosen: none }
+    expect organ.flows.size == 10 and organ.cells[end].is_waiting()
+  }
+
+  expect organ.sprout([routes[1], straight(7, 500, 600)], [cell(500, 600)]).chosen == 1
+}
+
+test "a route has to end in its patch, and within reach of all of it" {
+  var organ = meadow()
+  (near, far) = (cell(400, 1400), cell(1000, 1400))
+  missed = Choice { verdicts: [:misses], chosen: none }
+  expect organ.sprout([straight(2, 400, 1400)], [near + 1]) == missed
+  expect organ.sprout([straight(2, 400, 1400)], [near, far]) == missed
+  expect organ.sprout([straight(2, 400, 1400)], []) == missed
+
+  // The shorter route would be cheaper, if it got there.
+  expect organ.sprout([straight(2, 400, 1400), straight(2, 1000, 1400)], [far]).chosen == 1
 }

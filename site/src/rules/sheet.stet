@@ -28,6 +28,12 @@ pub fn cell_at(column: Int, row: Int) -> CellId? {
 
 pub fn Point.cell(self) -> CellId { @y / cell_size * columns + @x / cell_size }
 
+pub fn center_of(id: CellId) -> Point {
+  claim result.cell() == id
+
+  Point { x: id % columns * cell_size + cell_size / 2, y: id / columns * cell_size + cell_size / 2 }
+}
+
 pub fn Point.distance_squared(self, other: Point) -> Int {
   (dx, dy) = (@x - other.x, @y - other.y)
   dx * dx + dy * dy
@@ -36,4 +42,5 @@ pub fn Point.distance_squared(self, other: Point) -> Int {
 pub fn Point.distance(self, other: Point) -> F64 { F64(@distance_squared(other)).sqrt() }
 
 expect Point { x: 130, y: 64 }.cell() == cell_at(2, 1)
+expect center_of(columns + 2) == Point { x: 160, y: 96 }
 expect point_at(width, 0) is none and cell_at(columns, 0) is none and cell_at(0, -1) is none
