@@ -3,9 +3,10 @@ import shading { Vec2 }
 import ./growth/grower { Grower }
 import ./growth/inlets
 import ./mosaic
-import ./rules/network { SegmentId }
+import ./rules/lines { Line }
+import ./rules/network { Segment, SegmentId }
 import ./rules/organ { Organ }
-import ./rules/sheet
+import ./rules/sheet { Point }
 
 // An organ that's made of discs, each with a center, a radius and a hunger.
 pub fn discs(all: [(Vec2, F32, organ.Hunger)]) -> Organ {
@@ -72,4 +73,19 @@ pub fn distances_to_tips(subject: Organ) -> List<F32> {
 
   distances.sort_with((a, b) => a < b)
   distances
+}
+
+// The segments of branches that run over bare paper, found by taking small steps along each one.
+pub fn strays(subject: Organ) -> List<Segment> {
+  subject.network.segments.filter(segment => {
+    Line { from, to } = segment.line
+    not segment.is_stalk and any k in 0..=64 {
+      step = Point {
+        x: (from.x * (64 - k) + to.x * k) / 64,
+        y: (from.y * (64 - k) + to.y * k) / 64,
+      }
+
+      subject.cells[step.cell()].hunger == 0
+    }
+  })
 }

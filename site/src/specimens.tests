@@ -9,6 +9,7 @@ test "every specimen is fed to the last cell, and keeps its flows" {
   expect audit.waiting_count(draft.organ) == 0
   expect draft.organ.flows == audit.flows_from_cells(draft.organ)
   expect draft.organ.flows.all(flow => flow > 0)
+  expect audit.strays(draft.organ) == []
 
   // The rules allow 8 cells, but nine cells in ten are far nearer to their tips than that.
   distances = audit.distances_to_tips(draft.organ)

@@ -49,6 +49,17 @@ test "vessels find their way round a bend, but not to an island" {
   expect waiting_count(organ) == island.size and island.all(id => organ.cells[id].is_waiting())
 }
 
+test "no vessel crosses a slit of bare paper, or feeds across it, though it's one cell wide" {
+  var organ = discs([(vec2(60, 60), 20, 1)])
+  for row in 0..sheet.rows { organ.paint(row * sheet.columns + 60, 0) }
+  expect open_inlet(edit organ, vec2(30, 60))
+  grow_fully(edit organ, each(1, 2, 3))
+  expect audit.strays(organ) == []
+  expect every id, cell in organ.cells {
+    (cell.tip is not none) == (cell.hunger > 0 and id % sheet.columns < 60)
+  }
+}
+
 test "two inlets share the tissue between them" {
   var organ = discs([(vec2(60, 60), 20, 1)])
   expect open_inlet(edit organ, vec2(32, 60))

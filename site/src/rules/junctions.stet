@@ -210,7 +210,28 @@ fn reaches(route: Route, patch: [CellId]) -> Bool {
 }
 
 fn Organ.stays_in_tissue(self, route: Route) -> Bool {
-  route.lines.all(line => @cells[line.to.cell()].hunger > 0)
+  claim result == every line in route.lines { is_in_tissue(@cells, line) }
+
+  route.lines.all(line => @has_tissue_under(line))
+}
+
+fn Organ.has_tissue_under(self, line: Line) -> Bool {
+  claim result == is_in_tissue(@cells, line)
+
+  Line { from, to } = line
+  for row in min(from.y, to.y) / cell_size..max(from.y, to.y) / cell_size + 1 {
+    for column in min(from.x, to.x) / cell_size..max(from.x, to.x) / cell_size + 1 {
+      invariant every id in 0..sheet.cell_count {
+        is_done = (id / sheet.columns, id % sheet.columns) < (row, column)
+        if is_done and line.touches(id) { @cells[id].hunger > 0 }
+      }
+
+      id = row * sheet.columns + column
+      if @cells[id].hunger == 0 and line.touches(id) { return false }
+    }
+  }
+
+  true
 }
 
 // A branch keeps this far from the walls of other vessels.
@@ -237,7 +258,7 @@ fn Organ.has_room_for(self, route: Route) -> Bool {
 
 fn Organ.build(edit self, route: Route, patch: [CellId]) {
   proved require can_join(@network.segments, route) and is_patch(@cells, patch)
-  proved require reaches(route, patch)
+  proved require reaches(route, patch) and @stays_in_tissue(route)
   claim has_only_grown(old self, self) and is_laid(old @network.segments, route, @network.segments)
   claim is_fed_by(old @cells, patch, @flows.size - 1, @cells)
   claim blood(self) == blood(old self) + cost(old self, route, demand_of(old @cells, patch))

@@ -1,5 +1,6 @@
-// The short straight lines that vessels are made of, and what it means for two of them to cross.
-import ./sheet { Point }
+// The short straight lines that vessels are made of, what it means for two of them to cross, and
+// which cells one runs through.
+import ./sheet { CellId, Point, cell_size }
 
 part proofs/lines
 
@@ -87,4 +88,44 @@ pub proof fn only_meet_at_a_joint(earlier: Line, later: Line, s: Int, t: Int, n:
   } else if t > 0 and later.from == earlier.from {
     meeting_rays_agree(later.from, earlier.to, later.to, s, t)
   }
+}
+
+// Whether any part of the line is in a cell. Going exactly through its corner may count too, so a
+// vessel can't slip between two cells that meet only there.
+pub fn Line.touches(self, id: CellId) -> Bool {
+  (left, top) = (id % sheet.columns * cell_size, id / sheet.columns * cell_size)
+  (right, bottom) = (left + cell_size, top + cell_size)
+  if max(@from.x, @to.x) < left or min(@from.x, @to.x) >= right { return false }
+  if max(@from.y, @to.y) < top or min(@from.y, @to.y) >= bottom { return false }
+
+  // It passes the cell by if all four corners are on one side of it.
+  (a, b) = (@side_of(left, top), @side_of(right, top))
+  (c, d) = (@side_of(left, bottom), @side_of(right, bottom))
+  min(min(a, b), min(c, d)) <= 0 <= max(max(a, b), max(c, d))
+}
+
+// This is like `turn`, for a corner that may be just off the sheet.
+fn Line.side_of(self, x: Int, y: Int) -> Int {
+  require 0 <= x <= sheet.width and 0 <= y <= sheet.height
+
+  (@to.x - @from.x) * (y - @from.y) - (@to.y - @from.y) * (x - @from.x)
+}
+
+// Whether the place that's s/n of the way along a line is in a cell.
+pub spec fn is_in_cell_at(line: Line, id: CellId, s: Int, n: Int) -> Bool {
+  (left, top) = (id % sheet.columns * cell_size, id / sheet.columns * cell_size)
+  n > 0
+    and 0 <= s <= n
+    and left * n <= line.from.x * n + (line.to.x - line.from.x) * s < (left + cell_size) * n
+    and top * n <= line.from.y * n + (line.to.y - line.from.y) * s < (top + cell_size) * n
+}
+
+// This is what `touches` is for, said without its formulas: it misses no part of a line.
+pub proof fn touches_all_along(line: Line, id: CellId, s: Int, n: Int) {
+  require is_in_cell_at(line, id, s, n)
+  claim line.touches(id)
+
+  stays_between(line.from.x, line.to.x, s, n)
+  stays_between(line.from.y, line.to.y, s, n)
+  corners_straddle(line, id % sheet.columns * cell_size, id / sheet.columns * cell_size, s, n)
 }

@@ -32,3 +32,22 @@ test "a line is short, but has some length" {
   expect between(start, Point { x: 128, y: 128 }) == line(0, 0, 128, 128)
   expect between(start, Point { x: 129, y: 0 }) is none and between(start, start) is none
 }
+
+fn cells_touched(by: Line) -> List<(Int, Int)> {
+  List
+    .filled_by(16, k => (k % 4, k / 4))
+    .filter(((column, row)) => by.touches(row * sheet.columns + column))
+}
+
+test "a line touches the cells that it runs through, however briefly, and no others" {
+  expect cells_touched(line(70, 70, 80, 80)) == [(1, 1)]
+  expect cells_touched(line(63, 10, 191, 10)) == [(0, 0), (1, 0), (2, 0)]
+  expect cells_touched(line(0, 64, 63, 64)) == [(0, 1)]
+  expect cells_touched(line(32, 31, 96, 95)) == [(0, 0), (1, 0), (1, 1)]
+  expect cells_touched(line(96, 97, 32, 33)) == [(0, 0), (0, 1), (1, 1)]
+  expect cells_touched(line(10, 138, 138, 10)) == [(1, 0), (2, 0), (0, 1), (1, 1), (0, 2)]
+}
+
+test "a line that goes exactly through a corner touches all four cells there" {
+  expect cells_touched(line(32, 32, 96, 96)) == [(0, 0), (1, 0), (0, 1), (1, 1)]
+}

@@ -1,12 +1,13 @@
 // Where the vessels run. A network only ever gains segments, and none of them crosses another.
 import ./lines { Line, cross }
-import ./sheet { Point }
+import ./sheet { CellId, Point }
 
 // A segment's position in its network's list.
 pub type SegmentId = Size
 
-// Blood comes into a segment from its parent. One that has no parent is an inlet.
-pub data Segment { line: Line, parent: SegmentId? }
+// Blood comes into a segment from its parent. One that has no parent is an inlet, and the vessel
+// that it starts is a stalk. Every other vessel is a branch.
+pub data Segment { line: Line, parent: SegmentId?, is_stalk: Bool = false }
 
 // A vessel that might be built, from the end of the segment `junction`, or else as a new inlet.
 pub data Route { junction: SegmentId?, lines: List<Line> }
@@ -77,6 +78,13 @@ spec fn is_within(a: Point, b: Point, reach: Int) -> Bool {
   (a.x - b.x).abs() <= reach and (a.y - b.y).abs() <= reach
 }
 
+pub fn Network.runs_through(self, cell: CellId) -> Bool {
+  claim result == any segment in @segments { segment.line.touches(cell) }
+
+  @near(sheet.center_of(cell), lines.max_step + sheet.cell_size)
+    .any(id => @segments[id].line.touches(cell))
+}
+
 // How many segments carry on from this one.
 pub fn Network.child_count(self, id: SegmentId) -> Int {
   @buckets[bucket_of(@segments[id].line.to)].count(other => @segments[other].parent == id)
@@ -126,6 +134,7 @@ pub spec fn is_laid(before: [Segment], route: Route, after: [Segment]) -> Bool {
     and after[..before.size] == before
     and every k, line in route.lines {
       after[before.size + k].line == line
+        and after[before.size + k].is_stalk == (route.junction is none)
         and after[before.size + k].parent
           == if k == 0 { route.junction } else { some(before.size + k - 1) }
     }
@@ -143,11 +152,12 @@ pub fn Network.lay(edit self, route: Route) {
         segment == (old @segments)[id]
       } else {
         segment.line == route.lines[id - old @segments.size]
+          and segment.is_stalk == (route.junction is none)
       }
     }
 
     id = @segments.size
-    @add(Segment { line, parent })
+    @add(Segment { line, parent, is_stalk: route.junction is none })
     parent = id
   }
 }

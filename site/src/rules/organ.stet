@@ -1,9 +1,9 @@
 // An organ is its tissue, its vessels, and the blood that flows through them. Other modules can
 // only change one through these methods, so the rules here hold whatever they do.
 import ./caliber { exact_volume }
-import ./lines
+import ./lines { Line }
 import ./network { Network, Route, Segment, SegmentId, can_join, is_laid }
-import ./sheet { CellId, Point }
+import ./sheet { CellId, Point, cell_size }
 
 part junctions
 part proofs/organ
@@ -22,7 +22,7 @@ pub fn Cell.is_waiting(self) -> Bool { @hunger > 0 and @tip is none }
 pub const max_reach = 8
 
 fn is_in_reach(id: CellId, end: Point) -> Bool {
-  reach = max_reach * sheet.cell_size
+  reach = max_reach * cell_size
   sheet.center_of(id).distance_squared(end) <= reach * reach
 }
 
@@ -43,8 +43,19 @@ pub type Organ {
     if cell.tip is some(tip) { is_in_reach(id, @network.segments[tip].line.to) }
   }
 
+  // Only an inlet's stalk runs over bare paper.
+  claim every segment in @network.segments {
+    segment.is_stalk or is_in_tissue(@cells, segment.line)
+  }
+
   // The flow through every vessel equals the total demand of the tissue beyond it.
   claim every id in 0..@flows.size { @flows[id] == demand_beyond(@network.segments, @cells, id) }
+
+spec fn is_in_tissue(cells: [Cell], line: Line) -> Bool {
+  every id in 0..min(cells.size, sheet.cell_count) {
+    if line.touches(id) { cells[id].hunger > 0 }
+  }
+}
 
 pub spec fn demand_beyond(segments: [Segment], cells: [Cell], vessel: Int) -> Int {
   cells.sum(cell => drawn_through(segments, cell, vessel))
@@ -84,16 +95,19 @@ pub fn Organ.new(hungers: [Hunger]) -> Organ {
   Organ { network: Network(), cells: hungers.map(hunger => Cell { hunger }), flows: [] }
 }
 
-// Paints, marks or erases a cell that isn't fed yet. One that's fed is left as it is.
+// Paints, marks or erases a cell that isn't fed yet. One that's fed is left as it is, and so is
+// one that can't be erased because a vessel runs through it.
 pub fn Organ.paint(edit self, id: CellId, hunger: Hunger) {
   claim has_only_grown(old self, self)
   claim @network.segments == old @network.segments and @flows == old @flows
-  claim if (old @cells[id]).tip is none {
+  spec has_vessel = any segment in old @network.segments { segment.line.touches(id) }
+  claim if (old @cells[id]).tip is none and not (hunger == 0 and has_vessel) {
     @cells == (old @cells).with_item_at(id, Cell { hunger })
   } else {
     @cells == old @cells
   }
 
+  if hunger == 0 and @network.runs_through(id) { return }
   if @cells[id].tip is none { @set_cell(id, Cell { hunger }) }
 }
 
@@ -165,6 +179,7 @@ pub fn Organ.add_inlet(edit self, stalk: Route) -> Bool {
 // A new vessel has no tissue beyond it yet, so it carries nothing.
 fn Organ.lay(edit self, route: Route) {
   proved require can_join(@network.segments, route)
+  proved require route.junction is none or every line in route.lines { is_in_tissue(@cells, line) }
   claim is_laid(old @network.segments, route, @network.segments)
   claim has_only_grown(old self, self) and @cells == old @cells
   claim every id, flow in @flows { flow == ((old @flows).get(id) else 0) }
@@ -182,6 +197,10 @@ fn Organ.lay(edit self, route: Route) {
 fn Organ.set_cell(edit self, id: CellId, cell: Cell) {
   proved require if cell.tip is some(tip) {
     tip < @flows.size and cell.hunger > 0 and is_in_reach(id, @network.segments[tip].line.to)
+  }
+
+  proved require if cell.hunger == 0 and @cells[id].hunger > 0 {
+    every segment in @network.segments { not segment.line.touches(id) }
   }
 
   claim @cells == (old @cells).with_item_at(id, cell) and identical(@network, old @network)

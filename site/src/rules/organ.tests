@@ -2,13 +2,17 @@ import ./drafts { route }
 
 fn hungers(organ: Organ) -> List<Int> { organ.cells[..5].map(cell => Int(cell.hunger)) }
 
-// Segment 0 is the inlet, which forks into 1 and 2. The first five cells are tissue.
+fn cell(x: sheet.X, y: sheet.Y) -> CellId { Point { x, y }.cell() }
+
+// Segment 0 is the inlet, which forks into 1 and 2. The first five cells are tissue, and so are
+// those under the branch.
 fn fork() -> Organ {
   var organ = Organ(List.filled(sheet.cell_count, 0))
   for id, hunger in [1, 1, 2, 4, 1] { organ.paint(id, hunger) }
   expect organ.add_inlet(route(none, [(100, 100), (200, 100), (300, 100)]))
   branch = route(0, [(200, 100), (200, 200)])
-  if organ.network.fits(branch) { organ.lay(branch) }
+  for id in [cell(200, 100), cell(200, 150), cell(200, 200)] { organ.paint(id, 1) }
+  if organ.network.fits(branch) and organ.stays_in_tissue(branch) { organ.lay(branch) }
   organ
 }
 
@@ -68,8 +72,6 @@ test "an inlet can't cross a vessel, or be a branch" {
 }
 
 // ## Junctions
-
-fn cell(x: sheet.X, y: sheet.Y) -> CellId { Point { x, y }.cell() }
 
 // All the sheet is tissue but for one cell. A vessel runs to the right along y = 1000, from x = 100
 // to x = 1100, and segment k ends at x = 200 + 100 k. It feeds one cell.
@@ -132,4 +134,30 @@ test "a route has to end in its patch, and within reach of all of it" {
 
   // The shorter route would be cheaper, if it got there.
   expect organ.sprout([straight(2, 400, 1400), straight(2, 1000, 1400)], [far]).chosen == 1
+}
+
+// The bare cell goes from (448, 768) to (512, 832).
+test "a route can't jump over bare paper, or cut its corner" {
+  var organ = meadow()
+  jump = route(3, [(500, 1000), (500, 880), (500, 760)])
+  cut = route(3, [(500, 1000), (500, 880), (490, 850), (530, 810)])
+  skirt = route(3, [(500, 1000), (500, 880), (500, 850), (530, 820)])
+  expect organ.sprout([jump], [cell(500, 760)]).verdicts == [:leaves_tissue]
+  choice = organ.sprout([cut, skirt], [cell(530, 810)])
+  expect choice.verdicts[0] == :leaves_tissue and choice.chosen == 1
+}
+
+test "a branch can't start from a part of a stalk that's over bare paper" {
+  var organ =
+    Organ(List.filled_by(sheet.cell_count, id => if id < 2 * sheet.columns { 0 } else { 1 }))
+  expect organ.add_inlet(route(none, [(100, 10), (100, 120), (100, 240)]))
+  branch = route(0, [(100, 120), (200, 140), (300, 140)])
+  expect organ.sprout([branch], [cell(300, 140)]).verdicts == [:leaves_tissue]
+}
+
+test "the tissue that a vessel runs through can't be erased, even where it has no joint" {
+  var organ = meadow()
+  (under, beside) = (cell(350, 1000), cell(350, 950))
+  for id in [under, beside] { organ.paint(id, 0) }
+  expect organ.cells[under].hunger == 1 and organ.cells[beside].hunger == 0
 }

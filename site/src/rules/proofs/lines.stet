@@ -1,4 +1,4 @@
-// The algebra behind `only_meet_at_a_joint`.
+// The algebra behind `only_meet_at_a_joint` and `touches_all_along`.
 part of lines
 
 proof fn stays_between(from: Int, to: Int, s: Int, n: Int) {
@@ -33,4 +33,37 @@ proof fn meeting_rays_agree(start: Point, a: Point, b: Point, s: Int, t: Int) {
   claim head_the_same_way(start, a, b)
 
   prove (a.x - start.x) * (b.x - start.x) >= 0 and (a.y - start.y) * (b.y - start.y) >= 0
+}
+
+// The place is on the line, and its side is a weighted mean of those of the cell's corners.
+proof fn corners_straddle(line: Line, left: Int, top: Int, s: Int, n: Int) {
+  require 0 <= left <= sheet.width - cell_size and 0 <= top <= sheet.height - cell_size
+
+  spec across = line.to.x - line.from.x
+  spec down = line.to.y - line.from.y
+  spec u = line.from.x * n + across * s - left * n
+  spec v = line.from.y * n + down * s - top * n
+
+  require n > 0 and 0 <= u <= cell_size * n and 0 <= v <= cell_size * n
+
+  spec a = line.side_of(left, top)
+  spec b = line.side_of(left + cell_size, top)
+  spec c = line.side_of(left, top + cell_size)
+  spec d = line.side_of(left + cell_size, top + cell_size)
+  claim min(min(a, b), min(c, d)) <= 0 <= max(max(a, b), max(c, d))
+
+  prove b == a - down * cell_size and c == a + across * cell_size and d == b + c - a
+  prove a * n == down * u - across * v
+  mean_is_between(a, across, down, u, v, n)
+}
+
+proof fn mean_is_between(a: Int, across: Int, down: Int, u: Int, v: Int, n: Int) {
+  require n > 0 and 0 <= u <= cell_size * n and 0 <= v <= cell_size * n
+  require a * n == down * u - across * v
+  claim (min(down, 0) - max(across, 0)) * cell_size
+    <= a
+    <= (max(down, 0) - min(across, 0)) * cell_size
+
+  stays_between(0, down, u, cell_size * n)
+  stays_between(0, across, v, cell_size * n)
 }
