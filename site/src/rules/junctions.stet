@@ -234,28 +234,6 @@ fn Organ.has_tissue_under(self, line: Line) -> Bool {
   true
 }
 
-// A branch keeps this far from the walls of other vessels.
-const clearance = 36.0
-
-// It can't do that close to its junction. There it only has to draw away from them, by this much
-// for each unit that it goes.
-const parting = 0.42
-
-fn Organ.has_room_for(self, route: Route) -> Bool {
-  for k, line in route.lines {
-    is_tip = k == route.lines.size - 1
-    enough = route.lines[0].from.distance(line.to) * parting
-    for id in @network.near(line.to, 2 * lines.max_step) {
-      distance = @network.segments[id].line.distance_to(line.to)
-      if (is_tip or distance < enough) and caliber.is_wider_than(@flows[id], distance - clearance) {
-        return false
-      }
-    }
-  }
-
-  true
-}
-
 fn Organ.build(edit self, route: Route, patch: [CellId]) {
   proved require can_join(@network.segments, route) and is_patch(@cells, patch)
   proved require reaches(route, patch) and @stays_in_tissue(route)

@@ -30,6 +30,14 @@ pub fn Line.distance_to(self, point: Point) -> F64 {
   ((x - along * across).powi(2) + (y - along * down).powi(2)).sqrt()
 }
 
+// How near two lines that don't cross come to each other.
+pub fn Line.gap_to(self, other: Line) -> F64 {
+  min(
+    min(@distance_to(other.from), @distance_to(other.to)),
+    min(other.distance_to(@from), other.distance_to(@to)),
+  )
+}
+
 // Even a touch counts as crossing. The one exception is that a later line may start at either end
 // of an earlier one, so long as it doesn't run along it.
 pub fn cross(earlier: Line, later: Line) -> Bool {

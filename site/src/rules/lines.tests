@@ -51,3 +51,13 @@ test "a line touches the cells that it runs through, however briefly, and no oth
 test "a line that goes exactly through a corner touches all four cells there" {
   expect cells_touched(line(32, 32, 96, 96)) == [(0, 0), (1, 0), (0, 1), (1, 1)]
 }
+
+test "distances are to the nearest part of a line, which may be an end" {
+  slope = line(100, 100, 160, 180)
+  expect slope.distance_to(Point { x: 170, y: 110 }) == 50.0
+  expect slope.distance_to(Point { x: 95, y: 88 }) == 13.0
+  expect slope.distance_to(Point { x: 160, y: 200 }) == 20.0
+  for other in [line(170, 110, 250, 50), line(250, 50, 170, 110)] {
+    expect slope.gap_to(other) == 50.0 and other.gap_to(slope) == 50.0
+  }
+}

@@ -5,6 +5,7 @@ import ./lines { Line }
 import ./network { Network, Route, Segment, SegmentId, can_join, is_laid }
 import ./sheet { CellId, Point, cell_size }
 
+part clearance
 part junctions
 part proofs/organ
 part proofs/junctions
@@ -161,17 +162,23 @@ pub fn Organ.double_hunger(edit self, id: CellId, spare: CellId? = none) {
   }
 }
 
-// Starts a new tree. Returns false, and does nothing, if its stalk doesn't fit.
+// Starts a new tree. Returns false, and does nothing, if its stalk would cross or crowd a vessel.
 pub fn Organ.add_inlet(edit self, stalk: Route) -> Bool {
   claim has_only_grown(old self, self)
-  claim result == (stalk.junction is none and can_join(old @network.segments, stalk))
+  claim result
+    == (stalk.junction is none
+      and can_join(old @network.segments, stalk)
+      and (old self).has_room_for_stalk(stalk))
   claim if result {
     is_laid(old @network.segments, stalk, @network.segments) and @cells == old @cells
   } else {
     identical(self, old self)
   }
 
-  if stalk.junction is not none or not @network.fits(stalk) { return false }
+  if stalk.junction is not none or not @network.fits(stalk) or not @has_room_for_stalk(stalk) {
+    return false
+  }
+
   @lay(stalk)
   true
 }

@@ -1,3 +1,5 @@
+import random
+import ../mosaic
 import ./drafts { route }
 
 fn hungers(organ: Organ) -> List<Int> { organ.cells[..5].map(cell => Int(cell.hunger)) }
@@ -160,4 +162,91 @@ test "the tissue that a vessel runs through can't be erased, even where it has n
   (under, beside) = (cell(350, 1000), cell(350, 950))
   for id in [under, beside] { organ.paint(id, 0) }
   expect organ.cells[under].hunger == 1 and organ.cells[beside].hunger == 0
+}
+
+// ## Clearance
+
+// The meadow's vessel has a radius of 5, and the clearance is 36.
+test "an inlet's stalk keeps clear of other vessels' walls, all the way along" {
+  expect meadow().accepts_stalk([(300, 1042), (400, 1042)])
+  expect not meadow().accepts_stalk([(300, 1040), (400, 1040)])
+  expect not meadow().accepts_stalk([(350, 1040), (350, 1160)])
+  expect not meadow().accepts_stalk([(1100, 1000), (1200, 1000)])
+
+  // Both of these have ends about 70 from the vessel's tip, but the second is too near between.
+  expect meadow().accepts_stalk([(1142, 944), (1142, 1056)])
+  expect not meadow().accepts_stalk([(1140, 942), (1140, 1058)])
+}
+
+fn Organ.accepts_stalk(take self, corners: [(Int, Int)]) -> Bool {
+  @add_inlet(route(none, corners))
+}
+
+// A trunk runs left along y = 12,000 from x = 3,136. Then it snakes up the sheet, and feeds so much
+// that its wall is more than a bucket away from its center line.
+fn aorta() -> Organ {
+  var corners = List.filled_by(24, k => (3136 - 128 * k, 12_000))
+  corners.extend(List.filled_by(6, k => (64, 12_000 - 128 * k)))
+  for sweep in 0..14 {
+    y = 11_232 - 768 * sweep
+    xs = List.filled_by(144, k => 64 + 128 * (if sweep % 2 == 0 { k } else { 143 - k }))
+    corners.extend(xs.map(x => (x, y)))
+    corners.extend(List.filled_by(5, k => (xs[143], y - 128 * (k + 1))))
+  }
+
+  var organ = Organ(List.filled(sheet.cell_count, 4))
+  expect organ.add_inlet(route(none, corners))
+  for tip in 30..organ.flows.size {
+    end = mosaic.place_of(organ.network.segments[tip].line.to)
+    for id in mosaic.cells_near(end, 6.5) { organ.feed(id, tip) }
+  }
+
+  organ
+}
+
+// The rules for a branch and a stalk, which look at every segment and use no buckets.
+fn plainly_has_room(organ: Organ, branch: Route) -> Bool {
+  every k, line in branch.lines {
+    every id, segment in organ.network.segments {
+      distance = segment.line.distance_to(line.to)
+      is_parting =
+        k < branch.lines.size - 1 and distance >= 0.42 * line.to.distance(branch.lines[0].from)
+      is_parting or distance - 36.0 >= caliber.radius(organ.flows[id])
+    }
+  }
+}
+
+fn plainly_has_room_for_stalk(organ: Organ, stalk: Route) -> Bool {
+  every line in stalk.lines {
+    every id, segment in organ.network.segments {
+      line.gap_to(segment.line) - 36.0 >= caliber.radius(organ.flows[id])
+    }
+  }
+}
+
+test "no wall is overlooked, even that of a very wide trunk" {
+  set_time_limit(3m)
+  organ = aorta()
+  wall = 12_000 + caliber.radius(organ.flows[0]).to_int_clamped(0, 1000)
+  expect wall > 12_000 + 256
+  expect organ.has_room_for(route(0, [(2000, wall + 100), (2000, wall + 37)]))
+  expect not organ.has_room_for(route(0, [(2000, wall + 100), (2000, wall + 35)]))
+
+  // These wander about the trunk's mouth, and about the thin end of the snake.
+  var rng = random.new(1), answers = Set<(Bool, Bool)>()
+  for attempt in 0..600 {
+    (x, y) = if attempt % 2 == 0 { (2600, 11_800) } else { (600, 700) }
+    var corners: List<(Int, Int)> = [(x + rng.below(1000), y + rng.below(1000))]
+    (across, down) = (rng.below(201) - 100, rng.below(100) + 10)
+    for k in 0..1 + rng.below(5) {
+      corners.push((corners[k].0 + across, corners[k].1 + down * (1 - attempt / 2 % 2 * 2)))
+    }
+
+    tried = route(0, corners)
+    answer = (organ.has_room_for(tried), organ.has_room_for_stalk(tried))
+    expect answer == (plainly_has_room(organ, tried), plainly_has_room_for_stalk(organ, tried))
+    answers.add(answer)
+  }
+
+  expect answers.size == 3 and not answers.has((false, true))
 }
