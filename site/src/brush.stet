@@ -3,7 +3,7 @@ import shading { Vec2 }
 import ./growth/patches
 import ./mosaic { nucleus }
 import ./rules/network { SegmentId }
-import ./rules/organ { Organ }
+import ./rules/organ { Organ, has_only_grown }
 import ./rules/sheet { CellId }
 import ./touch
 
@@ -16,6 +16,8 @@ pub data Brush { paint: Paint, radius: F32 }
 pub type Stroke { brush: Brush, last: Vec2, covered: Set<CellId> = Set() }
 
 pub fn Stroke.start(edit organ: Organ, brush: Brush, place: Vec2) -> Stroke {
+  claim has_only_grown(old organ, organ)
+
   var stroke = Stroke { brush, last: place }
   stroke.dab(edit organ, place)
   stroke
@@ -23,6 +25,8 @@ pub fn Stroke.start(edit organ: Organ, brush: Brush, place: Vec2) -> Stroke {
 
 // The pointer may have jumped a long way, so this dabs all along the line to it.
 pub fn Stroke.extend(edit self, edit organ: Organ, place: Vec2) {
+  claim has_only_grown(old organ, organ)
+
   dabs = ((place - @last).length() * 3 / @brush.radius).ceil().to_int_clamped(1, 1000)
   for k in 1..=dabs { @dab(edit organ, @last.mix(place, F32(k) / F32(dabs))) }
   @last = place
@@ -35,6 +39,8 @@ pub fn Stroke.spared(self, organ: Organ) -> List<CellId> {
 }
 
 fn Stroke.dab(edit self, edit organ: Organ, place: Vec2) {
+  claim has_only_grown(old organ, organ)
+
   for id in mosaic.cells_near(place, @brush.radius) {
     if not @covered.add(id) { continue }
     cell = organ.cells[id]
@@ -57,6 +63,8 @@ fn holds_a_vessel(organ: Organ, id: CellId) -> Bool {
 // A patch that's fed gets hungrier all at once. It keeps the cells nearest to its tip, and lets the
 // farthest go, so that new branches grow to them.
 fn Stroke.whet_patch(edit self, edit organ: Organ, tip: SegmentId) {
+  claim has_only_grown(old organ, organ)
+
   var patch = patches.cells_of(organ, tip), next = 0
   @covered.extend(patch)
   while next < patch.size {

@@ -1,7 +1,7 @@
 // A person's work: the organ, and the inlets that they chose for it.
 import shading { Vec2 }
 import ./growth/inlets { Stalk }
-import ./rules/organ { Hunger, Organ }
+import ./rules/organ { Hunger, Organ, has_only_been_fed }
 import ./rules/sheet { CellId }
 
 pub type Draft { pub organ: Organ, pub readonly stalks: List<Stalk> }
@@ -13,6 +13,8 @@ pub type Refusal = no_tissue | in_the_way | needs_regrowth(Change)
 
 // A stalk whose tissue has gone looks for some more, and is left out if there's none.
 pub fn Draft.new(hungers: [Hunger], stalks: [Stalk]) -> Draft {
+  claim every id, cell in result.organ.cells { cell.hunger == hungers[id] }
+
   var draft = Draft { organ: Organ(hungers), stalks: [] }
   for stalk in stalks {
     if not draft.open(stalk) and inlets.propose(draft.organ, stalk.mouth) is some(other) {
@@ -23,11 +25,27 @@ pub fn Draft.new(hungers: [Hunger], stalks: [Stalk]) -> Draft {
   draft
 }
 
+// Whether every cell is as hungry as it was, except those that the change erases.
+pub spec fn keeps_tissue(before: Organ, change: Change?, after: Organ) -> Bool {
+  every id, was in before.cells {
+    is_erased = change is some(:erase(cells)) and cells.has(id)
+    after.cells[id].hunger == if is_erased { 0 } else { was.hunger }
+  }
+}
+
 // The same work with nothing grown, and with one change if that's given.
 pub fn Draft.cleared(self, change: Change? = none) -> Draft {
+  claim if succeeds { keeps_tissue(@organ, change, result.organ) }
+
   var hungers = @organ.cells.map(cell => cell.hunger)
   if change is some(:erase(cells)) {
-    for id in cells { hungers[id] = 0 }
+    for k, id in cells {
+      invariant every other, was in @organ.cells {
+        hungers[other] == if cells[..k].has(other) { 0 } else { was.hunger }
+      }
+
+      hungers[id] = 0
+    }
   }
 
   var draft = Draft(hungers, @stalks.filter(stalk => change != :remove_inlet(stalk)))
@@ -43,6 +61,9 @@ pub fn Draft.cleared(self, change: Change? = none) -> Draft {
 const inlet_spacing: F32 = 5
 
 pub fn Draft.open_inlet(edit self, mouth: Vec2) {
+  claim has_only_been_fed(old @organ, @organ)
+  claim if fails { identical(self, old self) }
+
   if @stalks.first_where(stalk => (stalk.mouth - mouth).length() < inlet_spacing) is some(stalk) {
     fail Refusal.needs_regrowth(:remove_inlet(stalk))
   }

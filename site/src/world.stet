@@ -2,10 +2,10 @@
 import shading { Vec2 }
 import extra/undo { History }
 import ./brush { Brush, Stroke }
-import ./draft { Change, Draft, Refusal }
+import ./draft { Change, Draft, Refusal, keeps_tissue }
 import ./growth/growth { Growth, Pace }
 import ./rules/network { SegmentId }
-import ./rules/organ { Organ }
+import ./rules/organ { Organ, has_only_been_fed, has_only_grown }
 import ./specimens { Specimen }
 import ./touch
 
@@ -40,6 +40,10 @@ pub type World {
   history: History<Draft> = History<Draft>.new(max_steps: 20),
   seed: Int,
 }
+  // Vessels never move, unless the whole organ is replaced. `obey` says when that can happen.
+  claim every method except [obey, start_over, undo] {
+    has_only_grown(old @draft.organ, @draft.organ)
+  }
 
 pub fn World.new(specimen: Specimen, seed: Int) -> World {
   draft = specimen.draft(seed)
@@ -60,6 +64,8 @@ pub fn World.is_growing(self) -> Bool { not @growth.is_done() or @stroke is not 
 pub fn World.can_undo(self) -> Bool { @history.can_undo() }
 
 pub fn World.step(edit self, seconds: F64) {
+  claim has_only_been_fed(old @draft.organ, @draft.organ)
+
   @time += seconds
 
   // Growth waits for the brush to lift, so that it can plan trunks for the whole of a new shape.
@@ -70,6 +76,20 @@ pub fn World.step(edit self, seconds: F64) {
 
 // Fails with a Refusal if some of the command can't be done.
 pub fn World.obey(edit self, command: Command) {
+  claim if fails or command is not :load(_) | :regrow(_) | :undo {
+    has_only_grown(old @draft.organ, @draft.organ)
+  }
+
+  // Looking changes nothing, and nor does a command that's refused.
+  claim if fails or command is :hover(_) | :inject(_) | :set_pace(_) {
+    identical(@draft, old @draft)
+  }
+
+  // A new tree grows in the same tissue, less any that was to be erased.
+  claim if command is :regrow(change) and succeeds {
+    keeps_tissue(old @draft.organ, change, @draft.organ)
+  }
+
   match command {
     :hover(aim) => if @touched?.injected_at is none { @shade(aim, injected_at: none) }
     :inject(aim) => @shade(aim, injected_at: @time)

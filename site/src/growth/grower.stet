@@ -3,7 +3,7 @@
 import random
 import ../mosaic { nucleus, place_of }
 import ../rules/network { Route }
-import ../rules/organ { Choice, Organ }
+import ../rules/organ { Choice, Organ, has_only_been_fed }
 import ../rules/sheet { CellId, Point }
 import ./patches
 import ./routes
@@ -62,6 +62,8 @@ pub fn Grower.survey(edit self, organ: Organ) {
 
 // Tries to feed one more patch, and returns the trial if that made a branch.
 pub fn Grower.step(edit self, edit organ: Organ) -> Trial? {
+  claim has_only_been_fed(old organ, organ)
+
   var trial: Trial? = none
   if @take_neediest(organ) is some((id, gap)) {
     patch = patches.gather(organ, id)
@@ -82,6 +84,8 @@ pub fn Grower.step(edit self, edit organ: Organ) -> Trial? {
 }
 
 fn try_junctions(edit organ: Organ, patch: [CellId], gap: F32) -> Trial? {
+  claim has_only_been_fed(old organ, organ)
+
   tried = routes.to_patch(organ.network, try mosaic.point_at(nucleus(patch[0])), gap)
   choice = organ.sprout(tried, patch)
   if choice.chosen is none { return none }

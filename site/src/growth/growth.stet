@@ -1,5 +1,5 @@
 // Paces a tree's growth so that it can be watched.
-import ../rules/organ { Organ }
+import ../rules/organ { Organ, has_only_been_fed }
 import ./grower { Grower, Trial }
 import ./timeline { Timeline }
 
@@ -50,10 +50,14 @@ pub fn Growth.hurry(edit self) { (@busy_until, @showings) = (0.0, []) }
 
 // Grows what's due in the `seconds` before `time`, and returns whether it tried anything.
 pub fn Growth.advance(edit self, edit organ: Organ, pace: Pace, time: F64, seconds: F64) -> Bool {
+  claim has_only_been_fed(old organ, organ)
+
   if pace == :paused { return false }
   @busy_until = max(@busy_until, time - seconds)
   var tries = 0
   while F64(tries) < seconds * tries_a_second and @busy_until < time and not @is_done() {
+    invariant has_only_been_fed(old organ, organ)
+
     tries += 1
     if @grower.step(edit organ) is some(trial) { @present(organ, trial, pace, time) }
   }

@@ -2,7 +2,7 @@
 import shading { Vec2, vec2 }
 import ../mosaic
 import ../rules/network { Route }
-import ../rules/organ { Organ }
+import ../rules/organ { Organ, has_only_been_fed }
 import ./patches
 import ./routes
 
@@ -17,6 +17,9 @@ pub data Stalk { mouth: Vec2, end: Vec2 }
 
 // Returns false if a vessel is in the way, or if there's no waiting tissue where the stalk ends.
 pub fn open(edit organ: Organ, stalk: Stalk) -> Bool {
+  claim has_only_been_fed(old organ, organ)
+  claim result or identical(organ, old organ)
+
   from = mosaic.point_at(stalk.mouth) else return false
   to = mosaic.point_at(stalk.end) else return false
   lines = routes.meander(from, to, 0) else return false

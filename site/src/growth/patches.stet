@@ -2,7 +2,7 @@
 import shading { Vec2 }
 import ../mosaic { nucleus, place_of }
 import ../rules/network { SegmentId }
-import ../rules/organ { Organ, max_reach }
+import ../rules/organ { Organ, has_only_been_fed, max_reach }
 import ../rules/sheet { CellId }
 
 // Every full patch needs about this much blood, so they're smaller where the tissue is hungry.
@@ -41,6 +41,8 @@ pub fn tip_place(organ: Organ, tip: SegmentId) -> Vec2 {
 
 // Adds a cell to whichever patch beside it has the nearest tip, if that's within reach.
 pub fn join_neighbor(edit organ: Organ, id: CellId) -> Bool {
+  claim has_only_been_fed(old organ, organ)
+
   tips = mosaic.neighbors(id).filter_map(other => organ.cells[other].tip)
   tip = tips.min_by(tip => (tip_place(organ, tip) - nucleus(id)).length()) else return false
   if (tip_place(organ, tip) - nucleus(id)).length() > tip_reach { return false }

@@ -20,7 +20,6 @@ pub fn Organ.sprout(edit self, routes: [Route], patch: [CellId]) -> Choice {
   require is_patch(@cells, patch)
   spec demand = demand_of(old @cells, patch)
 
-  claim has_only_grown(old self, self)
   claim (result.chosen is none) == every route in routes { not is_valid(old self, route, patch) }
   claim if result.chosen is none { identical(self, old self) }
   claim if result.chosen is some(k) {

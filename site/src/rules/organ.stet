@@ -52,6 +52,9 @@ pub type Organ {
   // The flow through every vessel equals the total demand of the tissue beyond it.
   claim every id in 0..@flows.size { @flows[id] == demand_beyond(@network.segments, @cells, id) }
 
+  // Vessels may thicken, but they never move. This covers any method that's added later too.
+  claim every pub method { has_only_grown(old self, self) }
+
 spec fn is_in_tissue(cells: [Cell], line: Line) -> Bool {
   every id in 0..min(cells.size, sheet.cell_count) {
     if line.touches(id) { cells[id].hunger > 0 }
@@ -88,6 +91,13 @@ pub spec fn has_only_grown(before: Organ, after: Organ) -> Bool {
   }
 }
 
+// The same, with no cell painted, and none that was fed moved to another vessel.
+pub spec fn has_only_been_fed(before: Organ, after: Organ) -> Bool {
+  has_only_grown(before, after) and every id, was in before.cells {
+    after.cells[id].hunger == was.hunger and (was.tip is none or after.cells[id].tip == was.tip)
+  }
+}
+
 pub fn Organ.new(hungers: [Hunger]) -> Organ {
   require hungers.size == sheet.cell_count
   claim result.network.segments.is_empty()
@@ -99,7 +109,6 @@ pub fn Organ.new(hungers: [Hunger]) -> Organ {
 // Paints, marks or erases a cell that isn't fed yet. One that's fed is left as it is, and so is
 // one that can't be erased because a vessel runs through it.
 pub fn Organ.paint(edit self, id: CellId, hunger: Hunger) {
-  claim has_only_grown(old self, self)
   claim @network.segments == old @network.segments and @flows == old @flows
   spec has_vessel = any segment in old @network.segments { segment.line.touches(id) }
   claim if (old @cells[id]).tip is none and not (hunger == 0 and has_vessel) {
@@ -116,7 +125,7 @@ pub fn Organ.paint(edit self, id: CellId, hunger: Hunger) {
 // false, and does nothing, if the cell isn't waiting or is out of the segment's reach.
 pub fn Organ.feed(edit self, id: CellId, tip: SegmentId) -> ignorable Bool {
   require tip < @flows.size
-  claim has_only_grown(old self, self) and @network.segments == old @network.segments
+  claim @network.segments == old @network.segments
   claim result
     == ((old @cells[id]).is_waiting() and is_in_reach(id, @network.segments[tip].line.to))
   claim if result {
@@ -141,7 +150,7 @@ pub fn Organ.feed(edit self, id: CellId, tip: SegmentId) -> ignorable Bool {
 // waits for a branch of its own. That's skipped if it would leave the patch needing less blood.
 pub fn Organ.double_hunger(edit self, id: CellId, spare: CellId? = none) {
   spec doubled = Cell { ..old @cells[id], hunger: min(2 * old @cells[id].hunger, max_hunger) }
-  claim has_only_grown(old self, self) and @network.segments == old @network.segments
+  claim @network.segments == old @network.segments
   claim @cells[id] == doubled
 
   // Every other cell keeps its hunger, and only `spare` can lose its tip.
@@ -164,7 +173,6 @@ pub fn Organ.double_hunger(edit self, id: CellId, spare: CellId? = none) {
 
 // Starts a new tree. Returns false, and does nothing, if its stalk would cross or crowd a vessel.
 pub fn Organ.add_inlet(edit self, stalk: Route) -> Bool {
-  claim has_only_grown(old self, self)
   claim result
     == (stalk.junction is none
       and can_join(old @network.segments, stalk)
