@@ -89,3 +89,13 @@ pub fn strays(subject: Organ) -> List<Segment> {
     }
   })
 }
+
+// The most segments that carry on from any one.
+pub fn most_children(subject: Organ) -> Int {
+  var counts = List.filled(subject.flows.size, 0)
+  for segment in subject.network.segments {
+    if segment.parent is some(parent) { counts[parent] += 1 }
+  }
+
+  counts.max() else 0
+}

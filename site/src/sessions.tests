@@ -1,0 +1,154 @@
+// Random sessions of all that a person can do, with plain checks of the world after each deed.
+import shading { Vec2, vec2 }
+import ./audit
+import ./brush { Brush, Paint }
+import ./draft { Change, Draft }
+import ./growth/growth { Pace }
+import ./mosaic
+import ./report
+import ./rules/sheet { CellId }
+import ./world { Aim, Command, World }
+
+// Places are near a small organ in the sheet's corner, and some are off the sheet.
+data Spot { x: u8, y: u8 }
+
+fn Spot.place(self) -> Vec2 { vec2(F32(@x % 64), F32(@y % 64)) * 0.7 - 2 }
+
+type Deed =
+  | stroke(Paint, Spot, Spot)
+  | inlet(Spot)
+  | take_offer
+  | regrow
+  | undo
+  | inject(Spot)
+  | pace(Pace)
+  | wait(u8)
+
+type Deeds = List<Deed> where it.size <= 12
+
+// `earlier` is what Undo should bring back, and `offer` is the change that was last offered.
+type Session { world: World, earlier: List<Draft> = [], offer: Change? = none }
+
+// Returns false if the command is refused.
+fn Session.obey(edit self, command: Command) -> ignorable Bool {
+  @world.obey(command) catch refusal {
+    if refusal is :needs_regrowth(change) { @offer = change }
+    return false
+  }
+
+  true
+}
+
+fn Session.obey_undoably(edit self, command: Command) {
+  before = copy @world.draft
+  if @obey(command) { @earlier.push(before) }
+}
+
+fn Session.act(edit self, deed: Deed) {
+  match deed {
+    :stroke(paint, from, to) => @stroke(Brush { paint, radius: 6 }, from.place(), to.place())
+    :inlet(spot) => @obey_undoably(:open_inlet(spot.place()))
+    :take_offer => if @offer.take() is some(change) { @obey_undoably(:regrow(change)) }
+    :regrow => @obey_undoably(:regrow(none))
+    :undo => {
+      expected = @earlier.pop() else copy @world.draft
+      @obey(:undo)
+      expect @world.draft == expected
+    }
+    :inject(spot) => @obey(:inject(Aim { place: spot.place(), slack: 3 }))
+    :pace(pace) => @obey(:set_pace(pace))
+    :wait(tenths) => for _ in 0..=tenths % 20 { @world.step(0.1) }
+  }
+}
+
+fn Session.stroke(edit self, brush: Brush, from: Vec2, to: Vec2) {
+  before = copy @world.organ()
+  @offer = none
+  @obey_undoably(:start_stroke(brush, from))
+  @obey(:extend_stroke(to))
+  @obey(:end_stroke)
+
+  spared = if @offer is some(:erase(cells)) { Set.of(cells) } else { Set<CellId>() }
+  for id, was in before.cells {
+    painted = match brush.paint {
+      :tissue => max(was.hunger, 1)
+      :hunger => min(was.hunger * 2, 4)
+      :eraser => if spared.has(id) { was.hunger } else { 0 }
+    }
+
+    // A fed patch gets hungrier all at once, so that can reach a patch's width beyond the brush.
+    (hunger, away) = (@world.organ().cells[id].hunger, distance_from_stroke(id, from, to))
+    if away < brush.radius - 0.2 {
+      expect hunger == painted
+    } else if away > brush.radius + (if brush.paint == :hunger { 17 } else { 0.01 }) {
+      expect @world.organ().cells[id] == was
+    } else {
+      expect hunger == painted or hunger == was.hunger
+    }
+  }
+}
+
+fn distance_from_stroke(id: CellId, from: Vec2, to: Vec2) -> F32 {
+  (at, way) = (mosaic.nucleus(id) - from, to - from)
+  (at - way * shading.saturate(at.dot(way) / max(way.length_squared(), 0.001))).length()
+}
+
+fn Session.check(self) {
+  organ = @world.organ()
+  expect organ.flows == audit.flows_from_cells(organ) and organ.flows.all(flow => flow > 0)
+  expect audit.strays(organ) == [] and audit.most_children(organ) <= 2
+  expect audit.distances_to_tips(organ).all(distance => distance < 8)
+  expect organ.network.segments.count(segment => segment.parent is none) == @world.draft.stalks.size
+  expect @world.growth.timeline.segments.size == organ.flows.size
+  expect @world.can_undo() == not @earlier.is_empty()
+
+  fed = organ.cells.sum(cell => if cell.tip is none { 0 } else { Int(cell.hunger) })
+  totals = report.totals(organ)
+  expect totals.flow == F64(fed) * 0.01
+  expect (totals.percent_fed == 100) == (fed > 0 and audit.waiting_count(organ) == 0)
+}
+
+// Plays the deeds on a small organ that has begun to grow.
+fn play(deeds: [Deed]) -> ignorable Session {
+  var session = Session { world: World(:blank, 1) }
+  opening: List<Deed> = [
+    :stroke(:tissue, Spot { x: 15, y: 20 }, Spot { x: 45, y: 30 }),
+    :inlet(Spot { x: 3, y: 10 }),
+    :wait(3),
+  ]
+
+  for deed in opening + deeds.list() {
+    session.act(deed)
+    session.check()
+  }
+
+  session
+}
+
+test "the world stays sound, and the brushes and Undo do what they say" (deeds: Deeds) {
+  set_time_limit(5m)
+  play(deeds)
+}
+
+test "a session that adds an inlet, whets, erases, regrows and then undoes it all" {
+  set_time_limit(3m)
+  (left, middle, right) = (Spot { x: 15, y: 20 }, Spot { x: 30, y: 25 }, Spot { x: 55, y: 33 })
+  deeds: List<Deed> = [
+    :wait(19),
+    :inject(middle),
+    :stroke(:hunger, left, right),
+    :wait(19),
+    :inlet(right),
+    :take_offer,
+    :wait(19),
+    :inject(left),
+    :stroke(:eraser, Spot { x: 30, y: 0 }, middle),
+    :take_offer,
+    :wait(19),
+  ]
+
+  // Both offers were made and taken, so there are six steps to undo.
+  session = play(deeds)
+  expect session.earlier.size == 6 and session.world.draft.stalks.size == 2
+  expect play(deeds + List.filled(7, Deed.undo)).world.draft == World(:blank, 1).draft
+}
