@@ -254,6 +254,22 @@ test "the keys pick tools and undo, and a pinch leaves no paint" {
   expect paint_at(tab, margin) == :paper and tab.is_disabled("Undo")
 }
 
+test "a pinch takes back only its own mark, and not the step before it" {
+  set_time_limit(3m)
+  tab = open_page()
+  tab.click("Pause")
+  tab.click("Lungs")
+  tab.click("Tissue")
+  (x, y) = viewer.pixel(margin)
+  tab.finger_down(css("canvas"), x, y)
+  tab.press("ctrl+z")
+  tab.finger_down(css("canvas"), x + 100.0, y, finger: 2)
+  wait(300ms)
+
+  // The lungs are still there, with their two stalks.
+  expect figures(tab)[1] == "2" and not tab.is_disabled("Undo")
+}
+
 test "the organ can be saved as a drawing" {
   set_time_limit(3m)
   tab = open_page()

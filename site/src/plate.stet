@@ -26,7 +26,7 @@ fn press(event: PointerEvent) {
   @pointers.press(event)
 
   // The first finger of a pinch has already made a mark.
-  if replace(edit @is_painting, false) { studio.send(:undo) }
+  if replace(edit @is_painting, false) { studio.send(:cancel_stroke) }
   if tools.brush is some(brush) and event.button == 0 and @pointers.count() == 1 {
     @is_painting = true
     studio.send(:start_stroke(brush, place(event)))

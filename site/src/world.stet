@@ -19,6 +19,7 @@ pub type Command =
   | start_stroke(Brush, Vec2)
   | extend_stroke(Vec2)
   | end_stroke
+  | cancel_stroke
   | open_inlet(Vec2)
   | set_pace(Pace)
   | load(Specimen)
@@ -76,7 +77,8 @@ pub fn World.step(edit self, seconds: F64) {
 
 // Fails with a Refusal if some of the command can't be done.
 pub fn World.obey(edit self, command: Command) {
-  claim if fails or command is not :load(_) | :regrow(_) | :undo {
+  spec is_undo = command is :undo or (command is :cancel_stroke and old @stroke is not none)
+  claim if fails or not (is_undo or command is :load(_) | :regrow(_)) {
     has_only_grown(old @draft.organ, @draft.organ)
   }
 
@@ -96,6 +98,7 @@ pub fn World.obey(edit self, command: Command) {
     :start_stroke(brush, place) => @start_stroke(brush, place)
     :extend_stroke(place) => @extend_stroke(place)
     :end_stroke => @end_stroke()
+    :cancel_stroke => if @stroke is not none { @undo() }
     :open_inlet(mouth) => @open_inlet(mouth)
     :set_pace(pace) => @set_pace(pace)
     :load(specimen) => @start_over(specimen.draft(@seed + 1))
