@@ -41,6 +41,9 @@ pub type World {
   history: History<Draft> = History<Draft>.new(max_steps: 20),
   seed: Int,
 }
+  // The vessel that's shaded is one of this organ's.
+  claim if @touched is some(touched) { touched.vessel < @draft.organ.flows.size }
+
   // Vessels never move, unless the whole organ is replaced. `obey` says when that can happen.
   claim every method except [obey, start_over, undo] {
     has_only_grown(old @draft.organ, @draft.organ)
@@ -146,19 +149,22 @@ fn World.set_pace(edit self, pace: Pace) {
 
 fn World.start_over(edit self, take draft: Draft) {
   @history.record(replace(edit @draft, draft))
+  @touched = none
   @restart_growth(@time)
 }
 
 // This brings back the tree as it was, and doesn't show it growing again.
 fn World.undo(edit self) {
-  if @history.undo(edit @draft) { @restart_growth(@time - 600.0) }
+  if not @history.undo(edit @draft) { return }
+  @touched = none
+  @restart_growth(@time - 600.0)
 }
 
 // Each tree has a new seed, so that no two are alike.
 fn World.restart_growth(edit self, shown_from: F64) {
   @seed += 1
   @growth = Growth(@draft.organ, @seed, shown_from)
-  (@touched, @stroke) = (none, none)
+  @stroke = none
   @revision += 1
 }
 

@@ -2,7 +2,7 @@
 // it to the inlet.
 import shading { Rgba, Vec2, rgb, smoothstep }
 import ../rules/network { SegmentId }
-import ../rules/organ { Organ }
+import ../rules/organ { Organ, is_beyond }
 import ../rules/territory { Territory }
 import ../world { Touched }
 import ./scene { Scene }
@@ -12,6 +12,15 @@ const cells_a_second: F32 = 240
 
 // Tells each tube in the territory when the dye reaches it. For a hover, it's already there.
 pub fn inject(edit tubes: [Tube], organ: Organ, touched: Touched) {
+  proved require tubes.size == organ.flows.size and touched.vessel < tubes.size
+  claim every id, tube in tubes {
+    if is_beyond(organ.network.segments, id, touched.vessel) {
+      touched.injected_at is not none or tube.dyed_at == -1
+    } else {
+      identical(tube, (old tubes)[id])
+    }
+  }
+
   start = tubes[touched.vessel].moments.distance
   for id, is_downstream in Territory.of(organ, touched.vessel).is_downstream {
     if not is_downstream { continue }

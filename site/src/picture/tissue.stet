@@ -11,6 +11,11 @@ import ./vessels { Tube }
 // A cell, as the GPU sees it. The low three bits are its hunger, and the rest are its patch. That's
 // 0 if it isn't fed, and otherwise one more than the number of its tip.
 pub fn pack(organ: Organ) -> List<u32> {
+  claim result.size == sheet.cell_count and every id, cell in organ.cells {
+    result[id] % 8 == cell.hunger
+      and result[id] / 8 == if cell.tip is some(tip) { tip + 1 } else { 0 }
+  }
+
   var packed = List.filled(sheet.cell_count, u32(0))
   for id, cell in organ.cells {
     packed[id] = u32(cell.hunger + (if cell.tip is some(tip) { (tip + 1) * 8 } else { 0 }))

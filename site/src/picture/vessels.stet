@@ -23,6 +23,8 @@ const never_dyed: F32 = 1e30
 
 // A vessel narrows over a few segments after a fork, and a side branch flares where it starts.
 pub fn tubes(organ: Organ, timeline: Timeline) -> List<Tube> {
+  claim result.size == organ.flows.size and every tube in result { tube.dyed_at == never_dyed }
+
   tapers = tapers_of(organ)
   var made = List<Tube>()
   for id, segment in organ.network.segments {

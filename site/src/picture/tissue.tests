@@ -1,0 +1,64 @@
+// The shaders' own functions, run here on the CPU, which is quick enough to try every vessel.
+import ../audit { discs, open_inlet, passes_through }
+import ../growth/grower { Grower }
+import ../growth/timeline { Timeline }
+import ../lens { Lens }
+import ../rules/network { SegmentId }
+import ../rules/organ { Cell }
+import ../world { Touched }
+import ./dye
+
+const middle = vec2(20, 20)
+
+// It has two inlets. After 30 tries, it has some branches and a lot of tissue that's still waiting.
+fn small_organ(tries: Int) -> Organ {
+  var organ = discs([(middle, 10, 1), (middle + 3, 4, 4)])
+  expect open_inlet(edit organ, vec2(4, 20)) and open_inlet(edit organ, vec2(36, 20))
+  var grower = Grower(organ, 1)
+  for _ in 0..tries { _ = grower.step(edit organ) }
+  expect grower.is_done() == (tries > 30)
+  organ
+}
+
+fn plain_tubes(organ: Organ) -> List<Tube> {
+  var timeline = Timeline()
+  timeline.extend(organ.network, 0, 90)
+  vessels.tubes(organ, timeline)
+}
+
+fn scene_at(time: F32) -> Scene {
+  Scene { camera: Lens().camera(), pixel: 0.1, point: 0.1, time }
+}
+
+test "every vessel dyes just the cells and the vessels that it supplies" {
+  set_time_limit(3m)
+  (organ, injected_at) = (small_organ(each(30, 2000)), each(none, some(50.0)))
+  cells = gpu.Buffer.of(pack(organ))
+  spots = mosaic.cells_near(middle, 10).map(id => (id, spot_at(cells, mosaic.nucleus(id))))
+  scene = scene_at(52)
+  for vessel in 0..organ.flows.size {
+    var tubes = plain_tubes(organ)
+    if tubes.size != organ.flows.size { panic("each segment has a tube") }
+    dye.inject(edit tubes, organ, Touched { vessel, injected_at })
+    for id, tube in tubes {
+      expect tube.dye(scene) == if passes_through(organ, id, vessel) { 1 } else { 0 }
+    }
+
+    on_gpu = gpu.Buffer.of(tubes)
+    for (id, spot) in spots {
+      Cell { hunger, tip } = organ.cells[id]
+      stain = patch_color(spot.patch, F32(hunger), on_gpu, scene).a
+      expect stain == if passes_through(organ, tip, vessel) { 1 } else { 0 }
+    }
+  }
+}
+
+test "every vessel's gold thread is all that its blood has come through" {
+  organ = small_organ(2000)
+  tubes = plain_tubes(organ)
+  for vessel in 0..tubes.size {
+    before =
+      List.filled_by(vessel, id => SegmentId(id)).filter(id => passes_through(organ, vessel, id))
+    expect dye.upstream(tubes, organ, vessel).reversed() == before.map(id => tubes[id])
+  }
+}
