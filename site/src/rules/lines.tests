@@ -61,3 +61,38 @@ test "distances are to the nearest part of a line, which may be an end" {
     expect slope.gap_to(other) == 50.0 and other.gap_to(slope) == 50.0
   }
 }
+
+test "a line's length is rounded to the nearest unit, and even the longest fits" {
+  expect line(0, 0, 60, 80).length() == 100 and line(5, 5, 5, 4).length() == 1
+  expect line(0, 0, 1, 1).length() == 1 and line(0, 0, 2, 2).length() == 3
+  expect line(0, 128, 128, 0).length() == 181
+}
+
+// Whether the lines share a place, other than a joint that the later one starts from. On a grid of
+// three by three, any such place is a whole number of n-ths along both, for some n up to 8.
+fn plainly_cross(a: Line, b: Line) -> Bool {
+  is_joined = b.from == a.from or b.from == a.to
+  for n in 1..=8 {
+    for s in 0..=n {
+      for t in (if is_joined { 1 } else { 0 })..=n {
+        if place_along(a, s, n) == place_along(b, t, n) { return true }
+      }
+    }
+  }
+
+  false
+}
+
+fn place_along(along: Line, s: Int, n: Int) -> (Int, Int) {
+  Line { from, to } = along
+  (from.x * (n - s) + to.x * s, from.y * (n - s) + to.y * s)
+}
+
+// That no crossing is missed is proved. If one were made up, a cheaper route could be passed over.
+test "on a small grid, lines are said to cross only if they really do" {
+  points = List.filled_by(9, k => Point { x: k % 3, y: k / 3 })
+  all = points.flat_map(from => points.filter_map(to => between(from, to)))
+  for a in all {
+    for b in all { expect cross(a, b) == plainly_cross(a, b) }
+  }
+}
