@@ -250,3 +250,12 @@ test "no wall is overlooked, even that of a very wide trunk" {
 
   expect answers.size == 3 and not answers.has((false, true))
 }
+
+test "the search for walls finds a segment that only ends nearby, from across a bucket's edge" {
+  var organ = Organ(List.filled(sheet.cell_count, 1))
+  expect organ.add_inlet(route(none, [(250, 1000), (378, 1000)]))
+  expect not organ.has_room_for(route(0, [(398, 1200), (398, 1080), (398, 1000), (398, 900)]))
+  for x in 378..1000 {
+    expect organ.segments_around(Point { x, y: 1000 }, F64(x - 378)) == [0]
+  }
+}
