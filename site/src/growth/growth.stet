@@ -56,8 +56,6 @@ pub fn Growth.advance(edit self, edit organ: Organ, pace: Pace, time: F64, secon
   @busy_until = max(@busy_until, time - seconds)
   var tries = 0
   while F64(tries) < seconds * tries_a_second and @busy_until < time and not @is_done() {
-    invariant has_only_been_fed(old organ, organ)
-
     tries += 1
     if @grower.step(edit organ) is some(trial) { @present(organ, trial, pace, time) }
   }

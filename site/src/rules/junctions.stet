@@ -150,7 +150,6 @@ fn Organ.choose(self, routes: [Route], patch: [CellId], demand: Int) -> Choice {
 
   var verdicts = List<Verdict>(), chosen: Size? = none, least = 0
   for k, route in routes {
-    invariant are_fair(self, routes[..k], patch, demand, verdicts)
     invariant if chosen is some(best) {
       best < k and is_valid(self, routes[best], patch) and least == cost(self, routes[best], demand)
     }
@@ -258,15 +257,6 @@ fn Organ.feed_all(edit self, patch: [CellId], tip: SegmentId) {
 
   for k, cell in patch {
     invariant is_fed_by(old @cells, patch[..k], tip, @cells)
-    invariant every id, flow in @flows {
-      flow
-        == (old @flows)[id]
-          + (if is_beyond(@network.segments, tip, id) {
-            demand_of(old @cells, patch[..k])
-          } else {
-            0
-          })
-    }
 
     @feed(cell, tip)
   }

@@ -133,7 +133,5 @@ pub proof fn touches_all_along(line: Line, id: CellId, s: Int, n: Int) {
   require is_in_cell_at(line, id, s, n)
   claim line.touches(id)
 
-  stays_between(line.from.x, line.to.x, s, n)
-  stays_between(line.from.y, line.to.y, s, n)
   corners_straddle(line, id % sheet.columns * cell_size, id / sheet.columns * cell_size, s, n)
 }

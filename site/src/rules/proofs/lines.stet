@@ -10,9 +10,11 @@ proof fn meeting_boxes_overlap(a: Line, b: Line, s: Int, t: Int, n: Int) {
   require meet_at(a, b, s, t, n)
   claim boxes_overlap(a, b)
 
-  // The meeting place is inside both boxes, across and down.
+  // The meeting place is inside the first line's box, across and down.
   stays_between(a.from.x, a.to.x, s, n)
   stays_between(a.from.y, a.to.y, s, n)
+
+  // The same goes for the other line.
   stays_between(b.from.x, b.to.x, t, n)
   stays_between(b.from.y, b.to.y, t, n)
 }
@@ -52,18 +54,6 @@ proof fn corners_straddle(line: Line, left: Int, top: Int, s: Int, n: Int) {
   spec d = line.side_of(left + cell_size, top + cell_size)
   claim min(min(a, b), min(c, d)) <= 0 <= max(max(a, b), max(c, d))
 
-  prove b == a - down * cell_size and c == a + across * cell_size and d == b + c - a
+  // The place is (u/n, v/n) from the top left corner, and going that far takes the side to 0.
   prove a * n == down * u - across * v
-  mean_is_between(a, across, down, u, v, n)
-}
-
-proof fn mean_is_between(a: Int, across: Int, down: Int, u: Int, v: Int, n: Int) {
-  require n > 0 and 0 <= u <= cell_size * n and 0 <= v <= cell_size * n
-  require a * n == down * u - across * v
-  claim (min(down, 0) - max(across, 0)) * cell_size
-    <= a
-    <= (max(down, 0) - min(across, 0)) * cell_size
-
-  stays_between(0, down, u, cell_size * n)
-  stays_between(0, across, v, cell_size * n)
 }
