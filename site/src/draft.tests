@@ -1,3 +1,4 @@
+import random
 import shading { vec2 }
 import ./audit { discs }
 import ./mosaic
@@ -7,4 +8,22 @@ fn draft_of(all: [(Vec2, F32, Hunger)]) -> Draft { Draft { organ: discs(all), st
 test "an inlet can be opened along the edge of the sheet" {
   var draft = draft_of([(vec2(100, -2), 4, 1)])
   expect draft.open_inlet(vec2(80, 0.25)) succeeds
+}
+
+fn between(edit rng: random.Rng, low: F32, high: F32) -> F32 {
+  shading.mix(low, high, F32(rng.float()))
+}
+
+// Many of these places are on the sheet's very edge, where a stalk has the least room.
+fn pushed_onto_sheet(place: Vec2) -> Vec2 { place.max(vec2(0, 0)).min(mosaic.size - 0.02) }
+
+test "a first inlet is never refused, if it's on the sheet and near tissue" (seed: u16) {
+  set_time_limit(2m)
+  var rng = random.new(seed)
+  for _ in 0..10 {
+    center = pushed_onto_sheet(vec2(between(edit rng, -100, 388), between(edit rng, -100, 324)))
+    away = shading.direction(between(edit rng, 0, 6.3)) * between(edit rng, 0, 21)
+    var draft = draft_of([(center, between(edit rng, 3, 6), 1)])
+    expect draft.open_inlet(pushed_onto_sheet(center + away)) succeeds
+  }
 }
