@@ -22,7 +22,9 @@ pub fn open(edit organ: Organ, stalk: Stalk) -> Bool {
 
   from = mosaic.point_at(stalk.mouth) else return false
   to = mosaic.point_at(stalk.end) else return false
-  lines = routes.meander(from, to, 0) else return false
+
+  // A stalk that would wind off the sheet goes straight instead.
+  lines = routes.meander(from, to, 0) else routes.meander(from, to, 0, winding: 0) else return false
   is_needed = organ.cells[to.cell()].is_waiting()
   if not is_needed or not organ.add_inlet(Route { junction: none, lines }) { return false }
 

@@ -51,8 +51,8 @@ fn from_junction(network: Network, junction: SegmentId, target: Point) -> Route?
 }
 
 // A winding line between two points, which sets off at `angle` to the straight one. All the routes
-// to one target wind alike, so that none wins by luck.
-pub fn meander(start: Point, end: Point, angle: F32) -> List<Line>? {
+// to one target wind alike, so that none wins by luck. `winding` scales the wiggles.
+pub fn meander(start: Point, end: Point, angle: F32, winding: F32 = 1) -> List<Line>? {
   (origin, chord) = (place_of(start), place_of(end) - place_of(start))
   (length, sideways) = (chord.length(), chord.perpendicular().normalize_or_zero())
   steps = max(length.ceil().to_int_clamped(0, 1000), 3)
@@ -61,7 +61,7 @@ pub fn meander(start: Point, end: Point, angle: F32) -> List<Line>? {
   var path = List<Line>(), last = start
   for step in 1..steps {
     share = F32(step) / F32(steps)
-    offset = bend(share * length, length, angle) + wander(share * length, length, seed)
+    offset = bend(share * length, length, angle) + wander(share * length, length, seed) * winding
     next = try mosaic.point_at(origin + chord * share + sideways * offset)
     path.push(try lines.between(last, next))
     last = next
