@@ -3,6 +3,8 @@ import shading { vec2 }
 import ./audit { discs }
 import ./mosaic
 
+const middle = vec2(60, 60)
+
 fn draft_of(all: [(Vec2, F32, Hunger)]) -> Draft { Draft { organ: discs(all), stalks: [] } }
 
 test "an inlet can be opened along the edge of the sheet" {
@@ -26,4 +28,16 @@ test "a first inlet is never refused, if it's on the sheet and near tissue" (see
     var draft = draft_of([(center, between(edit rng, 3, 6), 1)])
     expect draft.open_inlet(pushed_onto_sheet(center + away)) succeeds
   }
+}
+
+fn Draft.is_fed_around(self, center: Vec2, radius: F32) -> Bool {
+  mosaic.cells_near(center, radius).all(id => @organ.cells[id].tip is not none)
+}
+
+test "an inlet beside a small island feeds it, though there's more tissue close by" {
+  island = vec2(82, 60)
+  var draft = draft_of([(middle, 16, 1), (island, 4, 1)])
+  draft.open_inlet(vec2(81, 55))
+  audit.grow_fully(edit draft.organ)
+  expect draft.is_fed_around(island, 4)
 }
