@@ -41,3 +41,23 @@ test "an inlet beside a small island feeds it, though there's more tissue close 
   audit.grow_fully(edit draft.organ)
   expect draft.is_fed_around(island, 4)
 }
+
+test "an inlet feeds the piece of tissue that's nearest to its mouth" (seed: u16) {
+  set_time_limit(2m)
+  var rng = random.new(seed)
+  (large, small) = (between(edit rng, 8, 12), between(edit rng, 3, 5))
+  apart = large + small + between(edit rng, 2, 3)
+  island = middle + shading.direction(between(edit rng, 0, 6.3)) * apart
+  for k in 0..8 {
+    mouth = island + shading.direction(F32(k) * 0.8) * between(edit rng, 0, small + 3)
+    var draft = draft_of([(middle, large, 1), (island, small, 1)])
+    draft.open_inlet(mouth)
+    audit.grow_fully(edit draft.organ)
+    nearest = (mosaic.cells_near(middle, large) + mosaic.cells_near(island, small)).min_by(
+      id => (mosaic.nucleus(id) - mouth).length()
+    ) else panic("there's tissue")
+    is_island_nearest = mosaic.cells_near(island, small).has(nearest)
+    (center, radius) = if is_island_nearest { (island, small) } else { (middle, large) }
+    expect (draft.stalks[0].end - center).length() <= radius and draft.is_fed_around(center, radius)
+  }
+}
