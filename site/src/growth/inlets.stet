@@ -3,6 +3,7 @@ import shading { Vec2, vec2 }
 import ../mosaic
 import ../rules/network { Route }
 import ../rules/organ { Organ, has_only_been_fed }
+import ../rules/sheet { CellId }
 import ./patches
 import ./routes
 
@@ -33,12 +34,30 @@ pub fn open(edit organ: Organ, stalk: Stalk) -> Bool {
   true
 }
 
-// A stalk from `mouth` that heads for the bulk of the tissue nearby, if there's any.
+// A stalk from `mouth` into the nearest piece of tissue, if there's any within reach. It only goes
+// on to another piece if that one is a speck right under the mouth.
 pub fn propose(organ: Organ, mouth: Vec2) -> Stalk? {
   if mosaic.point_at(mouth) is none { return none }
-  tissue =
-    mosaic.cells_near(mouth, reach).filter(id => organ.cells[id].hunger > 0).map(mosaic.nucleus)
-  entry = try tissue.min_by(place => (place - mouth).length())
+  nearby = mosaic.cells_near(mouth, reach).filter(id => organ.cells[id].hunger > 0)
+  entry = try nearby.min_by(id => (mosaic.nucleus(id) - mouth).length())
+  aim(mouth, mosaic.nucleus(entry), joined_to(entry, nearby)) else aim(mouth, mosaic.nucleus(entry), nearby)
+}
+
+// Those of these cells that make one piece with `start`.
+fn joined_to(start: CellId, cells: [CellId]) -> List<CellId> {
+  allowed = Set.of(cells)
+  var piece = Set.of([start]), done = 0
+  while done < piece.size {
+    piece.extend(mosaic.neighbors(piece.key_at(done)).filter(id => allowed.has(id)))
+    done += 1
+  }
+
+  cells.filter(id => piece.has(id))
+}
+
+// A stalk that heads for the bulk of these cells, from where it enters them.
+fn aim(mouth: Vec2, entry: Vec2, cells: [CellId]) -> Stalk? {
+  tissue = cells.map(mosaic.nucleus)
   var pull = Vec2.zero()
   for place in tissue {
     if (place - entry).length() < 2 * depth { pull += place - entry }
