@@ -61,3 +61,11 @@ test "an inlet feeds the piece of tissue that's nearest to its mouth" (seed: u16
     expect (draft.stalks[0].end - center).length() <= radius and draft.is_fed_around(center, radius)
   }
 }
+
+test "erasing the end of one inlet's stalk leaves the other inlet alone" {
+  var draft = draft_of([(middle, 14, 1)])
+  for mouth in [vec2(40, 60), vec2(40, 66)] { draft.open_inlet(mouth) }
+  erased = mosaic.cells_near(draft.stalks[0].end, 2)
+  expect erased.all(id => mosaic.cell_at(draft.stalks[1].end) != id)
+  expect draft.cleared(:erase(erased)).stalks.has(draft.stalks[1])
+}
