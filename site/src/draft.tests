@@ -69,3 +69,21 @@ test "erasing the end of one inlet's stalk leaves the other inlet alone" {
   expect erased.all(id => mosaic.cell_at(draft.stalks[1].end) != id)
   expect draft.cleared(:erase(erased)).stalks.has(draft.stalks[1])
 }
+
+// The inlets crowd into one side of the organ, and the erasing changes the shapes of their patches.
+test "regrowing keeps every stalk that still ends in tissue, just where it was" (seed: u16) {
+  set_time_limit(2m)
+  var rng = random.new(seed), draft = draft_of([(middle, 8, 1)])
+  for _ in 0..20 {
+    mouth = middle + shading.direction(between(edit rng, 0, 4)) * between(edit rng, 8, 25)
+    draft.open_inlet(mouth) catch _ { continue }
+  }
+
+  expect draft.stalks.size > 1 and draft.cleared().stalks == draft.stalks
+  for _ in 0..3 {
+    erased = mosaic.cells_near(middle, 8).filter(_ => rng.below(4) == 0)
+    kept = draft.stalks.filter(stalk => erased.all(id => mosaic.cell_at(stalk.end) != id))
+    draft = draft.cleared(:erase(erased))
+    expect kept.all(stalk => draft.stalks.has(stalk))
+  }
+}
