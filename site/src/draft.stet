@@ -11,14 +11,16 @@ pub type Change = add_inlet(Vec2) | remove_inlet(Stalk) | erase(List<CellId>)
 
 pub type Refusal = no_tissue | in_the_way | needs_regrowth(Change)
 
-// A stalk whose tissue has gone looks for some more, and is left out if there's none.
+// A stalk whose tissue has gone looks for some more, and is left out if it can't get to any.
 pub fn Draft.new(hungers: [Hunger], stalks: [Stalk]) -> Draft {
   claim every id, cell in result.organ.cells { cell.hunger == hungers[id] }
 
   var draft = Draft { organ: Organ(hungers), stalks: [] }
+  draft.stalks = inlets.open_together(edit draft.organ, stalks)
   for stalk in stalks {
-    if not draft.open(stalk) and inlets.propose(draft.organ, stalk.mouth) is some(other) {
-      _ = draft.open(other)
+    if draft.stalks.has(stalk) { continue }
+    for other in inlets.alternatives(draft.organ, stalk.mouth) {
+      if draft.open(other) { break }
     }
   }
 

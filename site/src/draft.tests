@@ -67,7 +67,9 @@ test "erasing the end of one inlet's stalk leaves the other inlet alone" {
   for mouth in [vec2(40, 60), vec2(40, 66)] { draft.open_inlet(mouth) }
   erased = mosaic.cells_near(draft.stalks[0].end, 2)
   expect erased.all(id => mosaic.cell_at(draft.stalks[1].end) != id)
-  expect draft.cleared(:erase(erased)).stalks.has(draft.stalks[1])
+  regrown = draft.cleared(:erase(erased))
+  expect regrown.stalks.has(draft.stalks[1])
+  expect regrown.stalks.any(stalk => stalk.mouth == draft.stalks[0].mouth)
 }
 
 // The inlets crowd into one side of the organ, and the erasing changes the shapes of their patches.
@@ -85,5 +87,6 @@ test "regrowing keeps every stalk that still ends in tissue, just where it was" 
     kept = draft.stalks.filter(stalk => erased.all(id => mosaic.cell_at(stalk.end) != id))
     draft = draft.cleared(:erase(erased))
     expect kept.all(stalk => draft.stalks.has(stalk))
+    expect draft.organ.flows.all(flow => flow > 0)
   }
 }

@@ -1,7 +1,7 @@
 // Where blood comes into an organ.
 import shading { Vec2, vec2 }
 import ../mosaic
-import ../rules/network { Route }
+import ../rules/network { Route, SegmentId }
 import ../rules/organ { Organ, has_only_been_fed }
 import ../rules/sheet { CellId }
 import ./patches
@@ -13,6 +13,9 @@ const reach: F32 = 22
 // Its stalk goes on for this many once it's inside.
 const depth: F32 = 6
 
+// A stalk is longer than this many cells.
+const least_length: F32 = 2
+
 // An inlet's first stretch of vessel.
 pub data Stalk { mouth: Vec2, end: Vec2 }
 
@@ -21,24 +24,63 @@ pub fn open(edit organ: Organ, stalk: Stalk) -> Bool {
   claim has_only_been_fed(old organ, organ)
   claim result or identical(organ, old organ)
 
-  from = mosaic.point_at(stalk.mouth) else return false
-  to = mosaic.point_at(stalk.end) else return false
+  tip = lay(edit organ, stalk) else return false
+  feed_patch(edit organ, tip)
+  true
+}
+
+// Opens stalks that have been together before, and returns those that still fit. They're all laid
+// before any is fed, so that none loses its place to another's patch or width.
+pub fn open_together(edit organ: Organ, stalks: [Stalk]) -> List<Stalk> {
+  claim has_only_been_fed(old organ, organ)
+
+  var opened = List<Stalk>(), tips = List<SegmentId>()
+  for stalk in stalks {
+    tips.push(lay(edit organ, stalk) else continue)
+    opened.push(stalk)
+  }
+
+  for tip in tips { organ.feed(end_cell(organ, tip), tip) }
+  for tip in tips { feed_patch(edit organ, tip) }
+  opened
+}
+
+// Returns the stalk's last segment, which feeds nothing yet.
+fn lay(edit organ: Organ, stalk: Stalk) -> SegmentId? {
+  (from, to) = (try mosaic.point_at(stalk.mouth), try mosaic.point_at(stalk.end))
 
   // A stalk that would wind off the sheet goes straight instead.
-  lines = routes.meander(from, to, 0) else routes.meander(from, to, 0, winding: 0) else return false
+  lines = routes.meander(from, to, 0) else try routes.meander(from, to, 0, winding: 0)
   is_needed = organ.cells[to.cell()].is_waiting()
-  if not is_needed or not organ.add_inlet(Route { junction: none, lines }) { return false }
+  if not is_needed or not organ.add_inlet(Route { junction: none, lines }) { return none }
+  organ.flows.size - 1
+}
 
-  // The stalk feeds the patch where it ends, or branches would pass it by and leave it dry.
-  for id in patches.gather(organ, to.cell()) { organ.feed(id, organ.flows.size - 1) }
-  true
+// A stalk feeds the patch where it ends, or branches would pass it by and leave it dry.
+fn feed_patch(edit organ: Organ, tip: SegmentId) {
+  claim has_only_been_fed(old organ, organ)
+
+  for id in patches.gather(organ, end_cell(organ, tip)) { organ.feed(id, tip) }
+}
+
+fn end_cell(organ: Organ, tip: SegmentId) -> CellId { organ.network.segments[tip].line.to.cell() }
+
+// Every stalk that an inlet could make do with: the one that's proposed, and then the shortest.
+pub fn alternatives(organ: Organ, mouth: Vec2) -> List<Stalk> {
+  proposed = propose(organ, mouth) else return []
+  ends = tissue_near(organ, mouth).map(mosaic.nucleus).filter(end => (end - mouth).length() > least_length)
+  [proposed] + ends.sorted_by(end => (end - mouth).length()).map(end => Stalk { mouth, end })
+}
+
+fn tissue_near(organ: Organ, mouth: Vec2) -> List<CellId> {
+  mosaic.cells_near(mouth, reach).filter(id => organ.cells[id].hunger > 0)
 }
 
 // A stalk from `mouth` into the nearest piece of tissue, if there's any within reach. It only goes
 // on to another piece if that one is a speck right under the mouth.
 pub fn propose(organ: Organ, mouth: Vec2) -> Stalk? {
   if mosaic.point_at(mouth) is none { return none }
-  nearby = mosaic.cells_near(mouth, reach).filter(id => organ.cells[id].hunger > 0)
+  nearby = tissue_near(organ, mouth)
   entry = try nearby.min_by(id => (mosaic.nucleus(id) - mouth).length())
   aim(mouth, mosaic.nucleus(entry), joined_to(entry, nearby)) else aim(mouth, mosaic.nucleus(entry), nearby)
 }
@@ -68,7 +110,7 @@ fn aim(mouth: Vec2, entry: Vec2, cells: [CellId]) -> Stalk? {
   Stalk {
     mouth,
     end: try tissue
-      .filter(place => (place - mouth).length() > 2)
+      .filter(place => (place - mouth).length() > least_length)
       .min_by(place => (place - goal).length()),
   }
 }
