@@ -90,3 +90,11 @@ test "regrowing keeps every stalk that still ends in tissue, just where it was" 
     expect draft.organ.flows.all(flow => flow > 0)
   }
 }
+
+test "a press on one of two inlets that are close together offers to remove that one" {
+  var draft = draft_of([(middle, 14, 1)])
+  for mouth in [vec2(48, 57), vec2(48, 62.5)] { draft.open_inlet(mouth) }
+  pressed = copy draft.stalks[each(0, 1)]
+  place = pressed.mouth + vec2(0, F32(each(-2..3)))
+  expect draft.open_inlet(place) fails Refusal.needs_regrowth(:remove_inlet(pressed))
+}
