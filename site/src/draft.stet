@@ -62,14 +62,16 @@ pub fn Draft.cleared(self, change: Change? = none) -> Draft {
 // No two inlets are nearer than this many cells.
 const inlet_spacing: F32 = 5
 
+fn Draft.inlet_at(self, place: Vec2) -> Stalk? {
+  nearest = try @stalks.min_by(stalk => (stalk.mouth - place).length())
+  if (nearest.mouth - place).length() < inlet_spacing { nearest } else { none }
+}
+
 pub fn Draft.open_inlet(edit self, mouth: Vec2) {
   claim has_only_been_fed(old @organ, @organ)
   claim if fails { identical(self, old self) }
 
-  if @stalks.first_where(stalk => (stalk.mouth - mouth).length() < inlet_spacing) is some(stalk) {
-    fail Refusal.needs_regrowth(:remove_inlet(stalk))
-  }
-
+  if @inlet_at(mouth) is some(stalk) { fail Refusal.needs_regrowth(:remove_inlet(stalk)) }
   stalk = inlets.propose(@organ, mouth) else fail Refusal.no_tissue
   if not @open(stalk) { fail Refusal.needs_regrowth(:add_inlet(mouth)) }
 }
