@@ -98,3 +98,14 @@ test "a press on one of two inlets that are close together offers to remove that
   place = pressed.mouth + vec2(0, F32(each(-2..3)))
   expect draft.open_inlet(place) fails Refusal.needs_regrowth(:remove_inlet(pressed))
 }
+
+test "no regrowth is offered for an inlet that another's stalk would still be in the way of" {
+  var draft = draft_of([(middle, 14, 1)])
+  draft.open_inlet(vec2(30, 60))
+  expect draft.open_inlet(vec2(30, 66)) fails Refusal.in_the_way
+}
+
+test "taking two offers can't put one inlet on top of another" {
+  draft = draft_of([(middle, 14, 1)]).cleared(:add_inlet(vec2(48, 60)))
+  expect draft.cleared(:add_inlet(vec2(48, 63))) fails Refusal.in_the_way
+}
