@@ -109,3 +109,29 @@ test "taking two offers can't put one inlet on top of another" {
   draft = draft_of([(middle, 14, 1)]).cleared(:add_inlet(vec2(48, 60)))
   expect draft.cleared(:add_inlet(vec2(48, 63))) fails Refusal.in_the_way
 }
+
+test "every offer can be had when it's made, and inlets stay apart whenever it's taken" (
+  seed: u16,
+) {
+  set_time_limit(2m)
+  var rng = random.new(seed), draft = draft_of([(middle, 8, 1)]), offers = List<Change>()
+  draft.open_inlet(vec2(36, 60))
+  audit.grow_fully(edit draft.organ)
+  for _ in 0..12 {
+    draft.open_inlet(vec2(between(edit rng, 40, 60), between(edit rng, 52, 68))) catch refusal {
+      if refusal is :needs_regrowth(change) {
+        expect draft.cleared(change).stalks.size
+          == draft.stalks.size + (if change is :add_inlet(_) { 1 } else { -1 })
+        offers.push(change)
+      }
+    }
+  }
+
+  for change in offers {
+    draft = draft.cleared(change) catch _ { continue }
+  }
+
+  for k, stalk in draft.stalks {
+    expect draft.stalks[..k].all(other => (other.mouth - stalk.mouth).length() >= 5)
+  }
+}
