@@ -73,11 +73,15 @@ pub fn Draft.open_inlet(edit self, mouth: Vec2) {
 
   if @inlet_at(mouth) is some(stalk) { fail Refusal.needs_regrowth(:remove_inlet(stalk)) }
   stalk = inlets.propose(@organ, mouth) else fail Refusal.no_tissue
-  if not @open(stalk) { fail Refusal.needs_regrowth(:add_inlet(mouth)) }
+  if @open(stalk) { return }
+
+  // This fails with the real reason, if a new tree wouldn't help.
+  _ = @cleared(:add_inlet(mouth))
+  fail Refusal.needs_regrowth(:add_inlet(mouth))
 }
 
 fn Draft.open(edit self, stalk: Stalk) -> Bool {
-  if not inlets.open(edit @organ, stalk) { return false }
+  if @inlet_at(stalk.mouth) is not none or not inlets.open(edit @organ, stalk) { return false }
   @stalks.push(stalk)
   true
 }
