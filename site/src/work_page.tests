@@ -19,3 +19,28 @@ test "the offer to erase some of a kidney isn't made of the hand that replaces i
   wait(1s)
   expect not tab.is_visible("Erase and regrow")
 }
+
+fn offer_count(tab: BrowserTab) -> Int {
+  wait(1s)
+  ["Regrow with this inlet", "Regrow without it", "Erase and regrow"].count(
+    offer => tab.is_visible(offer)
+  )
+}
+
+test "every offer lasts while its organ is worked on, and goes when that's replaced" {
+  set_time_limit(3m)
+  tab = open_page()
+  tab.click("Blank sheet")
+  stroke(tab, "Tissue", vec2(60, 160), vec2(61, 160))
+  tab.click("Inlet")
+  tap(tab, vec2(30, 160))
+  wait(3s)
+  for place in [vec2(90, 160), vec2(30, 160)] { tap(tab, place) }
+  stroke(tab, "Erase", vec2(60, 140), vec2(61, 140))
+  stroke(tab, "Hunger", vec2(60, 170), vec2(61, 170))
+  tab.click("Regrow")
+  expect offer_count(tab) == 3
+
+  tab.click(each("Lungs", "Undo"))
+  expect offer_count(tab) == 0
+}
