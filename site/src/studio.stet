@@ -88,6 +88,8 @@ task play {
 
 fn pass_on_requests(edit world: World) {
   for command in replace(edit @commands, []) {
+    // An offer names cells or an inlet, which would mean something else in another organ.
+    if command is :load(_) | :undo { explain.stop() }
     world.obey(command) catch refusal { explain(refusal) }
   }
 
