@@ -127,3 +127,24 @@ test "undo brings back the tree as it was before each change, fully drawn" {
   expect world.draft == first and not world.can_undo()
   expect world.growth.timeline.segments.all(moments => F64(moments.ends) < world.time)
 }
+
+// The first finger makes a mark, which the second takes back.
+fn pinch(edit world: World) {
+  world.obey(:start_stroke(Brush { paint: :tissue, radius: 8 }, vec2(20, 20)))
+  world.obey(:cancel_stroke)
+}
+
+test "a pinch with a brush in hand leaves the dye" {
+  var world = World(:kidney, 1)
+  world.obey(:inject(at_segment(world, 5)))
+  pinch(edit world)
+  expect world.touched?.vessel is some(5 | 6)
+}
+
+test "a pinch costs none of Undo's twenty steps" {
+  var world = World(:kidney, 1)
+  for _ in 0..20 { world.obey(:load(:blank)) }
+  pinch(edit world)
+  for _ in 0..20 { world.obey(:undo) }
+  expect world.draft.stalks == World(:kidney, 1).draft.stalks
+}
