@@ -68,7 +68,9 @@ fn end_cell(organ: Organ, tip: SegmentId) -> CellId { organ.network.segments[tip
 // Every stalk that an inlet could make do with: the one that's proposed, and then the shortest.
 pub fn alternatives(organ: Organ, mouth: Vec2) -> List<Stalk> {
   proposed = propose(organ, mouth) else return []
-  ends = tissue_near(organ, mouth).map(mosaic.nucleus).filter(end => (end - mouth).length() > least_length)
+  ends = tissue_near(organ, mouth)
+    .map(mosaic.nucleus)
+    .filter(end => (end - mouth).length() > least_length)
   [proposed] + ends.sorted_by(end => (end - mouth).length()).map(end => Stalk { mouth, end })
 }
 
@@ -82,7 +84,8 @@ pub fn propose(organ: Organ, mouth: Vec2) -> Stalk? {
   if mosaic.point_at(mouth) is none { return none }
   nearby = tissue_near(organ, mouth)
   entry = try nearby.min_by(id => (mosaic.nucleus(id) - mouth).length())
-  aim(mouth, mosaic.nucleus(entry), joined_to(entry, nearby)) else aim(mouth, mosaic.nucleus(entry), nearby)
+  aim(mouth, mosaic.nucleus(entry), joined_to(entry, nearby))
+    else aim(mouth, mosaic.nucleus(entry), nearby)
 }
 
 // Those of these cells that make one piece with `start`.
