@@ -90,6 +90,14 @@ pub fn World.obey(edit self, command: Command) {
     identical(@draft, old @draft)
   }
 
+  // Until it ends, a stroke only changes the draft. So a pinch leaves the dye and Undo alone.
+  spec is_first_mark = command is :start_stroke(_, _) and old @stroke is none
+  claim if is_first_mark or command is :extend_stroke(_) | :cancel_stroke {
+    identical(@touched, old @touched)
+      and identical(@history, old @history)
+      and identical(@growth, old @growth)
+  }
+
   // A new tree grows in the same tissue, less any that was to be erased.
   claim if command is :regrow(change) and succeeds {
     keeps_tissue(old @draft.organ, change, @draft.organ)
