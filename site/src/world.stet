@@ -29,6 +29,10 @@ pub type Command =
 // The vessel whose territory is shaded. If dye was injected there, it stays when the pointer moves.
 pub data Touched { vessel: SegmentId, injected_at: F64? }
 
+// A stroke that's still being made, and the draft as it was without it. It only becomes a step for
+// Undo when it ends.
+data Mark { stroke: Stroke, before: Draft }
+
 // `revision` goes up whenever there's something new to draw.
 pub type World {
   pub readonly draft: Draft,
@@ -37,15 +41,18 @@ pub type World {
   pub readonly touched: Touched? = none,
   pub readonly time: F64 = 0.0,
   pub readonly revision: Int = 0,
-  stroke: Stroke? = none,
+  mark: Mark? = none,
   history: History<Draft> = History<Draft>.new(max_steps: 20),
   seed: Int,
 }
   // The vessel that's shaded is one of this organ's.
   claim if @touched is some(touched) { touched.vessel < @draft.organ.flows.size }
 
+  // No vessel is added during a stroke, so that's still true if the stroke is taken back.
+  claim if @mark is some(mark) { mark.before.organ.flows.size == @draft.organ.flows.size }
+
   // Vessels never move, unless the whole organ is replaced. `obey` says when that can happen.
-  claim every method except [obey, start_over, undo] {
+  claim every method except [obey, start_over, undo, cancel_stroke] {
     has_only_grown(old @draft.organ, @draft.organ)
   }
 
@@ -63,9 +70,9 @@ pub fn World.opening() -> World {
 
 pub fn World.organ(self) -> read Organ { @draft.organ }
 
-pub fn World.is_growing(self) -> Bool { not @growth.is_done() or @stroke is not none }
+pub fn World.is_growing(self) -> Bool { not @growth.is_done() or @mark is not none }
 
-pub fn World.can_undo(self) -> Bool { @history.can_undo() }
+pub fn World.can_undo(self) -> Bool { @mark is not none or @history.can_undo() }
 
 pub fn World.step(edit self, seconds: F64) {
   claim has_only_been_fed(old @draft.organ, @draft.organ)
@@ -73,14 +80,12 @@ pub fn World.step(edit self, seconds: F64) {
   @time += seconds
 
   // Growth waits for the brush to lift, so that it can plan trunks for the whole of a new shape.
-  if @stroke is none and @growth.advance(edit @draft.organ, @pace, @time, seconds) {
-    @revision += 1
-  }
+  if @mark is none and @growth.advance(edit @draft.organ, @pace, @time, seconds) { @revision += 1 }
 }
 
 // Fails with a Refusal if some of the command can't be done.
 pub fn World.obey(edit self, command: Command) {
-  spec is_undo = command is :undo or (command is :cancel_stroke and old @stroke is not none)
+  spec is_undo = command is :undo or (command is :cancel_stroke and old @mark is not none)
   claim if fails or not (is_undo or command is :load(_) | :regrow(_)) {
     has_only_grown(old @draft.organ, @draft.organ)
   }
@@ -91,11 +96,19 @@ pub fn World.obey(edit self, command: Command) {
   }
 
   // Until it ends, a stroke only changes the draft. So a pinch leaves the dye and Undo alone.
-  spec is_first_mark = command is :start_stroke(_, _) and old @stroke is none
+  spec is_first_mark = command is :start_stroke(_, _) and old @mark is none
   claim if is_first_mark or command is :extend_stroke(_) | :cancel_stroke {
     identical(@touched, old @touched)
       and identical(@history, old @history)
       and identical(@growth, old @growth)
+  }
+
+  // A pinch brings back the draft that its stroke began with.
+  claim match command {
+    :start_stroke(_, _) => @mark is some(mark) and identical(mark.before, old @draft)
+    :extend_stroke(_) => identical(@mark?.before, old @mark?.before)
+    :cancel_stroke => identical(@draft, old (@mark?.before else @draft))
+    else => true
   }
 
   // A new tree grows in the same tissue, less any that was to be erased.
@@ -109,7 +122,7 @@ pub fn World.obey(edit self, command: Command) {
     :start_stroke(brush, place) => @start_stroke(brush, place)
     :extend_stroke(place) => @extend_stroke(place)
     :end_stroke => @end_stroke()
-    :cancel_stroke => if @stroke is not none { @undo() }
+    :cancel_stroke => @cancel_stroke()
     :open_inlet(mouth) => @open_inlet(mouth)
     :set_pace(pace) => @set_pace(pace)
     :load(specimen) => @start_over(specimen.draft(@seed + 1))
@@ -119,26 +132,41 @@ pub fn World.obey(edit self, command: Command) {
 }
 
 fn World.start_stroke(edit self, brush: Brush, place: Vec2) {
-  @history.record(copy @draft)
-  @stroke = Stroke.start(edit @draft.organ, brush, place)
+  @keep_stroke()
+  before = copy @draft
+  @mark = Mark { stroke: Stroke.start(edit @draft.organ, brush, place), before }
   @revision += 1
 }
 
 fn World.extend_stroke(edit self, place: Vec2) {
-  if edit @stroke is some(stroke) {
-    stroke.extend(edit @draft.organ, place)
+  if edit @mark is some(mark) {
+    mark.stroke.extend(edit @draft.organ, place)
     @revision += 1
   }
 }
 
 fn World.end_stroke(edit self) {
-  stroke = @stroke.take() else return
-  @resume_growth()
+  stroke = @keep_stroke() else return
   spared = stroke.spared(@draft.organ)
   if not spared.is_empty() { fail Refusal.needs_regrowth(:erase(spared)) }
 }
 
+// Ends any stroke that's being made, as a step for Undo.
+fn World.keep_stroke(edit self) -> ignorable Stroke? {
+  Mark { stroke, before } = try @mark.take()
+  @history.record(before)
+  @resume_growth()
+  stroke
+}
+
+fn World.cancel_stroke(edit self) {
+  mark = @mark.take() else return
+  @draft = mark.before
+  @revision += 1
+}
+
 fn World.open_inlet(edit self, mouth: Vec2) {
+  @keep_stroke()
   before = copy @draft
   @draft.open_inlet(mouth)
   @history.record(before)
@@ -156,6 +184,7 @@ fn World.set_pace(edit self, pace: Pace) {
 }
 
 fn World.start_over(edit self, take draft: Draft) {
+  @keep_stroke()
   @history.record(replace(edit @draft, draft))
   @touched = none
   @restart_growth(@time)
@@ -163,6 +192,7 @@ fn World.start_over(edit self, take draft: Draft) {
 
 // This brings back the tree as it was, and doesn't show it growing again.
 fn World.undo(edit self) {
+  if @mark is not none { return @cancel_stroke() }
   if not @history.undo(edit @draft) { return }
   @touched = none
   @restart_growth(@time - 600.0)
@@ -172,7 +202,6 @@ fn World.undo(edit self) {
 fn World.restart_growth(edit self, shown_from: F64) {
   @seed += 1
   @growth = Growth(@draft.organ, @seed, shown_from)
-  @stroke = none
   @revision += 1
 }
 

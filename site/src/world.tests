@@ -148,3 +148,18 @@ test "a pinch costs none of Undo's twenty steps" {
   for _ in 0..20 { world.obey(:undo) }
   expect world.draft.stalks == World(:kidney, 1).draft.stalks
 }
+
+test "a stroke that's cut short by another change is a step of its own" {
+  (brush, place) = (Brush { paint: :tissue, radius: 8 }, vec2(20, 20))
+  var world = World(:kidney, 1)
+  first = copy world.draft
+  world.obey(:start_stroke(brush, place))
+  marked = copy world.draft
+  world.obey(
+    each(Command.regrow(none), :load(:hand), :open_inlet(place), :start_stroke(brush, place + 5))
+  )
+  world.obey(:undo)
+  expect world.draft == marked and marked != first
+  world.obey(:undo)
+  expect world.draft == first and not world.can_undo()
+}
