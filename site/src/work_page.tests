@@ -1,7 +1,7 @@
 // The ways that a person's work could be lost or spoiled on the page.
 import shading { vec2 }
-import test_tabs { BrowserTab, wait }
-import ./viewer { open_page, stroke, tap }
+import test_tabs { BrowserTab, open_tab, wait }
+import ./viewer { figures, open_page, stroke, tap }
 
 with test_tabs
 
@@ -43,4 +43,27 @@ test "every offer lasts while its organ is worked on, and goes when that's repla
 
   tab.click(each("Lungs", "Undo"))
   expect offer_count(tab) == 0
+}
+
+test "holding R down regrows once, and so doesn't use up Undo" {
+  set_time_limit(3m)
+  tab = open_page()
+  tab.click("Pause")
+  wait(300ms)
+  tree = figures(tab)
+  tab.key_down("r")
+  for _ in 0..20 { tab.key_repeat("r") }
+  tab.key_up("r")
+  wait(300ms)
+  expect figures(tab) != tree
+  tab.click("Undo")
+  wait(300ms)
+  expect figures(tab) == tree
+}
+
+test "holding P down pauses once" {
+  tab = open_tab("/")
+  tab.key_down("p")
+  tab.key_repeat("p")
+  expect tab.attribute("Pause", "aria-pressed") == "true"
 }
