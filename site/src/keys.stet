@@ -20,6 +20,9 @@ var listener = shortcuts.Listener()
 
 pub fn press(event: KeyEvent) {
   deed = @listener.press(event, commands) else return
+
+  // A held R would otherwise push all the earlier work out of Undo.
+  if event.repeat and deed != :undo { return }
   match deed {
     :pick(tool) => tools.pick(tool)
     :pause => studio.set_pace(if studio.pace == :paused { :flowing } else { :paused })
