@@ -67,3 +67,16 @@ test "holding P down pauses once" {
   tab.key_repeat("p")
   expect tab.attribute("Pause", "aria-pressed") == "true"
 }
+
+test "the browser asks before the page is left, once anything has been drawn" {
+  set_time_limit(3m)
+  tab = open_page()
+  tool = each("Trace", "Tissue", "Inlet")
+  tab.click("Pause")
+  tab.click("Lungs")
+  tab.click(tool)
+  tap(tab, vec2(60, 140))
+  wait(300ms)
+  tab.reload()
+  expect tab.browser_messages().has("Leave site?") == (tool != "Trace")
+}
