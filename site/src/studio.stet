@@ -4,6 +4,7 @@
 import browser
 import gpu
 import graphics
+import router
 import extra/gestures { Motion }
 import widgets/toasts
 import ./draft { Change, Refusal }
@@ -24,10 +25,14 @@ pub var pace = Pace.flowing
 var screen: HTMLCanvasElement? = none
 var commands: List<Command> = []
 var wants_download = false
+var has_drawn = false
 
 pub fn attach(canvas: HTMLCanvasElement) { @screen = canvas }
 
-pub fn send(command: Command) { @commands.push(command) }
+pub fn send(command: Command) {
+  if command is :end_stroke | :open_inlet(_) { @has_drawn = true }
+  @commands.push(command)
+}
 
 pub fn download() { @wants_download = true }
 
@@ -38,6 +43,13 @@ pub fn zoom(scale: F64) { @lens.zoom_about_middle(scale) }
 pub fn set_pace(chosen: Pace) {
   @pace = chosen
   send(:set_pace(chosen))
+}
+
+// Nothing is kept when the page closes, and a saved SVG can't be opened here again.
+task guard_work {
+  run while @has_drawn
+
+  await router.ask_before_leaving("Leave, and lose this organ?")
 }
 
 // A browser may take its GPU away, as after a long sleep, and then have none for a while.
