@@ -33,6 +33,11 @@ body { margin: 0; }
   pointer-events: none;
 }
 
+.key-pointer { width: 9px; border-width: 2px; }
+.frame canvas:focus-visible { outline-offset: -2px; }
+.key-hint { display: none; position: absolute; top: 4px; left: 50%; translate: -50%; width: max-content; max-width: 90%; margin: 0; padding: 2px 10px; font-size: 13px; background: var(--mount); pointer-events: none; }
+canvas:focus-visible + .key-hint { display: block; }
+
 figcaption {
   margin: 0;
   padding: 4px 24px;

@@ -1,39 +1,55 @@
-// The picture and its caption, and what the pointer does there.
+// The picture and its caption, and what the pointer and the arrow keys do there.
 import browser
 import shading { Vec2 }
-import extra/gestures
+import extra/gestures { Motion }
 import extra/zoomable/buttons
 import ./lens { most_zoom }
 import ./studio
 import ./tools
 import ./world { Aim }
 
-// Where the pointer is over the canvas, in pixels.
+// Where the pointer is over the canvas, in pixels. It `is_keyed` if the keyboard put it there.
 var cursor: (F64, F64)? = none
+var is_keyed = false
 var pointers = gestures.Pointers.new()
 var is_painting = false
 
 fn place(event: PointerEvent) -> Vec2 { studio.lens.place_under(event.x, event.y) }
 
 // A finger is blunter than a mouse, so it can be more pixels from a vessel and still touch it.
-fn aim(event: PointerEvent) -> Aim {
-  pixels: F32 = if event.touch { 16 } else { 8 }
-  Aim { place: place(event), slack: pixels * studio.lens.pixel() }
+fn aim(at: Vec2, is_finger: Bool = false) -> Aim {
+  pixels: F32 = if is_finger { 16 } else { 8 }
+  Aim { place: at, slack: pixels * studio.lens.pixel() }
+}
+
+fn hover(at: Aim) {
+  studio.send(:hover(if tools.held == :trace { at } else { none }))
+}
+
+fn tap(at: Aim) {
+  if tools.held == :trace { studio.send(:inject(at)) }
+  if tools.held == :inlet { studio.send(:open_inlet(at.place)) }
+}
+
+fn start_painting(at: Vec2) {
+  brush = tools.brush else return
+  @is_painting = true
+  studio.send(:start_stroke(brush, at))
 }
 
 // With a brush, one pointer paints. A second finger or another button moves the sheet instead.
 fn press(event: PointerEvent) {
+  leave_by_key()
   @pointers.press(event)
 
   // The first finger of a pinch has already made a mark.
-  if replace(edit @is_painting, false) { studio.send(:cancel_stroke) }
-  if tools.brush is some(brush) and event.button == 0 and @pointers.count() == 1 {
-    @is_painting = true
-    studio.send(:start_stroke(brush, place(event)))
-  }
+  is_pinch = @pointers.count() > 1
+  if is_pinch and replace(edit @is_painting, false) { studio.send(:cancel_stroke) }
+  if event.button == 0 and not is_pinch { start_painting(place(event)) }
 }
 
 fn move(event: PointerEvent) {
+  leave_by_key()
   @cursor = (event.x, event.y)
   motion = @pointers.move(event)
   if @is_painting {
@@ -41,15 +57,13 @@ fn move(event: PointerEvent) {
   } else if motion is some(drag) {
     studio.move_lens(drag)
   } else {
-    studio.send(:hover(if tools.held == :trace { aim(event) } else { none }))
+    hover(aim(place(event), event.touch))
   }
 }
 
 fn lift(event: PointerEvent) {
   stop_painting()
-  if not @pointers.lift(event) or event.button != 0 { return }
-  if tools.held == :trace { studio.send(:inject(aim(event))) }
-  if tools.held == :inlet { studio.send(:open_inlet(place(event))) }
+  if @pointers.lift(event) and event.button == 0 { tap(aim(place(event), event.touch)) }
 }
 
 fn cancel(event: PointerEvent) {
@@ -66,12 +80,58 @@ fn leave() {
   studio.send(:hover(none))
 }
 
+table arrow(key: Str) -> (F64, F64)? {
+  "ArrowLeft"  => (-1.0, 0.0)
+  "ArrowRight" => (1.0, 0.0)
+  "ArrowUp"    => (0.0, -1.0)
+  "ArrowDown"  => (0.0, 1.0)
+  else         => none
+}
+
+fn is_button(event: KeyEvent) -> Bool { event.key is " " | "Enter" }
+
+// The arrows move the pointer, and Space or Enter is its button.
+fn press_key(event: KeyEvent) {
+  is_ours = is_button(event) or arrow(event.key) is not none
+  if not is_ours or event.ctrl or event.alt or event.meta or @pointers.count() > 0 { return }
+  event.prevent_default()
+
+  (across, down) = arrow(event.key) else (0.0, 0.0)
+  pixels = if event.shift { 3.0 } else { 12.0 }
+  at = nudge(across * pixels, down * pixels)
+  if @is_painting {
+    studio.send(:extend_stroke(at))
+  } else if is_button(event) and not event.repeat {
+    start_painting(at)
+    tap(aim(at))
+  } else {
+    hover(aim(at))
+  }
+}
+
+// Moves the pointer, or at the window's edge the sheet, and returns the place that's then under it.
+fn nudge(dx: F64, dy: F64) -> Vec2 {
+  (width, height) = (F64(studio.lens.window.x), F64(studio.lens.window.y))
+  (from_x, from_y) = @cursor else (width / 2.0, height / 2.0)
+  (x, y) = ((from_x + dx).clamp(0.0, width), (from_y + dy).clamp(0.0, height))
+  studio.move_lens(Motion { x, y, dx: x - from_x - dx, dy: y - from_y - dy })
+  (@cursor, @is_keyed) = ((x, y), true)
+  studio.lens.place_under(x, y)
+}
+
+fn leave_by_key() {
+  if not replace(edit @is_keyed, false) { return }
+  stop_painting()
+  leave()
+}
+
 pub view Plate() {
   <figure class="plate">
     <div class="frame">
       <canvas
-        role="img"
+        role="application"
         aria-label="An organ, with a tree of arteries growing to feed it"
+        tabindex="0"
         on.mount={studio.attach(element)}
         on.pointerdown={press(event)}
         on.pointermove={move(event)}
@@ -80,7 +140,16 @@ pub view Plate() {
         on.pointerleave={leave()}
         on.wheel.prevent={studio.move_lens(gestures.wheel(event, always_zooms: true))}
         on.contextmenu.prevent={}
+        on.keydown={press_key(event)}
+        on.keyup={if @is_keyed and is_button(event) { stop_painting() }}
+        on.blur={leave_by_key()}
       ></canvas>
+      <p class="key-hint">
+        "The arrows move the pointer, finely with Shift. Space presses, and is held to paint."
+      </p>
+      if @is_keyed and @cursor is some((x, y)) {
+        <div class="brush-ring key-pointer" style.left="{x}px" style.top="{y}px"></div>
+      }
       <BrushRing/>
       <buttons.Buttons
         can_zoom_in={studio.lens.zoom < most_zoom}
