@@ -170,9 +170,7 @@ fn hold_glass(edit pass: RenderPass, glass: Magnifier, enlarged: Texture, scene:
 fn Picture.ground_at(self, at: shading.Vec2, wash: Texture, scene: Scene) -> Rgb {
   bare = paper.color_at(at, wash, scene)
   blurred = wash.sample(at / mosaic.size)
-
-  // The wash falls by about 0.26 for each cell, where it crosses the outline.
-  outside = max((0.5 - blurred.r) / 0.26, paper.distance_off(at))
+  outside = max(tissue.distance_outside(at, @cells, wash), paper.distance_off(at))
   if outside > 1.5 { return bare }
 
   flesh = tissue.color_at(at, tissue.spot_at(@cells, at), blurred, @tubes, scene)

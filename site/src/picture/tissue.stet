@@ -29,6 +29,10 @@ fn packed_at(cells: gpu.Buffer<u32>, column: i32, row: i32) -> u32 {
   cells.items().get(row * sheet.columns + column) else 0
 }
 
+fn square_at(at: Vec2) -> (i32, i32) {
+  (i32(at.x.floor().to_int_clamped(-9, 999)), i32(at.y.floor().to_int_clamped(-9, 999)))
+}
+
 // ## The wash
 
 const blur_reach: i32 = 14
@@ -72,14 +76,35 @@ fn bell(offset: F32, spread: F32) -> F32 {
   exp(-0.5 * (offset / spread).powi(2)) / (spread * 2.5066)
 }
 
+// How many cells a place is outside the tissue's outline, which is negative inside. The wash
+// smooths away specks and slits, which still matter to the vessels, so each of their cells is a
+// dot.
+pub fn distance_outside(at: Vec2, cells: gpu.Buffer<u32>, wash: Texture) -> F32 {
+  (column, row) = square_at(at)
+  center = vec2(F32(column), F32(row)) + 0.5
+  is_tissue = packed_at(cells, column, row) != 0
+  smooth = outside_wash(at, wash)
+  for offset in close_by {
+    if (outside_wash(center + offset, wash) < 0) == is_tissue { return smooth }
+  }
+
+  dot = (at - center).length() - 0.35
+  if is_tissue { min(smooth, dot) } else { max(smooth, -dot) }
+}
+
+// A cell needs no dot if the smooth outline shows its like at one of these places.
+const close_by: [Vec2; 5] = [vec2(0, 0), vec2(1.5, 0), vec2(-1.5, 0), vec2(0, 1.5), vec2(0, -1.5)]
+
+// The wash falls by about 0.26 for each cell, where it crosses the outline.
+fn outside_wash(at: Vec2, wash: Texture) -> F32 { (0.5 - wash.sample(at / mosaic.size).r) / 0.26 }
+
 // ## The cells
 
 // The cell that a place is in, and the one across the nearest membrane, which is `margin` away.
 pub data Spot { patch: u32, other_patch: u32, to_nucleus: F32, margin: F32 }
 
 pub fn spot_at(cells: gpu.Buffer<u32>, at: Vec2) -> Spot {
-  (column, row) =
-    (i32(at.x.floor().to_int_clamped(-9, 999)), i32(at.y.floor().to_int_clamped(-9, 999)))
+  (column, row) = square_at(at)
   var nearest: F32 = 9, second: F32 = 9, patch: u32 = 0, other_patch: u32 = 0
   for y in row - 1..=row + 1 {
     for x in column - 1..=column + 1 {
