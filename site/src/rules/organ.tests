@@ -259,3 +259,17 @@ test "the search for walls finds a segment that only ends nearby, from across a 
     expect organ.segments_around(Point { x, y: 1000 }, F64(x - 378)) == [0]
   }
 }
+
+// No organ has so wide a vessel that's so short, but any more segments would be found in its place.
+test "a stalk that heads for the far end of the widest vessel is held clear of it" {
+  set_time_limit(2m)
+  var organ = Organ(List.filled(sheet.cell_count, 1))
+  expect organ.add_inlet(route(none, [(255, 1000), (383, 1000)]))
+  organ.flows[0] = max_hunger * sheet.cell_count
+
+  // Its radius is 318.3.
+  for gap in 1..500 {
+    stalk = route(none, [(383 + gap + 128, 1000), (383 + gap, 1000)])
+    expect organ.has_room_for_stalk(stalk) == (gap > 318 + 36)
+  }
+}
