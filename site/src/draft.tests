@@ -135,3 +135,12 @@ test "every offer can be had when it's made, and inlets stay apart whenever it's
     expect draft.stalks[..k].all(other => (other.mouth - stalk.mouth).length() >= 5)
   }
 }
+
+test "an inlet can be put right on a speck of tissue" {
+  speck = mosaic.nucleus(mosaic.cell_at(middle) else panic("it's on the sheet"))
+  radius = each(F32(0.1), 1, 2)
+  var draft = draft_of([(speck, radius, 1)])
+  expect draft.open_inlet(speck) succeeds
+  audit.grow_fully(edit draft.organ)
+  expect draft.is_fed_around(speck, radius)
+}
