@@ -13,7 +13,7 @@ const reach: F32 = 22
 // Its stalk goes on for this many once it's inside.
 const depth: F32 = 6
 
-// A stalk is longer than this many cells.
+// A stalk is longer than this many cells, if there's room.
 const least_length: F32 = 2
 
 // An inlet's first stretch of vessel.
@@ -78,14 +78,18 @@ fn tissue_near(organ: Organ, mouth: Vec2) -> List<CellId> {
   mosaic.cells_near(mouth, reach).filter(id => organ.cells[id].hunger > 0)
 }
 
-// A stalk from `mouth` into the nearest piece of tissue, if there's any within reach. It only goes
-// on to another piece if that one is a speck right under the mouth.
+// A stalk from `mouth` into the nearest piece of tissue, if there's any within reach.
 pub fn propose(organ: Organ, mouth: Vec2) -> Stalk? {
   if mosaic.point_at(mouth) is none { return none }
   nearby = tissue_near(organ, mouth)
   entry = try nearby.min_by(id => (mosaic.nucleus(id) - mouth).length())
-  aim(mouth, mosaic.nucleus(entry), joined_to(entry, nearby))
-    else aim(mouth, mosaic.nucleus(entry), nearby)
+  aim(mouth, mosaic.nucleus(entry), joined_to(entry, nearby)) else stub(mouth, entry)
+}
+
+// A speck has no room for a proper stalk, so this one only goes to the far corner of a cell.
+fn stub(mouth: Vec2, cell: CellId) -> Stalk {
+  center = mosaic.square_center(cell)
+  Stalk { mouth, end: center + (center - mouth).map(way => if way < 0 { -0.4 } else { 0.4 }) }
 }
 
 // Those of these cells that make one piece with `start`.
