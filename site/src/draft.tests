@@ -58,7 +58,12 @@ test "an inlet feeds the piece of tissue that's nearest to its mouth" (seed: u16
     ) else panic("there's tissue")
     is_island_nearest = mosaic.cells_near(island, small).has(nearest)
     (center, radius) = if is_island_nearest { (island, small) } else { (middle, large) }
-    expect (draft.stalks[0].end - center).length() <= radius and draft.is_fed_around(center, radius)
+    expect (draft.stalks[0].end - center).length() <= radius
+
+    // A cell that only meets the rest at a corner is a piece of its own.
+    cells = draft.organ.cells
+    expect cells[nearest].tip is not none
+    expect cells.count(cell => cell.tip is not none) == audit.reachable_count(draft.organ)
   }
 }
 
