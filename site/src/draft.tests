@@ -60,10 +60,10 @@ test "an inlet feeds the piece of tissue that's nearest to its mouth" (seed: u16
     (center, radius) = if is_island_nearest { (island, small) } else { (middle, large) }
     expect (draft.stalks[0].end - center).length() <= radius
 
-    // A cell that only meets the rest at a corner is a piece of its own.
-    cells = draft.organ.cells
-    expect cells[nearest].tip is not none
-    expect cells.count(cell => cell.tip is not none) == audit.reachable_count(draft.organ)
+    // No vessel can get to a cell that only meets the rest at a corner.
+    disc = mosaic.cells_near(center, radius)
+    joined = disc.filter(id => mosaic.neighbors(id).any(other => disc.has(other)))
+    expect joined.all(id => draft.organ.cells[id].tip is not none)
   }
 }
 
@@ -148,4 +148,16 @@ test "an inlet can be put right on a speck of tissue" {
   expect draft.open_inlet(speck) succeeds
   audit.grow_fully(edit draft.organ)
   expect draft.is_fed_around(speck, radius)
+}
+
+test "a cell that hangs from an organ by a corner doesn't keep its inlet from it" {
+  var draft = draft_of([])
+  draft.organ.paint(49 * sheet.columns + 49, 1)
+  for k in 0..100 {
+    draft.organ.paint((50 + k / 10) * sheet.columns + 50 + k % 10, 1)
+  }
+
+  draft.open_inlet(each(vec2(40, 40), vec2(49, 49)))
+  audit.grow_fully(edit draft.organ)
+  expect draft.is_fed_around(vec2(55, 55), 5)
 }
