@@ -33,6 +33,12 @@ pub fn neighbors(id: CellId) -> List<CellId> {
   [(1, 0), (0, 1), (-1, 0), (0, -1)].filter_map(((dx, dy)) => sheet.cell_at(column + dx, row + dy))
 }
 
+// A cell, and those that share a side or a corner with it.
+pub fn block_around(id: CellId) -> List<CellId> {
+  (column, row) = (id % sheet.columns, id / sheet.columns)
+  [-1, 0, 1].flat_map(dy => [-1, 0, 1].filter_map(dx => sheet.cell_at(column + dx, row + dy)))
+}
+
 // The cells whose nuclei are within `radius` of a place.
 pub fn cells_near(place: Vec2, radius: F32) -> List<CellId> {
   (low, high) = (place - radius, place + radius + 1)

@@ -92,12 +92,13 @@ fn stub(mouth: Vec2, cell: CellId) -> Stalk {
   Stalk { mouth, end: center + (center - mouth).map(way => if way < 0 { -0.4 } else { 0.4 }) }
 }
 
-// Those of these cells that make one piece with `start`.
+// Those of these cells that look like one piece with `start`, as they do even if they only meet at
+// a corner.
 fn joined_to(start: CellId, cells: [CellId]) -> List<CellId> {
   allowed = Set.of(cells)
   var piece = Set.of([start]), done = 0
   while done < piece.size {
-    piece.extend(mosaic.neighbors(piece.key_at(done)).filter(id => allowed.has(id)))
+    piece.extend(mosaic.block_around(piece.key_at(done)).filter(id => allowed.has(id)))
     done += 1
   }
 
