@@ -163,3 +163,29 @@ test "a stroke that's cut short by another change is a step of its own" {
   world.obey(:undo)
   expect world.draft == first and not world.can_undo()
 }
+
+// Presses once, and returns what's offered, if anything is.
+fn press(edit world: World, paint: brush.Paint, place: Vec2) -> ignorable Change? {
+  world.obey(:start_stroke(Brush { paint, radius: 14 }, place))
+  world.obey(:end_stroke) catch refusal {
+    if refusal is :needs_regrowth(change) { return change }
+  }
+
+  none
+}
+
+test "strokes that change nothing don't use up Undo, and erasing is still offered" {
+  set_time_limit(2m)
+  var world = World(:kidney, 1)
+  while world.is_growing() { world.step(0.1) }
+  kidney = copy world.draft
+  world.obey(:load(:blank))
+  for _ in 0..20 { press(edit world, :eraser, vec2(144, 100)) }
+  press(edit world, :hunger, vec2(144, 100))
+  world.obey(:undo)
+  is_back = world.draft == kidney
+  expect is_back
+
+  expect press(edit world, :eraser, vec2(144, 100)) is some(:erase(_))
+  expect not world.can_undo()
+}
