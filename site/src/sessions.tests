@@ -62,14 +62,15 @@ fn Session.act(edit self, deed: Deed) {
 }
 
 fn Session.stroke(edit self, brush: Brush, from: Vec2, to: Vec2) {
-  before = copy @world.organ()
+  before = copy @world.draft
   @offer = none
-  @obey_undoably(:start_stroke(brush, from))
+  @obey(:start_stroke(brush, from))
   @obey(:extend_stroke(to))
   @obey(:end_stroke)
+  if @world.organ().cells != before.organ.cells { @earlier.push(before) }
 
   spared = if @offer is some(:erase(cells)) { Set.of(cells) } else { Set<CellId>() }
-  for id, was in before.cells {
+  for id, was in before.organ.cells {
     painted = match brush.paint {
       :tissue => max(was.hunger, 1)
       :hunger => min(was.hunger * 2, 4)
@@ -147,8 +148,8 @@ test "a session that adds an inlet, whets, erases, regrows and then undoes it al
     :wait(19),
   ]
 
-  // Both offers were made and taken, so there are six steps to undo.
+  // Both offers were made and taken, and the eraser itself took nothing, so there are five steps.
   session = play(deeds)
-  expect session.earlier.size == 6 and session.world.draft.stalks.size == 2
+  expect session.earlier.size == 5 and session.world.draft.stalks.size == 2
   expect play(deeds + List.filled(7, Deed.undo)).world.draft == World(:blank, 1).draft
 }

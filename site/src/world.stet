@@ -103,6 +103,12 @@ pub fn World.obey(edit self, command: Command) {
       and identical(@growth, old @growth)
   }
 
+  // A stroke that leaves every cell as it was is no step for Undo, and so can't push one out.
+  spec is_idle = old (@mark?.before else @draft).organ.cells == old @draft.organ.cells
+  claim if is_idle and command is :start_stroke(_, _) | :end_stroke {
+    identical(@history, old @history)
+  }
+
   // A pinch brings back the draft that its stroke began with.
   claim match command {
     :start_stroke(_, _) => @mark is some(mark) and identical(mark.before, old @draft)
