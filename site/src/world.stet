@@ -157,10 +157,10 @@ fn World.end_stroke(edit self) {
   if not spared.is_empty() { fail Refusal.needs_regrowth(:erase(spared)) }
 }
 
-// Ends any stroke that's being made, as a step for Undo.
+// Ends any stroke that's being made, as a step for Undo if it changed anything.
 fn World.keep_stroke(edit self) -> ignorable Stroke? {
   Mark { stroke, before } = try @mark.take()
-  @history.record(before)
+  if before.organ.cells != @draft.organ.cells { @history.record(before) }
   @resume_growth()
   stroke
 }
