@@ -1,3 +1,5 @@
+import shading { Vec2, vec2 }
+import ./brush { Brush, Paint }
 import ./mosaic
 import ./rules/drafts { route }
 
@@ -47,4 +49,38 @@ test "a choice is described by its valid routes" {
   expect describe_choice(Choice { verdicts: [:valid(microliter)], chosen: 0 })
     == "This patch tried 1 junction, of which 1 had a clear route."
       + " The one in green adds 1.000 µL of blood."
+}
+
+const too_narrow = "Some tissue is too narrow for a branch. Widen it with the Tissue brush."
+
+const out_of_reach =
+  "No vessel can reach the pale tissue. Paint a bridge to it, or give it an inlet."
+
+fn finish(edit world: World) {
+  while world.is_growing() { world.step(0.1) }
+}
+
+fn draw(edit world: World, paint: Paint, radius: F32, from: Vec2, to: Vec2) {
+  world.obey(:start_stroke(Brush { paint, radius }, from))
+  world.obey(:extend_stroke(to))
+  world.obey(:end_stroke)
+}
+
+test "a neck that's too narrow isn't said to be out of reach, and an island is" {
+  var world = World(:blank, 1)
+  (left, right) = (vec2(60, 112), vec2(200, 112))
+  for lobe in [left, right] { draw(edit world, :tissue, 32, lobe, lobe) }
+  draw(edit world, :tissue, 4, left, right)
+  for y in [F32(101), 123] { draw(edit world, :eraser, 10, vec2(105, y), vec2(155, y)) }
+  world.obey(:open_inlet(vec2(20, 112)))
+  finish(edit world)
+  expect caption(world) == too_narrow
+
+  draw(edit world, :tissue, 4, vec2(95, 112), vec2(165, 112))
+  finish(edit world)
+  expect totals(world.organ()).percent_fed == 100
+
+  draw(edit world, :tissue, 14, vec2(130, 30), vec2(130, 30))
+  finish(edit world)
+  expect caption(world) == out_of_reach
 }
