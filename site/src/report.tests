@@ -1,7 +1,9 @@
+import random
 import shading { Vec2, vec2 }
 import ./brush { Brush, Paint }
 import ./mosaic
 import ./rules/drafts { route }
+import ./rules/sheet { CellId }
 
 // An inlet 16 mm long feeds two patches, at its middle and its end. Each has 125 of the hungriest
 // cells. 125 more cells that are half as hungry aren't fed.
@@ -83,4 +85,39 @@ test "a neck that's too narrow isn't said to be out of reach, and an island is" 
   draw(edit world, :tissue, 14, vec2(130, 30), vec2(130, 30))
   finish(edit world)
   expect caption(world) == out_of_reach
+}
+
+// What the caption should say once growth has ended, found by spreading out from the fed cells.
+fn expected_caption(organ: Organ) -> Str {
+  var joined = Set<CellId>(), done = 0
+  for id, cell in organ.cells {
+    if cell.tip is not none { joined.add(id) }
+  }
+
+  while done < joined.size {
+    joined.extend(mosaic.neighbors(joined.key_at(done)).filter(id => organ.cells[id].hunger > 0))
+    done += 1
+  }
+
+  if joined.keys().any(id => organ.cells[id].tip is none) { return too_narrow }
+  if organ.cells.any(cell => cell.is_waiting()) { return out_of_reach }
+  "Touch any branch to shade the territory that it supplies."
+}
+
+// A fine brush makes threads that are one or two cells wide, and specks that meet at a corner.
+test "the caption gives the true reason for pale tissue, whatever the shape" (seed: u16) {
+  set_time_limit(2m)
+  var rng = random.new(seed), world = World(:blank, 1)
+  hub = vec2(30, 30)
+  draw(edit world, :tissue, 6, hub, hub)
+  for _ in 0..2 {
+    way = shading.direction(F32(rng.float()) * 6.3)
+    (from, to) = (hub + way * F32(4 + rng.below(6)), hub + way * F32(10 + rng.below(20)))
+    draw(edit world, :tissue, 0.6 + F32(rng.float()) * 2, from, to)
+  }
+
+  world.obey(:open_inlet(hub))
+  expect caption(world).starts_with("Touch any branch")
+  finish(edit world)
+  expect caption(world) == expected_caption(world.organ())
 }
