@@ -1,4 +1,5 @@
 // The figures and captions that the page gives, in a doctor's units.
+import ./mosaic
 import ./rules/caliber
 import ./rules/network { SegmentId }
 import ./rules/organ { Choice, Organ }
@@ -39,6 +40,10 @@ pub fn caption(world: World) -> Text {
   }
 
   if not world.is_growing() and organ.cells.any(cell => cell.is_waiting()) {
+    if is_stalled(organ) {
+      return "Some tissue is too narrow for a branch. Widen it with the Tissue brush."
+    }
+
     return "No vessel can reach the pale tissue. Paint a bridge to it, or give it an inlet."
   }
 
@@ -51,6 +56,13 @@ pub fn caption(world: World) -> Text {
   }
 
   "Touch any branch to shade the territory that it supplies."
+}
+
+// Whether any waiting cell is joined to a fed one. If so, two such cells meet somewhere on the way.
+fn is_stalled(organ: Organ) -> Bool {
+  any id, cell in organ.cells {
+    cell.is_waiting() and mosaic.neighbors(id).any(other => organ.cells[other].tip is not none)
+  }
 }
 
 pub fn describe_vessel(organ: Organ, vessel: SegmentId) -> Text {
