@@ -25,7 +25,7 @@ pub fn press(event: KeyEvent) {
   if event.repeat and deed != :undo { return }
   match deed {
     :pick(tool) => tools.pick(tool)
-    :pause => studio.set_pace(if studio.pace == :paused { :flowing } else { :paused })
+    :pause => studio.pause_or_resume()
     :regrow => studio.send(:regrow(none))
     :undo => studio.send(:undo)
   }

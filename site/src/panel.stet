@@ -55,7 +55,7 @@ view Paces() {
     <h2>"Growth"</h2>
     <div class="choices">
       for pace in Pace.all {
-        <button aria-pressed={studio.pace == pace} on.click={studio.set_pace(pace)}>
+        <button aria-pressed={studio.pacing.pace() == pace} on.click={studio.set_pace(pace)}>
           {pace.title}
         </button>
       }

@@ -8,7 +8,7 @@ import router
 import extra/gestures { Motion }
 import widgets/toasts
 import ./draft { Change, Refusal }
-import ./growth/growth { Pace }
+import ./growth/growth { Pace, Pacing }
 import ./lens { Lens }
 import ./picture/picture { Picture }
 import ./report { Totals }
@@ -20,7 +20,7 @@ pub var lens = Lens()
 pub var totals = Totals {}
 pub var caption = ""
 pub var can_undo = false
-pub var pace = Pace.flowing
+pub var pacing = Pacing {}
 
 var screen: HTMLCanvasElement? = none
 var commands: List<Command> = []
@@ -41,9 +41,11 @@ pub fn move_lens(motion: Motion) { @lens.follow(motion) }
 pub fn zoom(scale: F64) { @lens.zoom_about_middle(scale) }
 
 pub fn set_pace(chosen: Pace) {
-  @pace = chosen
+  @pacing.choose(chosen)
   send(:set_pace(chosen))
 }
+
+pub fn pause_or_resume() { set_pace(if @pacing.is_paused { @pacing.running } else { :paused }) }
 
 // Nothing is kept when the page closes, and a saved SVG can't be opened here again.
 task guard_work {

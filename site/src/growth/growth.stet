@@ -9,6 +9,19 @@ pub table Pace | title: Str {
   flowing      | "Grow"
 }
 
+pub type RunningPace = Pace where it != :paused
+
+// A pause doesn't forget the pace that was in use before it.
+pub data Pacing { running: RunningPace = :flowing, is_paused: Bool = false }
+
+pub fn Pacing.pace(self) -> Pace { if @is_paused { :paused } else { @running } }
+
+pub fn Pacing.choose(edit self, pace: Pace) {
+  claim @pace() == pace and if pace == :paused { @running == old @running }
+
+  if pace == :paused { @is_paused = true } else { self = Pacing { running: pace } }
+}
+
 // A trial that's on show from the time `starts`. Its routes are sketched for `lead` seconds before
 // the chosen one grows, and have faded after as long again.
 pub data Showing { trial: Trial, starts: F64, lead: F64 }
