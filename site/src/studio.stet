@@ -45,7 +45,9 @@ pub fn set_pace(chosen: Pace) {
   send(:set_pace(chosen))
 }
 
-pub fn pause_or_resume() { set_pace(if @pacing.is_paused { @pacing.running } else { :paused }) }
+pub fn pause_or_resume() {
+  set_pace(if @pacing.is_paused { @pacing.running } else { :paused })
+}
 
 // Nothing is kept when the page closes, and a saved SVG can't be opened here again.
 task guard_work {

@@ -14,7 +14,9 @@ pub type RunningPace = Pace where it != :paused
 // A pause doesn't forget the pace that was in use before it.
 pub data Pacing { running: RunningPace = :flowing, is_paused: Bool = false }
 
-pub fn Pacing.pace(self) -> Pace { if @is_paused { :paused } else { @running } }
+pub fn Pacing.pace(self) -> Pace {
+  if @is_paused { :paused } else { @running }
+}
 
 pub fn Pacing.choose(edit self, pace: Pace) {
   claim @pace() == pace and if pace == :paused { @running == old @running }
