@@ -31,11 +31,19 @@ pub type Network { pub readonly segments: List<Segment>, buckets: List<List<Segm
     }
   }
 
+  // A stalk is one run of segments from an inlet, so no branch can pass for one.
+  claim every id, segment in @segments { is_rightly_named(segment, id, @segments) }
+
   // The buckets leave nothing out, and make nothing up.
   claim every id, segment in @segments { @buckets[bucket_of(segment.line.from)].has(id) }
   claim every bucket in @buckets {
     every id in bucket { id < @segments.size }
   }
+
+fn is_rightly_named(segment: Segment, id: SegmentId, segments: [Segment]) -> Bool {
+  parent = segment.parent else return segment.is_stalk
+  not segment.is_stalk or (parent == id - 1 and segments.get(parent)?.is_stalk == true)
+}
 
 fn bucket_of(point: Point) -> Size {
   point.y / bucket_size * bucket_columns + point.x / bucket_size
@@ -45,6 +53,38 @@ pub fn Network.new() -> Network {
   claim result.segments.is_empty()
 
   Network { segments: [], buckets: List.filled(bucket_columns * bucket_rows, []) }
+}
+
+// Whether these segments obey the rules for a network.
+pub spec fn is_network(segments: [Segment]) -> Bool {
+  every id, segment in segments {
+    (every earlier in 0..id { not cross(segments[earlier].line, segment.line) })
+      and (if segment.parent is some(parent) {
+        parent < id and segments[parent].line.to == segment.line.from
+      })
+      and is_rightly_named(segment, id, segments)
+  }
+}
+
+// The network that has just these segments, which is none if they break a rule.
+pub fn Network.of(segments: [Segment]) -> Network? {
+  claim (result is not none) == is_network(segments)
+  claim if result is some(network) { network.segments == segments }
+
+  var network = Network()
+  for id, segment in segments {
+    invariant network.segments == segments[..id]
+
+    if segment.parent is some(parent)
+        and (parent >= id or segments[parent].line.to != segment.line.from) {
+      return none
+    }
+
+    if not is_rightly_named(segment, id, segments) or network.blocks(segment.line) { return none }
+    network.add(segment)
+  }
+
+  network
 }
 
 // Every segment that starts within `reach` of a point, both across and down, and some that don't.
@@ -147,6 +187,7 @@ pub fn Network.lay(edit self, route: Route) {
   var parent = route.junction
   for k, line in route.lines {
     invariant @segments.size == old @segments.size + k
+    invariant parent == if k == 0 { route.junction } else { some(@segments.size - 1) }
     invariant every id, segment in @segments {
       if id < old @segments.size {
         segment == (old @segments)[id]
@@ -168,6 +209,7 @@ fn Network.add(edit self, segment: Segment) {
     id < @segments.size and @segments[id].line.to == segment.line.from
   }
 
+  proved require is_rightly_named(segment, @segments.size, @segments)
   claim @segments == old @segments + [segment]
 
   @buckets[bucket_of(segment.line.from)].push(@segments.size)

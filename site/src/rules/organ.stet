@@ -2,7 +2,7 @@
 // only change one through these methods, so the rules here hold whatever they do.
 import ./caliber { exact_volume }
 import ./lines { Line }
-import ./network { Network, Route, Segment, SegmentId, can_join, is_laid }
+import ./network { Network, Route, Segment, SegmentId, can_join, is_laid, is_network }
 import ./sheet { CellId, Point, cell_size }
 
 part clearance
@@ -104,6 +104,38 @@ pub fn Organ.new(hungers: [Hunger]) -> Organ {
   claim every id, cell in result.cells { cell == Cell { hunger: hungers[id], tip: none } }
 
   Organ { network: Network(), cells: hungers.map(hunger => Cell { hunger }), flows: [] }
+}
+
+// The organ that has just these vessels and cells, which is none if they'd break a rule. Its flows
+// are worked out afresh.
+pub fn Organ.of(segments: [Segment], cells: [Cell]) -> Organ? {
+  claim if result is some(organ) { organ.network.segments == segments and organ.cells == cells }
+
+  // No real organ is refused.
+  claim every organ: Organ {
+    if organ.network.segments == segments and organ.cells == cells {
+      result is some(same) and same.flows == organ.flows
+    }
+  }
+
+  if cells.size != sheet.cell_count { return none }
+  network = try Network.of(segments)
+  bare = Organ(cells.map(cell => cell.hunger))
+  if not segments.all(segment => segment.is_stalk or bare.has_tissue_under(segment.line)) {
+    return none
+  }
+
+  var organ = Organ { network, cells: bare.cells, flows: List.filled(segments.size, 0) }
+  for id, cell in cells {
+    invariant organ.network.segments == segments
+    invariant every other, made in organ.cells {
+      made == if other < id { cells[other] } else { Cell { hunger: cells[other].hunger } }
+    }
+
+    if cell.tip is some(tip) and (tip >= segments.size or not organ.feed(id, tip)) { return none }
+  }
+
+  organ
 }
 
 // Paints, marks or erases a cell that isn't fed yet. One that's fed is left as it is, and so is

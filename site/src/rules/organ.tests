@@ -273,3 +273,43 @@ test "a stalk that heads for the far end of the widest vessel is held clear of i
     expect organ.has_room_for_stalk(stalk) == (gap > 318 + 36)
   }
 }
+
+test "an organ is rebuilt from its vessels and cells, with the same flows" {
+  var organ = fork()
+  for (id, tip) in [(2, 1), (3, 2)] { organ.feed(id, tip) }
+  expect Organ.of(organ.network.segments, organ.cells) == organ
+}
+
+type Fault =
+  | crossing
+  | gap
+  | own_parent
+  | over_paper
+  | branch_as_stalk
+  | inlet_as_branch
+  | far_cell
+  | fed_paper
+  | missing_tip
+  | missing_cell
+
+test "no organ is rebuilt from parts that break a rule" {
+  organ = fork()
+  var segments = copy organ.network.segments, cells = copy organ.cells
+  match each(Fault.all) {
+    :crossing => segments[1].line = route(none, [(200, 100), (200, 150)]).lines[0]
+    :gap => segments[2].line = route(none, [(200, 101), (200, 200)]).lines[0]
+    :own_parent => segments[2].parent = 2
+    :over_paper => cells[cell(200, 150)].hunger = 0
+    :branch_as_stalk => segments[2].is_stalk = true
+    :inlet_as_branch => {
+      cells.fill(Cell { hunger: 1 })
+      for edit segment in segments { segment.is_stalk = false }
+    }
+    :far_cell => cells[20] = Cell { hunger: 1, tip: 1 }
+    :fed_paper => cells[5].tip = 1
+    :missing_tip => cells[0].tip = 3
+    :missing_cell => cells.truncate(sheet.cell_count - 1)
+  }
+
+  expect Organ.of(segments, cells) is none
+}
