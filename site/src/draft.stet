@@ -27,6 +27,15 @@ pub fn Draft.new(hungers: [Hunger], stalks: [Stalk]) -> Draft {
   draft
 }
 
+// This is none unless these are the stalks that the organ has, in order.
+pub fn Draft.of(take organ: Organ, take stalks: List<Stalk>) -> Draft? {
+  claim if result is some(draft) {
+    identical(draft.organ, organ) and identical(draft.stalks, stalks)
+  }
+
+  if inlets.are_laid(organ.network, stalks) { Draft { organ, stalks } } else { none }
+}
+
 // Whether every cell is as hungry as it was, except those that the change erases.
 pub spec fn keeps_tissue(before: Organ, change: Change?, after: Organ) -> Bool {
   every id, was in before.cells {

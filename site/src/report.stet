@@ -47,11 +47,13 @@ pub fn caption(world: World) -> Text {
     return "No vessel can reach the pale tissue. Paint a bridge to it, or give it an inlet."
   }
 
-  if world.pace == :study and world.is_growing() and world.growth.showings.last() is some(showing) {
+  if world.pace() == :study
+      and world.is_growing()
+      and world.growth.showings.last() is some(showing) {
     return describe_choice(showing.trial.choice)
   }
 
-  if world.pace == :study and not world.is_growing() {
+  if world.pace() == :study and not world.is_growing() {
     return "All the tissue is fed. Paint some more, or press Regrow, to watch branches being chosen."
   }
 

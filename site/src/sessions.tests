@@ -1,5 +1,6 @@
 // Random sessions of all that a person can do, with plain checks of the world after each deed.
 import shading { Vec2, vec2 }
+import ./archive { Record }
 import ./audit
 import ./brush { Brush, Paint }
 import ./draft { Change, Draft }
@@ -23,6 +24,7 @@ type Deed =
   | inject(Spot)
   | pace(Pace)
   | wait(u8)
+  | reload
 
 type Deeds = List<Deed> where it.size <= 12
 
@@ -58,6 +60,11 @@ fn Session.act(edit self, deed: Deed) {
     :inject(spot) => @obey(:inject(Aim { place: spot.place(), slack: 3 }))
     :pace(pace) => @obey(:set_pace(pace))
     :wait(tenths) => for _ in 0..=tenths % 20 { @world.step(0.1) }
+    :reload => {
+      world = archive.restore(Record.of(@world).write()) else panic("it wasn't brought back")
+      expect world.draft == @world.draft and world.pacing == @world.pacing
+      self = Session { world }
+    }
   }
 }
 

@@ -3,7 +3,7 @@ import shading { Vec2 }
 import extra/undo { History }
 import ./brush { Brush, Stroke }
 import ./draft { Change, Draft, Refusal, keeps_tissue }
-import ./growth/growth { Growth, Pace }
+import ./growth/growth { Growth, Pace, Pacing }
 import ./rules/network { SegmentId }
 import ./rules/organ { Organ, has_only_been_fed, has_only_grown }
 import ./specimens { Specimen }
@@ -33,17 +33,20 @@ pub data Touched { vessel: SegmentId, injected_at: F64? }
 // Undo when it ends.
 data Mark { stroke: Stroke, before: Draft }
 
+// A tree that's shown from this many seconds ago has all appeared.
+const long_ago = 600.0
+
 // `revision` goes up whenever there's something new to draw.
 pub type World {
   pub readonly draft: Draft,
   pub readonly growth: Growth,
-  pub readonly pace: Pace = :flowing,
+  pub readonly pacing: Pacing = Pacing {},
   pub readonly touched: Touched? = none,
   pub readonly time: F64 = 0.0,
   pub readonly revision: Int = 0,
   mark: Mark? = none,
   history: History<Draft> = History<Draft>.new(max_steps: 20),
-  seed: Int,
+  pub readonly seed: Int,
 }
   // The vessel that's shaded is one of this organ's.
   claim if @touched is some(touched) { touched.vessel < @draft.organ.flows.size }
@@ -68,7 +71,21 @@ pub fn World.opening() -> World {
   world
 }
 
+// Goes on from a world that was kept. Its tree isn't shown growing again.
+pub fn World.resumed(take draft: Draft, pacing: Pacing, seed: Int, is_finished: Bool) -> World {
+  var growth = Growth(draft.organ, seed, -long_ago)
+  if is_finished { growth.give_up() }
+  World { draft, growth, pacing, seed }
+}
+
 pub fn World.organ(self) -> read Organ { @draft.organ }
+
+// The draft without any stroke that's still being made.
+pub fn World.settled(self) -> read Draft {
+  if @mark is some(mark) { mark.before } else { @draft }
+}
+
+pub fn World.pace(self) -> Pace { @pacing.pace() }
 
 pub fn World.is_growing(self) -> Bool { not @growth.is_done() or @mark is not none }
 
@@ -80,7 +97,9 @@ pub fn World.step(edit self, seconds: F64) {
   @time += seconds
 
   // Growth waits for the brush to lift, so that it can plan trunks for the whole of a new shape.
-  if @mark is none and @growth.advance(edit @draft.organ, @pace, @time, seconds) { @revision += 1 }
+  if @mark is none and @growth.advance(edit @draft.organ, @pace(), @time, seconds) {
+    @revision += 1
+  }
 }
 
 // Fails with a Refusal if some of the command can't be done.
@@ -186,7 +205,8 @@ fn World.resume_growth(edit self) {
 
 fn World.set_pace(edit self, pace: Pace) {
   if pace != :paused { @growth.hurry() }
-  (@pace, @revision) = (pace, @revision + 1)
+  @pacing.choose(pace)
+  @revision += 1
 }
 
 fn World.start_over(edit self, take draft: Draft) {
@@ -201,7 +221,7 @@ fn World.undo(edit self) {
   if @mark is not none { return @cancel_stroke() }
   if not @history.undo(edit @draft) { return }
   @touched = none
-  @restart_growth(@time - 600.0)
+  @restart_growth(@time - long_ago)
 }
 
 // Each tree has a new seed, so that no two are alike.

@@ -47,9 +47,11 @@ pub fn Grower.new(organ: Organ, seed: Int) -> Grower {
 
 pub fn Grower.is_done(self) -> Bool { @queue.is_empty() }
 
+pub fn Grower.give_up(edit self) { (@queue, @put_off, @has_fed_any) = ([], [], false) }
+
 // Finds all the waiting tissue that's connected to a vessel. Call it after the organ is painted.
 pub fn Grower.survey(edit self, organ: Organ) {
-  (@queue, @put_off, @has_fed_any) = ([], [], false)
+  @give_up()
   var is_seen = List.filled(sheet.cell_count, false)
   var edge = organ.network.segments.map(segment => segment.line.to.cell())
   while edge.pop() is some(id) {

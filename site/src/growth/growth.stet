@@ -60,6 +60,9 @@ pub fn Growth.resume(edit self, organ: Organ, time: F64) {
   @grower.survey(organ)
 }
 
+// Leaves any waiting tissue as it is, until `resume` is called.
+pub fn Growth.give_up(edit self) { @grower.give_up() }
+
 // Ends the wait for the next branch.
 pub fn Growth.hurry(edit self) { (@busy_until, @showings) = (0.0, []) }
 

@@ -1,9 +1,9 @@
 // Where blood comes into an organ.
 import shading { Vec2, vec2 }
 import ../mosaic
-import ../rules/network { Route, SegmentId }
+import ../rules/network { Network, Route, SegmentId }
 import ../rules/organ { Organ, has_only_been_fed }
-import ../rules/sheet { CellId }
+import ../rules/sheet { CellId, Point }
 import ./patches
 import ./routes
 
@@ -64,6 +64,22 @@ fn feed_patch(edit organ: Organ, tip: SegmentId) {
 }
 
 fn end_cell(organ: Organ, tip: SegmentId) -> CellId { organ.network.segments[tip].line.to.cell() }
+
+// Whether a network's stalks run from just these mouths to these ends.
+pub fn are_laid(network: Network, stalks: [Stalk]) -> Bool {
+  var mouths = List<Point?>(), ends = List<Point?>()
+  for segment in network.segments {
+    if segment.parent is none {
+      mouths.push(segment.line.from)
+      ends.push(segment.line.to)
+    } else if segment.is_stalk {
+      ends[ends.size - 1] = segment.line.to
+    }
+  }
+
+  mouths == stalks.map(stalk => mosaic.point_at(stalk.mouth))
+    and ends == stalks.map(stalk => mosaic.point_at(stalk.end))
+}
 
 // Every stalk that an inlet could make do with: the one that's proposed, and then the shortest.
 pub fn alternatives(organ: Organ, mouth: Vec2) -> List<Stalk> {

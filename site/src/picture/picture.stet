@@ -61,7 +61,7 @@ pub fn Picture.draw(edit self, canvas: HTMLCanvasElement, world: World, lens: Le
 
   wash = tissue.wash(edit frame, @cells)
   layers = @layers(edit frame, wash, scene)
-  if world.pace == :study
+  if world.pace() == :study
       and world.growth.showings.last() is some(showing)
       and magnifier.over(showing, scene) is some(glass) {
     enlarged = @enlarge(edit frame, wash, glass.inside)

@@ -1,0 +1,154 @@
+import random
+import ./audit
+import ./brush { Brush, Paint }
+import ./growth/growth { Pace }
+import ./report
+import ./rules/lines
+import ./rules/organ { Organ }
+import ./rules/sheet
+import ./specimens { Specimen }
+
+fn kept(world: World) -> List<u8> { Record.of(world).write() }
+
+fn reloaded(world: World) -> World { restore(kept(world)) else panic("it wasn't brought back") }
+
+fn finish(edit world: World) {
+  while world.is_growing() { world.step(0.1) }
+}
+
+fn press(edit world: World, paint: Paint, radius: F32, place: shading.Vec2) {
+  world.obey(:start_stroke(Brush { paint, radius }, place))
+  world.obey(:end_stroke)
+}
+
+test "a half-grown specimen comes back whole, at its pace, and then grows on" {
+  set_time_limit(2m)
+  var world = World(each(Specimen.all), 7)
+  for _ in 0..40 { world.step(0.1) }
+  for pace in [Pace.study, :paused] { world.obey(:set_pace(pace)) }
+  var back = reloaded(world)
+  back.step(0.1)
+  expect back.draft == world.draft and not back.can_undo()
+  expect back.pacing == Pacing { running: :study, is_paused: true }
+  expect back.growth.timeline.segments.all(moments => moments.ends < 0)
+
+  back.obey(:set_pace(:flowing))
+  finish(edit back)
+  expect audit.waiting_count(back.organ()) == 0
+  expect back.organ().network.segments[..world.organ().flows.size] == world.organ().network.segments
+}
+
+test "a whole sheet of the hungriest tissue comes back" {
+  set_time_limit(5m)
+  var world = World(:blank, 1)
+  for paint in [Paint.tissue, :hunger, :hunger] { press(edit world, paint, 200, vec2(144, 112)) }
+  world.obey(:open_inlet(vec2(2, 112)))
+  finish(edit world)
+  back = reloaded(world)
+  totals = report.totals(back.organ())
+  expect back.draft == world.draft
+    and (totals.percent_fed, totals.flow.to_fixed(1)) == (100, "2580.5")
+}
+
+// A small organ with two inlets, which is partly grown.
+fn small_world() -> World {
+  var world = World(:blank, 1)
+  press(edit world, :tissue, 10, vec2(20, 20))
+  for mouth in [vec2(5.3, 20), vec2(35, 20.7)] { world.obey(:open_inlet(mouth)) }
+  world.step(0.1)
+  world
+}
+
+test "half a stroke isn't kept" {
+  var world = small_world()
+  before = kept(world)
+  world.obey(:start_stroke(Brush { paint: each(Paint.all), radius: 12 }, vec2(20, 24)))
+  expect world.draft != small_world().draft and kept(world) == before
+}
+
+test "a tree that's grown after a reload is a new one" {
+  var world = small_world()
+  world.obey(:regrow(none))
+  finish(edit world)
+  var back = reloaded(world)
+  back.obey(:regrow(none))
+  finish(edit back)
+  expect back.draft != world.draft
+}
+
+test "a paused organ with pale tissue comes back with the same caption" {
+  var world = small_world()
+  world.obey(:start_stroke(Brush { paint: :tissue, radius: 0.7 }, vec2(20, 20.5)))
+  world.obey(:extend_stroke(vec2(20, 60)))
+  world.obey(:end_stroke)
+  finish(edit world)
+  world.obey(:set_pace(:paused))
+  expect report.caption(reloaded(world)).starts_with("Some tissue is too narrow")
+}
+
+test "bytes that are cut short or changed anywhere are refused" (place: u32, flip: u8) {
+  set_time_limit(2m)
+  var written = kept(small_world())
+  at = Int(place) % written.size
+  expect restore(written[..at]) is none
+  written[at] ^= flip
+  expect (restore(written) is none) == (flip != 0)
+}
+
+test "inlets that aren't the organ's own are refused" {
+  var record = Record.of(small_world())
+  (first, second) = (record.stalks[0], record.stalks[1])
+  nan = F32(0.0) / 0
+  record.stalks = each(
+    List<(F32, F32, F32, F32)>(),
+    [first],
+    [second, first],
+    [first, second, second],
+    [first, (second.0, second.1, second.2 + 1, second.3)],
+    [first, (nan, second.1, second.2, second.3)],
+  )
+  expect restore(record.write()) is none
+}
+
+// Changes a number or two, as someone might who then put the checksum right.
+fn forge(edit record: Record, edit rng: random.Rng) {
+  edit vessels = record.organ.vessels
+  edit tissue = record.organ.tissue
+  (id, count) = (rng.below(vessels.parents.size), vessels.parents.size)
+  cell = (8 + rng.below(24)) * sheet.columns + 8 + rng.below(24)
+  match rng.below(6) {
+    0 => vessels.parents[id] = u32(rng.below(count + 2))
+    1 => vessels.stalk_flags[id] ^= 1
+    2 => tissue.hungers[cell] = u8(rng.below(6))
+    3 => tissue.tips[cell] = u32(rng.below(count + 2))
+    else => {
+      x = u16(Int(vessels.to_xs[id]) + rng.below(129) - 64)
+      y = u16(Int(vessels.to_ys[id]) + rng.below(129) - 64)
+      (vessels.to_xs[id], vessels.to_ys[id]) = (x, y)
+      for child, parent in vessels.parents {
+        if parent == id + 1 { (vessels.from_xs[child], vessels.from_ys[child]) = (x, y) }
+      }
+    }
+  }
+}
+
+fn expect_sound(organ: Organ) {
+  expect organ.flows == audit.flows_from_cells(organ) and audit.strays(organ) == []
+  expect audit.distances_to_tips(organ).all(distance => distance < 8.5)
+  for id, later in organ.network.segments {
+    expect organ.network.segments[..id].all(earlier => not lines.cross(earlier.line, later.line))
+  }
+}
+
+test "a forged organ is refused, or else is sound and stays so as it's worked on" (seed: u16) {
+  set_time_limit(3m)
+  var rng = random.new(seed), record = Record.of(small_world())
+  for _ in 0..=rng.below(2) { forge(edit record, edit rng) }
+  var world = restore(record.write()) else return
+  expect_sound(world.organ())
+  press(edit world, :hunger, 6, vec2(20, 20))
+  finish(edit world)
+  expect_sound(world.organ())
+  world.obey(:regrow(none))
+  expect world.draft.stalks.size > 0
+}
