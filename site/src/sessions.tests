@@ -116,6 +116,16 @@ fn Session.check(self) {
   expect (totals.percent_fed == 100) == (fed > 0 and audit.waiting_count(organ) == 0)
 }
 
+// Whatever changes the organ or the pace is counted, so it will be kept. Nothing else is a change
+// of hers, except that a new tree or an Undo counts even if it looks the same.
+fn expect_counted(deed: Deed, before: World, after: World) {
+  is_same = after.draft == before.draft and after.pacing == before.pacing
+  expect is_same or after.edition != before.edition
+  if deed is :stroke(_, _, _) | :inlet(_) | :inject(_) | :pace(_) {
+    expect (after.edition.changes == before.edition.changes) == is_same
+  }
+}
+
 // Plays the deeds on a small organ that has begun to grow.
 fn play(deeds: [Deed]) -> ignorable Session {
   var session = Session { world: World(:blank, 1) }
@@ -126,8 +136,10 @@ fn play(deeds: [Deed]) -> ignorable Session {
   ]
 
   for deed in opening + deeds.list() {
+    before = copy session.world
     session.act(deed)
     session.check()
+    if deed is not :reload { expect_counted(deed, before, session.world) }
   }
 
   session

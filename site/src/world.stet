@@ -33,6 +33,9 @@ pub data Touched { vessel: SegmentId, injected_at: F64? }
 // Undo when it ends.
 data Mark { stroke: Stroke, before: Draft }
 
+// Counts a person's changes and the tree's spurts of growth, to tell if there's anything to keep.
+pub data Edition { changes: Int = 0, spurts: Int = 0 }
+
 // A tree that's shown from this many seconds ago has all appeared.
 const long_ago = 600.0
 
@@ -44,6 +47,7 @@ pub type World {
   pub readonly touched: Touched? = none,
   pub readonly time: F64 = 0.0,
   pub readonly revision: Int = 0,
+  pub readonly edition: Edition = Edition {},
   mark: Mark? = none,
   history: History<Draft> = History<Draft>.new(max_steps: 20),
   pub readonly seed: Int,
@@ -52,7 +56,10 @@ pub type World {
   claim if @touched is some(touched) { touched.vessel < @draft.organ.flows.size }
 
   // No vessel is added during a stroke, so that's still true if the stroke is taken back.
-  claim if @mark is some(mark) { mark.before.organ.flows.size == @draft.organ.flows.size }
+  claim if @mark is some(mark) {
+    mark.before.organ.network.segments == @draft.organ.network.segments
+      and identical(mark.before.stalks, @draft.stalks)
+  }
 
   // Vessels never move, unless the whole organ is replaced. `obey` says when that can happen.
   claim every method except [obey, start_over, undo, cancel_stroke] {
@@ -94,11 +101,15 @@ pub fn World.can_undo(self) -> Bool { @mark is not none or @history.can_undo() }
 pub fn World.step(edit self, seconds: F64) {
   claim has_only_been_fed(old @draft.organ, @draft.organ)
 
+  // No growth goes uncounted, and none counts as a person's change.
+  claim @edition != old @edition or identical(@draft, old @draft)
+  claim @edition.changes == old @edition.changes
+
   @time += seconds
 
   // Growth waits for the brush to lift, so that it can plan trunks for the whole of a new shape.
   if @mark is none and @growth.advance(edit @draft.organ, @pace(), @time, seconds) {
-    @revision += 1
+    (@revision, @edition.spurts) = (@revision + 1, @edition.spurts + 1)
   }
 }
 
@@ -123,7 +134,7 @@ pub fn World.obey(edit self, command: Command) {
   }
 
   // A stroke that leaves every cell as it was is no step for Undo, and so can't push one out.
-  spec is_idle = old (@mark?.before else @draft).organ.cells == old @draft.organ.cells
+  spec is_idle = old @settled().organ.cells == old @draft.organ.cells
   claim if is_idle and command is :start_stroke(_, _) | :end_stroke {
     identical(@history, old @history)
   }
@@ -134,6 +145,19 @@ pub fn World.obey(edit self, command: Command) {
     :extend_stroke(_) => identical(@mark?.before, old @mark?.before)
     :cancel_stroke => identical(@draft, old (@mark?.before else @draft))
     else => true
+  }
+
+  // No change to what's kept goes uncounted.
+  claim @edition.changes > old @edition.changes
+    or (@edition == old @edition
+      and @pacing == old @pacing
+      and is_alike(old @settled(), @settled()))
+
+  // Looking isn't a change, and nor is a stroke until it has ended and changed a cell.
+  spec is_stroke = command is :start_stroke(_, _) | :end_stroke
+  claim if command is :hover(_) | :inject(_) | :extend_stroke(_) | :cancel_stroke
+      or (is_stroke and is_idle) {
+    @edition == old @edition
   }
 
   // A new tree grows in the same tissue, less any that was to be erased.
@@ -154,6 +178,12 @@ pub fn World.obey(edit self, command: Command) {
     :regrow(change) => @start_over(@draft.cleared(change))
     :undo => @undo()
   }
+}
+
+spec fn is_alike(a: Draft, b: Draft) -> Bool {
+  a.organ.network.segments == b.organ.network.segments
+    and a.organ.cells == b.organ.cells
+    and identical(a.stalks, b.stalks)
 }
 
 fn World.start_stroke(edit self, brush: Brush, place: Vec2) {
@@ -179,7 +209,7 @@ fn World.end_stroke(edit self) {
 // Ends any stroke that's being made, as a step for Undo if it changed anything.
 fn World.keep_stroke(edit self) -> ignorable Stroke? {
   Mark { stroke, before } = try @mark.take()
-  if before.organ.cells != @draft.organ.cells { @history.record(before) }
+  if before.organ.cells != @draft.organ.cells { @record(before) }
   @resume_growth()
   stroke
 }
@@ -194,8 +224,13 @@ fn World.open_inlet(edit self, mouth: Vec2) {
   @keep_stroke()
   before = copy @draft
   @draft.open_inlet(mouth)
-  @history.record(before)
+  @record(before)
   @resume_growth()
+}
+
+fn World.record(edit self, take before: Draft) {
+  @history.record(before)
+  @edition.changes += 1
 }
 
 fn World.resume_growth(edit self) {
@@ -205,14 +240,15 @@ fn World.resume_growth(edit self) {
 
 fn World.set_pace(edit self, pace: Pace) {
   if pace != :paused { @growth.hurry() }
+  if pace != @pace() { @edition.changes += 1 }
   @pacing.choose(pace)
   @revision += 1
 }
 
 fn World.start_over(edit self, take draft: Draft) {
   @keep_stroke()
-  @history.record(replace(edit @draft, draft))
   @touched = none
+  @record(replace(edit @draft, draft))
   @restart_growth(@time)
 }
 
@@ -221,6 +257,7 @@ fn World.undo(edit self) {
   if @mark is not none { return @cancel_stroke() }
   if not @history.undo(edit @draft) { return }
   @touched = none
+  @edition.changes += 1
   @restart_growth(@time - long_ago)
 }
 

@@ -69,6 +69,7 @@ pub fn Growth.hurry(edit self) { (@busy_until, @showings) = (0.0, []) }
 // Grows what's due in the `seconds` before `time`, and returns whether it tried anything.
 pub fn Growth.advance(edit self, edit organ: Organ, pace: Pace, time: F64, seconds: F64) -> Bool {
   claim has_only_been_fed(old organ, organ)
+  claim result or identical(organ, old organ)
 
   if pace == :paused { return false }
   @busy_until = max(@busy_until, time - seconds)
