@@ -122,14 +122,60 @@ fn forge(edit record: Record, edit rng: random.Rng) {
     2 => tissue.hungers[cell] = u8(rng.below(6))
     3 => tissue.tips[cell] = u32(rng.below(count + 2))
     else => {
-      x = u16(Int(vessels.to_xs[id]) + rng.below(129) - 64)
-      y = u16(Int(vessels.to_ys[id]) + rng.below(129) - 64)
-      (vessels.to_xs[id], vessels.to_ys[id]) = (x, y)
-      for child, parent in vessels.parents {
-        if parent == id + 1 { (vessels.from_xs[child], vessels.from_ys[child]) = (x, y) }
-      }
+      (x, y) = (Int(vessels.to_xs[id]), Int(vessels.to_ys[id]))
+      move_joint(edit vessels, id, x + rng.below(129) - 64, y + rng.below(129) - 64)
     }
   }
+}
+
+fn move_joint(edit vessels: columns.Vessels, id: Int, x: Int, y: Int) {
+  (vessels.to_xs[id], vessels.to_ys[id]) = (u16(x), u16(y))
+  for child, parent in vessels.parents {
+    if parent == id + 1 { (vessels.from_xs[child], vessels.from_ys[child]) = (u16(x), u16(y)) }
+  }
+}
+
+pub type Damage = cut_short | crossing | far_cell
+
+// The last two have the right checksum, so only the rules can refuse them.
+pub fn damaged(world: World, damage: Damage) -> List<u8> {
+  var record = Record.of(world)
+  segments = world.organ().network.segments
+  match damage {
+    :cut_short => return kept(world)[..kept(world).size / 2].list()
+    :crossing => {
+      (id, to) = crossing_move(world.organ()) else panic("no twig is near another")
+      move_joint(edit record.organ.vessels, id, to.x, to.y)
+    }
+    :far_cell => {
+      cell = world.organ().cells.find_where(it => it.tip is not none) else panic("none is fed")
+      tip = segments.find_where(
+        it => it.line.to.distance(sheet.center_of(cell)).round() >= 20.0 * sheet.units_per_mm
+          and it.line.to.distance(sheet.center_of(cell)) < 21.0 * sheet.units_per_mm
+      ) else panic("no vessel ends 20 mm away")
+      record.organ.tissue.tips[cell] = u32(tip + 1)
+    }
+  }
+
+  record.write()
+}
+
+// A twig's last segment, and a place for its end that's just across another vessel.
+fn crossing_move(organ: Organ) -> (Int, sheet.Point)? {
+  for id, twig in organ.network.segments {
+    if organ.network.child_count(id) > 0 { continue }
+    for other in organ.network.near(twig.line.from, 64) {
+      wall = organ.network.segments[other].line
+      to = sheet.point_at(
+        wall.from.x + wall.to.x - twig.line.from.x,
+        wall.from.y + wall.to.y - twig.line.from.y,
+      ) else continue
+      moved = lines.between(twig.line.from, to) else continue
+      if other < id and lines.cross(wall, moved) { return (id, to) }
+    }
+  }
+
+  none
 }
 
 fn expect_sound(organ: Organ) {

@@ -9,6 +9,7 @@ import extra/gestures { Motion }
 import widgets/toasts
 import ./draft { Change, Refusal }
 import ./growth/growth { Pace, Pacing }
+import ./keeper
 import ./lens { Lens }
 import ./picture/picture { Picture }
 import ./report { Totals }
@@ -76,15 +77,16 @@ const seconds_between_reports = 0.15
 task play {
   run while @screen is some(canvas)
 
-  var world = World.opening(), picture: Picture? = none
-  var reported = -1, report_due = 0.0, last_frame = await Window.next_frame()
+  var world = await keeper.open(), picture: Picture? = none
+  pass_on_requests(edit world)
+  @pacing = world.pacing
+  var reported = -1, report_due = 0.0, last_frame = await serve_until_frame(edit world)
   loop {
-    now = await Window.next_frame()
+    now = await serve_until_frame(edit world)
 
     // A hidden tab gets no frames, so the gap is limited.
     seconds = min(now - last_frame, 100.0) / 1000.0
     last_frame = now
-    pass_on_requests(edit world)
     if @has_gpu != true {
       picture = none
       continue
@@ -102,6 +104,21 @@ task play {
   }
 }
 
+live has_requests = not @commands.is_empty() or @wants_download or keeper.wants_record
+
+// Returns the next frame's time. Requests don't wait for that, since a tab that has been hidden
+// still has to keep its last change.
+fn serve_until_frame(edit world: World) -> F64 {
+  loop {
+    pass_on_requests(edit world)
+    frame = await race(() => some(await Window.next_frame()), () => {
+      await until @has_requests
+      none
+    })
+    if frame is some(time) { return time }
+  }
+}
+
 fn pass_on_requests(edit world: World) {
   for command in replace(edit @commands, []) {
     // An offer names cells or an inlet, which would mean something else in another organ.
@@ -112,6 +129,8 @@ fn pass_on_requests(edit world: World) {
   if replace(edit @wants_download, false) {
     Files.download(File([svg.of(world.organ())], "arteries.svg"))
   }
+
+  keeper.follow(world)
 }
 
 fn fit_to(canvas: HTMLCanvasElement) {

@@ -1,0 +1,67 @@
+// Keeps the organ in the browser, and brings it back.
+import worker
+import widgets/toasts
+import ./archive { Record }
+import ./world { Edition, World }
+
+// The largest organ takes over a megabyte, so it's kept as a file.
+const file_key = "organ"
+
+// Growth alone is kept this often.
+const growth_wait = 3s
+
+// A burst of changes is kept as one.
+const change_wait = 500ms
+
+var shown = Edition {}
+var kept = Edition {}
+var is_growing = false
+
+// While this is true, the keeper is waiting for a call of `follow`.
+pub var wants_record = false
+
+// The world that was kept, or else that of a first visit.
+pub fn open() -> World {
+  world = await bring_back() else World.opening()
+  (@shown, @kept) = (world.edition, world.edition)
+  world
+}
+
+fn bring_back() -> World? {
+  :found(file) = await Storage.get_file(file_key) else return none
+  world = archive.restore(await Files.read_bytes(file) else [])
+  if world is none { warn("The last organ couldn't be brought back.") }
+  world
+}
+
+fn warn(text: Str) { toasts.show(text, kind: :warning, duration: 15s) }
+
+// Call this whenever the world may have changed.
+pub fn follow(world: World) {
+  (@shown, @is_growing) = (world.edition, world.is_growing())
+  if replace(edit @wants_record, false) { store(Record.of(world), world.edition) }
+}
+
+task keep_up {
+  loop {
+    await until @shown != @kept
+    await race(
+      () => await sleep(growth_wait),
+      () => {
+        await until @shown.changes != @kept.changes or not @is_growing
+      },
+    )
+    await sleep(change_wait)
+    @wants_record = true
+    await until not @wants_record and not store.running
+  }
+}
+
+action store(record: Record, edition: Edition) {
+  queue if running
+
+  // Writing a large organ here would cost a frame.
+  written = await worker.run(() => record.write()) else record.write()
+  file = Files.from_bytes(file_key, "application/octet-stream", written)
+  if await Storage.set_file(file_key, file) { @kept = edition }
+}
