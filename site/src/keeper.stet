@@ -1,4 +1,5 @@
 // Keeps the organ in the browser, and brings it back.
+import router
 import worker
 import widgets/toasts
 import ./archive { Record }
@@ -7,15 +8,19 @@ import ./world { Edition, World }
 // The largest organ takes over a megabyte, so it's kept as a file.
 const file_key = "organ"
 
-// Growth alone is kept this often.
+// Growth alone is kept this often, and what the browser refused is offered again.
 const growth_wait = 3s
 
 // A burst of changes is kept as one.
 const change_wait = 500ms
 
 var shown = Edition {}
+var offered = Edition {}
 var kept = Edition {}
 var is_growing = false
+var has_been_refused = false
+
+live is_urgent = @shown.changes != @offered.changes or (@shown != @offered and not @is_growing)
 
 // While this is true, the keeper is waiting for a call of `follow`.
 pub var wants_record = false
@@ -23,7 +28,7 @@ pub var wants_record = false
 // The world that was kept, or else that of a first visit.
 pub fn open() -> World {
   world = await bring_back() else World.opening()
-  (@shown, @kept) = (world.edition, world.edition)
+  (@shown, @offered, @kept) = (world.edition, world.edition, world.edition)
   world
 }
 
@@ -42,15 +47,16 @@ pub fn follow(world: World) {
   if replace(edit @wants_record, false) { store(Record.of(world), world.edition) }
 }
 
+task guard_work {
+  run while @shown.changes != @kept.changes
+
+  await router.ask_before_leaving("Leave, and lose your last change?")
+}
+
 task keep_up {
   loop {
     await until @shown != @kept
-    await race(
-      () => await sleep(growth_wait),
-      () => {
-        await until @shown.changes != @kept.changes or not @is_growing
-      },
-    )
+    await race(() => await sleep(growth_wait), () => { await until @is_urgent })
     await sleep(change_wait)
     @wants_record = true
     await until not @wants_record and not store.running
@@ -60,8 +66,14 @@ task keep_up {
 action store(record: Record, edition: Edition) {
   queue if running
 
+  @offered = edition
+
   // Writing a large organ here would cost a frame.
   written = await worker.run(() => record.write()) else record.write()
   file = Files.from_bytes(file_key, "application/octet-stream", written)
-  if await Storage.set_file(file_key, file) { @kept = edition }
+  if await Storage.set_file(file_key, file) {
+    @kept = edition
+  } else if not replace(edit @has_been_refused, true) {
+    warn("This browser won't store the organ, so it will be lost when the page closes.")
+  }
 }

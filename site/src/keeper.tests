@@ -1,17 +1,11 @@
 import shading { Vec2, vec2 }
-import test_tabs { BrowserTab, becomes_true, css, wait }
+import test_tabs { BrowserTab, css, wait }
 import ./report
 import ./rules/network
 import ./rules/sheet
-import ./viewer { caption, count_near, figures, look, open_page, paint_at, stroke, tap }
+import ./viewer { caption, count_near, figures, look, open_page, paint_at, reload, stroke, tap }
 
 with test_tabs
-
-fn reload(tab: BrowserTab) {
-  tab.reload()
-  tab.set_gpu_drawing(false)
-  wait(300ms)
-}
 
 fn drawing(tab: BrowserTab) -> Text {
   tab.click("Save as SVG")
@@ -202,4 +196,30 @@ test "a damaged organ isn't used, and the page says so and opens as on a first v
   tab.store_file(file_key, Record.of(kidney).write())
   reload(tab)
   expect not tab.is_visible(lost) and figures(tab)[0] == "100%"
+}
+
+const refused = "This browser won't store the organ, so it will be lost when the page closes."
+
+test "if the browser won't store it, the page says so once, works on, and asks before it's left" {
+  set_time_limit(5m)
+  tab = open_page()
+  tab.click("Blank sheet")
+  wait(2s)
+  tab.set_storage_full(true)
+  tap(tab, vec2(60, 60))
+  wait(2s)
+  expect tab.is_visible(refused)
+  wait(20s)
+  tab.click("Inlet")
+  tap(tab, vec2(40, 60))
+  wait(5s)
+  expect figures(tab)[0] == "100%" and not tab.is_visible(refused)
+
+  // It goes on trying, so the organ is kept as soon as there's room.
+  has_room = each(false, true)
+  tab.set_storage_full(not has_room)
+  wait(4s)
+  reload(tab)
+  expect tab.browser_messages().has("Leave site?") == not has_room
+  expect figures(tab)[0] == (if has_room { "100%" } else { "0%" }) and not tab.is_visible(lost)
 }

@@ -4,7 +4,6 @@
 import browser
 import gpu
 import graphics
-import router
 import extra/gestures { Motion }
 import widgets/toasts
 import ./draft { Change, Refusal }
@@ -26,14 +25,10 @@ pub var pacing = Pacing {}
 var screen: HTMLCanvasElement? = none
 var commands: List<Command> = []
 var wants_download = false
-var has_drawn = false
 
 pub fn attach(canvas: HTMLCanvasElement) { @screen = canvas }
 
-pub fn send(command: Command) {
-  if command is :end_stroke | :open_inlet(_) { @has_drawn = true }
-  @commands.push(command)
-}
+pub fn send(command: Command) { @commands.push(command) }
 
 pub fn download() { @wants_download = true }
 
@@ -48,13 +43,6 @@ pub fn set_pace(chosen: Pace) {
 
 pub fn pause_or_resume() {
   set_pace(if @pacing.is_paused { @pacing.running } else { :paused })
-}
-
-// Nothing is kept when the page closes, and a saved SVG can't be opened here again.
-task guard_work {
-  run while @has_drawn
-
-  await router.ask_before_leaving("Leave, and lose this organ?")
 }
 
 // A browser may take its GPU away, as after a long sleep, and then have none for a while.

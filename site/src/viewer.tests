@@ -14,6 +14,12 @@ pub fn open_page() -> BrowserTab {
   tab
 }
 
+pub fn reload(tab: BrowserTab) {
+  tab.reload()
+  tab.set_gpu_drawing(false)
+  wait(300ms)
+}
+
 pub fn look(tab: BrowserTab) {
   tab.set_gpu_drawing(true)
   wait(200ms)

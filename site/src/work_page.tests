@@ -68,15 +68,23 @@ test "holding P down pauses once" {
   expect tab.attribute("Pause", "aria-pressed") == "true"
 }
 
-test "the browser asks before the page is left, once anything has been drawn" {
-  set_time_limit(3m)
+test "the browser asks before the page is left, only while a change isn't kept yet" {
+  set_time_limit(5m)
   tab = open_page()
-  tool = each("Trace", "Tissue", "Inlet")
-  tab.click("Pause")
-  tab.click("Lungs")
-  tab.click(tool)
-  tap(tab, vec2(60, 140))
-  wait(300ms)
-  tab.reload()
-  expect tab.browser_messages().has("Leave site?") == (tool != "Trace")
+  var questions = 0
+  for pause in [0s, 2s] {
+    for deed in ["Trace", "Erase", "Tissue", "Inlet", "Regrow", "One by one"] {
+      tab.click("Grow")
+      tab.click("Lungs")
+      wait(2s)
+      tab.click(deed)
+      tap(tab, if deed == "Inlet" { vec2(15, 140) } else { vec2(4, 4) })
+      wait(pause)
+      viewer.reload(tab)
+
+      // There's nothing to erase in the corner, and growth isn't a change of hers.
+      if pause == 0s and deed is not "Trace" | "Erase" { questions += 1 }
+      expect tab.browser_messages() == List.filled(questions, "Leave site?")
+    }
+  }
 }
