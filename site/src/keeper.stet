@@ -3,6 +3,7 @@ import router
 import worker
 import widgets/toasts
 import ./archive { Record }
+import ./turns
 import ./world { Edition, World }
 
 // The largest organ takes over a megabyte, so it's kept as a file.
@@ -11,9 +12,10 @@ const file_key = "organ"
 // Growth alone is kept this often, and what the browser refused is offered again.
 const growth_wait = 3s
 
-// A burst of changes is kept as one.
+// A burst of changes is kept as one. This also lets another tab finish a write that it had begun.
 const change_wait = 500ms
 
+// The editions that are on the sheet, that the browser was last given, and that it last took.
 var shown = Edition {}
 var offered = Edition {}
 var kept = Edition {}
@@ -33,16 +35,27 @@ pub fn open() -> World {
 }
 
 fn bring_back() -> World? {
-  :found(file) = await Storage.get_file(file_key) else return none
-  world = archive.restore(await Files.read_bytes(file) else [])
-  if world is none { warn("The last organ couldn't be brought back.") }
-  world
+  may_be_kept = turns.join()
+  match await Storage.get_file(file_key) {
+    :found(file) => {
+      written = await Files.read_bytes(file)
+      if written is some(all) and archive.restore(all) is some(world) { return world }
+    }
+    :missing => return none
+
+    // It may be readable next time, so the kidney mustn't take its place.
+    :failed(_) => if may_be_kept { turns.stand_aside() } else { return none }
+  }
+
+  warn("The last organ couldn't be brought back.")
+  none
 }
 
 fn warn(text: Str) { toasts.show(text, kind: :warning, duration: 15s) }
 
 // Call this whenever the world may have changed.
 pub fn follow(world: World) {
+  if world.edition.changes != @shown.changes { turns.note_change() }
   (@shown, @is_growing) = (world.edition, world.is_growing())
   if replace(edit @wants_record, false) { store(Record.of(world), world.edition) }
 }
@@ -71,7 +84,9 @@ action store(record: Record, edition: Edition) {
   // Writing a large organ here would cost a frame.
   written = await worker.run(() => record.write()) else record.write()
   file = Files.from_bytes(file_key, "application/octet-stream", written)
-  if await Storage.set_file(file_key, file) {
+
+  // If another tab's organ is kept instead, there's nothing more to wait for.
+  if not turns.take_turn() or await Storage.set_file(file_key, file) {
     @kept = edition
   } else if not replace(edit @has_been_refused, true) {
     warn("This browser won't store the organ, so it will be lost when the page closes.")
