@@ -293,3 +293,26 @@ test "pointing at the stalk shades all that's fed, until another tool is held" {
   wait(300ms)
   expect caption(tab) == "Touch any branch to shade the territory that it supplies."
 }
+
+test "the caption asks for a narrow neck to be widened, and then it's fed" {
+  set_time_limit(5m)
+  tab = open_page()
+  tab.click("Blank sheet")
+  (left, right) = (vec2(60, 112), vec2(200, 112))
+  tab.type("Brush size", "32")
+  for lobe in [left, right] { tap(tab, lobe) }
+  tab.type("Brush size", "4")
+  stroke(tab, "Tissue", left, right)
+  tab.type("Brush size", "10")
+  for y in [F32(101), 123] { stroke(tab, "Erase", vec2(105, y), vec2(155, y)) }
+  tab.click("Inlet")
+  tap(tab, vec2(20, 112))
+  wait(12s)
+  expect caption(tab) == "Some tissue is too narrow for a branch. Widen it with the Tissue brush."
+
+  tab.click("Tissue")
+  tab.type("Brush size", "4")
+  stroke(tab, "Tissue", vec2(95, 112), vec2(165, 112))
+  wait(5s)
+  expect figures(tab)[0] == "100%" and caption(tab).starts_with("Touch any branch")
+}

@@ -88,3 +88,21 @@ test "the browser asks before the page is left, only while a change isn't kept y
     }
   }
 }
+
+test "erasing that takes nothing is offered a new tree, and leaves Undo disabled" {
+  set_time_limit(5m)
+  tab = open_page()
+  wait(40s)
+  kidney = figures(tab)
+  tab.click("Blank sheet")
+  tab.click("Erase")
+  for _ in 0..20 { tap(tab, vec2(144, 100)) }
+  tab.click("Hunger")
+  tap(tab, vec2(144, 100))
+  tab.click("Undo")
+  tab.click("Erase")
+  tap(tab, vec2(144, 100))
+  wait(300ms)
+  expect figures(tab) == kidney and kidney[0] == "100%"
+  expect tab.is_visible("Erase and regrow") and tab.is_disabled("Undo")
+}
