@@ -50,6 +50,7 @@ fn Record.read(written: [u8]) -> Record? {
 
 // This is none if the bytes are damaged, or if their organ would break a rule.
 pub fn restore(written: [u8]) -> World? {
+  claim never panics
   claim if result is some(world) {
     Record.read(written) is some(record)
       and record.organ.holds(world.organ())
