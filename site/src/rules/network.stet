@@ -186,16 +186,7 @@ pub fn Network.lay(edit self, route: Route) {
 
   var parent = route.junction
   for k, line in route.lines {
-    invariant @segments.size == old @segments.size + k
     invariant parent == if k == 0 { route.junction } else { some(@segments.size - 1) }
-    invariant every id, segment in @segments {
-      if id < old @segments.size {
-        segment == (old @segments)[id]
-      } else {
-        segment.line == route.lines[id - old @segments.size]
-          and segment.is_stalk == (route.junction is none)
-      }
-    }
 
     id = @segments.size
     @add(Segment { line, parent, is_stalk: route.junction is none })

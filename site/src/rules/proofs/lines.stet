@@ -16,6 +16,8 @@ proof fn meeting_boxes_overlap(a: Line, b: Line, s: Int, t: Int, n: Int) {
 
   // The same goes for the other line.
   stays_between(b.from.x, b.to.x, t, n)
+
+  // And for its height.
   stays_between(b.from.y, b.to.y, t, n)
 }
 
