@@ -131,7 +131,9 @@ fn forge(edit record: Record, edit rng: random.Rng) {
 fn move_joint(edit vessels: columns.Vessels, id: Int, x: Int, y: Int) {
   (vessels.to_xs[id], vessels.to_ys[id]) = (u16(x), u16(y))
   for child, parent in vessels.parents {
-    if parent == id + 1 { (vessels.from_xs[child], vessels.from_ys[child]) = (u16(x), u16(y)) }
+    if parent == id + 1 {
+      (vessels.from_xs[child], vessels.from_ys[child]) = (u16(x), u16(y))
+    }
   }
 }
 

@@ -99,10 +99,13 @@ live has_requests = not @commands.is_empty() or @wants_download or keeper.wants_
 fn serve_until_frame(edit world: World) -> F64 {
   loop {
     pass_on_requests(edit world)
-    frame = await race(() => some(await Window.next_frame()), () => {
-      await until @has_requests
-      none
-    })
+    frame = await race(
+      () => some(await Window.next_frame()),
+      () => {
+        await until @has_requests
+        none
+      },
+    )
     if frame is some(time) { return time }
   }
 }
