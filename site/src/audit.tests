@@ -3,6 +3,7 @@ import shading { Vec2 }
 import ./growth/grower { Grower }
 import ./growth/inlets
 import ./mosaic
+import ./rules/labels { Labels, Number }
 import ./rules/lines { Line }
 import ./rules/network { Segment, SegmentId }
 import ./rules/organ { Organ }
@@ -60,6 +61,17 @@ pub fn passes_through(subject: Organ, segment: SegmentId?, vessel: SegmentId) ->
   var next = segment
   while next is some(id) and id != vessel { next = subject.network.segments[id].parent }
   next == vessel
+}
+
+// The first label that's met on the way back from a segment to its inlet.
+pub fn last_label(subject: Organ, labels: Labels, segment: SegmentId?) -> Number? {
+  var next = segment
+  while next is some(id) {
+    if labels.all.first_where(label => label.vessel == id) is some(label) { return label.number }
+    next = subject.network.segments[id].parent
+  }
+
+  none
 }
 
 // How many cells each fed cell's nucleus is from the end of the vessel that feeds it, in order.
