@@ -1,6 +1,7 @@
 // The figures and captions that the page gives, in a doctor's units.
 import ./mosaic
 import ./rules/caliber
+import ./rules/labels { Label }
 import ./rules/network { SegmentId }
 import ./rules/organ { Choice, Organ }
 import ./rules/sheet
@@ -29,6 +30,25 @@ pub fn totals(organ: Organ) -> Totals {
 }
 
 fn total_demand(organ: Organ) -> Int { organ.cells.sum(cell => Int(cell.hunger)) }
+
+// A line of the list of labels, with the flow to its territory and that flow's share of the demand.
+pub data Entry { label: Label, flow: Text, share: Text }
+
+pub fn legend(world: World) -> List<Entry> {
+  (flows, demand) = (world.atlas().flows(world.organ()), total_demand(world.organ()))
+  world.labels.all.map(label => Entry {
+    label,
+    flow: "{milliliters(flows[label.number])} mL/min",
+    share: percentage(flows[label.number], demand),
+  })
+}
+
+fn milliliters(flow: Int) -> Text { (F64(flow) * unit_flow).to_fixed(2) }
+
+fn percentage(flow: Int, demand: Int) -> Text {
+  percent = 100.0 * F64(flow) / F64(max(demand, 1))
+  "{percent.to_fixed(if percent < 1.0 { 2 } else { 1 })}%"
+}
 
 // The words under the picture, which say what's shown or what to do next.
 pub fn caption(world: World) -> Text {
@@ -72,9 +92,8 @@ pub fn describe_vessel(organ: Organ, vessel: SegmentId) -> Text {
   patches = Set.of(organ.cells.filter(cell => territory.has(cell)).map(cell => cell.tip)).size
   flow = organ.flows[vessel]
   millimeters = 2.0 * caliber.radius(flow) / F64(sheet.units_per_mm)
-  percent = 100.0 * F64(flow) / F64(max(total_demand(organ), 1))
-  "This vessel is {millimeters.to_fixed(2)} mm wide and carries {(F64(flow) * unit_flow).to_fixed(2)} mL a minute"
-    + " to {patches.with_noun("patch", "patches")}, which is {percent.to_fixed(if percent < 1.0 { 2 } else { 1 })}% of the organ's demand."
+  "This vessel is {millimeters.to_fixed(2)} mm wide and carries {milliliters(flow)} mL a minute"
+    + " to {patches.with_noun("patch", "patches")}, which is {percentage(flow, total_demand(organ))} of the organ's demand."
 }
 
 fn describe_choice(choice: Choice) -> Text {

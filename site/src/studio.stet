@@ -141,6 +141,8 @@ action explain(refusal: Refusal) {
   match refusal {
     :no_tissue => toasts.show("An inlet has to be on the sheet, and near some tissue.")
     :in_the_way => toasts.show("Another inlet is in the way.")
+    :too_many_labels => toasts.show("A plate can have twelve labels.")
+    :already_labeled(_) => {}
     :needs_regrowth(change) => {
       (reason, offer) = words_for(change)
       if await toasts.show_with_button(reason, offer) { send(:regrow(change)) }

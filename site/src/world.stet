@@ -4,6 +4,8 @@ import extra/undo { History }
 import ./brush { Brush, Stroke }
 import ./draft { Change, Draft, Refusal, keeps_tissue }
 import ./growth/growth { Growth, Pace, Pacing }
+import ./rules/atlas { Atlas, supply_the_same }
+import ./rules/labels { Labels, Number, name_from, none_has_moved }
 import ./rules/network { SegmentId }
 import ./rules/organ { Organ, has_only_been_fed, has_only_grown }
 import ./specimens { Specimen }
@@ -21,6 +23,9 @@ pub type Command =
   | end_stroke
   | cancel_stroke
   | open_inlet(Vec2)
+  | label(Aim)
+  | rename(Number, Text)
+  | unlabel(Number)
   | set_pace(Pace)
   | load(Specimen)
   | regrow(Change?)
@@ -33,6 +38,10 @@ pub data Touched { vessel: SegmentId, injected_at: F64? }
 // Undo when it ends.
 data Mark { stroke: Stroke, before: Draft }
 
+// What Undo brings back. A step that only changed the labels has no draft, so the tree keeps what
+// it has grown since.
+data Step { draft: Draft?, labels: Labels }
+
 // Counts a person's changes and the tree's spurts of growth, to tell if there's anything to keep.
 pub data Edition { changes: Int = 0, spurts: Int = 0 }
 
@@ -42,6 +51,7 @@ const long_ago = 600.0
 // `revision` goes up whenever there's something new to draw.
 pub type World {
   pub readonly draft: Draft,
+  pub readonly labels: Labels = Labels(),
   pub readonly growth: Growth,
   pub readonly pacing: Pacing = Pacing {},
   pub readonly touched: Touched? = none,
@@ -49,11 +59,14 @@ pub type World {
   pub readonly revision: Int = 0,
   pub readonly edition: Edition = Edition {},
   mark: Mark? = none,
-  history: History<Draft> = History<Draft>.new(max_steps: 20),
+  history: History<Step> = History<Step>.new(max_steps: 20),
   pub readonly seed: Int,
 }
   // The vessel that's shaded is one of this organ's.
   claim if @touched is some(touched) { touched.vessel < @draft.organ.flows.size }
+
+  // So is each label's.
+  claim @labels.are_within(@draft.organ.flows.size)
 
   // No vessel is added during a stroke, so that's still true if the stroke is taken back.
   claim if @mark is some(mark) {
@@ -62,7 +75,7 @@ pub type World {
   }
 
   // Vessels never move, unless the whole organ is replaced. `obey` says when that can happen.
-  claim every method except [obey, start_over, undo, cancel_stroke] {
+  claim every method except [obey, start_over, undo, take_back, cancel_stroke] {
     has_only_grown(old @draft.organ, @draft.organ)
   }
 
@@ -87,6 +100,8 @@ pub fn World.resumed(take draft: Draft, pacing: Pacing, seed: Int, is_finished: 
 
 pub fn World.organ(self) -> read Organ { @draft.organ }
 
+pub fn World.atlas(self) -> Atlas { Atlas.of(@draft.organ, @labels) }
+
 // The draft without any stroke that's still being made.
 pub fn World.settled(self) -> read Draft {
   if @mark is some(mark) { mark.before } else { @draft }
@@ -99,7 +114,7 @@ pub fn World.is_growing(self) -> Bool { not @growth.is_done() or @mark is not no
 pub fn World.can_undo(self) -> Bool { @mark is not none or @history.can_undo() }
 
 pub fn World.step(edit self, seconds: F64) {
-  claim has_only_been_fed(old @draft.organ, @draft.organ)
+  claim has_only_been_fed(old @draft.organ, @draft.organ) and @labels == old @labels
 
   // No growth goes uncounted, and none counts as a person's change.
   claim @edition != old @edition or identical(@draft, old @draft)
@@ -123,6 +138,27 @@ pub fn World.obey(edit self, command: Command) {
   // Looking changes nothing, and nor does a command that's refused.
   claim if fails or command is :hover(_) | :inject(_) | :set_pace(_) {
     identical(@draft, old @draft)
+  }
+
+  // Labeling never changes tissue or vessels, and doesn't disturb growth or a stroke.
+  spec is_labeling = command is :label(_) | :rename(_, _) | :unlabel(_)
+  claim if is_labeling {
+    identical(@draft, old @draft)
+      and identical(@growth, old @growth)
+      and identical(@mark, old @mark)
+      and none_has_moved(old @labels, @labels)
+  }
+
+  // A new tree has no labels. Painting, new inlets and refusals leave them as they are.
+  claim if succeeds and command is :load(_) | :regrow(_) {
+    @labels.all.is_empty()
+  } else if fails or not (is_labeling or command is :undo) {
+    @labels == old @labels
+  }
+
+  // Labeling that changes nothing is no step for Undo, and isn't a change of hers.
+  claim if is_labeling and @labels == old @labels {
+    identical(@history, old @history) and @edition == old @edition
   }
 
   // Until it ends, a stroke only changes the draft. So a pinch leaves the dye and Undo alone.
@@ -151,6 +187,7 @@ pub fn World.obey(edit self, command: Command) {
   claim @edition.changes > old @edition.changes
     or (@edition == old @edition
       and @pacing == old @pacing
+      and @labels == old @labels
       and is_alike(old @settled(), @settled()))
 
   // Looking isn't a change, and nor is a stroke until it has ended and changed a cell.
@@ -173,6 +210,9 @@ pub fn World.obey(edit self, command: Command) {
     :end_stroke => @end_stroke()
     :cancel_stroke => @cancel_stroke()
     :open_inlet(mouth) => @open_inlet(mouth)
+    :label(aim) => @label(aim)
+    :rename(number, typed) => @rename(number, typed)
+    :unlabel(number) => @unlabel(number)
     :set_pace(pace) => @set_pace(pace)
     :load(specimen) => @start_over(specimen.draft(@seed + 1))
     :regrow(change) => @start_over(@draft.cleared(change))
@@ -209,7 +249,7 @@ fn World.end_stroke(edit self) {
 // Ends any stroke that's being made, as a step for Undo if it changed anything.
 fn World.keep_stroke(edit self) -> ignorable Stroke? {
   Mark { stroke, before } = try @mark.take()
-  if before.organ.cells != @draft.organ.cells { @record(before) }
+  if before.organ.cells != @draft.organ.cells { @record(Step { draft: before, labels: @labels }) }
   @resume_growth()
   stroke
 }
@@ -224,12 +264,42 @@ fn World.open_inlet(edit self, mouth: Vec2) {
   @keep_stroke()
   before = copy @draft
   @draft.open_inlet(mouth)
-  @record(before)
+  @record(Step { draft: before, labels: @labels })
   @resume_growth()
 }
 
-fn World.record(edit self, take before: Draft) {
-  @history.record(before)
+fn World.label(edit self, aim: Aim) {
+  vessel = touch.vessel_at(@organ(), aim.place, aim.slack) else return
+  if atlas.label_like(@organ(), @labels, vessel) is some(label) {
+    fail Refusal.already_labeled(label.number)
+  }
+
+  var labels = copy @labels
+  if not labels.add(vessel) { fail Refusal.too_many_labels }
+  @set_labels(labels)
+}
+
+fn World.rename(edit self, number: Number, typed: Str) {
+  var labels = copy @labels
+  labels.rename(number, name_from(typed) else return)
+  @set_labels(labels)
+}
+
+fn World.unlabel(edit self, number: Number) {
+  var labels = copy @labels
+  labels.remove(number)
+  @set_labels(labels)
+}
+
+// Any stroke goes on, since the press that starts one may be what takes her out of a name's field.
+fn World.set_labels(edit self, take labels: Labels) {
+  if labels == @labels { return }
+  @record(Step { draft: none, labels: replace(edit @labels, labels) })
+  @revision += 1
+}
+
+fn World.record(edit self, take step: Step) {
+  @history.record(step)
   @edition.changes += 1
 }
 
@@ -248,16 +318,29 @@ fn World.set_pace(edit self, pace: Pace) {
 fn World.start_over(edit self, take draft: Draft) {
   @keep_stroke()
   @touched = none
-  @record(replace(edit @draft, draft))
+  @record(Step { draft: replace(edit @draft, draft), labels: replace(edit @labels, Labels()) })
   @restart_growth(@time)
 }
 
-// This brings back the tree as it was, and doesn't show it growing again.
 fn World.undo(edit self) {
   if @mark is not none { return @cancel_stroke() }
-  if not @history.undo(edit @draft) { return }
+  var step = Step { draft: none, labels: Labels() }
+  if @history.undo(edit step) { @take_back(step) }
+}
+
+// A tree comes back as it was, and isn't shown growing again.
+fn World.take_back(edit self, take step: Step) {
+  require step.labels.are_within(step.draft?.organ.flows.size else @draft.organ.flows.size)
+  claim @labels == step.labels
+  claim if step.draft is none {
+    identical(@draft, old @draft) and identical(@growth, old @growth)
+  }
+
+  Step { draft, labels } = take step
+  @labels = labels
+  (@revision, @edition.changes) = (@revision + 1, @edition.changes + 1)
+  @draft = draft else return
   @touched = none
-  @edition.changes += 1
   @restart_growth(@time - long_ago)
 }
 
