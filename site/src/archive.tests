@@ -2,6 +2,7 @@ import random
 import ./audit
 import ./brush { Brush, Paint }
 import ./growth/growth { Pace }
+import ./pair
 import ./report
 import ./rules/lines
 import ./rules/organ { Organ }
@@ -110,6 +111,50 @@ test "inlets that aren't the organ's own are refused" {
   expect restore(record.write()) is none
 }
 
+test "labels come back with their numbers, vessels and names" {
+  var world = pair.nested()
+  world.obey(:unlabel(2))
+  world.obey(:rename(3, `R2 <upper> & "pôle" 1p`))
+  expect reloaded(world).labels == world.labels and world.labels.all.size == 2
+}
+
+// This is Record as it was before there were labels.
+data UnlabeledRecord {
+  organ: Columns,
+  stalks: List<(F32, F32, F32, F32)>,
+  pacing: Pacing,
+  seed: u32,
+  is_finished: Bool,
+}
+
+UnlabeledRecord is Bytes
+
+pub fn kept_before_labels(world: World) -> List<u8> {
+  Record { organ, stalks, pacing, seed, is_finished, .. } = Record.of(world)
+  var written = bytes.encode(UnlabeledRecord { organ, stalks, pacing, seed, is_finished })
+  written.put_le32(crc.crc32(0, written))
+  written
+}
+
+test "an organ that was kept before there were labels comes back with none" {
+  world = small_world()
+  back = restore(kept_before_labels(world)) else panic("it wasn't brought back")
+  expect back.draft == world.draft and back.labels.all.is_empty()
+}
+
+test "a label with no vessel, or with another's number or vessel, is refused" {
+  var record = Record.of(small_world())
+  last = record.organ.vessels.parents.size - 1
+  record.labels = [label_on(0, 1), label_on(last, 2)]
+  expect restore(record.write()) is not none
+  record.labels[1] = each(label_on(last + 1, 2), label_on(last, 1), label_on(0, 2))
+  expect restore(record.write()) is none
+}
+
+fn label_on(vessel: Size, number: labels.Number) -> Label {
+  Label { number, vessel, name: "Hilar" }
+}
+
 // Changes a number or two, as someone might who then put the checksum right.
 fn forge(edit record: Record, edit rng: random.Rng) {
   edit vessels = record.organ.vessels
@@ -137,9 +182,9 @@ fn move_joint(edit vessels: columns.Vessels, id: Int, x: Int, y: Int) {
   }
 }
 
-pub type Damage = cut_short | crossing | far_cell
+pub type Damage = cut_short | crossing | far_cell | stray_label | shared_number
 
-// The last two have the right checksum, so only the rules can refuse them.
+// All but the first have the right checksum, so only the rules can refuse them.
 pub fn damaged(world: World, damage: Damage) -> List<u8> {
   var record = Record.of(world)
   segments = world.organ().network.segments
@@ -157,6 +202,8 @@ pub fn damaged(world: World, damage: Damage) -> List<u8> {
       ) else panic("no vessel ends 20 mm away")
       record.organ.tissue.tips[cell] = u32(tip + 1)
     }
+    :stray_label => record.labels = [label_on(segments.size, 1)]
+    :shared_number => record.labels = [label_on(0, 1), label_on(100, 1)]
   }
 
   record.write()
