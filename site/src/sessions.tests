@@ -7,7 +7,9 @@ import ./draft { Change, Draft }
 import ./growth/growth { Pace }
 import ./mosaic
 import ./report
+import ./rules/labels { Label, Number }
 import ./rules/sheet { CellId }
+import ./touch
 import ./world { Aim, Command, World }
 
 // Places are near a small organ in the sheet's corner, and some are off the sheet.
@@ -22,14 +24,23 @@ type Deed =
   | regrow
   | undo
   | inject(Spot)
+  | label(Spot)
+  | rename(u8, Bool)
+  | unlabel(u8)
   | pace(Pace)
   | wait(u8)
   | reload
 
-type Deeds = List<Deed> where it.size <= 12
+type Deeds = List<Deed> where it.size <= 16
 
-// `earlier` is what Undo should bring back, and `offer` is the change that was last offered.
-type Session { world: World, earlier: List<Draft> = [], offer: Change? = none }
+// `labels` are those that the world should have. `earlier` is what Undo should bring back, and
+// `offer` is the change that was last offered.
+type Session {
+  world: World,
+  labels: List<Label> = [],
+  earlier: List<(Draft?, List<Label>)> = [],
+  offer: Change? = none,
+}
 
 // Returns false if the command is refused.
 fn Session.obey(edit self, command: Command) -> ignorable Bool {
@@ -43,7 +54,36 @@ fn Session.obey(edit self, command: Command) -> ignorable Bool {
 
 fn Session.obey_undoably(edit self, command: Command) {
   before = copy @world.draft
-  if @obey(command) { @earlier.push(before) }
+  if not @obey(command) { return }
+  @earlier.push((before, @labels))
+  if command is :regrow(_) { @labels = [] }
+}
+
+// Labeling leaves the organ alone, and is a step only if it changes something.
+fn Session.relabel(edit self, command: Command, take expected: List<Label>) {
+  before = copy @world.draft
+  @obey(command)
+  expect @world.draft == before
+  if expected != @labels { @earlier.push((none, replace(edit @labels, expected))) }
+}
+
+fn Session.with_label_at(self, aim: Aim) -> List<Label> {
+  organ = @world.organ()
+  vessel = touch.vessel_at(organ, aim.place, aim.slack) else return @labels
+  for label in @labels {
+    if organ.cells.all(
+      cell => audit.passes_through(organ, cell.tip, vessel)
+        == audit.passes_through(organ, cell.tip, label.vessel)
+    ) {
+      return @labels
+    }
+  }
+
+  var number = 1
+  while @labels.any(label => label.number == number) { number += 1 }
+  (@labels + [Label { number, vessel, name: "Territory {number}" }]).sorted_by(
+    label => label.number
+  )
 }
 
 fn Session.act(edit self, deed: Deed) {
@@ -53,17 +93,38 @@ fn Session.act(edit self, deed: Deed) {
     :take_offer => if @offer.take() is some(change) { @obey_undoably(:regrow(change)) }
     :regrow => @obey_undoably(:regrow(none))
     :undo => {
-      expected = @earlier.pop() else copy @world.draft
+      (draft, labels) = @earlier.pop() else (none, copy @labels)
+      expected = draft else copy @world.draft
+      @labels = labels
       @obey(:undo)
       expect @world.draft == expected
     }
     :inject(spot) => @obey(:inject(Aim { place: spot.place(), slack: 3 }))
+    :label(spot) => {
+      aim = Aim { place: spot.place(), slack: 20 }
+      @relabel(:label(aim), @with_label_at(aim))
+    }
+    :rename(pick, is_blank) => {
+      number = Number(pick % 3 + 1)
+      @relabel(
+        :rename(number, if is_blank { " " } else { " Hilar " }),
+        @labels.map(label => if label.number == number and not is_blank {
+          Label { ..label, name: "Hilar" }
+        } else {
+          label
+        }),
+      )
+    }
+    :unlabel(pick) => {
+      number = Number(pick % 3 + 1)
+      @relabel(:unlabel(number), @labels.filter(label => label.number != number))
+    }
     :pace(pace) => @obey(:set_pace(pace))
     :wait(tenths) => for _ in 0..=tenths % 20 { @world.step(0.1) }
     :reload => {
       world = archive.restore(Record.of(@world).write()) else panic("it wasn't brought back")
       expect world.draft == @world.draft and world.pacing == @world.pacing
-      self = Session { world }
+      self = Session { world, labels: @labels }
     }
   }
 }
@@ -74,7 +135,7 @@ fn Session.stroke(edit self, brush: Brush, from: Vec2, to: Vec2) {
   @obey(:start_stroke(brush, from))
   @obey(:extend_stroke(to))
   @obey(:end_stroke)
-  if @world.organ().cells != before.organ.cells { @earlier.push(before) }
+  if @world.organ().cells != before.organ.cells { @earlier.push((before, @labels)) }
 
   spared = if @offer is some(:erase(cells)) { Set.of(cells) } else { Set<CellId>() }
   for id, was in before.organ.cells {
@@ -114,14 +175,27 @@ fn Session.check(self) {
   totals = report.totals(organ)
   expect totals.flow == F64(fed) * 0.01
   expect (totals.percent_fed == 100) == (fed > 0 and audit.waiting_count(organ) == 0)
+
+  atlas = @world.atlas()
+  expect @world.labels.all == @labels and atlas.flows(organ).sum() == fed
+  for cell in organ.cells {
+    expect atlas.owner_of(cell) == audit.last_label(organ, @world.labels, cell.tip)
+  }
 }
 
-// Whatever changes the organ or the pace is counted, so it will be kept. Nothing else is a change
-// of hers, except that a new tree or an Undo counts even if it looks the same.
+// Whatever changes the organ, the labels or the pace is counted, so it will be kept. Nothing else
+// is a change of hers, except that a new tree or an Undo counts even if it looks the same.
 fn expect_counted(deed: Deed, before: World, after: World) {
-  is_same = after.draft == before.draft and after.pacing == before.pacing
+  is_same =
+    after.draft == before.draft and after.labels == before.labels and after.pacing == before.pacing
   expect is_same or after.edition != before.edition
-  if deed is :stroke(_, _, _) | :inlet(_) | :inject(_) | :pace(_) {
+  if deed is :stroke(_, _, _)
+      | :inlet(_)
+      | :inject(_)
+      | :pace(_)
+      | :label(_)
+      | :rename(_, _)
+      | :unlabel(_) {
     expect (after.edition.changes == before.edition.changes) == is_same
   }
 }
@@ -171,4 +245,25 @@ test "a session that adds an inlet, whets, erases, regrows and then undoes it al
   session = play(deeds)
   expect session.earlier.size == 5 and session.world.draft.stalks.size == 2
   expect play(deeds + List.filled(7, Deed.undo)).world.draft == World(:blank, 1).draft
+}
+
+test "a session that labels between other changes, and then undoes it all" {
+  set_time_limit(3m)
+  (mouth, left, right) = (Spot { x: 3, y: 10 }, Spot { x: 15, y: 20 }, Spot { x: 45, y: 30 })
+  deeds: List<Deed> = [
+    :label(mouth),
+    :stroke(:hunger, left, right),
+    :wait(19),
+    :label(right),
+    :rename(1, false),
+    :regrow,
+    :label(mouth),
+    :undo,
+    :undo,
+    :unlabel(0),
+    :wait(19),
+  ]
+
+  expect play(deeds).labels.map(label => label.name) == ["Hilar"]
+  expect play(deeds + List.filled(5, Deed.undo)).labels == []
 }
