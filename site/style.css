@@ -54,7 +54,7 @@ figcaption {
 .panel {
   display: flex;
   flex-direction: column;
-  gap: 20px;
+  gap: 18px;
   padding: 22px 20px;
   overflow-y: auto;
   background: #f6efe1;
@@ -62,6 +62,7 @@ figcaption {
 }
 
 .panel h1 { margin: 0 0 6px; font: 400 25px/1.1 var(--serif); color: #8e121b; }
+.panel > * { flex: none; }
 .panel p { margin: 0; color: var(--faded-ink); }
 
 .panel section { display: grid; gap: 8px; }
@@ -69,12 +70,18 @@ figcaption {
 .panel button { min-width: 0; padding-inline: 4px; color: var(--ink); background: #fbf7ee; border-color: var(--rule); }
 .panel button:hover { background: white; }
 .panel button[aria-pressed="true"] { color: #fff6ea; background: #8e121b; }
-.tools, .actions { display: grid; grid-auto-flow: column; grid-auto-columns: 1fr; gap: 4px; }
-.tools button { flex-direction: column; gap: 3px; height: 54px; padding: 0; font-size: 12px; }
-.tools svg { width: 20px; height: 20px; }
+.actions { display: grid; grid-auto-flow: column; grid-auto-columns: 1fr; gap: 4px; }
 .hint { min-height: 3lh; font-size: 13px; }
 .brush-size { display: flex; align-items: center; gap: 12px; font-size: 13px; white-space: nowrap; }
-.choices { display: grid; grid-template-columns: repeat(3, 1fr); gap: 4px; }
+.tools, .choices { display: grid; grid-template-columns: repeat(3, 1fr); gap: 4px; }
+
+.no-labels { font-size: 13px; }
+.legend { display: grid; gap: 6px; margin: 0; padding: 0; list-style: none; }
+.legend li { display: grid; grid-template-columns: 14px minmax(0, 1fr) auto 28px; gap: 0 6px; margin: 0; }
+.legend .swatch { grid-row: 1 / 3; border: 1px solid #0006; border-radius: 3px; }
+.legend input { grid-column: 2 / 4; width: 100%; min-width: 0; height: 24px; min-height: 0; padding: 0 5px; font: 15px var(--serif); color: var(--ink); background: #fbf7ee; border-color: var(--rule); text-overflow: ellipsis; }
+.legend .flow-rate, .legend .share { padding-inline: 6px; font-size: 12px; font-variant-numeric: tabular-nums; color: var(--faded-ink); }
+.legend button { grid-area: 1 / 4; height: 24px; min-height: 0; }
 
 .figures { display: grid; grid-template-columns: 1fr 1fr; gap: 10px 12px; margin: auto 0 0; }
 .figures dt { font-size: 12px; color: var(--faded-ink); }

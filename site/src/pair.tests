@@ -1,10 +1,12 @@
 // The ticket's "pair": two discs, each with an inlet. Places are in cells.
 import shading { Vec2, vec2 }
+import test_tabs { BrowserTab, wait }
 import ./audit
 import ./brush { Brush, Paint }
 import ./mosaic
 import ./rules/network { SegmentId }
 import ./touch
+import ./viewer { figures, tap }
 import ./world { Aim, World }
 
 pub const left_disc = vec2(70, 112)
@@ -23,6 +25,31 @@ pub fn young() -> World {
   }
 
   world
+}
+
+// Makes the same on a page, with Pause on, and picks up Label.
+pub fn paint_on(tab: BrowserTab) {
+  tab.click("Pause")
+  tab.click("Blank sheet")
+  for (size, center) in [("32", left_disc), ("20", right_disc)] {
+    tab.type("Brush size", size)
+    tap(tab, center)
+  }
+
+  tab.click("Inlet")
+  for mouth in [left_inlet, right_inlet] { tap(tab, mouth) }
+  tab.press("6")
+}
+
+pub fn grow_on(tab: BrowserTab) {
+  tab.click("Grow")
+  wait(300ms)
+  for _ in 0..60 {
+    if figures(tab)[0] == "100%" { return wait(3s) }
+    wait(1s)
+  }
+
+  panic("it didn't finish")
 }
 
 pub fn grown() -> World {

@@ -1,6 +1,7 @@
 // The controls and figures beside the picture.
 import icons { Icon }
 import ./growth/growth { Pace }
+import ./legend { Legend }
 import ./specimens { Specimen }
 import ./studio
 import ./tools { Tool }
@@ -14,6 +15,7 @@ pub view Panel() {
     <Tools/>
     <Paces/>
     <Specimens/>
+    <Legend/>
     <Figures/>
     <button on.click={studio.download()}><Icon name={icons.download}/>"Save as SVG"</button>
   </aside>

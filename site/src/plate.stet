@@ -23,12 +23,17 @@ fn aim(at: Vec2, is_finger: Bool = false) -> Aim {
 }
 
 fn hover(at: Aim) {
-  studio.send(:hover(if tools.held == :trace { at } else { none }))
+  studio.send(:hover(if tools.held is :trace | :label { at } else { none }))
 }
 
 fn tap(at: Aim) {
   if tools.held == :trace { studio.send(:inject(at)) }
   if tools.held == :inlet { studio.send(:open_inlet(at.place)) }
+  if tools.held == :label {
+    // The preview would hide the new color.
+    studio.send(:hover(none))
+    studio.send(:label(at))
+  }
 }
 
 fn start_painting(at: Vec2) {
@@ -125,6 +130,7 @@ fn leave_by_key() {
   leave()
 }
 
+// With Label, a finger's tap is kept from focusing the canvas, since it may have focused a name.
 pub view Plate() {
   <figure class="plate">
     <div class="frame">
@@ -138,6 +144,7 @@ pub view Plate() {
         on.pointerup={lift(event)}
         on.pointercancel={cancel(event)}
         on.pointerleave={leave()}
+        on.touchend={if tools.held == :label { event.prevent_default() }}
         on.wheel.prevent={studio.move_lens(gestures.wheel(event, always_zooms: true))}
         on.contextmenu.prevent={}
         on.keydown={press_key(event)}

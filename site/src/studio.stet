@@ -11,7 +11,8 @@ import ./growth/growth { Pace, Pacing }
 import ./keeper
 import ./lens { Lens }
 import ./picture/picture { Picture }
-import ./report { Totals }
+import ./report { Entry, Totals }
+import ./rules/labels { Number }
 import ./svg
 import ./world { Command, World }
 
@@ -19,6 +20,7 @@ pub var has_gpu: Bool? = none
 pub var lens = Lens()
 pub var totals = Totals {}
 pub var caption = ""
+pub var legend: List<Entry> = []
 pub var can_undo = false
 pub var pacing = Pacing {}
 
@@ -31,6 +33,8 @@ pub fn attach(canvas: HTMLCanvasElement) { @screen = canvas }
 pub fn send(command: Command) { @commands.push(command) }
 
 pub fn download() { @wants_download = true }
+
+pub fn name_field(number: Number) -> HtmlName { "label-{number}" }
 
 pub fn move_lens(motion: Motion) { @lens.follow(motion) }
 
@@ -111,17 +115,27 @@ fn serve_until_frame(edit world: World) -> F64 {
 }
 
 fn pass_on_requests(edit world: World) {
-  for command in replace(edit @commands, []) {
-    // An offer names cells or an inlet, which would mean something else in another organ.
-    if command is :load(_) | :undo { explain.stop() }
-    world.obey(command) catch refusal { explain(refusal) }
-  }
+  for command in replace(edit @commands, []) { pass_on(edit world, command) }
 
   if replace(edit @wants_download, false) {
     Files.download(File([svg.of(world.organ())], "arteries.svg"))
   }
 
   keeper.follow(world)
+}
+
+fn pass_on(edit world: World, command: Command) {
+  // An offer names cells or an inlet, which would mean something else in another organ.
+  if command is :load(_) | :undo { explain.stop() }
+  labels = copy world.labels
+  world.obey(command) catch refusal { explain(refusal) }
+  if world.labels == labels { return }
+
+  // This doesn't wait for a frame, or a field would go back to its old name until then.
+  publish(world)
+  if command is :load(_) | :regrow(_) {
+    toasts.show("The labels went with the old tree. Undo brings them back.")
+  }
 }
 
 fn fit_to(canvas: HTMLCanvasElement) {
@@ -132,6 +146,7 @@ fn fit_to(canvas: HTMLCanvasElement) {
 fn publish(world: World) {
   @totals = report.totals(world.organ())
   @caption = report.caption(world)
+  @legend = report.legend(world)
   @can_undo = world.can_undo()
 }
 
@@ -142,7 +157,7 @@ action explain(refusal: Refusal) {
     :no_tissue => toasts.show("An inlet has to be on the sheet, and near some tissue.")
     :in_the_way => toasts.show("Another inlet is in the way.")
     :too_many_labels => toasts.show("A plate can have twelve labels.")
-    :already_labeled(_) => {}
+    :already_labeled(number) => Window.focus(name_field(number))
     :needs_regrowth(change) => {
       (reason, offer) = words_for(change)
       if await toasts.show_with_button(reason, offer) { send(:regrow(change)) }

@@ -1,0 +1,60 @@
+// The list of labels, where they're renamed and removed.
+import icons { Icon }
+import widgets/shortcuts
+import ./report { Entry }
+import ./studio
+import ./tints
+
+pub view Legend() {
+  <section tabindex="-1">
+    <h2>"Territories"</h2>
+    if studio.legend.is_empty() {
+      <p class="no-labels">"None yet. Press a vessel with Label."</p>
+    } else {
+      <ul class="legend">
+        for entry in studio.legend key entry.label.number { <Row entry={entry}/> }
+      </ul>
+    }
+  </section>
+}
+
+view Row(entry: Entry) {
+  // What she has typed and not yet set. The figures can change under it as the tree grows.
+  var typed: Text? = none
+
+  fn set_name() {
+    if @typed.take() is some(name) { studio.send(:rename(entry.label.number, name)) }
+  }
+
+  fn press(event: KeyEvent) {
+    if event.key == "Enter" { set_name() }
+    if event.key == "Escape" { @typed = none }
+
+    // With no typing to take back, this is the page's Undo, as it is everywhere else.
+    if @typed is none and shortcuts.keys_of(event) == "mod+z" {
+      event.prevent_default()
+      studio.send(:undo)
+    }
+  }
+
+  number = entry.label.number
+
+  <li>
+    <span class="swatch" style.background-color={tints.of(number)}></span>
+    <input
+      id={studio.name_field(number)}
+      aria-label="Name of label {number}"
+      autocomplete="off"
+      spellcheck="false"
+      value={@typed else entry.label.name}
+      on.input={@typed = value}
+      on.keydown={press(event)}
+      on.blur={set_name()}
+    />
+    <span class="flow-rate">{entry.flow}</span>
+    <span class="share">{entry.share}</span>
+    <button aria-label="Remove label {number}" on.click={studio.send(:unlabel(number))}>
+      <Icon name={icons.x}/>
+    </button>
+  </li>
+}
