@@ -5,8 +5,8 @@ import ./rules/labels { Number, max_labels }
 
 // Green, violet, yellow, teal, pink, olive, mint, indigo, orange, plum, slate and brown.
 pub const all: [u32; max_labels] = [
-  0x7fbf63, 0xa787dd, 0xf3e04a, 0x35b0a6, 0xee85c6, 0xa39530,
-  0x9df0b8, 0x5a7bd0, 0xee8e2b, 0xa6609c, 0x7b878f, 0x9c6b48,
+  0x80ca72, 0xb89ff9, 0xf1ec71, 0x3ebdb1, 0xf69bd1, 0xa5a231,
+  0xa4f2bc, 0x689cea, 0xe89a33, 0xca7db9, 0x9fa9bc, 0xc58b7a,
 ]
 
 pub fn of(number: Number) -> Color {
@@ -14,7 +14,7 @@ pub fn of(number: Number) -> Color {
   colors.rgb(u8.wrap(hex >> 16), u8.wrap(hex >> 8), u8.wrap(hex))
 }
 
-expect "{of(1)}" == "#7fbf63"
+expect "{of(1)}" == "#80ca72"
 
 // In Oklab, two colors that are 0.02 apart can just be told apart.
 test "any two colors are easy to tell apart" {

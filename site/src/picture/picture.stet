@@ -30,7 +30,8 @@ pub type Picture {
 }
 
 pub fn Picture.new(world: World) -> Picture {
-  var tubes = vessels.tubes(world.organ(), world.growth.timeline), upstream = List<Tube>()
+  var tubes = vessels.tubes(world.organ(), world.growth.timeline, world.atlas())
+  var upstream = List<Tube>()
   if world.touched is some(touched) {
     dye.inject(edit tubes, world.organ(), touched)
     upstream = dye.upstream(tubes, world.organ(), touched.vessel)

@@ -5,6 +5,7 @@ import shading { Rgb, Rgba, Vec2, exp, noise, random, rgb, rgba, smoothstep, vec
 import ../mosaic
 import ../rules/organ { Organ }
 import ../rules/sheet
+import ../tints
 import ./scene { Scene }
 import ./vessels { Tube }
 
@@ -132,6 +133,24 @@ const fed_and_hungry: Rgb = rgb(0.97, 0.5, 0.16)
 const dyed: Rgb = rgb(0.42, 0.68, 0.9)
 const dyed_and_hungry: Rgb = rgb(0.25, 0.62, 0.72)
 
+const tinted: List<Rgb> = tints.all.map(shading.srgb)
+
+// A labeled patch has its territory's color, which is deeper where it's hungry.
+fn fed_color(owner: u32, appetite: F32, flush: F32) -> Rgb {
+  if owner > 0 and tinted.get(owner - 1) is some(tint) {
+    return tint * (1 - appetite * 0.14 - flush * 0.4)
+  }
+
+  fed.mix(fed_and_hungry, appetite).mix(rgb(0.86, 0.17, 0.15), flush)
+}
+
+// The number of the territory that a patch is shown in, which is 0 until its branch has reached it.
+fn owner_of(patch: u32, tubes: gpu.Buffer<Tube>, scene: Scene) -> u32 {
+  if patch == 0 { return 0 }
+  tip = tubes.items().get(patch - 1) else return 0
+  if scene.time > tip.moments.ends { tip.owner } else { 0 }
+}
+
 // The color of a patch, and as its alpha, how much of that is dye. A patch blushes once its branch
 // has reached it, and flushes a little at each heartbeat.
 fn patch_color(patch: u32, hunger: F32, tubes: gpu.Buffer<Tube>, scene: Scene) -> Rgba {
@@ -144,7 +163,7 @@ fn patch_color(patch: u32, hunger: F32, tubes: gpu.Buffer<Tube>, scene: Scene) -
   flush = random(patch) * 0.14
     + scene.pulse(tip.moments.distance + 25) * 0.07
     + exp(-max(age, 0) * 0.8) * 0.65
-  blush = fed.mix(fed_and_hungry, appetite).mix(rgb(0.86, 0.17, 0.15), flush)
+  blush = fed_color(tip.owner, appetite, flush)
   stain = dyed.mix(dyed_and_hungry, appetite) * (1 - flush * 0.6)
   waiting.mix(blush, smoothstep(0, 0.3, age)).mix(stain, tip.dye(scene)).with_alpha(tip.dye(scene))
 }
@@ -157,8 +176,11 @@ pub fn color_at(at: Vec2, spot: Spot, blurred: Rgba, tubes: gpu.Buffer<Tube>, sc
   color = other.mix(own, scene.coverage(-spot.margin)).rgb() * (0.94 + noise(at * 0.09) * 0.12)
 
   // A territory has a line round it, along the very walls of its cells.
-  border = (own.a - other.a).abs() * scene.coverage(spot.margin - scene.pixel * 0.55)
-  under_a_microscope(color, spot, scene).mix(rgb(0.02, 0.1, 0.4), border * 0.8)
+  line = scene.coverage(spot.margin - scene.pixel * 0.55)
+  is_border = owner_of(spot.patch, tubes, scene) != owner_of(spot.other_patch, tubes, scene)
+  under_a_microscope(color, spot, scene)
+    .mix(rgb(0.04, 0.02, 0.02), if is_border { line } else { 0 })
+    .mix(rgb(0.02, 0.1, 0.4), (own.a - other.a).abs() * line * 0.8)
 }
 
 fn under_a_microscope(color: Rgb, spot: Spot, scene: Scene) -> Rgb {

@@ -1,8 +1,10 @@
 // The shaders' own functions, run here on the CPU, which is quick enough to try every vessel.
-import ../audit { discs, open_inlet, passes_through }
+import ../audit { discs, last_label, open_inlet, passes_through }
 import ../growth/grower { Grower }
 import ../growth/timeline { Timeline }
 import ../lens { Lens }
+import ../rules/atlas { Atlas }
+import ../rules/labels { Labels }
 import ../rules/network { SegmentId }
 import ../rules/organ { Cell }
 import ../world { Touched }
@@ -20,10 +22,10 @@ fn small_organ(tries: Int) -> Organ {
   organ
 }
 
-fn plain_tubes(organ: Organ) -> List<Tube> {
+fn plain_tubes(organ: Organ, labels: Labels = Labels()) -> List<Tube> {
   var timeline = Timeline()
   timeline.extend(organ.network, 0, 90)
-  vessels.tubes(organ, timeline)
+  vessels.tubes(organ, timeline, Atlas.of(organ, labels))
 }
 
 fn scene_at(time: F32) -> Scene {
@@ -60,5 +62,37 @@ test "every vessel's gold thread is all that its blood has come through" {
     before =
       List.filled_by(vessel, id => SegmentId(id)).filter(id => passes_through(organ, vessel, id))
     expect dye.upstream(tubes, organ, vessel).reversed() == before.map(id => tubes[id])
+  }
+}
+
+// How alike two colors are, apart from how dark they are.
+fn has_hue_of(color: Rgb, other: Rgb) -> Bool {
+  (color.r / color.g - other.r / other.g).abs() + (color.b / color.g - other.b / other.g).abs()
+    < 0.001
+}
+
+test "a cell has its last label's color once its branch has reached it, unless it's dyed" {
+  organ = small_organ(each(30, 2000))
+  var labels = Labels()
+  for k in 0..12 { expect labels.add(3 + k * organ.flows.size / 13) }
+  var tubes = plain_tubes(organ, labels)
+  (cells, plain) = (gpu.Buffer.of(pack(organ)), gpu.Buffer.of(tubes))
+  if tubes.size != organ.flows.size or tubes.is_empty() { panic("each segment has a tube") }
+  dye.inject(edit tubes, organ, Touched { vessel: 0, injected_at: none })
+  with_dye = gpu.Buffer.of(tubes)
+
+  for id in mosaic.cells_near(middle, 10) {
+    (patch, tip) = (spot_at(cells, mosaic.nucleus(id)).patch, organ.cells[id].tip)
+    owner = last_label(organ, labels, tip) else 0
+    expect owner_of(patch, plain, scene_at(52)) == owner
+      and owner_of(patch, plain, scene_at(0)) == 0
+    color = patch_color(patch, F32(organ.cells[id].hunger), plain, scene_at(52)).rgb()
+    for k, hex in tints.all {
+      expect has_hue_of(color, shading.srgb(hex)) == (owner == k + 1)
+    }
+
+    expect has_hue_of(patch_color(patch, 1, plain, scene_at(0)).rgb(), starved)
+    expect has_hue_of(patch_color(patch, 1, with_dye, scene_at(52)).rgb(), dyed)
+      == passes_through(organ, tip, 0)
   }
 }

@@ -3,27 +3,31 @@
 // and forks run together without seams.
 import shading { Quad, Rgb, Rgba, Vec2, mix, noise, rgb, rgba, saturate, smoothstep, sqrt, vec2 }
 import ../mosaic { place_of }
+import ../rules/atlas { Atlas }
 import ../rules/caliber
 import ../rules/organ { Organ }
 import ../rules/sheet
 import ../growth/timeline { Moments, Timeline }
 import ./scene { Scene }
 
-// A segment, as the GPU sees it. `dyed_at` is when dye reaches it.
+// A segment, as the GPU sees it. `owner` is the number of the last label at or above it, or else 0.
+// `dyed_at` is when dye reaches it.
 pub data Tube {
   from: Vec2,
   to: Vec2,
   start_radius: F32,
   end_radius: F32,
   moments: Moments,
+  owner: u32,
   dyed_at: F32 = never_dyed,
 }
 
 const never_dyed: F32 = 1e30
 
 // A vessel narrows over a few segments after a fork, and a side branch flares where it starts.
-pub fn tubes(organ: Organ, timeline: Timeline) -> List<Tube> {
+pub fn tubes(organ: Organ, timeline: Timeline, atlas: Atlas) -> List<Tube> {
   claim result.size == organ.flows.size and every tube in result { tube.dyed_at == never_dyed }
+  claim every id, tube in result { tube.owner == (atlas.owners[id] else 0) }
 
   tapers = tapers_of(organ)
   var made = List<Tube>()
@@ -41,6 +45,7 @@ pub fn tubes(organ: Organ, timeline: Timeline) -> List<Tube> {
       start_radius,
       end_radius: mix(radius, start_radius, radius / (radius + 0.4)),
       moments: timeline.segments[id],
+      owner: u32(atlas.owners[id] else 0),
     })
   }
 

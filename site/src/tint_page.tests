@@ -1,0 +1,73 @@
+// Compares the colors that a person sees with the labels' territories.
+import colors
+import shading { Vec2, vec2 }
+import test_tabs { BrowserTab, css, wait }
+import ./audit
+import ./mosaic
+import ./pair { left_disc, right_disc, right_inlet }
+import ./rules/labels { Number }
+import ./tints
+import ./touch
+import ./viewer { look, open_page, paint_at, tap }
+
+with test_tabs
+
+fn seen_at(tab: BrowserTab, place: Vec2) -> (F64, F64, F64) {
+  (x, y) = viewer.pixel(place)
+  color = tab.color_at(css("canvas"), x, y)
+  colors.rgb(u8(color.r), u8(color.g), u8(color.b)).to_oklab()
+}
+
+// The label whose hue is seen at a place, however it's shaded.
+fn tint_at(tab: BrowserTab, place: Vec2) -> Number? {
+  (_, a, b) = seen_at(tab, place)
+  [Number(1), 2, 3, 4].first_where(number => {
+    (_, tint_a, tint_b) = tints.of(number).to_oklab()
+    (b.atan2(a) - tint_b.atan2(tint_a)).abs() < 0.25
+  })
+}
+
+test "each territory has its own color and a line round it, and dye shows on top" {
+  set_time_limit(10m)
+  var twin = pair.nested()
+  tab = open_page()
+  pair.paint_on(tab)
+  pair.grow_on(tab)
+  for label in twin.labels.all { tap(tab, pair.midpoint(twin, label.vessel)) }
+  look(tab)
+  expect viewer.count_near(tab, right_disc + 6, :blush) > 12
+  expect paint_at(tab, pair.midpoint(twin, 4) + vec2(0, 0.5)) == :artery
+
+  tap(tab, right_inlet)
+  pair.label(edit twin, right_inlet)
+  look(tab)
+  organ = twin.organ()
+  owner = List.filled_by(
+    organ.cells.size,
+    id => audit.last_label(organ, twin.labels, organ.cells[id].tip),
+  )
+  var seen = [0; 5], borders = 0, inked = 0
+  for id in mosaic.cells_near(left_disc, 29) + mosaic.cells_near(right_disc, 17) {
+    place = mosaic.nucleus(id)
+    if touch.vessel_at(organ, place, 0.6) is not none { continue }
+    if mosaic.block_around(id).all(other => owner[other] == owner[id]) {
+      expect tint_at(tab, place) == owner[id]
+      seen[owner[id] else 0] += 1
+    } else if owner[id + 1] != owner[id] {
+      borders += 1
+      if any step in 0..=4 {
+        seen_at(tab, place.mix(mosaic.nucleus(id + 1), F32(step) / 4)).0 < 0.62
+      } {
+        inked += 1
+      }
+    }
+  }
+
+  expect seen[1..].all(count => count > 10) and inked > borders * 3 / 4 > 10
+
+  tab.click("Trace")
+  tap(tab, right_inlet)
+  wait(2s)
+  look(tab)
+  expect viewer.count_near(tab, right_disc + 6, :stain) > 12
+}
