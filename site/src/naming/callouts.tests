@@ -1,0 +1,103 @@
+import random
+import ../audit
+import ../rules/labels { Labels }
+import ../specimens { Specimen }
+
+const whole_sheet = Rect { low: vec2(2, 2), high: mosaic.size - 2 }
+
+// About what a serif face's letters take.
+pub fn guess_width(name: Str) -> F32 { F32(name.char_count()) * 0.48 }
+
+// Whether two lines have any place in common, by solving for where they meet.
+pub fn do_cross(a: (F64, F64, F64, F64), b: (F64, F64, F64, F64)) -> Bool {
+  (ax, ay, bx, by) = (a.2 - a.0, a.3 - a.1, b.2 - b.0, b.3 - b.1)
+  (x, y, determinant) = (b.0 - a.0, b.1 - a.1, ax * by - ay * bx)
+  if determinant == 0.0 {
+    (start, end) = (x * ax + y * ay, (x + bx) * ax + (y + by) * ay)
+    return x * ay == y * ax and max(start, end) >= 0.0 and min(start, end) <= ax * ax + ay * ay
+  }
+
+  0.0 <= (x * by - y * bx) / determinant <= 1.0 and 0.0 <= (x * ay - y * ax) / determinant <= 1.0
+}
+
+fn ends_of(leader: Leader) -> (F64, F64, F64, F64) {
+  (F64(leader.from.x), F64(leader.from.y), F64(leader.to.x), F64(leader.to.y))
+}
+
+fn expect_clear(organ: Organ, callouts: [Callout]) {
+  for k, callout in callouts {
+    Callout { label, em, box: Rect { low, high }, leader } = callout
+    expect low.min(whole_sheet.low) == whole_sheet.low
+      and high.max(whole_sheet.high) == whole_sheet.high
+    expect high.x - low.x > guess_width(label.name) * em and high.y - low.y > em * 1.2
+    expect (leader.to.max(low).min(high) - leader.to).length() < 0.001
+    start = mosaic.point_at(leader.from) else panic("it's off the sheet")
+    expect organ.network.segments[label.vessel].line.distance_to(start) < 1.0
+    for other in callouts[..k] {
+      shared = high.min(other.box.high) - low.max(other.box.low)
+      expect (shared.x < 0 or shared.y < 0) and not do_cross(ends_of(leader), ends_of(other.leader))
+    }
+  }
+}
+
+fn is_on_paper(organ: Organ, callout: Callout) -> Bool {
+  mosaic.cells_near(callout.baseline(), callout.box.size().x).all(id => {
+    center = mosaic.square_center(id)
+    organ.cells[id].hunger == 0 or center.max(callout.box.low).min(callout.box.high) != center
+  })
+}
+
+// Twelve labels on vessels within `spread` cells of a place, or on as many as there are.
+pub fn scattered(organ: Organ, center: Vec2, spread: F32, letters: Int, seed: Int) -> Labels {
+  var rng = random.new(seed), labels = Labels()
+  var near = List
+    .filled_by(organ.flows.size, id => id)
+    .filter(id => (place_of(organ.network.segments[id].line.to) - center).length() < spread)
+  rng.shuffle(edit near)
+  for id in near[..min(near.size, 12)] { expect labels.add(id) }
+  for number in 1..=12 { labels.rename(number, "n".repeat(letters)) }
+  labels
+}
+
+fn grown(specimen: Specimen) -> Organ {
+  var organ = specimen.draft(1).organ
+  audit.grow_fully(edit organ)
+  organ
+}
+
+test "twelve names of an ordinary length all find bare paper round a specimen" {
+  set_time_limit(5m)
+  organ = grown(each(Specimen.kidney, :lungs, :retina, :hand, :invented))
+  for seed in 0..10 {
+    labels = scattered(organ, mosaic.size / 2, 200, 16, seed)
+    callouts = arrange(organ, labels.all, whole_sheet, usual_em, guess_width)
+    expect_clear(organ, callouts)
+    expect callouts.map(callout => callout.label) == labels.all
+    expect callouts.all(callout => callout.em == usual_em and is_on_paper(organ, callout))
+  }
+}
+
+test "names and leaders keep clear of each other, however long, large or crowded" {
+  set_time_limit(10m)
+  var organ = audit.discs([(vec2(144, 112), each(F32(60), 200), 1)])
+  expect audit.open_inlet(edit organ, vec2(100, 112))
+  audit.grow_fully(edit organ)
+  var rng = random.new(1)
+  for seed in 0..60 {
+    center = place_of(organ.network.segments[rng.below(organ.flows.size)].line.to)
+    labels = scattered(organ, center, [F32(3), 20, 200][seed % 3], 1 + rng.below(40), seed)
+    callouts = arrange(organ, labels.all, whole_sheet, F32(5 + rng.below(20)), guess_width)
+    expect callouts.size == labels.all.size
+    expect_clear(organ, callouts)
+    expect_clear(organ, in_a_column(callouts, whole_sheet))
+  }
+}
+
+test "a name goes beside the nearest edge, and stays there as the tree grows" {
+  var organ = audit.discs([(vec2(100, 100), 30, 1)]), labels = Labels()
+  expect audit.open_inlet(edit organ, vec2(100, 68)) and labels.add(0)
+  early = arrange(organ, labels.all, whole_sheet, usual_em, guess_width)
+  expect early[0].leader.length() < 13 and is_on_paper(organ, early[0])
+  audit.grow_fully(edit organ)
+  expect arrange(organ, labels.all, whole_sheet, usual_em, guess_width) == early
+}
