@@ -18,10 +18,7 @@ const margin: F32 = 6
 pub fn Lens.new() -> Lens { Lens {} }
 
 // The width of one of the page's pixels, in cells.
-pub fn Lens.pixel(self) -> F32 {
-  fit = (mosaic.size + 2 * margin) / @window
-  max(fit.x, fit.y) / @zoom
-}
+pub fn Lens.pixel(self) -> F32 { @widest_pixel() / @zoom }
 
 pub fn Lens.camera(self) -> Camera2d {
   size = @window * @pixel()
@@ -30,6 +27,14 @@ pub fn Lens.camera(self) -> Camera2d {
 
 pub fn Lens.place_under(self, x: F64, y: F64) -> Vec2 {
   @camera().top_left + vec2(F32(x), F32(y)) * @pixel()
+}
+
+pub fn Lens.pixel_of(self, place: Vec2) -> Vec2 { (place - @camera().top_left) / @pixel() }
+
+// The width of a pixel when the whole sheet is in view.
+pub fn Lens.widest_pixel(self) -> F32 {
+  fit = (mosaic.size + 2 * margin) / @window
+  max(fit.x, fit.y)
 }
 
 pub fn Lens.resize(edit self, width: Int, height: Int) {

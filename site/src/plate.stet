@@ -4,6 +4,7 @@ import shading { Vec2 }
 import extra/gestures { Motion }
 import extra/zoomable/buttons
 import ./lens { most_zoom }
+import ./names { Names }
 import ./studio
 import ./tools
 import ./world { Aim }
@@ -154,6 +155,7 @@ pub view Plate() {
       <p class="key-hint">
         "The arrows move the pointer, finely with Shift. Space presses, and is held to paint."
       </p>
+      if studio.has_gpu == true { <Names/> }
       if @is_keyed and @cursor is some((x, y)) {
         <div class="brush-ring key-pointer" style.left="{x}px" style.top="{y}px"></div>
       }

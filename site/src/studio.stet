@@ -10,6 +10,8 @@ import ./draft { Change, Refusal }
 import ./growth/growth { Pace, Pacing }
 import ./keeper
 import ./lens { Lens }
+import ./naming/callouts { Callout, arrange, usual_em, whole_sheet }
+import ./naming/lettering
 import ./picture/picture { Picture }
 import ./report { Entry, Totals }
 import ./rules/labels { Number }
@@ -21,6 +23,7 @@ pub var lens = Lens()
 pub var totals = Totals {}
 pub var caption = ""
 pub var legend: List<Entry> = []
+pub var callouts: List<Callout> = []
 pub var can_undo = false
 pub var pacing = Pacing {}
 
@@ -91,6 +94,7 @@ task play {
     }
 
     fit_to(canvas)
+    place_names(world)
     if picture is none { picture = Picture(world) }
     if edit picture is some(shown) { shown.draw(canvas, world, @lens) }
   }
@@ -141,6 +145,20 @@ fn pass_on(edit world: World, command: Command) {
 fn fit_to(canvas: HTMLCanvasElement) {
   graphics.resize_to_display(canvas)
   @lens.resize(canvas.client_width, canvas.client_height)
+}
+
+// Names are at least this many pixels high, in however small a window.
+const least_em: F32 = 11
+
+// Her count of changes and the size of the letters, when the names were last placed.
+var placed_for: (Int, F32)? = none
+
+// Growth never moves a name, so it doesn't have to wait for this.
+fn place_names(world: World) {
+  em = max(usual_em, least_em * @lens.widest_pixel())
+  if @placed_for == (world.edition.changes, em) { return }
+  @placed_for = (world.edition.changes, em)
+  @callouts = arrange(world.settled().organ, world.labels.all, whole_sheet, em, name => lettering.width_of(name))
 }
 
 fn publish(world: World) {

@@ -12,6 +12,9 @@ pub data Callout { label: Label, em: F32, box: Rect, leader: Leader }
 // The size of the letters on a plate, which is 2.5 mm.
 pub const usual_em: F32 = 5
 
+// On the screen, names keep inside the sheet's border.
+pub const whole_sheet = Rect { low: vec2(2, 2), high: mosaic.size - 2 }
+
 // A box is this many ems high, and wider than its name by `padding`.
 const line_height: F32 = 1.25
 const padding: F32 = 0.6

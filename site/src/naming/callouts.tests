@@ -3,8 +3,6 @@ import ../audit
 import ../rules/labels { Labels }
 import ../specimens { Specimen }
 
-const whole_sheet = Rect { low: vec2(2, 2), high: mosaic.size - 2 }
-
 // About what a serif face's letters take.
 pub fn guess_width(name: Str) -> F32 { F32(name.char_count()) * 0.48 }
 

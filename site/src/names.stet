@@ -1,0 +1,25 @@
+// The labels' names and leaders, which lie over the picture.
+import ./naming/callouts { Callout }
+import ./naming/lettering
+import ./studio
+
+pub view Names() {
+  // The list of labels says all of this to a screen reader.
+  <svg class="names" aria-hidden="true" font-family={lettering.family}>
+    for callout in studio.callouts key callout.label.number { <Name callout={callout}/> }
+  </svg>
+}
+
+// Both ends of a leader move with the sheet, but zooming doesn't enlarge the letters.
+view Name(callout: Callout) {
+  lens = studio.lens
+  (from, to) = (lens.pixel_of(callout.leader.from), lens.pixel_of(callout.leader.to))
+  scale = 1 / lens.widest_pixel()
+  baseline = to + (callout.baseline() - callout.leader.to) * scale
+
+  <g>
+    <line x1={from.x} y1={from.y} x2={to.x} y2={to.y}/>
+    <circle cx={from.x} cy={from.y} r="2.5"/>
+    <text x={baseline.x} y={baseline.y} font-size={callout.em * scale}>{callout.label.name}</text>
+  </g>
+}

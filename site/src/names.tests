@@ -1,0 +1,115 @@
+import shading { Vec2, vec2 }
+import test_tabs { BoundingBox, BrowserTab, css, wait }
+import ./naming/callouts { do_cross }
+import ./pair
+import ./viewer { listed, open_page, reload, tap }
+import ./world { World }
+
+with test_tabs
+
+fn leaders(tab: BrowserTab) -> List<(F64, F64, F64, F64)> {
+  List.filled_by(tab.count(css(".names line")), k => {
+    line = css(".names g:nth-of-type({k + 1}) line")
+    ends = ["x1", "y1", "x2", "y2"].map(
+      name => tab.attribute(line, name)?.to_float() else panic("no end")
+    )
+    (ends[0], ends[1], ends[2], ends[3])
+  })
+}
+
+fn is_inside(inner: BoundingBox, outer: BoundingBox) -> Bool {
+  outer.x <= inner.x <= outer.x + outer.width - inner.width
+    and outer.y <= inner.y <= outer.y + outer.height - inner.height
+}
+
+fn expect_clear(tab: BrowserTab) {
+  (boxes, lines) = (tab.bounding_boxes(css(".names text")), leaders(tab))
+  expect boxes.size == 12 and lines.size == 12
+  for k, box in boxes {
+    expect is_inside(box, tab.bounding_box(css("canvas")))
+    expect boxes[..k].all(other => not box.overlaps(other))
+    expect lines[..k].all(other => not do_cross(lines[k], other))
+  }
+}
+
+// Places on thirteen different branches in the upper half of the first screen's kidney.
+fn upper_branches() -> List<Vec2> {
+  var twin = World(:kidney, 1), places = List<Vec2>()
+  pair.finish(edit twin)
+  for id, flow in twin.organ().flows {
+    place = pair.midpoint(twin, id)
+    if 300 < flow < 5000 and place.y < 100 and places.all(other => (other - place).length() > 16) {
+      places.push(place)
+    }
+  }
+
+  places[..13].list()
+}
+
+test "twelve long names keep clear of each other in any window, and come back after a reload" {
+  set_time_limit(10m)
+  tab = open_page()
+  pair.grow_on(tab)
+  tab.click("Label")
+  for place in upper_branches() { tap(tab, place) }
+  expect listed(tab).size == 12 and tab.is_visible("A plate can have twelve labels.")
+
+  names =
+    ["a", "W", "i", "腎", "m", "﷽", "S", "n", "e", "ô", "x", "R"].map(letter => letter.repeat(40))
+  for k, name in names {
+    tab.type("Name of label {k + 1}", name)
+    tab.press("enter")
+  }
+
+  wait(2s)
+  expect tab.texts(css(".names text")) == names
+  expect_clear(tab)
+  before = (listed(tab), leaders(tab))
+  reload(tab)
+  expect (listed(tab), leaders(tab)) == before
+
+  // A click has to get to its control, which the panel scrolls to.
+  for control in ["Save as SVG", "Trace", "Remove label 12", "Undo", "Zoom in", "Show all"] {
+    tab.click(control)
+  }
+
+  for (width, height) in [(1920, 1080), (800, 400), (390, 800)] {
+    tab.resize(width, height)
+    wait(500ms)
+    expect_clear(tab)
+    expect not tab.overflows_horizontally(css("html"))
+  }
+}
+
+test "a name follows its label, and its leader stays on the vessel at any zoom" {
+  set_time_limit(5m)
+  tab = open_page()
+  pair.paint_on(tab)
+  pair.grow_on(tab)
+
+  // This is on the stalk, clear of the pale ring at its mouth.
+  tap(tab, pair.left_inlet + vec2(4, 0))
+  tab.type("Name of label 1", `R2 <upper> & "pôle" 1p`)
+  tab.press("enter")
+  wait(500ms)
+  expect tab.texts(css(".names text")) == [`R2 <upper> & "pôle" 1p`]
+  size = tab.bounding_box(css(".names text"))
+
+  for _ in 0..4 {
+    viewer.look(tab)
+    (from_x, from_y, _, _) = leaders(tab)[0]
+    color = tab.color_at(css("canvas"), from_x, from_y)
+    expect color.r > 2 * color.g
+      and (tab.bounding_box(css(".names text")).width - size.width).abs() < 1.0
+
+    // The sheet is dragged too, to keep the inlet in view.
+    if tab.is_enabled("Zoom in") { tab.click("Zoom in") }
+    viewer.stroke(tab, "Label", vec2(50, 20), vec2(183, 25))
+    wait(300ms)
+    expect leaders(tab)[0].0 != from_x
+  }
+
+  tab.click("Remove label 1")
+  wait(300ms)
+  expect tab.count(css(".names text")) == 0
+}
