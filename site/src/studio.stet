@@ -4,13 +4,14 @@
 import browser
 import gpu
 import graphics
+import worker
 import extra/gestures { Motion }
 import widgets/toasts
 import ./draft { Change, Refusal }
 import ./growth/growth { Pace, Pacing }
 import ./keeper
 import ./lens { Lens }
-import ./naming/callouts { Callout, arrange, usual_em, whole_sheet }
+import ./naming/callouts { Callout, Job, whole_sheet }
 import ./naming/lettering
 import ./picture/picture { Picture }
 import ./report { Entry, Totals }
@@ -94,7 +95,7 @@ task play {
     }
 
     fit_to(canvas)
-    place_names(world)
+    follow_names(world)
     if picture is none { picture = Picture(world) }
     if edit picture is some(shown) { shown.draw(canvas, world, @lens) }
   }
@@ -147,18 +148,30 @@ fn fit_to(canvas: HTMLCanvasElement) {
   @lens.resize(canvas.client_width, canvas.client_height)
 }
 
-// Names are at least this many pixels high, in however small a window.
-const least_em: F32 = 11
-
-// Her count of changes and the size of the letters, when the names were last placed.
+// Her count of changes and the scale of the whole sheet, when the names were last placed.
 var placed_for: (Int, F32)? = none
 
-// Growth never moves a name, so it doesn't have to wait for this.
-fn place_names(world: World) {
-  em = max(usual_em, least_em * @lens.widest_pixel())
-  if @placed_for == (world.edition.changes, em) { return }
-  @placed_for = (world.edition.changes, em)
-  @callouts = arrange(world.settled().organ, world.labels.all, whole_sheet, em, name => lettering.width_of(name))
+// Growth never moves a name, so only a change of hers or of the window calls for this.
+fn follow_names(world: World) {
+  now = (world.edition.changes, @lens.widest_pixel())
+  if replace(edit @placed_for, now) == now { return }
+
+  // A name mustn't outlast its label while the others are being placed.
+  labels = world.labels.all
+  @callouts.retain(shown => labels.any(label => label.vessel == shown.label.vessel))
+  if labels.is_empty() { return place_names.stop() }
+  place_names(Job(world.settled().organ, labels, name => lettering.width_of(name)))
+}
+
+// Letters are at least this many pixels high, if they'll fit.
+const least_pixels: F32 = 11
+
+action place_names(job: Job) {
+  restart if running
+
+  // Doing this here would cost several frames.
+  least_em = least_pixels * @lens.widest_pixel()
+  @callouts = await worker.run(() => job.arrange(whole_sheet, least_em)) else job.arrange(whole_sheet, least_em)
 }
 
 fn publish(world: World) {

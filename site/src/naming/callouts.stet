@@ -5,12 +5,13 @@ import ../rules/labels { Label }
 import ../rules/organ { Organ }
 import ./cover { Cover }
 import ./figures { Leader, Rect }
+import ./layout { Spot }
 
 // A name is written in the middle of `box`, in letters whose size is `em`.
 pub data Callout { label: Label, em: F32, box: Rect, leader: Leader }
 
 // The size of the letters on a plate, which is 2.5 mm.
-pub const usual_em: F32 = 5
+const usual_em: F32 = 5
 
 // On the screen, names keep inside the sheet's border.
 pub const whole_sheet = Rect { low: vec2(2, 2), high: mosaic.size - 2 }
@@ -20,151 +21,55 @@ const line_height: F32 = 1.25
 const padding: F32 = 0.6
 
 // Where the middle of the name's baseline is.
-pub fn Callout.baseline(self) -> Vec2 { @box.low.mix(@box.high, 0.5) + vec2(0, 0.33 * @em) }
+pub fn Callout.baseline(self) -> Vec2 { @box.middle() + vec2(0, 0.33 * @em) }
 
-// Finds every name a place on the page, where it overlaps no other and its leader crosses none.
-// `width_of` measures a name in ems. Letters are made smaller only if they couldn't fit.
-pub fn arrange(
-  organ: Organ,
-  labels: [Label],
-  page: Rect,
-  em: F32,
-  width_of: fn(Str) -> F32,
-) -> List<Callout> {
-  if labels.is_empty() { return [] }
-  row_height = page.size().y / F32(labels.size)
-  var waiting = labels.map(label => {
-    ems = vec2(width_of(label.name) + padding, line_height)
-    size = min(em, min(0.9 * page.size().x / ems.x, 0.9 * row_height / ems.y))
+// A label, the middle of its vessel, and the size of its box in ems.
+data Measured { label: Label, vessel: Vec2, size: Vec2 }
+
+// Names that have been measured and not yet placed. It's small enough to hand to a worker.
+pub type Job { names: List<Measured>, cover: Cover }
+
+// `width_of` measures a name in ems.
+pub fn Job.new(organ: Organ, labels: [Label], width_of: fn(Str) -> F32) -> Job {
+  names = labels.map(label => {
     line = organ.network.segments[label.vessel].line
-    anchor = place_of(line.from).mix(place_of(line.to), 0.5)
-    Callout {
-      label,
-      em: size,
-      box: Rect { low: anchor, high: anchor + ems * size },
-      leader: Leader { from: anchor, to: anchor },
-    }
+    vessel = place_of(line.from).mix(place_of(line.to), 0.5)
+    Measured { label, vessel, size: vec2(width_of(label.name) + padding, line_height) }
   })
 
-  cover = Cover.of(organ)
-  var best = in_a_column(waiting, page), least = F32.max_value()
-
-  // Those that go first have the most choice, so one that finds no bare paper goes first next time.
-  waiting.sort_by(callout => -callout.box.size().x)
-  for _ in 0..attempts {
-    placed = one_by_one(waiting, page, cover)
-    total = placed.sum(callout => callout.cost(cover))
-    if placed.size == waiting.size and total < least { (best, least) = (placed, total) }
-    unlucky = placed.find_last_where(callout => callout.cost(cover) >= off_paper) else placed.size
-    if unlucky == 0 or unlucky == waiting.size { break }
-    waiting.insert(0, waiting.remove(unlucky))
-  }
-
-  best.sorted_by(callout => callout.label.number)
+  Job { names, cover: Cover.of(organ) }
 }
 
-const attempts = 8
-
-// Writing on the organ is worse than a leader of any length, and the more that's hidden the worse.
-const off_paper: F32 = 1000
-
-fn Callout.cost(self, cover: Cover) -> F32 {
-  hidden = cover.under(@box.grown(1.5))
-  @leader.length() + if hidden == 0 { 0 } else { off_paper + F32(hidden) * 0.3 }
-}
-
-// A leader goes to the nearer end of its name, unless it comes from straight above or below.
-fn Callout.moved_to(self, low: Vec2) -> Callout {
-  (high, from) = (low + @box.size(), @leader.from)
-  nearest = from.max(low).min(high)
-  to = if nearest.x == from.x { nearest } else { vec2(nearest.x, (low.y + high.y) / 2) }
-  Callout { ..self, box: Rect { low, high }, leader: Leader { from, to } }
-}
-
-// Places each in turn, and stops at one that has nowhere to go.
-fn one_by_one(waiting: [Callout], page: Rect, cover: Cover) -> List<Callout> {
-  var placed = List<Callout>()
-  for k, callout in waiting {
-    placed.push(cheapest_place(callout, placed, waiting[k + 1..], page, cover) else break)
-  }
-
-  placed
-}
-
-// Places are tried this many cells apart.
-const grid: F32 = 2
-
-fn cheapest_place(
-  callout: Callout,
-  placed: [Callout],
-  to_come: [Callout],
-  page: Rect,
-  cover: Cover,
-) -> Callout? {
-  steps = (page.size() - callout.box.size()) / grid
-  var best: Callout? = none, least = F32.max_value()
-  for row in 0..=steps.y.to_int_clamped(0, 1000) {
-    for column in 0..=steps.x.to_int_clamped(0, 1000) {
-      tried = callout.moved_to(page.low + vec2(F32(column), F32(row)) * grid)
-      if not 2 * tried.em < tried.leader.length() < least { continue }
-      cost = tried.cost(cover)
-      if cost < least
-          and placed.all(
-            other => tried.spares(other.leader)
-              and not tried.box.grown(0.5).overlaps(other.box)
-              and not tried.leader.enters(other.box.grown(0.5))
-          )
-          and to_come.all(other => tried.spares(other.leader)) {
-        (best, least) = (tried, cost)
-      }
-    }
+// Finds every name a place on the page, where it overlaps no other and its leader crosses none.
+// Smaller letters, down to `least_em`, are used if that gets more of them onto bare paper.
+pub fn Job.arrange(self, page: Rect, least_em: F32 = usual_em) -> List<Callout> {
+  var best = @arrange_at(page, max(usual_em, least_em))
+  for em in [usual_em * 0.87, usual_em * 0.75] {
+    if em < least_em or @count_off_paper(best) == 0 { break }
+    smaller = @arrange_at(page, em)
+    if @count_off_paper(smaller) < @count_off_paper(best) { best = smaller }
   }
 
   best
 }
 
-// Leaders keep a cell apart, unless their vessels are nearer than that.
-fn Callout.spares(self, other: Leader) -> Bool {
-  not other.enters(@box.grown(0.5))
-    and not @leader.meets(other, min((@leader.from - other.from).length() / 2, 1))
+fn Job.count_off_paper(self, callouts: [Callout]) -> Int {
+  callouts.count(callout => @cover.under(callout.box) > 0)
 }
 
-// There's always room for this, if for nothing better. Swapping the rows of two leaders that cross
-// makes them shorter, so none cross once no swap would.
-fn in_a_column(waiting: [Callout], page: Rect) -> List<Callout> {
-  // No leader starts on this line, so no two can run along it.
-  edge =
-    (page.low.x + (waiting.map(callout => callout.box.size().x).max() else 0)).ceil() + 1.0 / 256
-  var ends = List.filled_by(
-    waiting.size,
-    row => vec2(edge, page.low.y + page.size().y * (F32(row) + 0.5) / F32(waiting.size)),
-  )
-  var has_swapped = true
-  while replace(edit has_swapped, false) {
-    for k, callout in waiting {
-      for j, other in waiting[..k] {
-        (a, b) = (callout.leader.from, other.leader.from)
-        if distance(a, ends[j]) + distance(b, ends[k])
-            < distance(a, ends[k]) + distance(b, ends[j]) - 1e-9 {
-          ends.swap(j, k)
-          has_swapped = true
-        }
-      }
-    }
-  }
-
-  List.filled_by(waiting.size, k => {
-    (callout, size) = (waiting[k], waiting[k].box.size())
-    low = ends[k] - size * vec2(1, 0.5)
-    Callout {
-      ..callout,
-      box: Rect { low, high: low + size },
-      leader: Leader { from: callout.leader.from, to: ends[k] },
-    }
+// A name is shrunk further if the page couldn't hold a column of its like.
+fn Job.arrange_at(self, page: Rect, em: F32) -> List<Callout> {
+  ems = @names.map(name => {
+    room = page.size() / vec2(1, F32(@names.size)) * 0.9 / name.size
+    min(em, min(room.x, room.y))
   })
-}
 
-// An F32 is too coarse for leaders that only just cross.
-fn distance(a: Vec2, b: Vec2) -> F64 {
-  ((F64(a.x) - F64(b.x)).powi(2) + (F64(a.y) - F64(b.y)).powi(2)).sqrt()
+  wanted = List.filled_by(ems.size, k => Spot(@names[k].vessel, @names[k].size * ems[k]))
+  spots = layout.arrange(wanted, page, @cover)
+  List.filled_by(ems.size, k => Callout {
+    label: @names[k].label,
+    em: ems[k],
+    box: spots[k].box,
+    leader: spots[k].leader,
+  })
 }

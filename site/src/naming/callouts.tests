@@ -18,7 +18,7 @@ pub fn do_cross(a: (F64, F64, F64, F64), b: (F64, F64, F64, F64)) -> Bool {
   0.0 <= (x * by - y * bx) / determinant <= 1.0 and 0.0 <= (x * ay - y * ax) / determinant <= 1.0
 }
 
-fn ends_of(leader: Leader) -> (F64, F64, F64, F64) {
+pub fn ends_of(leader: Leader) -> (F64, F64, F64, F64) {
   (F64(leader.from.x), F64(leader.from.y), F64(leader.to.x), F64(leader.to.y))
 }
 
@@ -57,6 +57,10 @@ pub fn scattered(organ: Organ, center: Vec2, spread: F32, letters: Int, seed: In
   labels
 }
 
+fn placed(organ: Organ, labels: Labels, least_em: F32 = 11.0 / 3) -> List<Callout> {
+  Job(organ, labels.all, guess_width).arrange(whole_sheet, least_em)
+}
+
 fn grown(specimen: Specimen) -> Organ {
   var organ = specimen.draft(1).organ
   audit.grow_fully(edit organ)
@@ -68,7 +72,7 @@ test "twelve names of an ordinary length all find bare paper round a specimen" {
   organ = grown(each(Specimen.kidney, :lungs, :retina, :hand, :invented))
   for seed in 0..10 {
     labels = scattered(organ, mosaic.size / 2, 200, 16, seed)
-    callouts = arrange(organ, labels.all, whole_sheet, usual_em, guess_width)
+    callouts = placed(organ, labels)
     expect_clear(organ, callouts)
     expect callouts.map(callout => callout.label) == labels.all
     expect callouts.all(callout => callout.em == usual_em and is_on_paper(organ, callout))
@@ -84,18 +88,27 @@ test "names and leaders keep clear of each other, however long, large or crowded
   for seed in 0..60 {
     center = place_of(organ.network.segments[rng.below(organ.flows.size)].line.to)
     labels = scattered(organ, center, [F32(3), 20, 200][seed % 3], 1 + rng.below(40), seed)
-    callouts = arrange(organ, labels.all, whole_sheet, F32(5 + rng.below(20)), guess_width)
+    callouts = placed(organ, labels, F32(5 + rng.below(20)))
     expect callouts.size == labels.all.size
     expect_clear(organ, callouts)
-    expect_clear(organ, in_a_column(callouts, whole_sheet))
   }
 }
 
 test "a name goes beside the nearest edge, and stays there as the tree grows" {
   var organ = audit.discs([(vec2(100, 100), 30, 1)]), labels = Labels()
   expect audit.open_inlet(edit organ, vec2(100, 68)) and labels.add(0)
-  early = arrange(organ, labels.all, whole_sheet, usual_em, guess_width)
+  early = placed(organ, labels)
   expect early[0].leader.length() < 13 and is_on_paper(organ, early[0])
   audit.grow_fully(edit organ)
-  expect arrange(organ, labels.all, whole_sheet, usual_em, guess_width) == early
+  expect placed(organ, labels) == early
+}
+
+test "twelve names of 40 letters, on the kidney's upper half, all find bare paper" {
+  set_time_limit(5m)
+  organ = grown(:kidney)
+  for seed in 0..10 {
+    callouts = placed(organ, scattered(organ, vec2(144, 20), 90, 40, seed))
+    expect_clear(organ, callouts)
+    expect callouts.size == 12 and callouts.all(callout => is_on_paper(organ, callout))
+  }
 }

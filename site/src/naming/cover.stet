@@ -5,7 +5,7 @@ import ../rules/sheet { columns, rows }
 import ./figures { Rect }
 
 // Has, for each corner of a cell, how many cells above it and to its left aren't bare.
-pub type Cover { counts: List<Int> }
+pub type Cover { counts: List<i32> }
 
 // A stalk is given this many cells on each side to thicken into.
 const stalk_room: F32 = 4
@@ -17,9 +17,9 @@ pub fn Cover.of(organ: Organ) -> Cover {
     for id in mosaic.cells_near(mosaic.place_of(segment.line.from), stalk_room) { is_covered[id] = true }
   }
 
-  var counts = List.filled(corner(columns, rows) + 1, 0)
+  var counts = List.filled(corner(columns, rows) + 1, i32(0))
   for row in 0..rows {
-    var in_row = 0
+    var in_row: i32 = 0
     for column in 0..columns {
       if is_covered[row * columns + column] { in_row += 1 }
       counts[corner(column + 1, row + 1)] = counts[corner(column + 1, row)] + in_row

@@ -5,6 +5,8 @@ pub data Rect { low: Vec2, high: Vec2 }
 
 pub fn Rect.size(self) -> Vec2 { @high - @low }
 
+pub fn Rect.middle(self) -> Vec2 { @low.mix(@high, 0.5) }
+
 pub fn Rect.grown(self, margin: F32) -> Rect { Rect { low: @low - margin, high: @high + margin } }
 
 pub fn Rect.joined(self, other: Rect) -> Rect {
