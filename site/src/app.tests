@@ -4,6 +4,7 @@ import ./audit
 import ./mosaic
 import ./report
 import ./rules/caliber
+import ./rules/labels { Labels }
 import ./rules/network { SegmentId }
 import ./rules/organ { Organ }
 import ./rules/sheet
@@ -278,7 +279,7 @@ test "the organ can be saved as a drawing" {
   tab.click("Save as SVG")
   wait(300ms)
   expect tab.downloads().map(file => (file.name, file.text()))
-    == [("arteries.svg", svg.of(Specimen.hand.draft(2).organ))]
+    == [("arteries.svg", svg.of(Specimen.hand.draft(2).organ, Labels(), _ => 0))]
 }
 
 test "pointing at the stalk shades all that's fed, until another tool is held" {

@@ -10,7 +10,12 @@ pub type Draft { pub organ: Organ, pub readonly stalks: List<Stalk> }
 // Vessels never move, so these can only be had by growing new ones.
 pub type Change = add_inlet(Vec2) | remove_inlet(Stalk) | erase(List<CellId>)
 
-pub type Refusal = no_tissue | in_the_way | needs_regrowth(Change) | too_many_labels | already_labeled(Number)
+pub type Refusal =
+  | no_tissue
+  | in_the_way
+  | needs_regrowth(Change)
+  | too_many_labels
+  | already_labeled(Number)
 
 // A stalk whose tissue has gone looks for some more, and is left out if it can't get to any.
 pub fn Draft.new(hungers: [Hunger], stalks: [Stalk]) -> Draft {

@@ -3,15 +3,11 @@ import test_tabs { BrowserTab, css, wait }
 import ./report
 import ./rules/network
 import ./rules/sheet
-import ./viewer { caption, count_near, figures, look, open_page, paint_at, reload, stroke, tap }
+import ./viewer {
+  caption, count_near, drawing, figures, listed, look, open_page, paint_at, reload, stroke, tap,
+}
 
 with test_tabs
-
-fn drawing(tab: BrowserTab) -> Text {
-  tab.click("Save as SVG")
-  wait(100ms)
-  tab.downloads().last()?.text() else panic("nothing was saved")
-}
 
 fn chosen(tab: BrowserTab) -> List<Text> { tab.texts(css("[aria-pressed=true]")) }
 
@@ -193,9 +189,11 @@ test "a damaged organ isn't used, and the page says so and opens as on a first v
     expect tab.is_visible(lost) and figures(tab) == first
   }
 
-  tab.store_file(file_key, Record.of(kidney).write())
-  reload(tab)
-  expect not tab.is_visible(lost) and figures(tab)[0] == "100%"
+  for written in [Record.of(kidney).write(), archive.kept_before_labels(kidney)] {
+    tab.store_file(file_key, written)
+    reload(tab)
+    expect not tab.is_visible(lost) and figures(tab)[0] == "100%" and listed(tab) == []
+  }
 }
 
 const refused = "This browser won't store the organ, so it will be lost when the page closes."

@@ -2,7 +2,7 @@ import shading { Vec2, vec2 }
 import test_tabs { BoundingBox, BrowserTab, css, wait }
 import ./naming/callouts { do_cross }
 import ./pair
-import ./viewer { listed, open_page, reload, tap }
+import ./viewer { drawing, listed, open_page, reload, tap }
 import ./world { World }
 
 with test_tabs
@@ -64,9 +64,9 @@ test "twelve long names keep clear of each other in any window, and come back af
   wait(2s)
   expect tab.texts(css(".names text")) == names
   expect_clear(tab)
-  before = (listed(tab), leaders(tab))
+  before = (listed(tab), leaders(tab), drawing(tab))
   reload(tab)
-  expect (listed(tab), leaders(tab)) == before
+  expect (listed(tab), leaders(tab), drawing(tab)) == before
 
   // A click has to get to its control, which the panel scrolls to.
   for control in ["Save as SVG", "Trace", "Remove label 12", "Undo", "Zoom in", "Show all"] {
@@ -93,6 +93,7 @@ test "a name follows its label, and its leader stays on the vessel at any zoom" 
   tab.press("enter")
   wait(500ms)
   expect tab.texts(css(".names text")) == [`R2 <upper> & "pôle" 1p`]
+  expect drawing(tab).contains(">R2 &lt;upper&gt; &amp; &quot;pôle&quot; 1p</text>")
   size = tab.bounding_box(css(".names text"))
 
   for _ in 0..4 {

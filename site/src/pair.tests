@@ -20,9 +20,7 @@ pub fn young() -> World {
   world.obey(:load(:blank))
   dab(edit world, :tissue, 32, left_disc)
   dab(edit world, :tissue, 20, right_disc)
-  for mouth in [left_inlet, right_inlet] {
-    world.obey(:open_inlet(mouth))
-  }
+  for mouth in [left_inlet, right_inlet] { world.obey(:open_inlet(mouth)) }
 
   world
 }
@@ -91,7 +89,11 @@ pub fn branch_of(world: World, trunk: SegmentId, most: Int) -> SegmentId {
 pub fn nested() -> World {
   var world = grown()
   branch = branch_of(world, 0, 1200)
-  for place in [left_inlet, midpoint(world, branch), midpoint(world, branch_of(world, branch, 150))] {
+  for place in [
+    left_inlet,
+    midpoint(world, branch),
+    midpoint(world, branch_of(world, branch, 150)),
+  ] {
     label(edit world, place)
   }
 

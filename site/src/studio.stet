@@ -123,7 +123,8 @@ fn pass_on_requests(edit world: World) {
   for command in replace(edit @commands, []) { pass_on(edit world, command) }
 
   if replace(edit @wants_download, false) {
-    Files.download(File([svg.of(world.organ())], "arteries.svg"))
+    drawing = svg.of(world.organ(), world.labels, name => lettering.width_of(name))
+    Files.download(File([drawing], "arteries.svg"))
   }
 
   keeper.follow(world)
@@ -171,7 +172,8 @@ action place_names(job: Job) {
 
   // Doing this here would cost several frames.
   least_em = least_pixels * @lens.widest_pixel()
-  @callouts = await worker.run(() => job.arrange(whole_sheet, least_em)) else job.arrange(whole_sheet, least_em)
+  @callouts = await worker.run(() => job.arrange(whole_sheet, least_em))
+    else job.arrange(whole_sheet, least_em)
 }
 
 fn publish(world: World) {

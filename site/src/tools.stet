@@ -8,7 +8,7 @@ pub table Tool | title: Str | shortcut: Str | paint: Paint? | hint: Str {
   hunger       | "Hunger"   | "3"           | :hunger       | "Mark tissue as hungry. Each stroke doubles its demand, up to four times the usual."
   inlet        | "Inlet"    | "4"           | none          | "Press on or beside the tissue to let blood in there. Press an inlet to take it away."
   erase        | "Erase"    | "5"           | :eraser       | "Rub out tissue. If vessels have reached it, the tree has to be grown again."
-  label | "Label" | "6" | none | "Press a branch to color and name the territory that it supplies."
+  label        | "Label"    | "6"           | none          | "Press a branch to color and name the territory that it supplies."
 }
 
 pub fn Tool.icon(self) -> icons.Drawing {

@@ -55,10 +55,19 @@ pub fn caption(tab: BrowserTab) -> Text { tab.texts(css("figcaption")).join("") 
 // How much is fed, the branches, the flow and the blood that's held.
 pub fn figures(tab: BrowserTab) -> List<Text> { tab.texts(css(".figures dd")) }
 
+pub fn drawing(tab: BrowserTab) -> Text {
+  tab.click("Save as SVG")
+  wait(100ms)
+  tab.downloads().last()?.text() else panic("nothing was saved")
+}
+
 // Each label's name, flow and share.
 pub fn listed(tab: BrowserTab) -> List<Text> {
   (flows, shares) = (tab.texts(css(".legend .flow-rate")), tab.texts(css(".legend .share")))
-  List.filled_by(flows.size, k => "{tab.value(css(".legend li:nth-child({k + 1}) input"))}, {flows[k]}, {shares[k]}")
+  List.filled_by(
+    flows.size,
+    k => "{tab.value(css(".legend li:nth-child({k + 1}) input"))}, {flows[k]}, {shares[k]}",
+  )
 }
 
 pub type Paint = paper | starved | amber | blush | artery | hollow | dye | stain | green | other

@@ -92,7 +92,13 @@ pub fn World.opening() -> World {
 }
 
 // Goes on from a world that was kept. Its tree isn't shown growing again.
-pub fn World.resumed(take draft: Draft, take labels: Labels, pacing: Pacing, seed: Int, is_finished: Bool) -> World {
+pub fn World.resumed(
+  take draft: Draft,
+  take labels: Labels,
+  pacing: Pacing,
+  seed: Int,
+  is_finished: Bool,
+) -> World {
   proved require labels.are_within(draft.organ.flows.size)
 
   var growth = Growth(draft.organ, seed, -long_ago)

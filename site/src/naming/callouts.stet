@@ -53,6 +53,13 @@ pub fn Job.arrange(self, page: Rect, least_em: F32 = usual_em) -> List<Callout> 
   best
 }
 
+// A drawing can be larger than the sheet, so there's always bare paper beside it.
+pub fn Job.arrange_with_margins(self) -> List<Callout> {
+  widest = @names.map(name => name.size.x * usual_em).max() else return []
+  margin = vec2(widest.ceil() + 10, 50)
+  @arrange(Rect { low: Vec2.zero() - margin, high: mosaic.size + margin })
+}
+
 fn Job.count_off_paper(self, callouts: [Callout]) -> Int {
   callouts.count(callout => @cover.under(callout.box) > 0)
 }

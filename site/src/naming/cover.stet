@@ -14,7 +14,9 @@ pub fn Cover.of(organ: Organ) -> Cover {
   var is_covered = organ.cells.map(cell => cell.hunger > 0)
   for segment in organ.network.segments {
     if not segment.is_stalk { continue }
-    for id in mosaic.cells_near(mosaic.place_of(segment.line.from), stalk_room) { is_covered[id] = true }
+    for id in mosaic.cells_near(mosaic.place_of(segment.line.from), stalk_room) {
+      is_covered[id] = true
+    }
   }
 
   var counts = List.filled(corner(columns, rows) + 1, i32(0))
@@ -33,7 +35,11 @@ fn corner(column: Int, row: Int) -> Int { row * (columns + 1) + column }
 
 // How many of the cells under a rectangle aren't bare. Beyond the sheet, all is bare.
 pub fn Cover.under(self, rect: Rect) -> Int {
-  (left, right) = (rect.low.x.to_int_clamped(0, columns), rect.high.x.ceil().to_int_clamped(0, columns))
+  (left, right) =
+    (rect.low.x.to_int_clamped(0, columns), rect.high.x.ceil().to_int_clamped(0, columns))
   (top, bottom) = (rect.low.y.to_int_clamped(0, rows), rect.high.y.ceil().to_int_clamped(0, rows))
-  @counts[corner(right, bottom)] - @counts[corner(left, bottom)] - @counts[corner(right, top)] + @counts[corner(left, top)]
+  @counts[corner(right, bottom)]
+    - @counts[corner(left, bottom)]
+    - @counts[corner(right, top)]
+    + @counts[corner(left, top)]
 }
