@@ -1,5 +1,5 @@
 // Draws a smooth line round some cells, as an SVG path.
-import shading { Vec2, clamp, mix, vec2 }
+import shading { Vec2, clamp, vec2 }
 import ./rules/sheet { CellId }
 
 // A side of a cell. `out` is the step across it, to a cell that's not one of the shape's.
@@ -46,25 +46,37 @@ fn Side.next(self, is_marked: [Bool]) -> Side {
 const clearance: F32 = 0.15
 
 // Each side gives a corner, which can slide between its cell's center and the next one's, but never
-// past either. They slide until they're nearly in line. A speck gets few passes, or it would
-// shrink.
+// past either. They slide until each bulges about as much as its neighbors do.
 fn relaxed(ring: [Side]) -> List<Vec2> {
-  centers = ring.map(side => vec2(F32(side.column), F32(side.row)) + 0.5)
-  normals = ring.map(side => vec2(F32(side.out.0), F32(side.out.1)))
-  var corners = List.filled_by(ring.size, k => centers[k] + normals[k] * 0.5)
-  for _ in 0..min(ring.size / 4 - 1, 16) {
-    corners = List.filled_by(ring.size, k => {
-      (center, out) = (centers[k], normals[k])
-      before = corners[(k + ring.size - 1) % ring.size] - center
-      after = corners[(k + 1) % ring.size] - center
-      (behind, ahead) = (before.dot(out.perpendicular()), after.dot(out.perpendicular()))
-      in_line = before.mix(after, behind / (behind - ahead)).dot(out)
-      center
-        + out * clamp(mix((corners[k] - center).dot(out), in_line, 0.5), clearance, 1 - clearance)
-    })
+  count = ring.size
+  var depths = List.filled(count, F32(0.5))
+  for _ in 0..40 {
+    corners = List.filled_by(count, k => ring[k].corner(depths[k]))
+    bulges = List.filled_by(
+      count,
+      k => depths[k]
+        - ring[k].depth_between(corners[(k + count - 1) % count], corners[(k + 1) % count]),
+    )
+    for k, bulge in bulges {
+      wanted = (bulges[(k + count - 1) % count] + bulges[(k + 1) % count]) / 2
+      depths[k] = clamp(depths[k] + (wanted - bulge) * 0.35, clearance, 1 - clearance)
+    }
   }
 
-  corners
+  List.filled_by(count, k => ring[k].corner(depths[k]))
+}
+
+fn Side.normal(self) -> Vec2 { vec2(F32(@out.0), F32(@out.1)) }
+
+// `depth` is measured outward from the cell's center.
+fn Side.corner(self, depth: F32) -> Vec2 { vec2(F32(@column), F32(@row)) + 0.5 + @normal() * depth }
+
+// The depth at which its corner would be in line with those before and after it.
+fn Side.depth_between(self, before: Vec2, after: Vec2) -> F32 {
+  (center, along) = (@corner(0), @normal().perpendicular())
+  (before.mix(after, (center - before).dot(along) / (after - before).dot(along)) - center).dot(
+    @normal()
+  )
 }
 
 // Each corner is rounded off between the middles of its two edges, where no cell's center can be.
