@@ -68,7 +68,9 @@ fn lungs(at: Vec2) -> Hunger {
     18,
   )
   lung = max(cone, at.y - 96)
-  hollows = min(oval(mirrored, vec2(48, 116), 72, 52), oval(at, vec2(14, 36), 36, 42))
+
+  // The corner between the hollows is rounded, or its tip would be too thin for the outline.
+  hollows = blend(oval(mirrored, vec2(48, 116), 72, 52), oval(at, vec2(14, 36), 36, 42), 10)
   if carve(lung, hollows, 14) > 0 { 0 } else { hunger_of(smoothstep(-10, 90, at.y) * 0.6, at) }
 }
 
