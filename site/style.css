@@ -18,8 +18,10 @@ body { margin: 0; }
 
 /* The picture */
 
-.plate { display: grid; grid-template-rows: minmax(0, 1fr) 60px; margin: 0; }
-.frame { position: relative; overflow: hidden; }
+/* The zoom buttons are below the picture, so they never cover its border or a name. */
+.plate { display: grid; grid-template: "frame frame frame" minmax(0, 1fr) ". caption zoom" 60px / 120px minmax(0, 1fr) 120px; margin: 0; }
+.zoom { grid-area: zoom; position: relative; height: 42px; }
+.frame { grid-area: frame; position: relative; overflow: hidden; }
 .frame canvas { position: absolute; inset: 0; width: 100%; height: 100%; touch-action: none; cursor: crosshair; }
 .frame .alert { position: absolute; top: 40%; left: 50%; translate: -50%; }
 
@@ -44,8 +46,9 @@ body { margin: 0; }
 canvas:focus-visible + .key-hint { display: block; }
 
 figcaption {
+  grid-area: caption;
   margin: 0;
-  padding: 4px 24px;
+  padding: 4px 8px;
   font: italic 17px/1.35 var(--serif);
   color: var(--ink);
   text-align: center;
@@ -92,9 +95,13 @@ figcaption {
 .figures dt { font-size: 12px; color: var(--faded-ink); }
 .figures dd { margin: 0; font: 17px/1.2 var(--serif); font-variant-numeric: lining-nums tabular-nums; }
 
+@media (max-width: 1060px) {
+  .plate { grid-template: "frame" minmax(0, 1fr) "zoom" 42px "caption" 60px / minmax(0, 1fr); }
+}
+
 @media (max-width: 720px) {
   .studio { display: flex; flex-direction: column-reverse; height: auto; }
-  .plate { grid-template-rows: 88vw 76px; }
+  .plate { grid-template-rows: 88vw 42px 76px; }
   .panel { border-top: 1px solid var(--rule); border-right: 0; }
   figcaption { padding: 4px 12px; font-size: 15px; }
 }

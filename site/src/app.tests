@@ -317,3 +317,15 @@ test "the caption asks for a narrow neck to be widened, and then it's fed" {
   wait(5s)
   expect figures(tab)[0] == "100%" and caption(tab).starts_with("Touch any branch")
 }
+
+test "the zoom buttons are clear of the picture and its caption, in any window" {
+  set_time_limit(3m)
+  tab = open_page()
+  for (width, height) in [(1200, 768), (1920, 1080), (900, 700), (390, 800)] {
+    tab.resize(width, height)
+    for button in ["Zoom in", "Zoom out", "Show all"].map(name => tab.bounding_box(name)) {
+      expect ["canvas", "figcaption"].all(part => not button.overlaps(tab.bounding_box(css(part))))
+      expect button.x + button.width < F64(width) and button.y + button.height < F64(height)
+    }
+  }
+}

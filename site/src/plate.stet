@@ -160,12 +160,14 @@ pub view Plate() {
         <div class="brush-ring key-pointer" style.left="{x}px" style.top="{y}px"></div>
       }
       <BrushRing/>
+      if studio.has_gpu == false { <p class="alert">"This page needs WebGPU."</p> }
+    </div>
+    <div class="zoom">
       <buttons.Buttons
         can_zoom_in={studio.lens.zoom < most_zoom}
         can_zoom_out={studio.lens.zoom > 1}
         on.zoom={studio.zoom(value)}
       />
-      if studio.has_gpu == false { <p class="alert">"This page needs WebGPU."</p> }
     </div>
     <figcaption>{studio.caption}</figcaption>
   </figure>
