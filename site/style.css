@@ -65,6 +65,7 @@ figcaption {
   gap: 18px;
   padding: 22px 20px;
   overflow-y: auto;
+  scrollbar-width: thin;
   background: #f6efe1;
   border-right: 1px solid var(--rule);
 }
@@ -75,7 +76,7 @@ figcaption {
 
 .panel section { display: grid; gap: 8px; }
 .panel h2 { margin: 0; font: 600 11px/1 var(--font-sans); letter-spacing: 0.1em; text-transform: uppercase; color: var(--faded-ink); }
-.panel button { min-width: 0; padding-inline: 4px; color: var(--ink); background: #fbf7ee; border-color: var(--rule); }
+.panel button { min-width: 0; padding-inline: 2px; color: var(--ink); background: #fbf7ee; border-color: var(--rule); }
 .panel button:hover { background: white; }
 .panel button[aria-pressed="true"] { color: #fff6ea; background: #8e121b; }
 .actions { display: grid; grid-auto-flow: column; grid-auto-columns: 1fr; gap: 4px; }
