@@ -1,5 +1,6 @@
 // The figures and captions that the page gives, in a doctor's units.
 import ./mosaic
+import ./rules/atlas
 import ./rules/caliber
 import ./rules/labels { Label }
 import ./rules/network { SegmentId }
@@ -15,9 +16,9 @@ const unit_flow = 0.01
 pub data Totals { branches: Int = 0, percent_fed: Int = 0, flow: F64 = 0.0, microliters: F64 = 0.0 }
 
 pub fn totals(organ: Organ) -> Totals {
-  var flow = 0, volume = 0
+  flow = atlas.inflow(organ)
+  var volume = 0
   for id, segment in organ.network.segments {
-    if segment.parent is none { flow += organ.flows[id] }
     volume += caliber.volume(segment.line, organ.flows[id])
   }
 

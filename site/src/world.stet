@@ -277,6 +277,14 @@ fn World.open_inlet(edit self, mouth: Vec2) {
 }
 
 fn World.label(edit self, aim: Aim) {
+  // No label is lost, and a new one never supplies the very same cells as another.
+  claim every label in old @labels.all { @labels.all.has(label) }
+  claim every label in @labels.all {
+    (old @labels.all).has(label) or every other in old @labels.all {
+      not supply_the_same(@draft.organ, other.vessel, label.vessel)
+    }
+  }
+
   vessel = touch.vessel_at(@organ(), aim.place, aim.slack) else return
   if atlas.label_like(@organ(), @labels, vessel) is some(label) {
     fail Refusal.already_labeled(label.number)
@@ -301,6 +309,8 @@ fn World.unlabel(edit self, number: Number) {
 
 // Any stroke goes on, since the press that starts one may be what takes her out of a name's field.
 fn World.set_labels(edit self, take labels: Labels) {
+  proved require labels.are_within(@draft.organ.flows.size)
+
   if labels == @labels { return }
   @record(Step { draft: none, labels: replace(edit @labels, labels) })
   @revision += 1
@@ -338,6 +348,7 @@ fn World.undo(edit self) {
 
 // A tree comes back as it was, and isn't shown growing again.
 fn World.take_back(edit self, take step: Step) {
+  proved require @mark is none
   require step.labels.are_within(step.draft?.organ.flows.size else @draft.organ.flows.size)
   claim @labels == step.labels
   claim if step.draft is none {
