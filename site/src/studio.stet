@@ -170,6 +170,9 @@ const least_pixels: F32 = 11
 action place_names(job: Job) {
   restart if running
 
+  // A window that's being dragged would otherwise start a worker at every frame.
+  await sleep(50ms)
+
   // Doing this here would cost several frames.
   least_em = least_pixels * @lens.widest_pixel()
   @callouts = await worker.run(() => job.arrange(whole_sheet, least_em))
