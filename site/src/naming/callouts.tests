@@ -29,6 +29,7 @@ fn expect_clear(organ: Organ, callouts: [Callout]) {
       and high.max(whole_sheet.high) == whole_sheet.high
     expect high.x - low.x > guess_width(label.name) * em and high.y - low.y > em * 1.2
     expect (leader.to.max(low).min(high) - leader.to).length() < 0.001
+    expect leader.length() > 0
     start = mosaic.point_at(leader.from) else panic("it's off the sheet")
     expect organ.network.segments[label.vessel].line.distance_to(start) < 1.0
     for other in callouts[..k] {

@@ -53,12 +53,12 @@ fn Layout.own_cost(self, spot: Spot) -> F32 {
   hidden = F32(@cover.under(around)) / (around.size().x * around.size().y)
   length
     + 20 * max(least_leader - length, 0)
-    + if hidden == 0 { 0 } else { off_paper * (0.5 + hidden) }
+    + if hidden == 0 { 0 } else { off_paper * (1 + hidden / 2) }
 }
 
-// How many of the others the kth would clash with, if it were here.
+// How many of the others the kth would clash with, if it were here. Hiding its own vessel counts.
 fn Layout.clashes(self, k: Int, spot: Spot) -> Int {
-  var count = 0
+  var count = if spot.leader.length() < 2 { 1 } else { 0 }
   for j, other in @spots {
     if j != k and spot.clashes_with(other) { count += 1 }
   }
@@ -111,6 +111,7 @@ fn Layout.settle(edit self) {
 }
 
 fn Layout.best_place(self, k: Int) -> Spot {
+  // A place on the grid is the same next time, so it's worth a little more leader.
   var best = @spots[k], least = @cost(k) + 3
   room = @page.size() - best.box.size()
   for y in 0..=room.y.to_int_clamped(0, 1000) by 2 {

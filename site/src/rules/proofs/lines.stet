@@ -10,8 +10,10 @@ proof fn meeting_boxes_overlap(a: Line, b: Line, s: Int, t: Int, n: Int) {
   require meet_at(a, b, s, t, n)
   claim boxes_overlap(a, b)
 
-  // The meeting place is inside the first line's box, across and down.
+  // The meeting place is inside the first line's box, across,
   stays_between(a.from.x, a.to.x, s, n)
+
+  // and down.
   stays_between(a.from.y, a.to.y, s, n)
 
   // The same goes for the other line.
