@@ -56,7 +56,14 @@ pub fn Atlas.of(organ: Organ, labels: Labels) -> Atlas {
 }
 
 // A cell belongs to the same label as the segment that feeds it.
-pub fn Atlas.owner_of(self, cell: Cell) -> Number? { try @owners.get(try cell.tip) }
+pub fn Atlas.owner_of(self, cell: Cell) -> Number? {
+  claim if cell.tip is none { result is none }
+  claim every id, owner in @owners {
+    if cell.tip == id { result == owner }
+  }
+
+  try @owners.get(try cell.tip)
+}
 
 // The flow to each territory, by its number. First comes the flow that passes no label.
 pub fn Atlas.flows(self, organ: Organ) -> List<Int> {
