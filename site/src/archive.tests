@@ -42,7 +42,7 @@ test "a half-grown specimen comes back whole, at its pace, and then grows on" {
 test "a whole sheet of the hungriest tissue comes back" {
   set_time_limit(5m)
   var world = World(:blank, 1)
-  for paint in [Paint.tissue, :hunger, :hunger] { press(edit world, paint, 200, vec2(144, 112)) }
+  for paint in [Paint.tissue, :hunger(:fourfold)] { press(edit world, paint, 200, vec2(144, 112)) }
   world.obey(:open_inlet(vec2(2, 112)))
   finish(edit world)
   back = reloaded(world)
@@ -63,7 +63,12 @@ fn small_world() -> World {
 test "half a stroke isn't kept" {
   var world = small_world()
   before = kept(world)
-  world.obey(:start_stroke(Brush { paint: each(Paint.all), radius: 12 }, vec2(20, 24)))
+  world.obey(
+    :start_stroke(
+      Brush { paint: each(Paint.tissue, :hunger(:double), :eraser), radius: 12 },
+      vec2(20, 24),
+    )
+  )
   expect world.draft != small_world().draft and kept(world) == before
 }
 
@@ -241,7 +246,7 @@ test "a forged organ is refused, or else is sound and stays so as it's worked on
   for _ in 0..=rng.below(2) { forge(edit record, edit rng) }
   var world = restore(record.write()) else return
   expect_sound(world.organ())
-  press(edit world, :hunger, 6, vec2(20, 20))
+  press(edit world, :hunger(:double), 6, vec2(20, 20))
   finish(edit world)
   expect_sound(world.organ())
   world.obey(:regrow(none))

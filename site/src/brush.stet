@@ -3,11 +3,17 @@ import shading { Vec2 }
 import ./growth/patches
 import ./mosaic { nucleus }
 import ./rules/network { SegmentId }
-import ./rules/organ { Organ, has_only_grown }
+import ./rules/organ { Hunger, Organ, has_only_grown }
 import ./rules/sheet { CellId }
 import ./touch
 
-pub type Paint = tissue | hunger | eraser
+pub table Level | title: Str | hunger: Hunger {
+  plain         | "Plain"    | 1
+  double        | "Double"   | 2
+  fourfold      | "Fourfold" | 4
+}
+
+pub type Paint = tissue | hunger(Level) | eraser
 
 // `radius` is in cells.
 pub data Brush { paint: Paint, radius: F32 }
@@ -47,10 +53,10 @@ fn Stroke.dab(edit self, edit organ: Organ, place: Vec2) {
     match @brush.paint {
       :tissue => if cell.hunger == 0 { organ.paint(id, 1) }
       :eraser => if cell.is_waiting() and not holds_a_vessel(organ, id) { organ.paint(id, 0) }
-      :hunger => if cell.tip is some(tip) {
-        @whet_patch(edit organ, tip)
-      } else {
-        organ.double_hunger(id)
+      :hunger(level) => if cell.tip is some(tip) {
+        @mark_patch(edit organ, tip, level)
+      } else if cell.is_waiting() {
+        organ.paint(id, level.hunger)
       }
     }
   }
@@ -60,21 +66,13 @@ fn holds_a_vessel(organ: Organ, id: CellId) -> Bool {
   touch.vessel_at(organ, nucleus(id), 1.5) is not none
 }
 
-// A patch that's fed gets hungrier all at once. It keeps the cells nearest to its tip, and lets the
-// farthest go, so that new branches grow to them.
-fn Stroke.whet_patch(edit self, edit organ: Organ, tip: SegmentId) {
+// A patch that's fed is marked all at once, unless that would thin its vessel. It keeps just enough
+// of the cells nearest to its tip, and lets the farthest go, so that new branches grow to them.
+fn Stroke.mark_patch(edit self, edit organ: Organ, tip: SegmentId, level: Level) {
   claim has_only_grown(old organ, organ)
 
-  var patch = patches.cells_of(organ, tip), next = 0
+  patch = patches.cells_of(organ, tip)
   @covered.extend(patch)
-  while next < patch.size {
-    has_spare = next < patch.size - 1 and patches.demand(organ, patch) >= patches.full_demand
-    spare = if has_spare { patch.last() } else { none }
-    organ.double_hunger(patch[next], spare)
-    next += 1
-    if spare is some(id) and organ.cells[id].is_waiting() {
-      organ.double_hunger(id)
-      patch.truncate(patch.size - 1)
-    }
-  }
+  enough = max(patches.demand(organ, patch), patches.full_demand).ceil_div(level.hunger)
+  organ.mark_patch(tip, patch, level.hunger, min(enough, patch.size))
 }

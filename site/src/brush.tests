@@ -30,15 +30,17 @@ test "a quick stroke leaves no gaps, and may run off the sheet" {
   expect hunger_at(organ, 2, 51) == 0
 }
 
-test "each stroke doubles hunger once, up to the limit, and makes no tissue" {
-  var organ = discs([(vec2(60, 60), 10, 1)]), seen = List<Int>()
+test "a stroke sets waiting tissue to its level, whatever it had, and makes no tissue" {
+  var organ = discs([(vec2(60, 60), 10, each(1, 2, 4))])
+  (level, hunger) = each((Level.plain, 1), (Level.double, 2), (Level.fourfold, 4))
+  beyond = hunger_at(organ, 51, 60)
   for _ in 0..3 {
-    paint_line(edit organ, :hunger, 8, vec2(60, 60), vec2(90, 60))
-    seen.push(hunger_at(organ, 60, 60))
+    paint_line(edit organ, :hunger(level), 8, vec2(60, 60), vec2(90, 60))
+    expect hunger_at(organ, 60, 60) == hunger and hunger_at(organ, 51, 60) == beyond
   }
 
   paint_line(edit organ, :tissue, 8, vec2(60, 60), vec2(60, 61))
-  expect seen == [2, 4, 4] and hunger_at(organ, 60, 60) == 4 and hunger_at(organ, 85, 60) == 0
+  expect hunger_at(organ, 60, 60) == hunger and hunger_at(organ, 85, 60) == 0
 }
 
 test "the eraser spares the tissue that a vessel runs through" {
@@ -48,12 +50,20 @@ test "the eraser spares the tissue that a vessel runs through" {
   expect hunger_at(organ, 60, 60) == 0 and hunger_at(organ, 42, 60) == 1
 }
 
-test "marking fed tissue doubles its flow, and it grows new branches" {
+test "marking fed tissue multiplies its flow, and it grows new branches" {
   var organ = grown_disc()
   (flow, branches) = (organ.flows[0], branch_count(organ))
-  paint_line(edit organ, :hunger, 30, vec2(60, 60), vec2(61, 60))
+  (level, times, tenths) = each((Level.double, 2, 14), (Level.fourfold, 4, 25))
+  paint_line(edit organ, :hunger(level), 30, vec2(60, 60), vec2(61, 60))
   grow_fully(edit organ)
-  expect organ.flows[0] == 2 * flow and branch_count(organ) > branches * 14 / 10
+  expect organ.flows[0] == times * flow and branch_count(organ) > branches * tenths / 10
+
+  // No stroke at that level or below it changes a cell now.
+  marked = copy organ
+  for again in Level.all.filter(other => other.hunger <= times) {
+    paint_line(edit organ, :hunger(again), 30, vec2(60, 60), vec2(61, 60))
+    expect organ == marked
+  }
 }
 
 data Scribble { paint: Paint, radius: u8, from: (u8, u8), to: (u8, u8) }

@@ -151,8 +151,9 @@ test "a whole sheet of the hungriest tissue comes back" {
   tab = open_page()
   tab.click("Blank sheet")
   tab.type("Brush size", "32")
-  for tool in ["Tissue", "Hunger", "Hunger"] {
+  for tool in ["Tissue", "Hunger"] {
     tab.click(tool)
+    if tool == "Hunger" { tab.click("Fourfold") }
     viewer.point(tab, vec2(2, 2))
     tab.pointer_down()
     for y in [F32(2), 57, 112, 167, 222] {

@@ -22,7 +22,7 @@ test "the pair's inlets are labeled, and their territories follow hunger and a n
   expect listed(world) == ["Territory 1, 32.20 mL/min, 71.9%", "Territory 2, 12.59 mL/min, 28.1%"]
   expect world.draft == before
 
-  dab(edit world, :hunger, 32, right_disc)
+  dab(edit world, :hunger(:double), 32, right_disc)
   finish(edit world)
   expect listed(world) == ["Territory 1, 32.20 mL/min, 56.1%", "Territory 2, 25.18 mL/min, 43.9%"]
 

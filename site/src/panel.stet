@@ -1,5 +1,6 @@
 // The controls and figures beside the picture.
 import icons { Icon }
+import ./brush { Level }
 import ./growth/growth { Pace }
 import ./legend { Legend }
 import ./specimens { Specimen }
@@ -37,6 +38,7 @@ view Tools() {
         </button>
       }
     </div>
+    if tools.held == :hunger { <Levels/> }
     <p class="hint">{tools.held.hint}</p>
     <label class="brush-size">
       "Brush size"
@@ -50,6 +52,16 @@ view Tools() {
       />
     </label>
   </section>
+}
+
+view Levels() {
+  <div class="choices" role="group" aria-label="Level of hunger">
+    for level in Level.all {
+      <button aria-pressed={tools.level == level} on.click={tools.set_level(level)}>
+        {level.title}
+      </button>
+    }
+  </div>
 }
 
 view Paces() {

@@ -2,12 +2,14 @@
 import shading { Vec2, vec2 }
 import ./archive { Record }
 import ./audit
-import ./brush { Brush, Paint }
+import ./brush { Brush, Level, Paint }
 import ./draft { Change, Draft }
 import ./growth/growth { Pace }
 import ./mosaic
 import ./report
 import ./rules/labels { Label, Number }
+import ./rules/network { SegmentId }
+import ./rules/organ { Cell, Hunger, Organ }
 import ./rules/sheet { CellId }
 import ./touch
 import ./world { Aim, Command, World }
@@ -138,23 +140,59 @@ fn Session.stroke(edit self, brush: Brush, from: Vec2, to: Vec2) {
   if @world.organ().cells != before.organ.cells { @earlier.push((before, @labels)) }
 
   spared = if @offer is some(:erase(cells)) { Set.of(cells) } else { Set<CellId>() }
+  patches = patches_of(before.organ)
   for id, was in before.organ.cells {
     painted = match brush.paint {
       :tissue => max(was.hunger, 1)
-      :hunger => min(was.hunger * 2, 4)
+      :hunger(level) => if was.hunger == 0 or would_thin(patches, was, level) {
+        was.hunger
+      } else {
+        demand_at(level)
+      }
       :eraser => if spared.has(id) { was.hunger } else { 0 }
     }
 
-    // A fed patch gets hungrier all at once, so that can reach a patch's width beyond the brush.
+    // A fed patch is marked all at once, so that can reach a patch's width beyond the brush.
     (hunger, away) = (@world.organ().cells[id].hunger, distance_from_stroke(id, from, to))
     if away < brush.radius - 0.2 {
       expect hunger == painted
-    } else if away > brush.radius + (if brush.paint == :hunger { 17 } else { 0.01 }) {
+    } else if away > brush.radius + (if brush.paint is :hunger(_) { 17 } else { 0.01 }) {
       expect @world.organ().cells[id] == was
     } else {
       expect hunger == painted or hunger == was.hunger
     }
   }
+
+  if brush.paint is :hunger(level) {
+    for _, patch in patches {
+      marked = patch.map(((id, _)) => @world.organ().cells[id].hunger)
+      expect marked == patch.map(((_, hunger)) => hunger)
+        or marked.all(hunger => hunger == demand_at(level))
+    }
+  }
+}
+
+table demand_at(level: Level) -> Hunger {
+  :plain    => 1
+  :double   => 2
+  :fourfold => 4
+}
+
+// The cells that each tip feeds, and their hungers.
+type Patches = Map<SegmentId, List<(CellId, Hunger)>>
+
+fn patches_of(organ: Organ) -> Patches {
+  var patches = Patches()
+  for id, cell in organ.cells {
+    if cell.tip is some(tip) { patches.get_or_insert(tip, []).push((id, cell.hunger)) }
+  }
+
+  patches
+}
+
+fn would_thin(patches: Patches, cell: Cell, level: Level) -> Bool {
+  patch = patches.get(cell.tip else return false) else panic("a fed cell has a patch")
+  patch.sum(((_, hunger)) => Int(hunger)) > patch.size * demand_at(level)
 }
 
 fn distance_from_stroke(id: CellId, from: Vec2, to: Vec2) -> F32 {
@@ -230,7 +268,7 @@ test "a session that adds an inlet, whets, erases, regrows and then undoes it al
   deeds: List<Deed> = [
     :wait(19),
     :inject(middle),
-    :stroke(:hunger, left, right),
+    :stroke(:hunger(:double), left, right),
     :wait(19),
     :inlet(right),
     :take_offer,
@@ -252,7 +290,7 @@ test "a session that labels between other changes, and then undoes it all" {
   (mouth, left, right) = (Spot { x: 3, y: 10 }, Spot { x: 15, y: 20 }, Spot { x: 45, y: 30 })
   deeds: List<Deed> = [
     :label(mouth),
-    :stroke(:hunger, left, right),
+    :stroke(:hunger(:double), left, right),
     :wait(19),
     :label(right),
     :rename(1, false),

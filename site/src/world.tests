@@ -114,7 +114,7 @@ test "undo brings back the tree as it was before each change, fully drawn" {
   run_for(edit world, 2)
   expect not world.can_undo()
   first = copy world.draft
-  world.obey(:start_stroke(Brush { paint: :hunger, radius: 30 }, vec2(144, 100)))
+  world.obey(:start_stroke(Brush { paint: :hunger(:double), radius: 30 }, vec2(144, 100)))
   world.obey(:end_stroke)
   run_for(edit world, 1)
   second = copy world.draft
@@ -181,7 +181,7 @@ test "strokes that change nothing don't use up Undo, and erasing is still offere
   kidney = copy world.draft
   world.obey(:load(:blank))
   for _ in 0..20 { press(edit world, :eraser, vec2(144, 100)) }
-  press(edit world, :hunger, vec2(144, 100))
+  press(edit world, :hunger(:double), vec2(144, 100))
   world.obey(:undo)
   is_back = world.draft == kidney
   expect is_back

@@ -178,29 +178,30 @@ pub fn Organ.feed(edit self, id: CellId, tip: SegmentId) -> ignorable Bool {
   true
 }
 
-// Doubles a cell's hunger, up to the limit. To make room, its patch lets go of `spare`, which then
-// waits for a branch of its own. That's skipped if it would leave the patch needing less blood.
-pub fn Organ.double_hunger(edit self, id: CellId, spare: CellId? = none) {
-  spec doubled = Cell { ..old @cells[id], hunger: min(2 * old @cells[id].hunger, max_hunger) }
+// Gives this hunger to some cells that a tip feeds. The tip keeps the first `kept` of them, and the
+// rest wait for branches of their own. Nothing is done if that would leave it needing less blood.
+pub fn Organ.mark_patch(edit self, tip: SegmentId, patch: [CellId], hunger: Hunger, kept: Size) {
+  require hunger > 0 and kept <= patch.size and share_tip(@cells, patch, tip)
   claim @network.segments == old @network.segments
-  claim @cells[id] == doubled
-
-  // Every other cell keeps its hunger, and only `spare` can lose its tip.
-  claim every other, was in old @cells {
-    if other != id {
-      is_let_go = spare == some(other)
-        and was.tip == doubled.tip
-        and was.hunger <= doubled.hunger - old @cells[id].hunger
-      @cells[other] == if is_let_go { Cell { hunger: was.hunger } } else { was }
-    }
+  claim if kept * hunger < demand_of(old @cells, patch) {
+    identical(self, old self)
+  } else {
+    (every k, id in patch {
+      @cells[id] == Cell { hunger, tip: if k < kept { tip } else { none } }
+    }) and every id, was in old @cells { patch.has(id) or @cells[id] == was }
   }
 
-  Cell { hunger, tip } = @cells[id]
-  gain = min(hunger, max_hunger - hunger)
-  @set_cell(id, Cell { hunger: hunger + gain, tip })
-  if spare is some(other) and @cells[other].tip == tip and @cells[other].hunger <= gain {
-    @set_cell(other, Cell { hunger: @cells[other].hunger })
+  if kept * hunger < patch.sum(id => Int(@cells[id].hunger)) { return }
+  for k, id in patch {
+    @set_cell(id, Cell { hunger, tip: if k < kept { tip } else { none } })
   }
+}
+
+// Whether these cells are all fed by this tip, and none is listed twice.
+fn share_tip(cells: [Cell], patch: [CellId], tip: SegmentId) -> Bool {
+  require cells.size == sheet.cell_count
+
+  every k, id in patch { cells[id].tip == tip and not patch[..k].has(id) }
 }
 
 // Starts a new tree. Returns false, and does nothing, if its stalk would cross or crowd a vessel.

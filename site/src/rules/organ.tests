@@ -55,15 +55,19 @@ test "tissue can be erased until it's fed" {
   expect hungers(organ) == [1, 0, 2, 4, 1]
 }
 
-test "a patch that gets hungrier lets go of a cell, unless its vessel would get thinner" {
+test "a patch is marked and lets go of cells, unless its vessel would get thinner" {
   var organ = fork()
-  for id in 0..3 { organ.feed(id, 1) }
-  organ.double_hunger(0, spare: 2)
-  expect organ.flows == [5, 5, 0] and organ.cells[2].tip == 1
-  organ.double_hunger(0, spare: 2)
-  expect organ.flows == [5, 5, 0] and organ.cells[2].is_waiting()
-  organ.double_hunger(0, spare: 1)
-  expect hungers(organ) == [4, 1, 2, 4, 1] and organ.cells[1].tip == 1
+  for id in 0..4 { organ.feed(id, 1) }
+  before = copy organ
+  for (hunger, kept) in [(1, 4), (2, 3), (4, 1)] { organ.mark_patch(1, [0, 1, 2, 3], hunger, kept) }
+  expect organ == before and organ.flows == [8, 8, 0]
+
+  // The hungriest cell is toned down, since the others make up for it.
+  organ.mark_patch(1, [0, 1, 2, 3], 2, 4)
+  expect hungers(organ) == [2, 2, 2, 2, 1] and organ.flows == [8, 8, 0]
+  organ.mark_patch(1, [3, 2, 1, 0], 4, 3)
+  expect hungers(organ) == [4, 4, 4, 4, 1] and organ.flows == [12, 12, 0]
+  expect organ.cells[..5].map(marked => marked.tip) == [none, 1, 1, 1, none]
 }
 
 test "an inlet can't cross a vessel, or be a branch" {
