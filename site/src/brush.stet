@@ -1,5 +1,6 @@
 // Painting on an organ, which may already have vessels.
 import shading { Vec2 }
+import ./draft { Change }
 import ./growth/patches
 import ./mosaic { nucleus }
 import ./rules/network { SegmentId }
@@ -38,10 +39,17 @@ pub fn Stroke.extend(edit self, edit organ: Organ, place: Vec2) {
   @last = place
 }
 
-// The tissue that the eraser passed over, but couldn't take because of its vessels.
-pub fn Stroke.spared(self, organ: Organ) -> List<CellId> {
-  if @brush.paint != :eraser { return [] }
-  @covered.keys().filter(id => organ.cells[id].hunger > 0)
+// What the stroke passed over but couldn't do, because of the vessels there.
+pub fn Stroke.left_to_do(self, organ: Organ) -> Change? {
+  tissue = @covered.keys().filter(id => organ.cells[id].hunger > 0)
+  match @brush.paint {
+    :tissue => none
+    :eraser => if tissue.is_empty() { none } else { Change.erase(tissue) }
+    :hunger(level) => {
+      spared = tissue.filter(id => organ.cells[id].hunger != level.hunger)
+      if spared.is_empty() { none } else { Change.tone_down(spared, level) }
+    }
+  }
 }
 
 fn Stroke.dab(edit self, edit organ: Organ, place: Vec2) {

@@ -1,5 +1,6 @@
 // A person's work: the organ, and the inlets that they chose for it.
 import shading { Vec2 }
+import ./brush { Level }
 import ./growth/inlets { Stalk }
 import ./rules/labels { Number }
 import ./rules/organ { Hunger, Organ, has_only_been_fed }
@@ -7,8 +8,12 @@ import ./rules/sheet { CellId }
 
 pub type Draft { pub organ: Organ, pub readonly stalks: List<Stalk> }
 
-// Vessels never move, so these can only be had by growing new ones.
-pub type Change = add_inlet(Vec2) | remove_inlet(Stalk) | erase(List<CellId>)
+// Vessels never move or get thinner, so these can only be had by growing new ones.
+pub type Change =
+  | add_inlet(Vec2)
+  | remove_inlet(Stalk)
+  | erase(List<CellId>)
+  | tone_down(List<CellId>, Level)
 
 pub type Refusal =
   | no_tissue
@@ -42,11 +47,15 @@ pub fn Draft.of(take organ: Organ, take stalks: List<Stalk>) -> Draft? {
   if inlets.are_laid(organ.network, stalks) { Draft { organ, stalks } } else { none }
 }
 
-// Whether every cell is as hungry as it was, except those that the change erases.
+// Whether every cell is as hungry as it was, except the tissue that the change erases or tones
+// down.
 pub spec fn keeps_tissue(before: Organ, change: Change?, after: Organ) -> Bool {
   every id, was in before.cells {
-    is_erased = change is some(:erase(cells)) and cells.has(id)
-    after.cells[id].hunger == if is_erased { 0 } else { was.hunger }
+    after.cells[id].hunger == match change {
+      some(:erase(cells)) if cells.has(id) => 0
+      some(:tone_down(cells, level)) if cells.has(id) and was.hunger > 0 => level.hunger
+      else => was.hunger
+    }
   }
 }
 
@@ -62,6 +71,18 @@ pub fn Draft.cleared(self, change: Change? = none) -> Draft {
       }
 
       hungers[id] = 0
+    }
+  }
+
+  if change is some(:tone_down(cells, level)) {
+    for k, id in cells {
+      invariant every other, was in @organ.cells {
+        hungers[other]
+          == if cells[..k].has(other) and was.hunger > 0 { level.hunger } else { was.hunger }
+      }
+
+      // It may have been erased since the offer was made.
+      if hungers[id] > 0 { hungers[id] = level.hunger }
     }
   }
 

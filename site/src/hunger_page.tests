@@ -149,3 +149,20 @@ test "a level is chosen by keyboard, outlasts other tools, and is no change to t
   wait(300ms)
   expect chosen(tab) == ["Fourfold"] and tab.is_disabled("Undo") and figures(tab) == before
 }
+
+test "fed tissue keeps its vessels when it's toned down, until she takes the offer of a new tree" {
+  set_time_limit(5m)
+  tab = open_page()
+  make_disc(tab)
+  press(tab, "Double", 32, left_disc)
+  expect feed(tab) == "64.4 mL/min"
+  before = figures(tab)
+  press(tab, "Plain", 32, left_disc)
+  expect flow(tab) == "64.4 mL/min" and figures(tab) == before
+
+  tab.click("Tone down and regrow")
+  pair.grow_on(tab)
+  expect flow(tab) == "32.2 mL/min" and shape_of(tab, 2) is none
+  tab.click("Undo")
+  expect flow(tab) == "64.4 mL/min" and figures(tab) == before
+}

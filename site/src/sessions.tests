@@ -164,6 +164,15 @@ fn Session.stroke(edit self, brush: Brush, from: Vec2, to: Vec2) {
   }
 
   if brush.paint is :hunger(level) {
+    offered = if @offer is some(:tone_down(cells, lower)) and lower == level { cells } else { [] }
+    for id, was in before.organ.cells {
+      is_spared = would_thin(patches, was, level)
+      if offered.has(id) { expect is_spared }
+      if is_spared and distance_from_stroke(id, from, to) < brush.radius - 0.2 {
+        expect was.hunger == demand_at(level) or offered.has(id)
+      }
+    }
+
     for _, patch in patches {
       marked = patch.map(((id, _)) => @world.organ().cells[id].hunger)
       expect marked == patch.map(((_, hunger)) => hunger)
@@ -304,4 +313,14 @@ test "a session that labels between other changes, and then undoes it all" {
 
   expect play(deeds).labels.map(label => label.name) == ["Hilar"]
   expect play(deeds + List.filled(5, Deed.undo)).labels == []
+}
+
+test "a session that tones fed tissue down in a new tree, and then undoes that" {
+  set_time_limit(3m)
+  (left, middle, right) = (Spot { x: 15, y: 20 }, Spot { x: 30, y: 25 }, Spot { x: 45, y: 30 })
+  fed: List<Deed> = [:wait(19), :stroke(:hunger(:fourfold), left, middle), :wait(19)]
+  level = each(Level.plain, :double)
+  deeds = fed + [Deed.stroke(:hunger(level), left, right), :take_offer]
+  expect play(deeds).world.organ().cells.map(cell => cell.hunger).max() == demand_at(level)
+  expect play(deeds + [Deed.undo]).world.organ().cells.any(cell => cell.hunger == 4)
 }

@@ -205,4 +205,5 @@ table words_for(change: Change) -> (Str, Str) {
   :add_inlet(_)    => ("Other vessels got there first.", "Regrow with this inlet")
   :remove_inlet(_) => ("There's an inlet here.", "Regrow without it")
   :erase(_)        => ("Vessels already hold that tissue.", "Erase and regrow")
+  :tone_down(_, _) => ("Vessels feed that tissue, and can't get thinner.", "Tone down and regrow")
 }

@@ -205,7 +205,7 @@ pub fn World.obey(edit self, command: Command) {
     @edition == old @edition
   }
 
-  // A new tree grows in the same tissue, less any that was to be erased.
+  // A new tree grows in the same tissue, but for any that was to be erased or toned down.
   claim if command is :regrow(change) and succeeds {
     keeps_tissue(old @draft.organ, change, @draft.organ)
   }
@@ -250,8 +250,7 @@ fn World.extend_stroke(edit self, place: Vec2) {
 
 fn World.end_stroke(edit self) {
   stroke = @keep_stroke() else return
-  spared = stroke.spared(@draft.organ)
-  if not spared.is_empty() { fail Refusal.needs_regrowth(:erase(spared)) }
+  if stroke.left_to_do(@draft.organ) is some(change) { fail Refusal.needs_regrowth(change) }
 }
 
 // Ends any stroke that's being made, as a step for Undo if it changed anything.

@@ -189,3 +189,16 @@ test "strokes that change nothing don't use up Undo, and erasing is still offere
   expect press(edit world, :eraser, vec2(144, 100)) is some(:erase(_))
   expect not world.can_undo()
 }
+
+test "an offer to tone tissue down doesn't bring back any that has been erased since" {
+  var world = World(:blank, 1)
+  for paint in [brush.Paint.tissue, :hunger(:fourfold)] { press(edit world, paint, vec2(60, 60)) }
+  world.obey(:open_inlet(vec2(40, 60)))
+  while world.is_growing() { world.step(0.1) }
+  offer = press(edit world, :hunger(:plain), vec2(60, 60))
+  world.obey(:regrow(press(edit world, :eraser, vec2(80, 60))))
+  left = world.organ().cells.map(cell => min(cell.hunger, 1))
+  world.obey(:regrow(offer))
+  is_plain = world.organ().cells.map(cell => cell.hunger) == left
+  expect is_plain and 0 < left.count(hunger => hunger > 0) < 550
+}
