@@ -17,6 +17,7 @@ import ./picture/picture { Picture }
 import ./report { Entry, Totals }
 import ./rules/labels { Number }
 import ./svg
+import ./tools
 import ./world { Command, World }
 
 pub var has_gpu: Bool? = none
@@ -97,7 +98,7 @@ task play {
     fit_to(canvas)
     follow_names(world)
     if picture is none { picture = Picture(world) }
-    if edit picture is some(shown) { shown.draw(canvas, world, @lens) }
+    if edit picture is some(shown) { shown.draw(canvas, world, @lens, tools.held == :hunger) }
   }
 }
 

@@ -1,22 +1,15 @@
 // Compares the colors that a person sees with the labels' territories.
-import colors
 import shading { Vec2, vec2 }
-import test_tabs { BrowserTab, css, wait }
+import test_tabs { BrowserTab, wait }
 import ./audit
 import ./mosaic
 import ./pair { left_disc, right_disc, right_inlet }
 import ./rules/labels { Number }
 import ./tints
 import ./touch
-import ./viewer { look, open_page, paint_at, tap }
+import ./viewer { look, open_page, paint_at, seen_at, tap }
 
 with test_tabs
-
-fn seen_at(tab: BrowserTab, place: Vec2) -> (F64, F64, F64) {
-  (x, y) = viewer.pixel(place)
-  color = tab.color_at(css("canvas"), x, y)
-  colors.rgb(u8(color.r), u8(color.g), u8(color.b)).to_oklab()
-}
 
 // The label whose hue is seen at a place, however it's shaded.
 fn tint_at(tab: BrowserTab, place: Vec2) -> Number? {
@@ -70,4 +63,32 @@ test "each territory has its own color and a line round it, and dye shows on top
   wait(2s)
   look(tab)
   expect viewer.count_near(tab, right_disc + 6, :stain) > 12
+}
+
+// The middle one of 25 places, a cell apart, so that a twig or two makes no difference.
+fn lightness_near(tab: BrowserTab, center: Vec2) -> F64 {
+  var seen = List.filled_by(25, k => seen_at(tab, center + vec2(F32(k % 5 - 2), F32(k / 5 - 2))).0)
+  seen.sort_with((a, b) => a < b)
+  seen[12]
+}
+
+test "a labeled kidney's three levels are far apart with Hunger in hand, and only then" {
+  set_time_limit(10m)
+  (middle, rim, marked) = (vec2(110, 115), vec2(224, 57), vec2(190, 90))
+  tab = open_page()
+  tab.click("Hunger")
+  tab.click("Fourfold")
+  tap(tab, marked)
+  pair.grow_on(tab)
+  tab.click("Label")
+  tap(tab, vec2(139, 186))
+  look(tab)
+  expect viewer.listed(tab)[0].ends_with("100.0%")
+  expect lightness_near(tab, middle) - lightness_near(tab, rim) < 0.08
+
+  tab.click("Hunger")
+  look(tab)
+  [plain, double, fourfold] =
+    [middle, rim, marked].map(place => lightness_near(tab, place)) else panic("there are three")
+  expect plain - double > 0.12 and double - fourfold > 0.12
 }

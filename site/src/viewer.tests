@@ -1,4 +1,5 @@
 // What page tests use to look at the picture. Places are in cells, as they are on the sheet.
+import colors
 import shading { Vec2 }
 import test_tabs { BrowserTab, TestColor, css, open_blank_tab, wait }
 
@@ -68,6 +69,13 @@ pub fn listed(tab: BrowserTab) -> List<Text> {
     flows.size,
     k => "{tab.value(css(".legend li:nth-child({k + 1}) input"))}, {flows[k]}, {shares[k]}",
   )
+}
+
+// The color at a place, in Oklab.
+pub fn seen_at(tab: BrowserTab, place: Vec2) -> (F64, F64, F64) {
+  (x, y) = pixel(place)
+  color = tab.color_at(css("canvas"), x, y)
+  colors.rgb(u8(color.r), u8(color.g), u8(color.b)).to_oklab()
 }
 
 pub type Paint = paper | starved | amber | blush | artery | hollow | dye | stain | green | other

@@ -30,6 +30,7 @@ pub fn over(showing: Showing, scene: Scene) -> Magnifier? {
       pixel: scene.pixel / power,
       point: scene.point / power,
       time: scene.time,
+      stresses_hunger: scene.stresses_hunger,
     },
   }
 }

@@ -48,7 +48,13 @@ pub fn Picture.new(world: World) -> Picture {
   }
 }
 
-pub fn Picture.draw(edit self, canvas: HTMLCanvasElement, world: World, lens: Lens) {
+pub fn Picture.draw(
+  edit self,
+  canvas: HTMLCanvasElement,
+  world: World,
+  lens: Lens,
+  stresses_hunger: Bool,
+) {
   if @revision != world.revision and world.time >= @rests_until { self = Picture(world) }
 
   var frame = Frame(canvas)
@@ -58,6 +64,7 @@ pub fn Picture.draw(edit self, canvas: HTMLCanvasElement, world: World, lens: Le
     pixel: camera.size.y / F32(frame.height),
     point: lens.pixel(),
     time: F32(world.time),
+    stresses_hunger,
   }
 
   wash = tissue.wash(edit frame, @cells)

@@ -3,8 +3,8 @@ import graphics { Extent }
 import shading { Camera2d, exp, fract, smoothstep }
 
 // `pixel` is the width of one of the screen's pixels, in cells. `point` is that of one of the
-// page's, which is more on a sharp screen.
-pub data Scene { camera: Camera2d, pixel: F32, point: F32, time: F32 }
+// page's, which is more on a sharp screen. It `stresses_hunger` while that's being painted.
+pub data Scene { camera: Camera2d, pixel: F32, point: F32, time: F32, stresses_hunger: Bool }
 
 // How many pixels the scene is across and down.
 pub fn Scene.resolution(self) -> (Extent, Extent) {

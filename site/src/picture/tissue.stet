@@ -136,12 +136,24 @@ const dyed_and_hungry: Rgb = rgb(0.25, 0.62, 0.72)
 const tinted: List<Rgb> = tints.all.map(shading.srgb)
 
 // A labeled patch has its territory's color, which is deeper where it's hungry.
-fn fed_color(owner: u32, appetite: F32, flush: F32) -> Rgb {
+fn fed_color(owner: u32, appetite: F32, flush: F32, scene: Scene) -> Rgb {
   if owner > 0 and tinted.get(owner - 1) is some(tint) {
+    if scene.stresses_hunger { return graded(tint, appetite) * (1 - flush * 0.4) }
     return tint * (1 - appetite * 0.14 - flush * 0.4)
   }
 
   fed.mix(fed_and_hungry, appetite).mix(rgb(0.86, 0.17, 0.15), flush)
+}
+
+// Each level of hunger has one lightness, in every territory, so only the hue says whose it is.
+fn graded(tint: Rgb, appetite: F32) -> Rgb {
+  lightness = tint.r * 0.2126 + tint.g * 0.7152 + tint.b * 0.0722
+  wanted = shading.mix(0.92, 0.52, appetite).powi(3)
+  if wanted < lightness {
+    tint * (wanted / lightness)
+  } else {
+    tint.mix(shading.white, (wanted - lightness) / (1 - lightness))
+  }
 }
 
 // The number of the territory that a patch is shown in, which is 0 until its branch has reached it.
@@ -163,7 +175,7 @@ fn patch_color(patch: u32, hunger: F32, tubes: gpu.Buffer<Tube>, scene: Scene) -
   flush = random(patch) * 0.14
     + scene.pulse(tip.moments.distance + 25) * 0.07
     + exp(-max(age, 0) * 0.8) * 0.65
-  blush = fed_color(tip.owner, appetite, flush)
+  blush = fed_color(tip.owner, appetite, flush, scene)
   stain = dyed.mix(dyed_and_hungry, appetite) * (1 - flush * 0.6)
   waiting.mix(blush, smoothstep(0, 0.3, age)).mix(stain, tip.dye(scene)).with_alpha(tip.dye(scene))
 }

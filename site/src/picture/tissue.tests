@@ -28,8 +28,8 @@ fn plain_tubes(organ: Organ, labels: Labels = Labels()) -> List<Tube> {
   vessels.tubes(organ, timeline, Atlas.of(organ, labels))
 }
 
-fn scene_at(time: F32) -> Scene {
-  Scene { camera: Lens().camera(), pixel: 0.1, point: 0.1, time }
+fn scene_at(time: F32, stresses_hunger: Bool = false) -> Scene {
+  Scene { camera: Lens().camera(), pixel: 0.1, point: 0.1, time, stresses_hunger }
 }
 
 test "every vessel dyes just the cells and the vessels that it supplies" {
@@ -95,4 +95,16 @@ test "a cell has its last label's color once its branch has reached it, unless i
     expect has_hue_of(patch_color(patch, 1, with_dye, scene_at(52)).rgb(), dyed)
       == passes_through(organ, tip, 0)
   }
+}
+
+fn lightness_of(color: Rgb) -> F32 {
+  F32(F64(color.r * 0.2126 + color.g * 0.7152 + color.b * 0.0722).cbrt())
+}
+
+// Once a patch has settled, it flushes by 0.21 at most. A step of 0.02 can just be seen.
+test "with Hunger in hand, each level is far darker than the last, in any two territories" {
+  scene = scene_at(52, stresses_hunger: true)
+  (owner, other, appetite) = (u32(each(1..13)), u32(each(1..13)), each(F32(0), 0.5))
+  hungrier = fed_color(other, appetite + 0.5, 0, scene)
+  expect lightness_of(fed_color(owner, appetite, 0.21, scene)) - lightness_of(hungrier) > 0.15
 }
