@@ -26,7 +26,7 @@ body { margin: 0; }
 .frame .alert { position: absolute; top: 40%; left: 50%; translate: -50%; }
 
 .names { position: absolute; inset: 0; width: 100%; height: 100%; max-width: none; pointer-events: none; user-select: none; }
-.names line { stroke: #24130f; }
+.names line, .names rect { stroke: #24130f; }
 .names circle { fill: #24130f; stroke: #f6efe1; }
 .names text { fill: #24130f; stroke: #f6efe1; stroke-width: 4px; stroke-linejoin: round; paint-order: stroke; text-anchor: middle; text-rendering: geometricPrecision; white-space: pre; }
 

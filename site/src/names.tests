@@ -2,6 +2,7 @@ import shading { Vec2, vec2 }
 import test_tabs { BoundingBox, BrowserTab, css, wait }
 import ./naming/callouts { do_cross }
 import ./pair
+import ./tints
 import ./viewer { drawing, listed, open_page, reload, tap }
 import ./world { World }
 
@@ -23,12 +24,19 @@ fn is_inside(inner: BoundingBox, outer: BoundingBox) -> Bool {
 }
 
 fn expect_clear(tab: BrowserTab) {
-  (boxes, lines) = (tab.bounding_boxes(css(".names text")), leaders(tab))
-  expect boxes.size == 12 and lines.size == 12
+  (names, lines) = (tab.bounding_boxes(css(".names text")), leaders(tab))
+  marks = tab.bounding_boxes(css(".names rect"))
+  expect names.size == 12 and marks.size == 12 and lines.size == 12
+  (boxes, canvas) = (names + marks, tab.bounding_box(css("canvas")))
   for k, box in boxes {
-    expect is_inside(box, tab.bounding_box(css("canvas")))
-    expect boxes[..k].all(other => not box.overlaps(other))
+    expect is_inside(box, canvas) and boxes[..k].all(other => not box.overlaps(other))
+  }
+
+  for k, mark in marks {
     expect lines[..k].all(other => not do_cross(lines[k], other))
+    expect tab.attribute(css(".names g:nth-of-type({k + 1}) rect"), "fill") == "{tints.of(k + 1)}ff"
+    expect mark.x < names[k].x < mark.x + 2.0 * mark.width
+      and names[k].y < mark.y < names[k].y + names[k].height
   }
 }
 
@@ -94,7 +102,7 @@ test "a name follows its label, and its leader stays on the vessel at any zoom" 
   wait(500ms)
   expect tab.texts(css(".names text")) == [`R2 <upper> & "pôle" 1p`]
   expect drawing(tab).contains(">R2 &lt;upper&gt; &amp; &quot;pôle&quot; 1p</text>")
-  size = tab.bounding_box(css(".names text"))
+  (size, mark) = (tab.bounding_box(css(".names text")), tab.bounding_box(css(".names rect")))
 
   for _ in 0..4 {
     viewer.look(tab)
@@ -102,6 +110,9 @@ test "a name follows its label, and its leader stays on the vessel at any zoom" 
     color = tab.color_at(css("canvas"), from_x, from_y)
     expect color.r > 2 * color.g
       and (tab.bounding_box(css(".names text")).width - size.width).abs() < 1.0
+    (name, moved) = (tab.bounding_box(css(".names text")), tab.bounding_box(css(".names rect")))
+    expect (name.x - moved.x - (size.x - mark.x)).abs() < 1.0
+      and (moved.width - mark.width).abs() < 1.0
 
     // The sheet is dragged too, to keep the inlet in view.
     if tab.is_enabled("Zoom in") { tab.click("Zoom in") }
@@ -112,5 +123,5 @@ test "a name follows its label, and its leader stays on the vessel at any zoom" 
 
   tab.click("Remove label 1")
   wait(300ms)
-  expect tab.count(css(".names text")) == 0
+  expect tab.count(css(".names text, .names rect")) == 0
 }

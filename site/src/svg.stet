@@ -127,11 +127,13 @@ fn vessels(organ: Organ, atlas: Atlas, owner: Number?) -> Text {
 
 fn callout(name: Callout) -> Text {
   (from, to, baseline) = (name.leader.from, name.leader.to, name.baseline())
+  (corner, side) = (name.mark().low, units(name.mark().size().x))
   """
     <g id="label-{name.label.number}">
     <line x1="{units(from.x)}" y1="{units(from.y)}" x2="{units(to.x)}" y2="{units(to.y)}" stroke="{ink}" stroke-width="18"/>
     <circle cx="{units(from.x)}" cy="{units(from.y)}" r="40"/>
     <text x="{units(baseline.x)}" y="{units(baseline.y)}" font-size="{units(name.em)}" xml:space="preserve">{escaped(name.label.name)}</text>
+    <rect x="{units(corner.x)}" y="{units(corner.y)}" width="{side}" height="{side}" fill="{tints.of(name.label.number)}" stroke="{ink}" stroke-width="12"/>
     </g>
 
     """

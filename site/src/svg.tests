@@ -131,7 +131,7 @@ test "so is each of a kidney's, half grown or finished, and its hunger is drawn 
   expect_true_to(world.organ(), scattered(world.organ(), vec2(144, 100), 200, 9, 1))
 }
 
-test "twelve long names are clear of each other and the organ, in a margin that keeps the scale" {
+test "twelve long names and their marks keep clear, in a margin that keeps the scale" {
   set_time_limit(5m)
   var organ = if each(false, true) {
     Specimen.kidney.draft(1).organ
@@ -153,7 +153,7 @@ test "twelve long names are clear of each other and the organ, in a margin that 
 
   var boxes = List<(F64, F64)>(), leaders = List<(F64, F64, F64, F64)>()
   for k in 1..=12 {
-    [line, _, text] = group(drawing, "label-{k}") else panic("no name")
+    [line, _, text, mark] = group(drawing, "label-{k}") else panic("no name")
     (x, y, em) = (number(text, "x"), number(text, "y"), number(text, "font-size"))
     leader = (number(line, "x1"), number(line, "y1"), number(line, "x2"), number(line, "y2"))
     half = F64(guess_width("n".repeat(40))) * em / 2.0
@@ -162,9 +162,15 @@ test "twelve long names are clear of each other and the organ, in a margin that 
       and x + half < left + across
       and top < y - em
       and y + em / 4.0 < top + down
-    expect boxes.all(other => (other.0 - x).abs() > 2.0 * half or (other.1 - y).abs() > 1.2 * em)
+    (start, side) = (number(mark, "x"), number(mark, "width"))
+    expect attribute(mark, "fill") == "{tints.of(k)}" and number(mark, "height") == side > em / 2.0
+    expect left < start and x - half - em / 2.0 < start + side < x - half
+    expect y - em < number(mark, "y") < y + em / 4.0 - side
+    expect boxes.all(
+      other => (other.0 - x).abs() > x + half - start or (other.1 - y).abs() > 1.2 * em
+    )
     expect leaders.all(other => not do_cross(leader, other))
-    for end in [x - half, x, x + half] {
+    for end in [start, x - half, x, x + half] {
       expect mosaic.cells_near(vec2(F32(end), F32(y)) / 64, 1)
         .all(id => organ.cells[id].hunger == 0)
     }

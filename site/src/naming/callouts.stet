@@ -7,7 +7,7 @@ import ./cover { Cover }
 import ./figures { Leader, Rect }
 import ./layout { Spot }
 
-// A name is written in the middle of `box`, in letters whose size is `em`.
+// `box` holds a mark of the label's color and then its name, in letters whose size is `em`.
 pub data Callout { label: Label, em: F32, box: Rect, leader: Leader }
 
 // The size of the letters on a plate, which is 2.5 mm.
@@ -16,12 +16,21 @@ const usual_em: F32 = 5
 // On the screen, names keep inside the sheet's border.
 pub const whole_sheet = Rect { low: vec2(2, 2), high: mosaic.size - 2 }
 
-// A box is this many ems high, and wider than its name by `padding`.
+// A box is this many ems high, and wider than its mark and name by `padding`.
 const line_height: F32 = 1.25
 const padding: F32 = 0.6
 
+// A mark is a square of this many ems, and `mark_room` includes the gap after it.
+const mark_side: F32 = 0.7
+const mark_room: F32 = 1
+
 // Where the middle of the name's baseline is.
-pub fn Callout.baseline(self) -> Vec2 { @box.middle() + vec2(0, 0.33 * @em) }
+pub fn Callout.baseline(self) -> Vec2 { @box.middle() + vec2(mark_room / 2, 0.33) * @em }
+
+pub fn Callout.mark(self) -> Rect {
+  low = @box.low + vec2(padding, line_height - mark_side) / 2 * @em
+  Rect { low, high: low + mark_side * @em }
+}
 
 // A label, the middle of its vessel, and the size of its box in ems.
 data Measured { label: Label, vessel: Vec2, size: Vec2 }
@@ -34,7 +43,7 @@ pub fn Job.new(organ: Organ, labels: [Label], width_of: fn(Str) -> F32) -> Job {
   names = labels.map(label => {
     line = organ.network.segments[label.vessel].line
     vessel = place_of(line.from).mix(place_of(line.to), 0.5)
-    Measured { label, vessel, size: vec2(width_of(label.name) + padding, line_height) }
+    Measured { label, vessel, size: vec2(mark_room + width_of(label.name) + padding, line_height) }
   })
 
   Job { names, cover: Cover.of(organ) }

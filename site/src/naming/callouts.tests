@@ -28,6 +28,10 @@ fn expect_clear(organ: Organ, callouts: [Callout]) {
     expect low.min(whole_sheet.low) == whole_sheet.low
       and high.max(whole_sheet.high) == whole_sheet.high
     expect high.x - low.x > guess_width(label.name) * em and high.y - low.y > em * 1.2
+    (mark, half) = (callout.mark(), guess_width(label.name) * em / 2)
+    expect low.x < mark.low.x < mark.high.x < callout.baseline().x - half
+      and callout.baseline().x + half < high.x
+    expect low.y < mark.low.y < mark.high.y < high.y
     expect (leader.to.max(low).min(high) - leader.to).length() < 0.001
     expect leader.length() > 0
     start = mosaic.point_at(leader.from) else panic("it's off the sheet")
