@@ -59,19 +59,13 @@ figcaption {
 
 /* The panel */
 
-.panel {
-  display: flex;
-  flex-direction: column;
-  gap: 18px;
-  padding: 22px 20px;
-  overflow-y: auto;
-  scrollbar-width: thin;
-  background: #f6efe1;
-  border-right: 1px solid var(--rule);
-}
+/* Only the controls scroll, so the results stay in view however long the list of labels is. */
+.panel { display: grid; grid-template: minmax(0, 1fr) auto / minmax(0, 1fr); background: #f6efe1; border-right: 1px solid var(--rule); }
+.controls { display: flex; flex-direction: column; gap: 14px; padding: 16px 20px 8px; overflow-y: auto; scrollbar-width: thin; scroll-padding-block: 26px; }
+.controls > * { flex: none; }
+.results { display: grid; gap: 10px; padding: 10px 20px 14px; border-top: 1px solid var(--rule); }
 
 .panel h1 { margin: 0 0 6px; font: 400 25px/1.1 var(--serif); color: #8e121b; }
-.panel > * { flex: none; }
 .panel p { margin: 0; color: var(--faded-ink); }
 
 .panel section { display: grid; gap: 8px; }
@@ -92,7 +86,7 @@ figcaption {
 .legend .flow-rate, .legend .share { padding-inline: 6px; font-size: 12px; font-variant-numeric: tabular-nums; color: var(--faded-ink); }
 .legend button { grid-area: 1 / 4; height: 24px; min-height: 0; }
 
-.figures { display: grid; grid-template-columns: 1fr 1fr; gap: 10px 12px; margin: auto 0 0; }
+.figures { display: grid; grid-template-columns: 1fr 1fr; gap: 6px 12px; margin: 0; }
 .figures dt { font-size: 12px; color: var(--faded-ink); }
 .figures dd { margin: 0; font: 17px/1.2 var(--serif); font-variant-numeric: lining-nums tabular-nums; }
 

@@ -3,6 +3,7 @@ import test_tabs { BoundingBox, BrowserTab, css, wait }
 import ./naming/callouts { do_cross }
 import ./pair
 import ./tints
+import ./tools { Tool }
 import ./viewer { drawing, listed, open_page, reload, tap }
 import ./world { World }
 
@@ -124,4 +125,39 @@ test "a name follows its label, and its leader stays on the vessel at any zoom" 
   tab.click("Remove label 1")
   wait(300ms)
   expect tab.count(css(".names text, .names rect")) == 0
+}
+
+fn expect_results_in_view(tab: BrowserTab) {
+  window = BoundingBox { x: 0.0, y: 0.0, width: 1200.0, height: 768.0 }
+  results = tab.bounding_boxes(css(".figures div")) + [tab.bounding_box("Save as SVG")]
+  controls = tab.bounding_box(css(".controls"))
+  expect results.size == 5
+    and results.all(box => is_inside(box, window) and not box.overlaps(controls))
+}
+
+test "with twelve ordinary names, the figures and Save stay in view, and each row can be reached" {
+  set_time_limit(10m)
+  tab = open_page()
+  pair.grow_on(tab)
+  tab.click("Label")
+  for place in [vec2(139, 186)] + upper_branches()[..11].list() { tap(tab, place) }
+  for tool in Tool.all {
+    tab.press(tool.shortcut)
+    expect tab.attribute(tool.title, "aria-pressed") == "true"
+    expect_results_in_view(tab)
+  }
+
+  tab.press("3")
+  for number in 1..=12 {
+    tab.click("Name of label {number}")
+    row = tab.bounding_box(css(".legend li:nth-child({number})"))
+    expect is_inside(row, tab.bounding_box(css(".controls")))
+    tab.type("Name of label {number}", "Anterior superior segmental artery no {number.zero_pad(2)}")
+    tab.press("enter")
+    expect_results_in_view(tab)
+  }
+
+  wait(2s)
+  expect tab.texts(css(".names text")).all(name => name.size == 40)
+  expect_clear(tab)
 }

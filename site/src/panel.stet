@@ -9,16 +9,20 @@ import ./tools { Tool }
 
 pub view Panel() {
   <aside class="panel">
-    <hgroup>
-      <h1>"Arteries for a Shape"</h1>
-      <p>"Each patch of tissue joins the tree wherever that takes the least blood."</p>
-    </hgroup>
-    <Tools/>
-    <Paces/>
-    <Specimens/>
-    <Legend/>
-    <Figures/>
-    <button on.click={studio.download()}><Icon name={icons.download}/>"Save as SVG"</button>
+    <div class="controls">
+      <hgroup>
+        <h1>"Arteries for a Shape"</h1>
+        <p>"Each patch of tissue joins the tree wherever that takes the least blood."</p>
+      </hgroup>
+      <Tools/>
+      <Paces/>
+      <Specimens/>
+      <Legend/>
+    </div>
+    <div class="results">
+      <Figures/>
+      <button on.click={studio.download()}><Icon name={icons.download}/>"Save as SVG"</button>
+    </div>
   </aside>
 }
 
