@@ -20,10 +20,22 @@ pub type Paint = tissue | hunger(Level) | eraser
 pub data Brush { paint: Paint, radius: F32 }
 
 // A stroke changes each cell only once, however often it passes over it.
-pub type Stroke { brush: Brush, last: Vec2, covered: Set<CellId> = Set() }
+pub type Stroke { pub readonly brush: Brush, last: Vec2, covered: Set<CellId> = Set() }
+
+// Whether each cell's demand is as it was or else at the brush's level, if the brush is Hunger, and
+// the tissue is just where it was.
+pub spec fn keeps_to_level(before: Organ, paint: Paint, after: Organ) -> Bool {
+  if paint is :hunger(level) {
+    every id, was in before.cells {
+      now = after.cells[id].hunger
+      (now == was.hunger or now == level.hunger) and (now > 0) == (was.hunger > 0)
+    }
+  }
+}
 
 pub fn Stroke.start(edit organ: Organ, brush: Brush, place: Vec2) -> Stroke {
   claim has_only_grown(old organ, organ)
+  claim result.brush.paint == brush.paint and keeps_to_level(old organ, brush.paint, organ)
 
   var stroke = Stroke { brush, last: place }
   stroke.dab(edit organ, place)
@@ -33,6 +45,7 @@ pub fn Stroke.start(edit organ: Organ, brush: Brush, place: Vec2) -> Stroke {
 // The pointer may have jumped a long way, so this dabs all along the line to it.
 pub fn Stroke.extend(edit self, edit organ: Organ, place: Vec2) {
   claim has_only_grown(old organ, organ)
+  claim @brush.paint == old @brush.paint and keeps_to_level(old organ, @brush.paint, organ)
 
   dabs = ((place - @last).length() * 3 / @brush.radius).ceil().to_int_clamped(1, 1000)
   for k in 1..=dabs { @dab(edit organ, @last.mix(place, F32(k) / F32(dabs))) }
@@ -54,6 +67,7 @@ pub fn Stroke.left_to_do(self, organ: Organ) -> Change? {
 
 fn Stroke.dab(edit self, edit organ: Organ, place: Vec2) {
   claim has_only_grown(old organ, organ)
+  claim @brush.paint == old @brush.paint and keeps_to_level(old organ, @brush.paint, organ)
 
   for id in mosaic.cells_near(place, @brush.radius) {
     if not @covered.add(id) { continue }
@@ -77,7 +91,7 @@ fn holds_a_vessel(organ: Organ, id: CellId) -> Bool {
 // A patch that's fed is marked all at once, unless that would thin its vessel. It keeps just enough
 // of the cells nearest to its tip, and lets the farthest go, so that new branches grow to them.
 fn Stroke.mark_patch(edit self, edit organ: Organ, tip: SegmentId, level: Level) {
-  claim has_only_grown(old organ, organ)
+  claim has_only_grown(old organ, organ) and keeps_to_level(old organ, :hunger(level), organ)
 
   patch = patches.cells_of(organ, tip)
   @covered.extend(patch)

@@ -1,7 +1,7 @@
 // An organ as time passes, and what a person is doing to it.
 import shading { Vec2 }
 import extra/undo { History }
-import ./brush { Brush, Stroke }
+import ./brush { Brush, Stroke, keeps_to_level }
 import ./draft { Change, Draft, Refusal, keeps_tissue }
 import ./growth/growth { Growth, Pace, Pacing }
 import ./rules/atlas { Atlas, supply_the_same }
@@ -72,6 +72,11 @@ pub type World {
   claim if @mark is some(mark) {
     mark.before.organ.network.segments == @draft.organ.network.segments
       and identical(mark.before.stalks, @draft.stalks)
+  }
+
+  // However long a stroke of Hunger goes on, it only sets tissue to its level.
+  claim if @mark is some(mark) {
+    keeps_to_level(mark.before.organ, mark.stroke.brush.paint, @draft.organ)
   }
 
   // Vessels never move, unless the whole organ is replaced. `obey` says when that can happen.
@@ -188,6 +193,14 @@ pub fn World.obey(edit self, command: Command) {
     :start_stroke(_, _) => @mark is some(mark) and identical(mark.before, old @draft)
     :extend_stroke(_) => identical(@mark?.before, old @mark?.before)
     :cancel_stroke => identical(@draft, old (@mark?.before else @draft))
+    else => true
+  }
+
+  // A stroke keeps the paint that it began with, and lifting it changes no cell.
+  claim match command {
+    :start_stroke(brush, _) => @mark?.stroke.brush.paint == brush.paint
+    :extend_stroke(_) => @mark?.stroke.brush.paint == old @mark?.stroke.brush.paint
+    :end_stroke => identical(@draft, old @draft)
     else => true
   }
 

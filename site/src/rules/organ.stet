@@ -193,6 +193,17 @@ pub fn Organ.mark_patch(edit self, tip: SegmentId, patch: [CellId], hunger: Hung
 
   if kept * hunger < patch.sum(id => Int(@cells[id].hunger)) { return }
   for k, id in patch {
+    invariant every j in 0..k {
+      @cells[patch[j]] == Cell { hunger, tip: if j < kept { tip } else { none } }
+    }
+
+    invariant every other, was in old @cells { patch[..k].has(other) or @cells[other] == was }
+    invariant every vessel in 0..@flows.size {
+      gain = min(k, kept) * hunger - demand_of(old @cells, patch[..k])
+      @flows[vessel]
+        == (old @flows)[vessel] + (if is_beyond(@network.segments, tip, vessel) { gain } else { 0 })
+    }
+
     @set_cell(id, Cell { hunger, tip: if k < kept { tip } else { none } })
   }
 }
