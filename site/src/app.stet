@@ -4,6 +4,12 @@ import widgets/tooltips
 import ./keys
 import ./panel { Panel }
 import ./plate { Plate }
+import ./studio
+import ./world { World }
+
+// Unless there's a GPU to show her what it does, no command but a hover reaches the world.
+claim before studio.pass_on(_, command) { studio.has_gpu == true or command is :hover(_) }
+claim never uses World.obey except [studio.pass_on]
 
 view Page() {
   <main class="studio light" on.keydown={keys.press(event)}>
