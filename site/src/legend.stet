@@ -22,6 +22,13 @@ view Row(entry: Entry) {
   // What she has typed and not yet set. The figures can change under it as the tree grows.
   var typed: Text? = none
 
+  // With no GPU it couldn't be set, and the list has to give the name that the label has.
+  task drop_typing {
+    run while studio.needs_gpu
+
+    @typed = none
+  }
+
   fn set_name() {
     if @typed.take() is some(name) { studio.send(:rename(entry.label.number, name)) }
   }
@@ -46,6 +53,7 @@ view Row(entry: Entry) {
       aria-label="Name of label {number}"
       autocomplete="off"
       spellcheck="false"
+      disabled={studio.needs_gpu}
       value={@typed else entry.label.name}
       on.input={@typed = value}
       on.keydown={press(event)}
@@ -53,7 +61,7 @@ view Row(entry: Entry) {
     />
     <span class="flow-rate">{entry.flow}</span>
     <span class="share">{entry.share}</span>
-    <button aria-label="Remove label {number}" on.click={studio.send(:unlabel(number))}>
+    <button aria-label="Remove label {number}" disabled={studio.needs_gpu} on.click={studio.send(:unlabel(number))}>
       <Icon name={icons.x}/>
     </button>
   </li>

@@ -1,13 +1,16 @@
 // Choosing the pace, by its buttons and by P.
-import test_tabs { BrowserTab, css, open_tab }
+import random
+import test_tabs { BrowserTab, css }
 import ./growth/growth { Pace }
+import ./viewer { open_page }
 
 with test_tabs
 
 fn pace_shown(tab: BrowserTab) -> Text { tab.texts(css(".choices [aria-pressed=true]")).join(", ") }
 
 test "P goes back to One by one or to Grow, however the pause was made" {
-  tab = open_tab("/")
+  set_time_limit(3m)
+  tab = open_page()
   tab.click("One by one")
   for _ in 0..2 { tab.press("p") }
   expect pace_shown(tab) == "One by one"
@@ -19,14 +22,14 @@ test "P goes back to One by one or to Grow, however the pause was made" {
   expect pace_shown(tab) == "Grow"
 }
 
-// Each is a pace's button, or else P.
-type Presses = List<Pace?> where it.size <= 8
-
-test "after any presses, P pauses or goes back to the last pace that ran" (presses: Presses) {
-  set_time_limit(3m)
-  tab = open_tab("/")
-  var paces: List<Pace> = [:flowing]
-  for press in presses {
+// A tab with a GPU is slow to open, so all the presses are made in one.
+test "after any presses, P pauses or goes back to the last pace that ran" {
+  set_time_limit(5m)
+  tab = open_page()
+  var paces: List<Pace> = [:flowing], rng = random.new(1)
+  for _ in 0..400 {
+    // It's a pace's button, or else P.
+    press = Pace.all.get(rng.below(5))
     if press is some(pace) { tab.click(pace.title) } else { tab.press("p") }
     by_key = if paces.last() == :paused {
       paces.last_where(pace => pace != :paused)

@@ -73,7 +73,7 @@ view Paces() {
     <h2>"Growth"</h2>
     <div class="choices">
       for pace in Pace.all {
-        <button aria-pressed={studio.pacing.pace() == pace} on.click={studio.set_pace(pace)}>
+        <button aria-pressed={studio.pacing.pace() == pace} disabled={studio.needs_gpu} on.click={studio.set_pace(pace)}>
           {pace.title}
         </button>
       }
@@ -82,12 +82,13 @@ view Paces() {
       <button
         data-tip="Grow a new tree in the same tissue"
         data-tip-keys="R"
+        disabled={studio.needs_gpu}
         on.click={studio.send(:regrow(none))}
       >
         <Icon name={icons.sprout}/>
         "Regrow"
       </button>
-      <button disabled={not studio.can_undo} on.click={studio.send(:undo)}>
+      <button disabled={studio.needs_gpu or not studio.can_undo} on.click={studio.send(:undo)}>
         <Icon name={icons.undo_2}/>
         "Undo"
       </button>
@@ -106,7 +107,7 @@ view Specimens() {
     <h2>"Start from"</h2>
     <div class="choices">
       for specimen in Specimen.all {
-        <button on.click={load(specimen)}>{specimen.title}</button>
+        <button disabled={studio.needs_gpu} on.click={load(specimen)}>{specimen.title}</button>
       }
     </div>
   </section>

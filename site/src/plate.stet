@@ -160,7 +160,7 @@ pub view Plate() {
         <div class="brush-ring key-pointer" style.left="{x}px" style.top="{y}px"></div>
       }
       <BrushRing/>
-      if studio.has_gpu == false { <p class="alert">"This page needs WebGPU."</p> }
+      if studio.needs_gpu { <p class="alert">"This page needs WebGPU."</p> }
     </div>
     <div class="zoom">
       <buttons.Buttons
@@ -169,7 +169,7 @@ pub view Plate() {
         on.zoom={studio.zoom(value)}
       />
     </div>
-    <figcaption>{studio.caption}</figcaption>
+    <figcaption>if not studio.needs_gpu { {studio.caption} }</figcaption>
   </figure>
 }
 

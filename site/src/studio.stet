@@ -20,7 +20,10 @@ import ./svg
 import ./tools
 import ./world { Command, World }
 
+// This is none while a GPU is being looked for.
 pub var has_gpu: Bool? = none
+pub live needs_gpu = @has_gpu == false
+
 pub var lens = Lens()
 pub var totals = Totals {}
 pub var caption = ""
@@ -75,8 +78,6 @@ task play {
   run while @screen is some(canvas)
 
   var world = await keeper.open(), picture: Picture? = none
-  pass_on_requests(edit world)
-  @pacing = world.pacing
   var reported = -1, report_due = 0.0, last_frame = await serve_until_frame(edit world)
   loop {
     now = await serve_until_frame(edit world)
@@ -84,15 +85,16 @@ task play {
     // A hidden tab gets no frames, so the gap is limited.
     seconds = min(now - last_frame, 100.0) / 1000.0
     last_frame = now
-    if @has_gpu != true {
-      picture = none
-      continue
-    }
-
-    world.step(seconds)
-    if world.revision != reported and world.time >= report_due {
+    is_seen = @has_gpu == true
+    if is_seen { world.step(seconds) }
+    if world.revision != reported and (world.time >= report_due or not is_seen) {
       (reported, report_due) = (world.revision, world.time + seconds_between_reports)
       publish(world)
+    }
+
+    if not is_seen {
+      picture = none
+      continue
     }
 
     fit_to(canvas)
@@ -102,7 +104,9 @@ task play {
   }
 }
 
-live has_requests = not @commands.is_empty() or @wants_download or keeper.wants_record
+// Her commands wait until it's known whether she'll see what they do.
+live has_commands = @has_gpu is not none and not @commands.is_empty()
+live has_requests = @has_commands or @wants_download or keeper.wants_record
 
 // Returns the next frame's time. Requests don't wait for that, since a tab that has been hidden
 // still has to keep its last change.
@@ -121,7 +125,17 @@ fn serve_until_frame(edit world: World) -> F64 {
 }
 
 fn pass_on_requests(edit world: World) {
-  for command in replace(edit @commands, []) { pass_on(edit world, command) }
+  if @has_commands {
+    for command in replace(edit @commands, []) {
+      if @has_gpu == true or command is :hover(_) { pass_on(edit world, command) }
+    }
+  }
+
+  if @commands.is_empty() { @pacing = world.pacing }
+  if @needs_gpu {
+    world.interrupt()
+    explain.stop()
+  }
 
   if replace(edit @wants_download, false) {
     drawing = svg.of(world.organ(), world.labels, name => lettering.width_of(name))

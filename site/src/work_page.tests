@@ -1,6 +1,6 @@
 // The ways that a person's work could be lost or spoiled on the page.
 import shading { vec2 }
-import test_tabs { BrowserTab, open_tab, wait }
+import test_tabs { BrowserTab, wait }
 import ./viewer { figures, open_page, stroke, tap }
 
 with test_tabs
@@ -62,7 +62,8 @@ test "holding R down regrows once, and so doesn't use up Undo" {
 }
 
 test "holding P down pauses once" {
-  tab = open_tab("/")
+  set_time_limit(3m)
+  tab = open_page()
   tab.key_down("p")
   tab.key_repeat("p")
   expect tab.attribute("Pause", "aria-pressed") == "true"

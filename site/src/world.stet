@@ -241,6 +241,15 @@ pub fn World.obey(edit self, command: Command) {
   }
 }
 
+// Ends a stroke that she can't go on with, and keeps what it has painted.
+pub fn World.interrupt(edit self) {
+  claim identical(@draft, old @draft) and @labels == old @labels and @pacing == old @pacing
+  claim @edition.changes > old @edition.changes
+    or (@edition == old @edition and is_alike(old @settled(), @settled()))
+
+  @keep_stroke()
+}
+
 spec fn is_alike(a: Draft, b: Draft) -> Bool {
   a.organ.network.segments == b.organ.network.segments
     and a.organ.cells == b.organ.cells
