@@ -1,7 +1,8 @@
-// Choosing the level that Hunger paints. "The disc" is the pair's left one, with no inlet yet.
+// Choosing the level that Hunger paints.
 import shading { Vec2, vec2 }
 import test_tabs { BrowserTab, css, wait }
 import ./contour { covered_by }
+import ./disc { feed, flow, make_disc, press }
 import ./mosaic
 import ./pair { left_disc, left_inlet, right_disc, right_inlet }
 import ./rules/sheet
@@ -11,33 +12,6 @@ with test_tabs
 
 fn chosen(tab: BrowserTab) -> List<Text> {
   tab.texts(css(`[aria-label="Level of hunger"] [aria-pressed=true]`))
-}
-
-fn make_disc(tab: BrowserTab) {
-  tab.click("Blank sheet")
-  tab.type("Brush size", "32")
-  tap(tab, left_disc)
-  tab.click("Hunger")
-}
-
-fn press(tab: BrowserTab, level: Str, size: Int, place: Vec2) {
-  tab.click("Hunger")
-  tab.click(level)
-  tab.type("Brush size", "{size}")
-  tap(tab, place)
-}
-
-fn flow(tab: BrowserTab) -> Text {
-  wait(300ms)
-  figures(tab)[2]
-}
-
-// Returns the flow once the disc is fed.
-fn feed(tab: BrowserTab) -> Text {
-  tab.click("Inlet")
-  tap(tab, left_inlet)
-  pair.grow_on(tab)
-  flow(tab)
 }
 
 fn branches(tab: BrowserTab) -> Int {
