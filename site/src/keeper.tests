@@ -12,7 +12,7 @@ with test_tabs
 fn chosen(tab: BrowserTab) -> List<Text> { tab.texts(css("[aria-pressed=true]")) }
 
 // The page's organ, as it would come back now.
-fn kept_world(tab: BrowserTab) -> World {
+pub fn kept_world(tab: BrowserTab) -> World {
   archive.restore(tab.stored_file(file_key)?.body else []) else panic("nothing sound is kept")
 }
 

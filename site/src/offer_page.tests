@@ -1,14 +1,18 @@
 // The offer of a new tree, and the strokes that come after it.
+import random
 import shading { Vec2, vec2 }
 import test_tabs { BrowserTab, css, wait }
 import ./disc { feed, flow, make_disc, press }
-import ./pair { left_disc }
+import ./keeper { kept_world }
+import ./mosaic
+import ./pair { left_disc, left_inlet }
 import ./viewer { drawing, open_page, stroke, tap }
 
 with test_tabs
 
 const tone_down = "Tone down and regrow"
 const erase = "Erase and regrow"
+const bare_paper = vec2(200, 190)
 
 fn offers(tab: BrowserTab) -> List<Text> {
   wait(500ms)
@@ -76,4 +80,112 @@ test "more erasing adds to the offer and starts its time again, and taking it le
   dab(tab, "Tissue", 14, left_disc)
   pair.grow_on(tab)
   expect flow(tab) == "32.2 mL/min" and offers(tab) == []
+}
+
+test "an offer outlasts a pinch and a long stroke like its own, but no other stroke or offer" {
+  set_time_limit(5m)
+  tab = open_fed_disc("Plain")
+  dab(tab, "Erase", 8, vec2(70, 98))
+  tab.click("Tissue")
+  for finger in 1..=2 {
+    tab.finger_down(css("canvas"), 200.0 * F64(finger), 600.0, finger: finger)
+  }
+
+  for finger in 1..=2 { tab.finger_up(finger: finger) }
+  expect offers(tab) == [erase]
+
+  tab.click("Erase")
+  viewer.point(tab, vec2(70, 126))
+  tab.pointer_down()
+  wait(12s)
+  tab.pointer_up()
+  wait(8s)
+  tap(tab, bare_paper)
+  wait(8s)
+  expect accept(tab, erase) == "28.1 mL/min"
+
+  dab(tab, "Erase", 8, left_disc)
+  expect offers(tab) == [erase]
+  dab(tab, "Tissue", 4, left_disc)
+  expect offers(tab) == []
+  dab(tab, "Erase", 8, left_disc)
+  tab.click("Inlet")
+  tap(tab, left_inlet)
+  expect offers(tab) == ["Regrow without it"]
+}
+
+test "an offer that has lapsed or been dismissed isn't added to" {
+  set_time_limit(5m)
+  tab = open_fed_disc("Plain")
+  for is_dismissed in [false, true] {
+    dab(tab, "Erase", 8, vec2(70, 98))
+    expect offers(tab) == [erase]
+    if is_dismissed { tab.click("Dismiss") } else { wait(10s) }
+    expect offers(tab) == []
+    tap(tab, vec2(70, 126))
+    expect accept(tab, erase) == "30.1 mL/min"
+    tab.click("Undo")
+  }
+}
+
+// Each brush, and the demand that it asks of tissue.
+table Wish | tool: Str | level: Str? | hunger: Int {
+  bare     | "Erase"   | none        | 0
+  tissue   | "Tissue"  | none        | 1
+  plain    | "Hunger"  | "Plain"     | 1
+  double   | "Hunger"  | "Double"    | 2
+  fourfold | "Hunger"  | "Fourfold"  | 4
+}
+
+fn hungers(tab: BrowserTab) -> List<Int> {
+  wait(1s)
+  kept_world(tab).organ().cells.map(cell => Int(cell.hunger))
+}
+
+// `places` are those that she has pressed since she last changed her brush.
+test "after drawn strokes, an offer does all that her last brush asked, and nothing else" {
+  set_time_limit(10m)
+  tab = open_fed_disc("Fourfold")
+  tab.click("Tissue")
+  tab.type("Brush size", "8")
+  var rng = random.new(1), wish = Wish.tissue, places = List<Vec2>(), taken = 0
+  for _ in 0..10 {
+    for _ in 0..4 {
+      if rng.below(2) == 0 {
+        next = Wish.all[rng.below(Wish.all.size)]
+        if next != wish { (wish, places) = (next, []) }
+      }
+
+      place = left_disc + vec2(F32(rng.below(3) - 1), F32(rng.below(3) - 1)) * 12
+      tab.click(wish.tool)
+      if wish.level is some(level) { tab.click(level) }
+      tap(tab, place)
+      places.push(place)
+    }
+
+    before = hungers(tab)
+    expect offers(tab).size <= 1
+    if offers(tab) is [offer] {
+      tab.click(offer)
+      taken += 1
+    }
+
+    // A fed patch is taken whole, so Hunger can reach a patch's width beyond the brush.
+    reach: F32 = if wish.level is none { 8.1 } else { 25 }
+    for id, now in hungers(tab) {
+      if now == 0 and before[id] == 0 { continue }
+      away =
+        places.map(place => (mosaic.nucleus(id) - place).length()).min() else panic("she pressed")
+      if now != before[id] {
+        expect now == wish.hunger and away < reach and wish != :tissue
+      }
+
+      if away < 7.9 and wish != :tissue { expect now == wish.hunger }
+    }
+
+    places = []
+    wait(2s)
+  }
+
+  expect taken >= 4
 }
