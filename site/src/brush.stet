@@ -52,9 +52,44 @@ pub fn Stroke.extend(edit self, edit organ: Organ, place: Vec2) {
   @last = place
 }
 
-// What the stroke passed over but couldn't do, because of the vessels there.
-pub fn Stroke.left_to_do(self, organ: Organ) -> Change? {
-  tissue = @covered.keys().filter(id => organ.cells[id].hunger > 0)
+// The cells that a change is for, if it's what this paint asks of them.
+pub fn cells_asked(change: Change?, paint: Paint) -> [CellId] {
+  match change {
+    some(:erase(cells)) if paint == :eraser => cells
+    some(:tone_down(cells, level)) if paint == :hunger(level) => cells
+    else => []
+  }
+}
+
+// Whether an offer only asks for what the stroke did, and only where that went or where the
+// `earlier` offer asked for the same.
+pub spec fn Stroke.stands_behind(self, earlier: Change?, offer: Change?) -> Bool {
+  is_ours = match offer {
+    some(:erase(_)) => @brush.paint == :eraser
+    some(:tone_down(_, level)) => @brush.paint == :hunger(level)
+    some(_) => false
+    none => true
+  }
+
+  is_ours and every id in cells_asked(offer, @brush.paint) {
+    @covered.has(id) or cells_asked(earlier, @brush.paint).has(id)
+  }
+}
+
+// What the stroke passed over but couldn't do, because of the vessels there. An `earlier` offer is
+// added to that, if it was for the same paint.
+pub fn Stroke.left_to_do(self, organ: Organ, earlier: Change?) -> Change? {
+  claim @stands_behind(earlier, result)
+
+  // No cell is left out that isn't yet as it was asked to be.
+  claim every id in cells_asked(earlier, @brush.paint) {
+    cells_asked(result, @brush.paint).has(id)
+      or organ.cells[id].hunger == 0
+      or (@brush.paint is :hunger(level) and organ.cells[id].hunger == level.hunger)
+  }
+
+  asked = @covered.keys() + cells_asked(earlier, @brush.paint).filter(id => not @covered.has(id))
+  tissue = asked.filter(id => organ.cells[id].hunger > 0)
   match @brush.paint {
     :tissue => none
     :eraser => if tissue.is_empty() { none } else { Change.erase(tissue) }

@@ -61,7 +61,11 @@ view Row(entry: Entry) {
     />
     <span class="flow-rate">{entry.flow}</span>
     <span class="share">{entry.share}</span>
-    <button aria-label="Remove label {number}" disabled={studio.needs_gpu} on.click={studio.send(:unlabel(number))}>
+    <button
+      aria-label="Remove label {number}"
+      disabled={studio.needs_gpu}
+      on.click={studio.send(:unlabel(number))}
+    >
       <Icon name={icons.x}/>
     </button>
   </li>

@@ -73,7 +73,11 @@ view Paces() {
     <h2>"Growth"</h2>
     <div class="choices">
       for pace in Pace.all {
-        <button aria-pressed={studio.pacing.pace() == pace} disabled={studio.needs_gpu} on.click={studio.set_pace(pace)}>
+        <button
+          aria-pressed={studio.pacing.pace() == pace}
+          disabled={studio.needs_gpu}
+          on.click={studio.set_pace(pace)}
+        >
           {pace.title}
         </button>
       }

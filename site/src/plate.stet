@@ -169,7 +169,9 @@ pub view Plate() {
         on.zoom={studio.zoom(value)}
       />
     </div>
-    <figcaption>if not studio.needs_gpu { {studio.caption} }</figcaption>
+    <figcaption>
+      if not studio.needs_gpu { {studio.caption} }
+    </figcaption>
   </figure>
 }
 

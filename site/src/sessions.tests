@@ -22,7 +22,9 @@ fn Spot.place(self) -> Vec2 { vec2(F32(@x % 64), F32(@y % 64)) * 0.7 - 2 }
 type Deed =
   | stroke(Paint, Spot, Spot)
   | inlet(Spot)
+  | pinch(Paint, Spot)
   | take_offer
+  | decline_offer
   | regrow
   | undo
   | inject(Spot)
@@ -36,7 +38,7 @@ type Deed =
 type Deeds = List<Deed> where it.size <= 16
 
 // `labels` are those that the world should have. `earlier` is what Undo should bring back, and
-// `offer` is the change that was last offered.
+// `offer` is the change that should be on offer.
 type Session {
   world: World,
   labels: List<Label> = [],
@@ -92,12 +94,18 @@ fn Session.act(edit self, deed: Deed) {
   match deed {
     :stroke(paint, from, to) => @stroke(Brush { paint, radius: 6 }, from.place(), to.place())
     :inlet(spot) => @obey_undoably(:open_inlet(spot.place()))
+    :pinch(paint, spot) => {
+      @obey(:start_stroke(Brush { paint, radius: 6 }, spot.place()))
+      if @offer is some(change) { expect not @obey(:regrow(change)) }
+      @obey(:cancel_stroke)
+    }
     :take_offer => if @offer.take() is some(change) { @obey_undoably(:regrow(change)) }
+    :decline_offer => if @offer.take() is some(change) { @obey(:decline(change)) }
     :regrow => @obey_undoably(:regrow(none))
     :undo => {
       (draft, labels) = @earlier.pop() else (none, copy @labels)
       expected = draft else copy @world.draft
-      @labels = labels
+      (@labels, @offer) = (labels, none)
       @obey(:undo)
       expect @world.draft == expected
     }
@@ -133,7 +141,12 @@ fn Session.act(edit self, deed: Deed) {
 
 fn Session.stroke(edit self, brush: Brush, from: Vec2, to: Vec2) {
   before = copy @world.draft
-  @offer = none
+  still_asked = Set.of(match (@offer.take(), brush.paint) {
+    (some(:erase(cells)), :eraser) => cells
+    (some(:tone_down(cells, was)), :hunger(level)) if was == level => cells
+    else => []
+  })
+
   @obey(:start_stroke(brush, from))
   @obey(:extend_stroke(to))
   @obey(:end_stroke)
@@ -142,6 +155,12 @@ fn Session.stroke(edit self, brush: Brush, from: Vec2, to: Vec2) {
   spared = if @offer is some(:erase(cells)) { Set.of(cells) } else { Set<CellId>() }
   patches = patches_of(before.organ)
   for id, was in before.organ.cells {
+    if brush.paint == :eraser and still_asked.has(id) {
+      expect spared.has(id) or @world.organ().cells[id].hunger == 0
+    } else if spared.has(id) {
+      expect brush.paint == :eraser and distance_from_stroke(id, from, to) < brush.radius + 0.01
+    }
+
     painted = match brush.paint {
       :tissue => max(was.hunger, 1)
       :hunger(level) => if was.hunger == 0 or would_thin(patches, was, level) {
@@ -167,7 +186,12 @@ fn Session.stroke(edit self, brush: Brush, from: Vec2, to: Vec2) {
     offered = if @offer is some(:tone_down(cells, lower)) and lower == level { cells } else { [] }
     for id, was in before.organ.cells {
       is_spared = would_thin(patches, was, level)
-      if offered.has(id) { expect is_spared }
+      if still_asked.has(id) {
+        expect offered.has(id) or @world.organ().cells[id].hunger == demand_at(level)
+      } else if offered.has(id) {
+        expect is_spared
+      }
+
       if is_spared and distance_from_stroke(id, from, to) < brush.radius - 0.2 {
         expect was.hunger == demand_at(level) or offered.has(id)
       }
@@ -216,7 +240,7 @@ fn Session.check(self) {
   expect audit.distances_to_tips(organ).all(distance => distance < 8)
   expect organ.network.segments.count(segment => segment.parent is none) == @world.draft.stalks.size
   expect @world.growth.timeline.segments.size == organ.flows.size
-  expect @world.can_undo() == not @earlier.is_empty()
+  expect @world.can_undo() == not @earlier.is_empty() and @world.offer == @offer
 
   fed = organ.cells.sum(cell => if cell.tip is none { 0 } else { Int(cell.hunger) })
   totals = report.totals(organ)
@@ -237,6 +261,8 @@ fn expect_counted(deed: Deed, before: World, after: World) {
     after.draft == before.draft and after.labels == before.labels and after.pacing == before.pacing
   expect is_same or after.edition != before.edition
   if deed is :stroke(_, _, _)
+      | :pinch(_, _)
+      | :decline_offer
       | :inlet(_)
       | :inject(_)
       | :pace(_)
@@ -323,4 +349,25 @@ test "a session that tones fed tissue down in a new tree, and then undoes that" 
   deeds = fed + [Deed.stroke(:hunger(level), left, right), :take_offer]
   expect play(deeds).world.organ().cells.map(cell => cell.hunger).max() == demand_at(level)
   expect play(deeds + [Deed.undo]).world.organ().cells.any(cell => cell.hunger == 4)
+}
+
+test "a session in which strokes add to an offer, through a pinch and a new tree" {
+  set_time_limit(3m)
+  (left, right) = (Spot { x: 15, y: 20 }, Spot { x: 45, y: 30 })
+  paint = each(Paint.eraser, :hunger(:plain))
+  deeds: List<Deed> = [
+    :stroke(:hunger(:double), left, right),
+    :wait(19),
+    :stroke(paint, left, left),
+    :pinch(:tissue, left),
+    :regrow,
+    :wait(19),
+    :stroke(paint, right, right),
+    :take_offer,
+  ]
+
+  cells = play(deeds).world.organ().cells
+  for id in [left, right].flat_map(spot => mosaic.cells_near(spot.place(), 5)) {
+    expect cells[id].hunger == (if paint == :eraser { 0 } else { 1 })
+  }
 }

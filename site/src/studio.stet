@@ -134,7 +134,7 @@ fn pass_on_requests(edit world: World) {
   if @commands.is_empty() { @pacing = world.pacing }
   if @needs_gpu {
     world.interrupt()
-    explain.stop()
+    show_offer.stop()
   }
 
   if replace(edit @wants_download, false) {
@@ -146,10 +146,12 @@ fn pass_on_requests(edit world: World) {
 }
 
 fn pass_on(edit world: World, command: Command) {
-  // An offer names cells or an inlet, which would mean something else in another organ.
-  if command is :load(_) | :undo { explain.stop() }
   labels = copy world.labels
   world.obey(command) catch refusal { explain(refusal) }
+
+  // A stroke puts the offer away, and a pinch brings it back.
+  if world.offer is none { show_offer.stop() }
+  if command is :cancel_stroke and world.offer is some(change) { show_offer(change) }
   if world.labels == labels { return }
 
   // This doesn't wait for a frame, or a field would go back to its old name until then.
@@ -201,19 +203,23 @@ fn publish(world: World) {
   @can_undo = world.can_undo()
 }
 
-action explain(refusal: Refusal) {
-  overlap if running
-
+fn explain(refusal: Refusal) {
   match refusal {
     :no_tissue => toasts.show("An inlet has to be on the sheet, and near some tissue.")
     :in_the_way => toasts.show("Another inlet is in the way.")
     :too_many_labels => toasts.show("A plate can have twelve labels.")
     :already_labeled(number) => Window.focus(name_field(number))
-    :needs_regrowth(change) => {
-      (reason, offer) = words_for(change)
-      if await toasts.show_with_button(reason, offer) { send(:regrow(change)) }
-    }
+    :needs_regrowth(change) => show_offer(change)
+    :not_on_offer => toasts.show("That offer has been withdrawn.")
   }
+}
+
+action show_offer(change: Change) {
+  restart if running
+
+  (reason, button) = words_for(change)
+  is_taken = await toasts.show_with_button(reason, button)
+  send(if is_taken { :regrow(change) } else { :decline(change) })
 }
 
 table words_for(change: Change) -> (Str, Str) {

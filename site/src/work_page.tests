@@ -27,7 +27,7 @@ fn offer_count(tab: BrowserTab) -> Int {
   )
 }
 
-test "every offer lasts while its organ is worked on, and goes when that's replaced" {
+test "every offer lasts while its organ is regrown, and goes when that's replaced" {
   set_time_limit(3m)
   tab = open_page()
   tab.click("Blank sheet")
@@ -35,14 +35,21 @@ test "every offer lasts while its organ is worked on, and goes when that's repla
   tab.click("Inlet")
   tap(tab, vec2(30, 160))
   wait(3s)
-  for place in [vec2(90, 160), vec2(30, 160)] { tap(tab, place) }
-  stroke(tab, "Erase", vec2(60, 140), vec2(61, 140))
-  stroke(tab, "Hunger", vec2(60, 170), vec2(61, 170))
-  tab.click("Regrow")
-  expect offer_count(tab) == 3
+  replacement = each("Lungs", "Undo")
+  for (tool, place) in [
+    ("Inlet", vec2(90, 160)), ("Inlet", vec2(30, 160)), ("Erase", vec2(60, 140)),
+  ] {
+    tab.click(tool)
+    tap(tab, place)
+    tab.click("Regrow")
+    expect offer_count(tab) == 1
 
-  tab.click(each("Lungs", "Undo"))
-  expect offer_count(tab) == 0
+    tab.click(replacement)
+    expect offer_count(tab) == 0
+    if replacement == "Lungs" {
+      for _ in 0..2 { tab.click("Undo") }
+    }
+  }
 }
 
 test "holding R down regrows once, and so doesn't use up Undo" {

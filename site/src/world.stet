@@ -29,14 +29,15 @@ pub type Command =
   | set_pace(Pace)
   | load(Specimen)
   | regrow(Change?)
+  | decline(Change)
   | undo
 
 // The vessel whose territory is shaded. If dye was injected there, it stays when the pointer moves.
 pub data Touched { vessel: SegmentId, injected_at: F64? }
 
-// A stroke that's still being made, and the draft as it was without it. It only becomes a step for
-// Undo when it ends.
-data Mark { stroke: Stroke, before: Draft }
+// A stroke that's still being made, and the draft and the offer as they were without it. It only
+// becomes a step for Undo when it ends.
+data Mark { stroke: Stroke, before: Draft, offer: Change? }
 
 // What Undo brings back. A step that only changed the labels has no draft, so the tree keeps what
 // it has grown since.
@@ -48,13 +49,15 @@ pub data Edition { changes: Int = 0, spurts: Int = 0 }
 // A tree that's shown from this many seconds ago has all appeared.
 const long_ago = 600.0
 
-// `revision` goes up whenever there's something new to draw.
+// `offer` is the one change that she can have by regrowing. `revision` goes up whenever there's
+// something new to draw.
 pub type World {
   pub readonly draft: Draft,
   pub readonly labels: Labels = Labels(),
   pub readonly growth: Growth,
   pub readonly pacing: Pacing = Pacing {},
   pub readonly touched: Touched? = none,
+  pub readonly offer: Change? = none,
   pub readonly time: F64 = 0.0,
   pub readonly revision: Int = 0,
   pub readonly edition: Edition = Edition {},
@@ -79,8 +82,11 @@ pub type World {
     keeps_to_level(mark.before.organ, mark.stroke.brush.paint, @draft.organ)
   }
 
+  // An offer is put away during a stroke, since taking it then could overrule that.
+  claim @mark is none or @offer is none
+
   // Vessels never move, unless the whole organ is replaced. `obey` says when that can happen.
-  claim every method except [obey, start_over, undo, take_back, cancel_stroke] {
+  claim every method except [obey, regrow, start_over, undo, take_back, cancel_stroke] {
     has_only_grown(old @draft.organ, @draft.organ)
   }
 
@@ -131,7 +137,7 @@ pub fn World.step(edit self, seconds: F64) {
 
   // No growth goes uncounted, and none counts as a person's change.
   claim @edition != old @edition or identical(@draft, old @draft)
-  claim @edition.changes == old @edition.changes
+  claim @edition.changes == old @edition.changes and identical(@offer, old @offer)
 
   @time += seconds
 
@@ -223,6 +229,23 @@ pub fn World.obey(edit self, command: Command) {
     keeps_tissue(old @draft.organ, change, @draft.organ)
   }
 
+  // Only the offer that's up can be taken, and only once.
+  claim if command is :regrow(some(change)) and succeeds { old @offer == change and @offer is none }
+
+  // No offer outlasts a stroke that asked for something else, so none can overrule one.
+  claim match command {
+    :start_stroke(_, _) => identical(@mark?.offer, old @offer)
+    :end_stroke if old @mark is some(mark) => mark.stroke.stands_behind(mark.offer, @offer)
+    :cancel_stroke if old @mark is some(mark) => identical(@offer, mark.offer)
+    :open_inlet(_) if @offer is some(:add_inlet(_) | :remove_inlet(_)) => true
+    :load(_) | :undo => @offer is none
+    else => @offer is none or identical(@offer, old @offer)
+  }
+
+  claim if command is not :start_stroke(_, _) and @mark is some(mark) {
+    identical(mark.offer, old @mark?.offer)
+  }
+
   match command {
     :hover(aim) => if @touched?.injected_at is none { @shade(aim, injected_at: none) }
     :inject(aim) => @shade(aim, injected_at: @time)
@@ -236,18 +259,24 @@ pub fn World.obey(edit self, command: Command) {
     :unlabel(number) => @unlabel(number)
     :set_pace(pace) => @set_pace(pace)
     :load(specimen) => @start_over(specimen.draft(@seed + 1))
-    :regrow(change) => @start_over(@draft.cleared(change))
+    :regrow(change) => @regrow(change)
+    :decline(change) => if @offer == change { @offer = none }
     :undo => @undo()
   }
+
+  // An offer names cells or an inlet, which would mean something else in another organ.
+  if command is :load(_) | :undo { @offer = none }
 }
 
-// Ends a stroke that she can't go on with, and keeps what it has painted.
+// Withdraws any offer, and ends any stroke, which keeps what it has painted.
 pub fn World.interrupt(edit self) {
   claim identical(@draft, old @draft) and @labels == old @labels and @pacing == old @pacing
+  claim @offer is none and @mark is none
   claim @edition.changes > old @edition.changes
     or (@edition == old @edition and is_alike(old @settled(), @settled()))
 
   @keep_stroke()
+  @offer = none
 }
 
 spec fn is_alike(a: Draft, b: Draft) -> Bool {
@@ -258,8 +287,8 @@ spec fn is_alike(a: Draft, b: Draft) -> Bool {
 
 fn World.start_stroke(edit self, brush: Brush, place: Vec2) {
   @keep_stroke()
-  before = copy @draft
-  @mark = Mark { stroke: Stroke.start(edit @draft.organ, brush, place), before }
+  (before, offer) = (copy @draft, @offer.take())
+  @mark = Mark { stroke: Stroke.start(edit @draft.organ, brush, place), before, offer }
   @revision += 1
 }
 
@@ -271,28 +300,34 @@ fn World.extend_stroke(edit self, place: Vec2) {
 }
 
 fn World.end_stroke(edit self) {
-  stroke = @keep_stroke() else return
-  if stroke.left_to_do(@draft.organ) is some(change) { fail Refusal.needs_regrowth(change) }
+  mark = @mark else return
+  offer = mark.stroke.left_to_do(@draft.organ, mark.offer)
+  @keep_stroke()
+  @offer = offer
+  if @offer is some(change) { fail Refusal.needs_regrowth(change) }
 }
 
 // Ends any stroke that's being made, as a step for Undo if it changed anything.
-fn World.keep_stroke(edit self) -> ignorable Stroke? {
-  Mark { stroke, before } = try @mark.take()
+fn World.keep_stroke(edit self) {
+  Mark { before, .. } = @mark.take() else return
   if before.organ.cells != @draft.organ.cells { @record(Step { draft: before, labels: @labels }) }
   @resume_growth()
-  stroke
 }
 
 fn World.cancel_stroke(edit self) {
   mark = @mark.take() else return
-  @draft = mark.before
+  (@draft, @offer) = (mark.before, mark.offer)
   @revision += 1
 }
 
 fn World.open_inlet(edit self, mouth: Vec2) {
   @keep_stroke()
   before = copy @draft
-  @draft.open_inlet(mouth)
+  @draft.open_inlet(mouth) catch refusal {
+    if refusal is :needs_regrowth(change) { @offer = change }
+    fail refusal
+  }
+
   @record(Step { draft: before, labels: @labels })
   @resume_growth()
 }
@@ -352,6 +387,15 @@ fn World.set_pace(edit self, pace: Pace) {
   if pace != @pace() { @edition.changes += 1 }
   @pacing.choose(pace)
   @revision += 1
+}
+
+fn World.regrow(edit self, change: Change?) {
+  if change is not none {
+    if change != @offer { fail Refusal.not_on_offer }
+    @offer = none
+  }
+
+  @start_over(@draft.cleared(change))
 }
 
 fn World.start_over(edit self, take draft: Draft) {

@@ -95,7 +95,8 @@ test "an inlet that can't be had even by regrowing leaves the tree alone" {
   var world = World(:kidney, 1)
   run_for(edit world, 1)
   before = copy world.organ()
-  expect world.obey(:regrow(:add_inlet(vec2(3, 3)))) fails Refusal.no_tissue
+  expect world.draft.cleared(:add_inlet(vec2(3, 3))) fails Refusal.no_tissue
+  expect world.obey(:regrow(:add_inlet(vec2(3, 3)))) fails Refusal.not_on_offer
   expect world.organ() == before
 }
 
@@ -197,8 +198,10 @@ test "an offer to tone tissue down doesn't bring back any that has been erased s
   while world.is_growing() { world.step(0.1) }
   offer = press(edit world, :hunger(:plain), vec2(60, 60))
   world.obey(:regrow(press(edit world, :eraser, vec2(80, 60))))
+  expect world.obey(:regrow(offer)) fails Refusal.not_on_offer
+
+  // Nor would it if it could still be taken.
   left = world.organ().cells.map(cell => min(cell.hunger, 1))
-  world.obey(:regrow(offer))
-  is_plain = world.organ().cells.map(cell => cell.hunger) == left
+  is_plain = world.draft.cleared(offer).organ.cells.map(cell => cell.hunger) == left
   expect is_plain and 0 < left.count(hunger => hunger > 0) < 550
 }
