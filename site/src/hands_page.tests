@@ -1,10 +1,12 @@
 // Several pointers on the picture at once. A test has no pen, and the page treats one as a mouse.
+import random
 import shading { Vec2, vec2 }
 import test_tabs { BrowserTab, css, wait }
 import ./disc { flow }
 import ./keeper { kept_world }
 import ./mosaic
 import ./pair
+import ./sessions { distance_from_stroke }
 import ./viewer { open_page, pixel, point }
 
 with test_tabs
@@ -68,4 +70,125 @@ test "a finger that lands during a mouse's stroke changes nothing" {
 
   is_same = results[0] == results[1]
   expect is_same and results[0].count(is_tissue => is_tissue) > 3000
+}
+
+test "a stroke of the keys goes on whatever the mouse does, and a mouse's whatever a finger taps" {
+  set_time_limit(5m)
+  tab = open_page()
+  tab.click("Blank sheet")
+  tab.focus(css("canvas"))
+  tab.key_down("space")
+  point(tab, rest)
+  tab.hover(css("h1"))
+  for _ in 0..8 { tab.press("left") }
+  tab.key_up("space")
+
+  point(tab, vec2(50, 50))
+  tab.pointer_down()
+  for button in ["Undo", "Zoom in"] {
+    (box, page) = (tab.bounding_box(button), css("main"))
+    tab.finger_down(page, box.x + 10.0, box.y + 10.0)
+    tab.finger_up()
+  }
+
+  point(tab, vec2(100, 50))
+  tab.pointer_up()
+  expect_painted(tab, [(vec2(144, 112), vec2(112, 112)), (vec2(50, 50), vec2(100, 50))], 14)
+}
+
+// Expects tissue all along these lines, and nowhere else.
+fn expect_painted(tab: BrowserTab, lines: [(Vec2, Vec2)], radius: F32) {
+  for id, is_tissue in tissue(tab) {
+    away = lines.map(((from, to)) => distance_from_stroke(id, from, to)).min() else 1000
+    expect if is_tissue { away < radius + 0.01 } else { away > radius - 0.3 }
+  }
+}
+
+const mouse = 0
+
+// The mouse and two fingers, by the ticket's rules. `heeded` are those that are down and aren't
+// being ignored. `lines` are all that should have been painted, of which `settled` are for good.
+type Model {
+  places: List<Vec2> = List.filled(3, Vec2.zero()),
+  down: Set<Int> = Set(),
+  heeded: Set<Int> = Set(),
+  painter: Int? = none,
+  lines: List<(Vec2, Vec2)> = [],
+  settled: Int = 0,
+}
+
+fn Model.press(edit self, tab: BrowserTab, pointer: Int, place: Vec2) {
+  if pointer == mouse {
+    point(tab, place)
+    tab.pointer_down()
+  } else {
+    land(tab, place, finger: pointer)
+  }
+
+  @places[pointer] = place
+  @down.add(pointer)
+  if @painter is some(painter) {
+    if painter == mouse or pointer == mouse { return }
+    @lines.truncate(@settled)
+    @painter = none
+  } else if pointer == mouse or @heeded.is_empty() {
+    (@painter, @settled, @heeded) = (pointer, @lines.size, Set())
+    @lines.push((place, place))
+  }
+
+  @heeded.add(pointer)
+}
+
+fn Model.move(edit self, tab: BrowserTab, pointer: Int, place: Vec2) {
+  if pointer == mouse { point(tab, place) } else { slide(tab, place, finger: pointer) }
+  if @painter == pointer { @lines.push((@places[pointer], place)) }
+  @places[pointer] = place
+}
+
+fn Model.lift(edit self, tab: BrowserTab, pointer: Int) {
+  if pointer == mouse { tab.pointer_up() } else { tab.finger_up(finger: pointer) }
+  @down.swap_remove(pointer)
+  @heeded.swap_remove(pointer)
+  if @painter == pointer { @painter = none }
+}
+
+test "in drawn turns of a mouse and two fingers, each stroke follows only its own pointer" {
+  set_time_limit(10m)
+  tab = open_page()
+  var rng = random.new(1)
+  for _ in 0..12 {
+    tab.click("Blank sheet")
+    tab.type("Brush size", "4")
+    var model = Model {}
+    for _ in 0..16 {
+      (pointer, place) = (rng.below(3), vec2(F32(rng.below(288)), F32(rng.below(224))))
+      is_down = model.down.has(pointer)
+      if rng.below(2) == 0 {
+        if is_down { model.lift(tab, pointer) } else { model.press(tab, pointer, place) }
+      } else if pointer == mouse or (is_down and model.heeded.size < 2) {
+        // A pinch is held still, so that nothing should ever zoom.
+        model.move(tab, pointer, place)
+      }
+    }
+
+    for pointer in model.down.keys() { model.lift(tab, pointer) }
+    expect tab.is_disabled("Zoom out")
+    expect_painted(tab, model.lines, 4)
+  }
+}
+
+test "two fingers still zoom, and an interrupted finger keeps its mark and frees the brush" {
+  set_time_limit(5m)
+  tab = open_page()
+  tab.click("Blank sheet")
+  land(tab, rest)
+  tab.cancel_touch()
+  viewer.tap(tab, pair.left_disc)
+
+  land(tab, vec2(140, 50))
+  land(tab, vec2(160, 50), finger: 2)
+  slide(tab, vec2(200, 50), finger: 2)
+  for finger in 1..=2 { tab.finger_up(finger: finger) }
+  expect tab.is_enabled("Zoom out")
+  expect_painted(tab, [(rest, rest), (pair.left_disc, pair.left_disc)], 14)
 }

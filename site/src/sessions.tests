@@ -228,7 +228,7 @@ fn would_thin(patches: Patches, cell: Cell, level: Level) -> Bool {
   patch.sum(((_, hunger)) => Int(hunger)) > patch.size * demand_at(level)
 }
 
-fn distance_from_stroke(id: CellId, from: Vec2, to: Vec2) -> F32 {
+pub fn distance_from_stroke(id: CellId, from: Vec2, to: Vec2) -> F32 {
   (at, way) = (mosaic.nucleus(id) - from, to - from)
   (at - way * shading.saturate(at.dot(way) / max(way.length_squared(), 0.001))).length()
 }
