@@ -25,6 +25,10 @@ body { margin: 0; }
 .frame canvas { position: absolute; inset: 0; width: 100%; height: 100%; touch-action: none; cursor: crosshair; }
 .frame .alert { position: absolute; top: 40%; left: 50%; translate: -50%; }
 
+/* A hand that comes to rest beside the picture during a pen's stroke neither scrolls nor presses. */
+.studio:has(.under-pen) { touch-action: none; }
+.studio:has(.under-pen) :is(.panel, .zoom) { pointer-events: none; }
+
 .names { position: absolute; inset: 0; width: 100%; height: 100%; max-width: none; pointer-events: none; user-select: none; }
 .names line, .names rect { stroke: #24130f; }
 .names circle { fill: #24130f; stroke: #f6efe1; }

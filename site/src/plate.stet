@@ -3,6 +3,7 @@ import browser
 import shading { Vec2 }
 import extra/gestures { Motion }
 import extra/zoomable/buttons
+import ./hands { Hands, Pointer }
 import ./lens { most_zoom }
 import ./names { Names }
 import ./studio
@@ -13,7 +14,8 @@ import ./world { Aim }
 var cursor: (F64, F64)? = none
 var is_keyed = false
 var pointers = gestures.Pointers.new()
-var is_painting = false
+var hands = Hands()
+live is_painting = @hands.painter is not none
 
 fn place(event: PointerEvent) -> Vec2 { studio.lens.place_under(event.x, event.y) }
 
@@ -37,24 +39,35 @@ fn tap(at: Aim) {
   }
 }
 
+fn pointer_of(event: PointerEvent) -> Pointer {
+  if event.touch { :finger(event.id) } else { :pen(event.id) }
+}
+
 fn start_painting(at: Vec2) {
-  brush = tools.brush else return
-  @is_painting = true
-  studio.send(:start_stroke(brush, at))
+  if tools.brush is some(brush) { studio.send(:start_stroke(brush, at)) }
 }
 
 // With a brush, one pointer paints. A second finger or another button moves the sheet instead.
 fn press(event: PointerEvent) {
+  match @hands.press(pointer_of(event), event.button == 0 and tools.brush is not none) {
+    :paints => {
+      // Any fingers that were holding the sheet are now ignored.
+      @pointers = gestures.Pointers.new()
+      start_painting(place(event))
+    }
+
+    // The first finger of a pinch has already made a mark.
+    :pinches => studio.send(:cancel_stroke)
+    :holds => {}
+    :ignored => return
+  }
+
   leave_by_key()
   @pointers.press(event)
-
-  // The first finger of a pinch has already made a mark.
-  is_pinch = @pointers.count() > 1
-  if is_pinch and replace(edit @is_painting, false) { studio.send(:cancel_stroke) }
-  if event.button == 0 and not is_pinch { start_painting(place(event)) }
 }
 
 fn move(event: PointerEvent) {
+  if not @hands.heeds(pointer_of(event)) { return }
   leave_by_key()
   @cursor = (event.x, event.y)
   motion = @pointers.move(event)
@@ -68,17 +81,17 @@ fn move(event: PointerEvent) {
 }
 
 fn lift(event: PointerEvent) {
-  stop_painting()
+  release(pointer_of(event))
   if @pointers.lift(event) and event.button == 0 { tap(aim(place(event), event.touch)) }
 }
 
 fn cancel(event: PointerEvent) {
-  stop_painting()
+  release(pointer_of(event))
   @pointers.cancel(event)
 }
 
-fn stop_painting() {
-  if replace(edit @is_painting, false) { studio.send(:end_stroke) }
+fn release(pointer: Pointer) {
+  if @hands.lift(pointer) { studio.send(:end_stroke) }
 }
 
 fn leave() {
@@ -108,7 +121,7 @@ fn press_key(event: KeyEvent) {
   if @is_painting {
     studio.send(:extend_stroke(at))
   } else if is_button(event) and not event.repeat {
-    start_painting(at)
+    if tools.brush is not none and @hands.press(:keys, true) == :paints { start_painting(at) }
     tap(aim(at))
   } else {
     hover(aim(at))
@@ -127,7 +140,7 @@ fn nudge(dx: F64, dy: F64) -> Vec2 {
 
 fn leave_by_key() {
   if not replace(edit @is_keyed, false) { return }
-  stop_painting()
+  release(:keys)
   leave()
 }
 
@@ -139,17 +152,18 @@ pub view Plate() {
         role="application"
         aria-label="An organ, with a tree of arteries growing to feed it"
         tabindex="0"
+        class.under-pen={@hands.painter is some(:pen(_))}
         on.mount={studio.attach(element)}
         on.pointerdown={press(event)}
         on.pointermove={move(event)}
         on.pointerup={lift(event)}
         on.pointercancel={cancel(event)}
-        on.pointerleave={leave()}
+        on.pointerleave={if not @is_painting { leave() }}
         on.touchend={if tools.held == :label { event.prevent_default() }}
         on.wheel.prevent={studio.move_lens(gestures.wheel(event, always_zooms: true))}
         on.contextmenu.prevent={}
         on.keydown={press_key(event)}
-        on.keyup={if @is_keyed and is_button(event) { stop_painting() }}
+        on.keyup={if is_button(event) { release(:keys) }}
         on.blur={leave_by_key()}
       ></canvas>
       <p class="key-hint">
