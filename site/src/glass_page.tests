@@ -1,11 +1,13 @@
 // Touching vessels while the magnifying glass shows.
-import shading { vec2 }
+import random
+import shading { Vec2, vec2 }
 import test_tabs { BrowserTab, css, wait }
-import ./viewer { caption, look, open_page, paint_at, point, tap }
+import ./viewer { caption, look, open_page, paint_at, pixel, point, tap }
 
 with test_tabs
 
-// In the first glass, this is on the thickest vessel.
+// The first glass is round `middle`, and `thickest` is on its thickest vessel.
+const middle = vec2(73, 142)
 const thickest = vec2(44, 177)
 
 fn open_glass() -> BrowserTab {
@@ -28,4 +30,81 @@ test "Trace and Label mean the vessel that's seen in the glass" {
   tab.press("6")
   tap(tab, thickest)
   expect tab.texts(css(".legend .flow-rate")) == ["1.28 mL/min"]
+}
+
+// Presses with Label, and takes the label off again. Returns its flow, if there was one.
+fn flow_labeled(tab: BrowserTab, press: fn()) -> Text? {
+  press()
+  flow = try tab.texts(css(".legend .flow-rate")).first()
+  tab.click("Remove label 1")
+  flow
+}
+
+test "a finger and the keys reach into the glass too, but a brush doesn't" {
+  set_time_limit(5m)
+  tab = open_glass()
+  tab.press("6")
+  (x, y) = pixel(thickest)
+  by_finger = flow_labeled(tab, () => {
+    tab.finger_down(css("canvas"), x, y)
+    tab.finger_up()
+  })
+
+  by_keys = flow_labeled(tab, () => {
+    point(tab, thickest + vec2(4, 0))
+    for key in ["left", "enter"] { tab.press_in(css("canvas"), key) }
+  })
+
+  expect by_finger == "1.28 mL/min" and by_keys == by_finger
+
+  // This is bare paper, over which the glass shows tissue.
+  paper = vec2(60, 190)
+  tab.click("Tissue")
+  tab.type("Brush size", "4")
+  tap(tab, paper)
+  tab.click("Pause")
+  look(tab)
+  expect paint_at(tab, paper) == :starved
+}
+
+// The places on a grid, a cell apart, that are at most this many cells across or down from one.
+fn around(place: Vec2, cells: Int) -> List<Vec2> {
+  side = 2 * cells + 1
+  List.filled_by(side * side, k => place + vec2(F32(k % side - cells), F32(k / side - cells)))
+}
+
+// It looks once the branch that's being studied has appeared, and before the glass fades.
+test "at drawn places in and round the glass, Label finds a vessel just where one is seen" {
+  set_time_limit(10m)
+  tab = open_glass()
+  tab.press("6")
+  wait(1400ms)
+  look(tab)
+  var rng = random.new(1), seen = List<Vec2>(), clear = List<Vec2>()
+  for _ in 0..600 {
+    place = middle + vec2(F32(rng.below(140) - 70), F32(rng.below(140) - 70))
+    if paint_at(tab, place) == :artery {
+      seen.push(place)
+    } else if clear.size < 12
+        and (place - middle).length() < 44
+        and around(place, 4).all(near => paint_at(tab, near) is :starved | :blush) {
+      clear.push(place)
+    }
+  }
+
+  expect seen.size > 15 and clear.size > 5
+  for place in seen + clear {
+    expect (flow_labeled(tab, () => tap(tab, place)) is not none) == seen.has(place)
+  }
+}
+
+test "what's shaded follows what's under a pointer that stays still, as the glass goes" {
+  set_time_limit(5m)
+  tab = open_glass()
+  point(tab, thickest)
+  wait(300ms)
+  expect caption(tab).contains("carries 1.28 mL")
+  tab.press("p")
+  wait(500ms)
+  expect caption(tab).contains("carries 0.08 mL")
 }
