@@ -2,6 +2,9 @@
 import random
 import shading { Vec2, vec2 }
 import test_tabs { BrowserTab, css, wait }
+import ./disc
+import ./keeper { kept_world }
+import ./mosaic
 import ./viewer { caption, look, open_page, paint_at, pixel, point, tap }
 
 with test_tabs
@@ -57,20 +60,19 @@ test "a finger and the keys reach into the glass too, but a brush doesn't" {
 
   expect by_finger == "1.28 mL/min" and by_keys == by_finger
 
-  // This is bare paper, over which the glass shows tissue.
-  paper = vec2(60, 190)
-  tab.click("Tissue")
-  tab.type("Brush size", "4")
-  tap(tab, paper)
-  tab.click("Pause")
-  look(tab)
-  expect paint_at(tab, paper) == :starved
+  // The glass shows the second of these places over the first.
+  (under, shown) = (vec2(50, 160), vec2(69.5, 145))
+  disc.press(tab, "Fourfold", 4, under)
+  wait(1s)
+  cells = kept_world(tab).organ().cells
+  expect [under, shown].map(place => cells[mosaic.cells_near(place, 1)[0]].hunger) == [4, 1]
 }
 
-// The places on a grid, a cell apart, that are at most this many cells across or down from one.
-fn around(place: Vec2, cells: Int) -> List<Vec2> {
-  side = 2 * cells + 1
-  List.filled_by(side * side, k => place + vec2(F32(k % side - cells), F32(k / side - cells)))
+// Whether nothing as dark as a twig is drawn within ten pixels. One can be just two pixels wide.
+fn is_clear(tab: BrowserTab, place: Vec2) -> Bool {
+  List
+    .filled_by(121, k => place + vec2(F32(k % 11 - 5), F32(k / 11 - 5)) / 1.5)
+    .all(near => viewer.seen_at(tab, near).0 > 0.72)
 }
 
 // It looks once the branch that's being studied has appeared, and before the glass fades.
@@ -85,9 +87,7 @@ test "at drawn places in and round the glass, Label finds a vessel just where on
     place = middle + vec2(F32(rng.below(140) - 70), F32(rng.below(140) - 70))
     if paint_at(tab, place) == :artery {
       seen.push(place)
-    } else if clear.size < 12
-        and (place - middle).length() < 44
-        and around(place, 4).all(near => paint_at(tab, near) is :starved | :blush) {
+    } else if clear.size < 12 and (place - middle).length() < 44 and is_clear(tab, place) {
       clear.push(place)
     }
   }

@@ -20,22 +20,42 @@ live is_painting = @hands.painter is not none
 fn place(event: PointerEvent) -> Vec2 { studio.lens.place_under(event.x, event.y) }
 
 // A finger is blunter than a mouse, so it can be more pixels from a vessel and still touch it.
-fn aim(at: Vec2, is_finger: Bool = false) -> Aim {
-  pixels: F32 = if is_finger { 16 } else { 8 }
-  Aim { place: at, slack: pixels * studio.lens.pixel() }
+fn aim(at: Vec2, pointer: Pointer) -> Aim? {
+  pixels: F32 = if pointer is :finger(_) { 16 } else { 8 }
+  direct = Aim { place: at, slack: pixels * studio.lens.pixel() }
+  if studio.glass is some(glass) { glass.aim_through(direct) } else { direct }
 }
 
-fn hover(at: Aim) {
-  studio.send(:hover(if tools.held is :trace | :label { at } else { none }))
+// The pointer whose vessel is being previewed.
+var previewer: Pointer? = none
+
+fn hover(at: Vec2, pointer: Pointer) {
+  @previewer = pointer
+  studio.send(:hover(if tools.held is :trace | :label { aim(at, pointer) } else { none }))
 }
 
-fn tap(at: Aim) {
-  if tools.held == :trace { studio.send(:inject(at)) }
-  if tools.held == :inlet { studio.send(:open_inlet(at.place)) }
+fn end_preview() {
+  @previewer = none
+  studio.send(:hover(none))
+}
+
+// As the glass comes and goes, another vessel comes under a pointer that hasn't moved.
+task follow_glass {
+  restart on studio.glass
+
+  if @previewer is some(pointer) and @cursor is some((x, y)) and @pointers.count() < 2 {
+    hover(studio.lens.place_under(x, y), pointer)
+  }
+}
+
+fn tap(at: Vec2, pointer: Pointer) {
+  if tools.held == :inlet { studio.send(:open_inlet(at)) }
+  aimed = aim(at, pointer) else return
+  if tools.held == :trace { studio.send(:inject(aimed)) }
   if tools.held == :label {
     // The preview would hide the new color.
-    studio.send(:hover(none))
-    studio.send(:label(at))
+    end_preview()
+    studio.send(:label(aimed))
   }
 }
 
@@ -76,13 +96,13 @@ fn move(event: PointerEvent) {
   } else if motion is some(drag) {
     studio.move_lens(drag)
   } else {
-    hover(aim(place(event), event.touch))
+    hover(place(event), pointer_of(event))
   }
 }
 
 fn lift(event: PointerEvent) {
   release(pointer_of(event))
-  if @pointers.lift(event) and event.button == 0 { tap(aim(place(event), event.touch)) }
+  if @pointers.lift(event) and event.button == 0 { tap(place(event), pointer_of(event)) }
 }
 
 fn cancel(event: PointerEvent) {
@@ -96,7 +116,7 @@ fn release(pointer: Pointer) {
 
 fn leave() {
   @cursor = none
-  studio.send(:hover(none))
+  end_preview()
 }
 
 table arrow(key: Str) -> (F64, F64)? {
@@ -122,9 +142,9 @@ fn press_key(event: KeyEvent) {
     studio.send(:extend_stroke(at))
   } else if is_button(event) and not event.repeat {
     if tools.brush is not none and @hands.press(:keys, true) == :paints { start_painting(at) }
-    tap(aim(at))
+    tap(at, :keys)
   } else {
-    hover(aim(at))
+    hover(at, :keys)
   }
 }
 

@@ -13,6 +13,7 @@ import ./keeper
 import ./lens { Lens }
 import ./naming/callouts { Callout, Job, whole_sheet }
 import ./naming/lettering
+import ./picture/magnifier { Magnifier }
 import ./picture/picture { Picture }
 import ./report { Entry, Totals }
 import ./rules/labels { Number }
@@ -25,6 +26,7 @@ pub var has_gpu: Bool? = none
 pub live needs_gpu = @has_gpu == false
 
 pub var lens = Lens()
+pub var glass: Magnifier? = none
 pub var totals = Totals {}
 pub var caption = ""
 pub var legend: List<Entry> = []
@@ -100,7 +102,7 @@ task play {
     fit_to(canvas)
     follow_names(world)
     if picture is none { picture = Picture(world) }
-    if edit picture is some(shown) { shown.draw(canvas, world, @lens, tools.held == :hunger) }
+    if edit picture is some(shown) { @glass = shown.draw(canvas, world, @lens, tools.held == :hunger) }
   }
 }
 

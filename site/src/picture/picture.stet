@@ -48,13 +48,14 @@ pub fn Picture.new(world: World) -> Picture {
   }
 }
 
+// Returns the magnifying glass, if it drew one.
 pub fn Picture.draw(
   edit self,
   canvas: HTMLCanvasElement,
   world: World,
   lens: Lens,
   stresses_hunger: Bool,
-) {
+) -> Magnifier? {
   if @revision != world.revision and world.time >= @rests_until { self = Picture(world) }
 
   var frame = Frame(canvas)
@@ -77,8 +78,10 @@ pub fn Picture.draw(
       @paint(edit pass, layers, scene)
       hold_glass(edit pass, glass, enlarged, scene)
     })
+    glass
   } else {
     frame.render_to_screen(shading.white, (edit pass) => @paint(edit pass, layers, scene))
+    none
   }
 }
 
