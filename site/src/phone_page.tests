@@ -1,5 +1,5 @@
 // The page on small touch screens.
-import test_tabs { BoundingBox, BrowserTab, css, open_blank_tab, wait }
+import test_tabs { BoundingBox, BrowserTab, css, open_blank_tab, open_tab, wait }
 
 with test_tabs
 
@@ -47,4 +47,29 @@ test "a small phone held sideways shows the whole sheet, and swipes reach the co
 
   wait(300ms)
   expect tab.is_disabled("Undo") and tab.attribute("Tissue", "aria-pressed") == "true"
+}
+
+test "in any window, the picture and its caption fit, and a finger has room to reach the panel" {
+  set_time_limit(5m)
+  tab = open_tab("/")
+  for width in [320, 375, 480, 568, 667, 720, 721, 844, 1060, 1061, 1400] {
+    for height in [280, 320, 375, 480, 600, 667, 900] {
+      tab.resize(width, height)
+      (picture, caption) = (tab.bounding_box(css("canvas")), tab.bounding_box(css("figcaption")))
+      expect is_on_screen(picture, width, height) and is_on_screen(caption, width, height)
+      expect picture.height >= F64(min(width, height)) / 2.0 and caption.height >= 44.0
+      expect tab.bounding_box(css(".controls")).height >= 100.0
+      expect not tab.overflows_horizontally(css("html"))
+    }
+  }
+}
+
+test "an upright phone and a desk have the picture where it always was" {
+  tab = open_tab("/")
+  tab.resize(375, 667)
+  expect tab.bounding_box(css("canvas"))
+    == BoundingBox { x: 0.0, y: 0.0, width: 375.0, height: 330.0 }
+  tab.resize(1200, 768)
+  expect tab.bounding_box(css("canvas"))
+    == BoundingBox { x: 300.0, y: 0.0, width: 900.0, height: 708.0 }
 }
