@@ -100,7 +100,10 @@ figcaption {
 
 @media (max-width: 720px) {
   .studio { display: flex; flex-direction: column-reverse; height: auto; }
-  .plate { grid-template-rows: 88vw 42px 76px; }
+
+  /* The picture takes every swipe, so on a low screen it leaves room below and beside it to scroll by. */
+  .plate { --room: max(100svh - 42px - 76px, 50svh); grid-template-rows: min(88vw, var(--room)) 42px 76px; }
+  .frame { width: min(100%, var(--room) * 1.3); justify-self: center; }
   .panel { border-top: 1px solid var(--rule); border-right: 0; }
   figcaption { padding: 4px 12px; font-size: 15px; }
 }
