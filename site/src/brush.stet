@@ -53,7 +53,7 @@ pub fn Stroke.extend(edit self, edit organ: Organ, place: Vec2) {
 }
 
 // The cells that a change is for, if it's what this paint asks of them.
-pub fn cells_asked(change: Change?, paint: Paint) -> [CellId] {
+fn cells_asked(change: Change?, paint: Paint) -> [CellId] {
   match change {
     some(:erase(cells)) if paint == :eraser => cells
     some(:tone_down(cells, level)) if paint == :hunger(level) => cells
@@ -64,15 +64,16 @@ pub fn cells_asked(change: Change?, paint: Paint) -> [CellId] {
 // Whether an offer only asks for what the stroke did, and only where that went or where the
 // `earlier` offer asked for the same.
 pub spec fn Stroke.stands_behind(self, earlier: Change?, offer: Change?) -> Bool {
-  is_ours = match offer {
-    some(:erase(_)) => @brush.paint == :eraser
-    some(:tone_down(_, level)) => @brush.paint == :hunger(level)
+  match offer {
+    some(:erase(cells)) => @brush.paint == :eraser and every id in cells {
+      @covered.has(id) or (earlier is some(:erase(before)) and before.has(id))
+    }
+    some(:tone_down(cells, level)) => @brush.paint == :hunger(level) and every id in cells {
+      @covered.has(id)
+        or (earlier is some(:tone_down(before, was)) and was == level and before.has(id))
+    }
     some(_) => false
     none => true
-  }
-
-  is_ours and every id in cells_asked(offer, @brush.paint) {
-    @covered.has(id) or cells_asked(earlier, @brush.paint).has(id)
   }
 }
 

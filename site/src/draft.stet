@@ -63,7 +63,7 @@ pub spec fn keeps_tissue(before: Organ, change: Change?, after: Organ) -> Bool {
 // The same work with nothing grown, and with one change if that's given.
 pub fn Draft.cleared(self, change: Change? = none) -> Draft {
   claim if succeeds { keeps_tissue(@organ, change, result.organ) }
-  claim not fails Refusal.needs_regrowth(_)
+  claim never fails Refusal.needs_regrowth(_)
 
   var hungers = @organ.cells.map(cell => cell.hunger)
   if change is some(:erase(cells)) {
@@ -107,7 +107,7 @@ fn Draft.inlet_at(self, place: Vec2) -> Stalk? {
 pub fn Draft.open_inlet(edit self, mouth: Vec2) {
   claim has_only_been_fed(old @organ, @organ)
   claim if fails { identical(self, old self) }
-  claim not fails Refusal.needs_regrowth(:erase(_) | :tone_down(_, _))
+  claim never fails Refusal.needs_regrowth(:erase(_) | :tone_down(_, _))
 
   if @inlet_at(mouth) is some(stalk) { fail Refusal.needs_regrowth(:remove_inlet(stalk)) }
   stalk = inlets.propose(@organ, mouth) else fail Refusal.no_tissue

@@ -3,7 +3,8 @@
 // A mouse is treated as a pen, since both hover and neither comes to rest by accident.
 pub type Pointer = pen(Int) | finger(Int) | keys
 
-// A press starts a stroke, makes a pinch of a finger's stroke, or holds the sheet to tap or drag it.
+// A press starts a stroke, makes a pinch of a finger's stroke, or holds the sheet to tap or drag
+// it.
 pub type Press = paints | pinches | holds | ignored
 
 // `down` leaves out any pointer that's being ignored until it lifts.

@@ -102,7 +102,9 @@ task play {
     fit_to(canvas)
     follow_names(world)
     if picture is none { picture = Picture(world) }
-    if edit picture is some(shown) { @glass = shown.draw(canvas, world, @lens, tools.held == :hunger) }
+    if edit picture is some(shown) {
+      @glass = shown.draw(canvas, world, @lens, tools.held == :hunger)
+    }
   }
 }
 

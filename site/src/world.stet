@@ -86,7 +86,7 @@ pub type World {
   claim @mark is none or @offer is none
 
   // Vessels never move, unless the whole organ is replaced. `obey` says when that can happen.
-  claim every method except [obey, regrow, start_over, undo, take_back, cancel_stroke] {
+  claim every method except [obey, start_over, undo, take_back, cancel_stroke] {
     has_only_grown(old @draft.organ, @draft.organ)
   }
 
@@ -259,7 +259,10 @@ pub fn World.obey(edit self, command: Command) {
     :unlabel(number) => @unlabel(number)
     :set_pace(pace) => @set_pace(pace)
     :load(specimen) => @start_over(specimen.draft(@seed + 1))
-    :regrow(change) => @regrow(change)
+    :regrow(change) => {
+      if change is some(offered) { @take_offer(offered) }
+      @start_over(@draft.cleared(change))
+    }
     :decline(change) => if @offer == change { @offer = none }
     :undo => @undo()
   }
@@ -389,13 +392,9 @@ fn World.set_pace(edit self, pace: Pace) {
   @revision += 1
 }
 
-fn World.regrow(edit self, change: Change?) {
-  if change is not none {
-    if change != @offer { fail Refusal.not_on_offer }
-    @offer = none
-  }
-
-  @start_over(@draft.cleared(change))
+fn World.take_offer(edit self, change: Change) {
+  if @offer != change { fail Refusal.not_on_offer }
+  @offer = none
 }
 
 fn World.start_over(edit self, take draft: Draft) {

@@ -78,6 +78,7 @@ pub fn Picture.draw(
       @paint(edit pass, layers, scene)
       hold_glass(edit pass, glass, enlarged, scene)
     })
+
     glass
   } else {
     frame.render_to_screen(shading.white, (edit pass) => @paint(edit pass, layers, scene))
