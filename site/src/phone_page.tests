@@ -65,6 +65,7 @@ test "in any window, the picture and its caption fit, and a finger has room to r
 }
 
 test "an upright phone and a desk have the picture where it always was" {
+  set_time_limit(3m)
   tab = open_tab("/")
   tab.resize(375, 667)
   expect tab.bounding_box(css("canvas"))

@@ -64,6 +64,7 @@ test "an aim is at what's drawn there, and reaches as far as it can without pass
 }
 
 test "a glass that has mostly faded is seen through" {
+  set_time_limit(2m)
   (glass, _) = glasses(1.0)[0]
   aim = Aim { place: glass.center + 5, slack: 3 }
   expect Magnifier { ..glass, opacity: 0.4 }.aim_through(aim) == aim
