@@ -1,7 +1,9 @@
 import shading { Vec2, vec2 }
 import test_tabs { BrowserTab, css, open_tab, wait }
 import ./audit
+import ./disc
 import ./mosaic
+import ./pair
 import ./report
 import ./rules/caliber
 import ./rules/labels { Labels }
@@ -328,4 +330,43 @@ test "the zoom buttons are clear of the picture and its caption, in any window" 
       expect button.x + button.width < F64(width) and button.y + button.height < F64(height)
     }
   }
+}
+
+// This is the example in README.md.
+test "a disc with a hungry middle is fed, labeled and saved" {
+  set_time_limit(5m)
+  tab = open_page()
+  disc.make_disc(tab)
+  disc.press(tab, "Fourfold", 14, pair.left_disc)
+  _ = disc.feed(tab)
+  expect figures(tab) == ["100%", "518", "50.6 mL/min", "66.5 µL"]
+
+  tab.click("Label")
+  tap(tab, vec2(34, 112))
+  tab.type("Name of label 1", "Hilar")
+  tab.press("enter")
+  expect viewer.listed(tab) == ["Hilar, 50.56 mL/min, 100.0%"]
+  saved = viewer.drawing(tab)
+  expect saved.contains(">Hilar</text>")
+  expect saved.contains(`id="hunger-4"`) and not saved.contains(`id="hunger-2"`)
+}
+
+test "each specimen grows its own tree, to the last cell" {
+  set_time_limit(10m)
+  tab = open_page()
+  pair.grow_on(tab)
+  var grown = [figures(tab)].list()
+  for specimen in ["Lungs", "Retina", "Hand", "Invented"] {
+    tab.click(specimen)
+    pair.grow_on(tab)
+    grown.push(figures(tab))
+  }
+
+  expect grown.map(shown => "{shown[0]}, {shown[1]}, {shown[3]}") == [
+    "100%, 5,175, 1127.7 µL",
+    "100%, 3,724, 687.5 µL",
+    "100%, 4,360, 726.1 µL",
+    "100%, 3,193, 826.7 µL",
+    "100%, 3,162, 657.8 µL",
+  ]
 }

@@ -30,3 +30,5 @@ pub fn feed(tab: BrowserTab) -> Text {
   pair.grow_on(tab)
   flow(tab)
 }
+
+pub const fed_figures: List<Text> = ["100%", "385", "32.2 mL/min", "51.9 µL"]

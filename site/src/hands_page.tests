@@ -192,3 +192,24 @@ test "two fingers still zoom, and an interrupted finger keeps its mark and frees
   expect tab.is_enabled("Zoom out")
   expect_painted(tab, [(rest, rest), (pair.left_disc, pair.left_disc)], 14)
 }
+
+test "a finger that lands first keeps its stroke, and a mouse is ignored until it lifts itself" {
+  set_time_limit(5m)
+  tab = open_page()
+  tab.click("Blank sheet")
+  land(tab, rest)
+  point(tab, vec2(50, 112))
+  tab.pointer_down()
+  point(tab, vec2(100, 112))
+  tab.finger_up()
+  point(tab, vec2(150, 112))
+  tab.pointer_up()
+  expect_painted(tab, [(rest, rest)], 14)
+
+  tab.click("Inlet")
+  viewer.tap(tab, pair.left_inlet)
+  expect tab.is_visible("An inlet has to be on the sheet, and near some tissue.")
+  viewer.tap(tab, vec2(200, 190))
+  pair.grow_on(tab)
+  expect flow(tab) == "6.2 mL/min"
+}

@@ -125,3 +125,23 @@ test "a label is added without a mouse" {
   tab.press("space")
   expect tab.is_focused(first_name) and tab.value(first_name) == "Territory 1"
 }
+
+test "injected dye and its caption stay while Label points at another vessel, and labels it" {
+  set_time_limit(5m)
+  tab = open_page()
+  pair.paint_on(tab)
+  pair.grow_on(tab)
+  tab.click("Trace")
+  tap(tab, vec2(34, 112))
+  wait(300ms)
+  dyed = caption(tab)
+  expect dyed.contains("carries 32.20 mL a minute to 377 patches")
+
+  tab.click("Label")
+  viewer.point(tab, vec2(228, 112))
+  wait(300ms)
+  expect caption(tab) == dyed
+  tap(tab, vec2(228, 112))
+  wait(300ms)
+  expect listed(tab) == ["Territory 1, 12.59 mL/min, 28.1%"] and caption(tab) == dyed
+}

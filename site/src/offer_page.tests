@@ -2,11 +2,11 @@
 import random
 import shading { Vec2, vec2 }
 import test_tabs { BrowserTab, css, wait }
-import ./disc { feed, flow, make_disc, press }
+import ./disc { fed_figures, feed, flow, make_disc, press }
 import ./keeper { kept_world }
 import ./mosaic
 import ./pair { left_disc, left_inlet }
-import ./viewer { drawing, open_page, stroke, tap }
+import ./viewer { caption, drawing, figures, listed, open_page, point, stroke, tap }
 
 with test_tabs
 
@@ -40,6 +40,15 @@ fn dab(tab: BrowserTab, tool: Str, size: Int, place: Vec2) {
   tab.click(tool)
   tab.type("Brush size", "{size}")
   tap(tab, place)
+}
+
+fn pinch(tab: BrowserTab) {
+  tab.click("Tissue")
+  for finger in 1..=2 {
+    tab.finger_down(css("canvas"), 200.0 * F64(finger), 600.0, finger: finger)
+  }
+
+  for finger in 1..=2 { tab.finger_up(finger: finger) }
 }
 
 test "a stroke of another level withdraws the offer, and stays" {
@@ -86,16 +95,11 @@ test "an offer outlasts a pinch and a long stroke like its own, but no other str
   set_time_limit(5m)
   tab = open_fed_disc("Plain")
   dab(tab, "Erase", 8, vec2(70, 98))
-  tab.click("Tissue")
-  for finger in 1..=2 {
-    tab.finger_down(css("canvas"), 200.0 * F64(finger), 600.0, finger: finger)
-  }
-
-  for finger in 1..=2 { tab.finger_up(finger: finger) }
+  pinch(tab)
   expect offers(tab) == [erase]
 
   tab.click("Erase")
-  viewer.point(tab, vec2(70, 126))
+  point(tab, vec2(70, 126))
   tab.pointer_down()
   wait(12s)
   tab.pointer_up()
@@ -188,4 +192,98 @@ test "after drawn strokes, an offer does all that her last brush asked, and noth
   }
 
   expect taken >= 4
+}
+
+const asks_for_inlet = "Now choose the Inlet tool, and press where the blood should come in."
+
+fn open_with_offer() -> BrowserTab {
+  tab = open_page()
+  make_disc(tab)
+  _ = feed(tab)
+  expect figures(tab) == fed_figures
+  dab(tab, "Erase", 8, vec2(70, 98))
+  expect offers(tab) == [erase]
+  tab
+}
+
+test "an offer outlasts a label and a pause, and Undo brings back all that it took but itself" {
+  set_time_limit(5m)
+  tab = open_with_offer()
+  tab.click("Label")
+  tap(tab, vec2(34, 112))
+  for _ in 0..2 { tab.press("p") }
+  expect offers(tab) == [erase]
+  tab.click(erase)
+  expect listed(tab) == []
+  expect tab.is_visible("The labels went with the old tree. Undo brings them back.")
+  pair.grow_on(tab)
+  expect flow(tab) == "30.2 mL/min"
+
+  tab.click("Undo")
+  expect offers(tab) == [] and figures(tab) == fed_figures
+  expect listed(tab) == ["Territory 1, 32.20 mL/min, 100.0%"]
+}
+
+test "Undo during a stroke takes back just that stroke, and leaves no offer" {
+  set_time_limit(5m)
+  tab = open_with_offer()
+  tab.click("Tissue")
+  point(tab, vec2(100, 112))
+  tab.pointer_down()
+  point(tab, vec2(130, 112))
+  wait(300ms)
+  expect figures(tab)[0] == "85%"
+  tab.press("ctrl+z")
+  point(tab, vec2(160, 112))
+  tab.pointer_up()
+  expect offers(tab) == [] and figures(tab) == fed_figures
+
+  tab.click("Undo")
+  wait(300ms)
+  expect caption(tab) == asks_for_inlet
+}
+
+test "R cuts a stroke short, and leaves no offer" {
+  set_time_limit(5m)
+  tab = open_with_offer()
+  point(tab, vec2(70, 126))
+  tab.pointer_down()
+  tab.press("r")
+  point(tab, vec2(70, 140))
+  tab.pointer_up()
+  expect offers(tab) == []
+  pair.grow_on(tab)
+  expect figures(tab)[..3] == ["100%", "389", "32.2 mL/min"]
+}
+
+test "erasing all the tissue near an inlet drops it with no message, and Undo brings it back" {
+  set_time_limit(5m)
+  tab = open_fed_disc("Plain")
+  dab(tab, "Erase", 32, left_inlet)
+  tab.click(erase)
+  expect offers(tab) == [] and tab.count(css(".toast")) == 0
+  expect figures(tab) == ["0%", "0", "0.0 mL/min", "0.0 µL"] and caption(tab) == asks_for_inlet
+  tab.click("Undo")
+  wait(300ms)
+  expect figures(tab) == fed_figures
+}
+
+test "an offer's time starts again with a pinch or the same press, and not with other commands" {
+  set_time_limit(5m)
+  tab = open_fed_disc("Plain")
+  for deed in ["same press", "pinch", "refused inlet", "regrow"] {
+    tab.click("Inlet")
+    tap(tab, left_inlet)
+    wait(6s)
+    match deed {
+      "same press" => tap(tab, left_inlet)
+      "pinch" => pinch(tab)
+      "refused inlet" => tap(tab, bare_paper)
+      else => tab.click("Regrow")
+    }
+
+    expect offers(tab) == ["Regrow without it"]
+    wait(6s)
+    expect offers(tab).is_empty() == (deed is "refused inlet" | "regrow")
+  }
 }

@@ -1,6 +1,6 @@
 // Choosing the pace, by its buttons and by P.
 import random
-import test_tabs { BrowserTab, css }
+import test_tabs { BrowserTab, css, wait }
 import ./growth/growth { Pace }
 import ./viewer { open_page }
 
@@ -39,5 +39,22 @@ test "after any presses, P pauses or goes back to the last pace that ran" {
 
     paces.push(press else by_key else panic("it began by growing"))
     expect pace_shown(tab) == paces.last()?.title
+  }
+}
+
+test "a pace shows as it's chosen while a GPU is looked for, and goes back if none is found" {
+  set_time_limit(3m)
+  tab = open_page()
+  for (missing_for, expected) in [(10s, "Grow"), (1s, "One by one")] {
+    tab.lose_gpu(missing_for: missing_for)
+    wait(300ms)
+    tab.click("One by one")
+    for shown in ["Pause", "One by one"] {
+      tab.press("p")
+      expect pace_shown(tab) == shown
+    }
+
+    wait(13s)
+    expect pace_shown(tab) == expected
   }
 }
