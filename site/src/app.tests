@@ -1,9 +1,9 @@
 import shading { Vec2, vec2 }
 import test_tabs { BrowserTab, css, open_tab, wait }
-import ./audit
-import ./disc
+import ./testing/audit
+import ./testing/disc
 import ./mosaic
-import ./pair
+import ./testing/pair
 import ./report
 import ./rules/caliber
 import ./rules/labels { Labels }
@@ -13,7 +13,7 @@ import ./rules/sheet
 import ./specimens { Specimen }
 import ./svg
 import ./touch
-import ./viewer { caption, count_near, figures, look, open_page, paint_at, stroke, tap }
+import ./testing/viewer { caption, count_near, figures, look, open_page, paint_at, stroke, tap }
 import ./world { World }
 
 with test_tabs

@@ -1,8 +1,8 @@
 import random
-import ./audit
+import ./testing/audit
 import ./brush { Brush, Paint }
 import ./growth/growth { Pace }
-import ./pair
+import ./testing/pair
 import ./report
 import ./rules/lines
 import ./rules/organ { Organ }

@@ -1,5 +1,5 @@
 import shading { vec2 }
-import ./audit { discs, flows_from_cells, grow_fully, open_inlet, waiting_count }
+import ./testing/audit { discs, flows_from_cells, grow_fully, open_inlet, waiting_count }
 
 fn paint_line(edit organ: Organ, paint: Paint, radius: F32, from: Vec2, to: Vec2) {
   var stroke = Stroke.start(edit organ, Brush { paint, radius }, from)

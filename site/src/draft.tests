@@ -1,6 +1,6 @@
 import random
 import shading { vec2 }
-import ./audit { discs }
+import ./testing/audit { discs }
 import ./mosaic
 
 const middle = vec2(60, 60)

@@ -2,10 +2,10 @@
 import random
 import shading { Vec2, vec2 }
 import test_tabs { BrowserTab, css, wait }
-import ./disc
+import ./testing/disc
 import ./keeper { kept_world }
 import ./mosaic
-import ./viewer { caption, look, open_page, paint_at, pixel, point, tap }
+import ./testing/viewer { caption, look, open_page, paint_at, pixel, point, tap }
 
 with test_tabs
 

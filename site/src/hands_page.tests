@@ -2,12 +2,12 @@
 import random
 import shading { Vec2, vec2 }
 import test_tabs { BrowserTab, css, wait }
-import ./disc { flow }
+import ./testing/disc { flow }
 import ./keeper { kept_world }
 import ./mosaic
-import ./pair
+import ./testing/pair
 import ./sessions { distance_from_stroke }
-import ./viewer { open_page, pixel, point }
+import ./testing/viewer { open_page, pixel, point }
 
 with test_tabs
 

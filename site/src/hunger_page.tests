@@ -2,11 +2,11 @@
 import shading { Vec2, vec2 }
 import test_tabs { BrowserTab, css, wait }
 import ./contour { covered_by }
-import ./disc { feed, flow, make_disc, press }
+import ./testing/disc { feed, flow, make_disc, press }
 import ./mosaic
-import ./pair { left_disc, left_inlet, right_disc, right_inlet }
+import ./testing/pair { left_disc, left_inlet, right_disc, right_inlet }
 import ./rules/sheet
-import ./viewer { drawing, figures, listed, open_page, reload, tap }
+import ./testing/viewer { drawing, figures, listed, open_page, reload, tap }
 
 with test_tabs
 

@@ -3,7 +3,7 @@ import test_tabs { BrowserTab, css, wait }
 import ./report
 import ./rules/network
 import ./rules/sheet
-import ./viewer {
+import ./testing/viewer {
   caption, count_near, drawing, figures, listed, look, open_page, paint_at, reload, stroke, tap,
 }
 

@@ -3,7 +3,7 @@ import shading { vec2 }
 import ./brush { Brush }
 import ./draft { Refusal }
 import ./mosaic
-import ./pair { dab, finish, label, left_inlet, right_disc, right_inlet }
+import ./testing/pair { dab, finish, label, left_inlet, right_disc, right_inlet }
 import ./report
 import ./world { Command, World }
 

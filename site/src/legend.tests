@@ -1,7 +1,7 @@
 import shading { vec2 }
 import test_tabs { BrowserTab, css, wait }
-import ./pair { left_inlet, right_inlet }
-import ./viewer { caption, figures, listed, open_page, tap }
+import ./testing/pair { left_inlet, right_inlet }
+import ./testing/viewer { caption, figures, listed, open_page, tap }
 
 with test_tabs
 

@@ -1,10 +1,10 @@
 import shading { Vec2, vec2 }
 import test_tabs { BoundingBox, BrowserTab, css, wait }
 import ./naming/callouts { do_cross }
-import ./pair
+import ./testing/pair
 import ./tints
 import ./tools { Tool }
-import ./viewer { drawing, listed, open_page, reload, tap }
+import ./testing/viewer { drawing, listed, open_page, reload, tap }
 import ./world { World }
 
 with test_tabs

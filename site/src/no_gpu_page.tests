@@ -2,10 +2,10 @@
 import shading { vec2 }
 import test_tabs { BrowserTab, css, open_tab, wait }
 import ./archive { Record }
-import ./pair
+import ./testing/pair
 import ./report
 import ./tools { Tool }
-import ./viewer { drawing, figures, listed, open_page, reload, stroke, tap }
+import ./testing/viewer { drawing, figures, listed, open_page, reload, stroke, tap }
 
 with test_tabs
 

@@ -2,7 +2,7 @@
 import random
 import test_tabs { BrowserTab, css, wait }
 import ./growth/growth { Pace }
-import ./viewer { open_page }
+import ./testing/viewer { open_page }
 
 with test_tabs
 

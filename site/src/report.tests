@@ -2,7 +2,7 @@ import random
 import shading { Vec2, vec2 }
 import ./brush { Brush, Paint }
 import ./mosaic
-import ./rules/drafts { route }
+import ./testing/routes { route }
 import ./rules/sheet { CellId }
 
 // An inlet 16 mm long feeds two patches, at its middle and its end. Each has 125 of the hungriest

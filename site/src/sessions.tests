@@ -1,7 +1,7 @@
 // Random sessions of all that a person can do, with plain checks of the world after each deed.
 import shading { Vec2, vec2 }
 import ./archive { Record }
-import ./audit
+import ./testing/audit
 import ./brush { Brush, Level, Paint }
 import ./draft { Change, Draft }
 import ./growth/growth { Pace }

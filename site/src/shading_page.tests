@@ -1,14 +1,14 @@
 // Compares the shading that a person sees with the territories of several vessels, from close up.
 import shading { Vec2, vec2 }
 import test_tabs { BrowserTab, wait }
-import ./audit
+import ./testing/audit
 import ./brush { Brush }
 import ./mosaic
 import ./report
 import ./rules/network { SegmentId }
 import ./rules/organ { Organ }
 import ./touch
-import ./viewer { caption, figures, look, open_page, paint_at, point, stroke, tap }
+import ./testing/viewer { caption, figures, look, open_page, paint_at, point, stroke, tap }
 import ./world { World }
 
 with test_tabs

@@ -1,4 +1,4 @@
-import ./audit
+import ./testing/audit
 import ./rules/organ { Cell }
 
 test "every specimen is fed to the last cell, and keeps its flows" {

@@ -1,9 +1,9 @@
 import shading { vec2 }
-import ./audit
+import ./testing/audit
 import ./contour { covered_by }
 import ./naming/callouts { do_cross, guess_width, scattered }
-import ./pair
-import ./rules/drafts { route }
+import ./testing/pair
+import ./testing/routes { route }
 import ./specimens { Specimen }
 import ./world { World }
 

@@ -1,13 +1,13 @@
 // Compares the colors that a person sees with the labels' territories.
 import shading { Vec2, vec2 }
 import test_tabs { BrowserTab, wait }
-import ./audit
+import ./testing/audit
 import ./mosaic
-import ./pair { left_disc, right_disc, right_inlet }
+import ./testing/pair { left_disc, right_disc, right_inlet }
 import ./rules/labels { Number }
 import ./tints
 import ./touch
-import ./viewer { look, open_page, paint_at, seen_at, tap }
+import ./testing/viewer { look, open_page, paint_at, seen_at, tap }
 
 with test_tabs
 

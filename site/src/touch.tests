@@ -1,5 +1,5 @@
 import shading { vec2 }
-import ./audit { discs, grow_fully, open_inlet }
+import ./testing/audit { discs, grow_fully, open_inlet }
 
 test "a touch finds the nearest wall of all, unless that's beyond the slack" {
   var organ = discs([(vec2(30, 30), 16, 4)]), hits = 0, misses = 0

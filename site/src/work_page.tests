@@ -1,7 +1,7 @@
 // The ways that a person's work could be lost or spoiled on the page.
 import shading { vec2 }
 import test_tabs { BrowserTab, wait }
-import ./viewer { figures, open_page, stroke, tap }
+import ./testing/viewer { figures, open_page, stroke, tap }
 
 with test_tabs
 

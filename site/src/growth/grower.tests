@@ -1,6 +1,6 @@
 import math { pi }
 import shading { Vec2, vec2 }
-import ../audit { discs, flows_from_cells, grow_fully, open_inlet, waiting_count }
+import ../testing/audit { discs, flows_from_cells, grow_fully, open_inlet, waiting_count }
 import ../rules/caliber
 import ../rules/lines { Line }
 import ../rules/network { Segment }

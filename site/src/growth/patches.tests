@@ -1,4 +1,4 @@
-import ../rules/drafts { route }
+import ../testing/routes { route }
 import ../rules/sheet
 
 // The vessel ends in the corner of the strip's first cell that's farthest from the rest.

@@ -1,5 +1,5 @@
 import random
-import ../audit
+import ../testing/audit
 import ../rules/labels { Labels }
 import ../specimens { Specimen }
 

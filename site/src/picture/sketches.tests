@@ -1,5 +1,5 @@
 import shading { vec2 }
-import ../audit { discs, open_inlet }
+import ../testing/audit { discs, open_inlet }
 import ../growth/grower { Grower }
 import ../rules/lines { Line }
 

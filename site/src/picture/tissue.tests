@@ -1,5 +1,5 @@
 // The shaders' own functions, run here on the CPU, which is quick enough to try every vessel.
-import ../audit { discs, last_label, open_inlet, passes_through }
+import ../testing/audit { discs, last_label, open_inlet, passes_through }
 import ../growth/grower { Grower }
 import ../growth/timeline { Timeline }
 import ../lens { Lens }

@@ -1,7 +1,7 @@
 import shading { vec2 }
-import ../audit { discs, last_label, open_inlet }
+import ../testing/audit { discs, last_label, open_inlet }
 import ../growth/grower { Grower }
-import ./drafts { route }
+import ../testing/routes { route }
 import ./sheet
 
 // A trunk of segments 0 to 2 has a branch 3 from the end of 1. The trunk feeds three cells at its

@@ -1,4 +1,4 @@
-import ./drafts { route }
+import ../testing/routes { route }
 
 // One vessel, which runs to the right and passes from one bucket into the next.
 fn trunk() -> Network {

@@ -1,6 +1,6 @@
 import random
 import ../mosaic
-import ./drafts { route }
+import ../testing/routes { route }
 
 fn hungers(organ: Organ) -> List<Int> { organ.cells[..5].map(cell => Int(cell.hunger)) }
 

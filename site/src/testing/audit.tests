@@ -1,13 +1,13 @@
 // Small organs for tests, and slow, plain checks of a whole organ.
 import shading { Vec2 }
-import ./growth/grower { Grower }
-import ./growth/inlets
-import ./mosaic
-import ./rules/labels { Labels, Number }
-import ./rules/lines { Line }
-import ./rules/network { Segment, SegmentId }
-import ./rules/organ { Organ }
-import ./rules/sheet { Point }
+import ../growth/grower { Grower }
+import ../growth/inlets
+import ../mosaic
+import ../rules/labels { Labels, Number }
+import ../rules/lines { Line }
+import ../rules/network { Segment, SegmentId }
+import ../rules/organ { Organ }
+import ../rules/sheet { Point }
 
 // An organ that's made of discs, each with a center, a radius and a hunger.
 pub fn discs(all: [(Vec2, F32, organ.Hunger)]) -> Organ {

@@ -1,7 +1,7 @@
 // Routes that tests draw by hand.
-import ./lines { Line }
-import ./network { Route, SegmentId }
-import ./sheet { Point }
+import ../rules/lines { Line }
+import ../rules/network { Route, SegmentId }
+import ../rules/sheet { Point }
 
 pub fn route(junction: SegmentId?, corners: [(Int, Int)]) -> Route {
   points = corners.map(((x, y)) => Point { x, y })

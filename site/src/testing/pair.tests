@@ -2,12 +2,12 @@
 import shading { Vec2, vec2 }
 import test_tabs { BrowserTab, wait }
 import ./audit
-import ./brush { Brush, Paint }
-import ./mosaic
-import ./rules/network { SegmentId }
-import ./touch
+import ../brush { Brush, Paint }
+import ../mosaic
+import ../rules/network { SegmentId }
+import ../touch
 import ./viewer { figures, tap }
-import ./world { Aim, World }
+import ../world { Aim, World }
 
 pub const left_disc = vec2(70, 112)
 pub const right_disc = vec2(200, 112)
