@@ -1,9 +1,6 @@
 import shading { Vec2, vec2 }
 import test_tabs { BrowserTab, css, open_tab, wait }
-import ./testing/audit
-import ./testing/disc
 import ./mosaic
-import ./testing/pair
 import ./report
 import ./rules/caliber
 import ./rules/labels { Labels }
@@ -12,8 +9,11 @@ import ./rules/organ { Organ }
 import ./rules/sheet
 import ./specimens { Specimen }
 import ./svg
-import ./touch
+import ./testing/audit
+import ./testing/disc
+import ./testing/pair
 import ./testing/viewer { caption, count_near, figures, look, open_page, paint_at, stroke, tap }
+import ./touch
 import ./world { World }
 
 with test_tabs

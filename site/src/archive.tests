@@ -1,26 +1,18 @@
 import random
-import ./testing/audit
 import ./brush { Brush, Paint }
 import ./growth/growth { Pace }
-import ./testing/pair
 import ./report
 import ./rules/lines
 import ./rules/organ { Organ }
 import ./rules/sheet
 import ./specimens { Specimen }
+import ./testing/audit
+import ./testing/pair
+import ./testing/worlds { add_inlet, finish, stroke }
 
 fn kept(world: World) -> List<u8> { Record.of(world).write() }
 
 fn reloaded(world: World) -> World { restore(kept(world)) else panic("it wasn't brought back") }
-
-fn finish(edit world: World) {
-  while world.is_growing() { world.step(0.1) }
-}
-
-fn press(edit world: World, paint: Paint, radius: F32, place: shading.Vec2) {
-  world.obey(:start_stroke(Brush { paint, radius }, place))
-  world.obey(:end_stroke)
-}
 
 test "a half-grown specimen comes back whole, at its pace, and then grows on" {
   set_time_limit(2m)
@@ -42,8 +34,11 @@ test "a half-grown specimen comes back whole, at its pace, and then grows on" {
 test "a whole sheet of the hungriest tissue comes back" {
   set_time_limit(5m)
   var world = World(:blank, 1)
-  for paint in [Paint.tissue, :hunger(:fourfold)] { press(edit world, paint, 200, vec2(144, 112)) }
-  world.obey(:open_inlet(vec2(2, 112)))
+  for paint in [Paint.tissue, :hunger(:fourfold)] {
+    stroke(edit world, paint, 200, [vec2(144, 112)])
+  }
+
+  add_inlet(edit world, vec2(2, 112))
   finish(edit world)
   back = reloaded(world)
   totals = report.totals(back.organ())
@@ -54,8 +49,8 @@ test "a whole sheet of the hungriest tissue comes back" {
 // A small organ with two inlets, which is partly grown.
 fn small_world() -> World {
   var world = World(:blank, 1)
-  press(edit world, :tissue, 10, vec2(20, 20))
-  for mouth in [vec2(5.3, 20), vec2(35, 20.7)] { world.obey(:open_inlet(mouth)) }
+  stroke(edit world, :tissue, 10, [vec2(20, 20)])
+  for mouth in [vec2(5.3, 20), vec2(35, 20.7)] { add_inlet(edit world, mouth) }
   world.step(0.1)
   world
 }
@@ -84,9 +79,7 @@ test "a tree that's grown after a reload is a new one" {
 
 test "a paused organ with pale tissue comes back with the same caption" {
   var world = small_world()
-  world.obey(:start_stroke(Brush { paint: :tissue, radius: 0.7 }, vec2(20, 20.5)))
-  world.obey(:extend_stroke(vec2(20, 60)))
-  world.obey(:end_stroke)
+  stroke(edit world, :tissue, 0.7, [vec2(20, 20.5), vec2(20, 60)])
   finish(edit world)
   world.obey(:set_pace(:paused))
   expect report.caption(reloaded(world)).starts_with("Some tissue is too narrow")
@@ -246,7 +239,7 @@ test "a forged organ is refused, or else is sound and stays so as it's worked on
   for _ in 0..=rng.below(2) { forge(edit record, edit rng) }
   var world = restore(record.write()) else return
   expect_sound(world.organ())
-  press(edit world, :hunger(:double), 6, vec2(20, 20))
+  stroke(edit world, :hunger(:double), 6, [vec2(20, 20)])
   finish(edit world)
   expect_sound(world.organ())
   world.obey(:regrow(none))

@@ -1,7 +1,7 @@
 import random
 import shading { vec2 }
-import ./testing/audit { discs }
 import ./mosaic
+import ./testing/audit { discs }
 
 const middle = vec2(60, 60)
 

@@ -2,9 +2,9 @@
 import random
 import shading { Vec2, vec2 }
 import test_tabs { BrowserTab, css, wait }
-import ./testing/disc
 import ./keeper { kept_world }
 import ./mosaic
+import ./testing/disc
 import ./testing/viewer { caption, look, open_page, paint_at, pixel, point, tap }
 
 with test_tabs

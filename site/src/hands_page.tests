@@ -2,11 +2,11 @@
 import random
 import shading { Vec2, vec2 }
 import test_tabs { BrowserTab, css, wait }
-import ./testing/disc { flow }
 import ./keeper { kept_world }
 import ./mosaic
-import ./testing/pair
 import ./sessions { distance_from_stroke }
+import ./testing/disc { flow }
+import ./testing/pair
 import ./testing/viewer { open_page, pixel, point }
 
 with test_tabs

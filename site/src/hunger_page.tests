@@ -2,10 +2,10 @@
 import shading { Vec2, vec2 }
 import test_tabs { BrowserTab, css, wait }
 import ./contour { covered_by }
-import ./testing/disc { feed, flow, make_disc, press }
 import ./mosaic
-import ./testing/pair { left_disc, left_inlet, right_disc, right_inlet }
 import ./rules/sheet
+import ./testing/disc { feed, flow, make_disc, press }
+import ./testing/pair { left_disc, left_inlet, right_disc, right_inlet }
 import ./testing/viewer { drawing, figures, listed, open_page, reload, tap }
 
 with test_tabs

@@ -6,6 +6,7 @@ import ./rules/sheet
 import ./testing/viewer {
   caption, count_near, drawing, figures, listed, look, open_page, paint_at, reload, stroke, tap,
 }
+import ./testing/worlds
 
 with test_tabs
 
@@ -178,7 +179,7 @@ const lost = "The last organ couldn't be brought back."
 test "a damaged organ isn't used, and the page says so and opens as on a first visit" {
   set_time_limit(5m)
   var kidney = World(:kidney, 1)
-  while kidney.is_growing() { kidney.step(0.1) }
+  worlds.finish(edit kidney)
   tab = open_page()
   reload(tab)
   first = figures(tab)

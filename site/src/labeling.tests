@@ -3,13 +3,10 @@ import shading { vec2 }
 import ./brush { Brush }
 import ./draft { Refusal }
 import ./mosaic
-import ./testing/pair { dab, finish, label, left_inlet, right_disc, right_inlet }
 import ./report
+import ./testing/pair { left_inlet, right_disc, right_inlet }
+import ./testing/worlds { finish, label, listed, midpoint, stroke }
 import ./world { Command, World }
-
-fn listed(world: World) -> List<Text> {
-  report.legend(world).map(entry => "{entry.label.name}, {entry.flow}, {entry.share}")
-}
 
 fn names(world: World) -> List<Text> { world.labels.all.map(label => label.name) }
 
@@ -22,13 +19,11 @@ test "the pair's inlets are labeled, and their territories follow hunger and a n
   expect listed(world) == ["Territory 1, 32.20 mL/min, 71.9%", "Territory 2, 12.59 mL/min, 28.1%"]
   expect world.draft == before
 
-  dab(edit world, :hunger(:double), 32, right_disc)
+  stroke(edit world, :hunger(:double), 32, [right_disc])
   finish(edit world)
   expect listed(world) == ["Territory 1, 32.20 mL/min, 56.1%", "Territory 2, 25.18 mL/min, 43.9%"]
 
-  world.obey(:start_stroke(Brush { paint: :tissue, radius: 10 }, vec2(70, 85)))
-  world.obey(:extend_stroke(vec2(70, 60)))
-  world.obey(:end_stroke)
+  stroke(edit world, :tissue, 10, [vec2(70, 85), vec2(70, 60)])
   lobe = mosaic.cells_near(vec2(70, 65), 9)
   while world.is_growing() {
     world.step(0.1)
@@ -94,13 +89,13 @@ test "a thirteenth label is refused, but a labeled vessel still finds its own" {
   var world = World.opening()
   for id in 0..world.organ().flows.size {
     if world.labels.all.size < 12 {
-      _ = label(edit world, pair.midpoint(world, id)) catch _ {}
+      _ = label(edit world, midpoint(world.organ(), id)) catch _ {}
     }
   }
 
-  newest = pair.midpoint(world, world.organ().flows.size - 1)
+  newest = midpoint(world.organ(), world.organ().flows.size - 1)
   expect label(edit world, newest) fails Refusal.too_many_labels
-  expect label(edit world, pair.midpoint(world, 2)) fails Refusal.already_labeled(1)
+  expect label(edit world, midpoint(world.organ(), 2)) fails Refusal.already_labeled(1)
 }
 
 test "a name that's set as a stroke begins doesn't cut it short, or go with a pinch" {

@@ -2,9 +2,10 @@ import shading { Vec2, vec2 }
 import test_tabs { BoundingBox, BrowserTab, css, wait }
 import ./naming/callouts { do_cross }
 import ./testing/pair
+import ./testing/viewer { drawing, listed, open_page, reload, tap }
+import ./testing/worlds
 import ./tints
 import ./tools { Tool }
-import ./testing/viewer { drawing, listed, open_page, reload, tap }
 import ./world { World }
 
 with test_tabs
@@ -44,9 +45,9 @@ fn expect_clear(tab: BrowserTab) {
 // Places on thirteen different branches in the upper half of the first screen's kidney.
 fn upper_branches() -> List<Vec2> {
   var twin = World(:kidney, 1), places = List<Vec2>()
-  pair.finish(edit twin)
+  worlds.finish(edit twin)
   for id, flow in twin.organ().flows {
-    place = pair.midpoint(twin, id)
+    place = worlds.midpoint(twin.organ(), id)
     if 300 < flow < 5000 and place.y < 100 and places.all(other => (other - place).length() > 16) {
       places.push(place)
     }

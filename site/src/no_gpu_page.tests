@@ -3,9 +3,9 @@ import shading { vec2 }
 import test_tabs { BrowserTab, css, open_tab, wait }
 import ./archive { Record }
 import ./testing/pair
-import ./report
-import ./tools { Tool }
 import ./testing/viewer { drawing, figures, listed, open_page, reload, stroke, tap }
+import ./testing/worlds
+import ./tools { Tool }
 
 with test_tabs
 
@@ -53,8 +53,7 @@ test "with no GPU, no control, key or press changes a labeled organ, or what's k
   tab.reload()
   wait(300ms)
   before = work(tab)
-  expect listed(tab)
-    == report.legend(world).map(entry => "{entry.label.name}, {entry.flow}, {entry.share}")
+  expect listed(tab) == worlds.listed(world)
 
   // Only these are left, and none of them is about the organ.
   expect tab.texts(css(".panel button:enabled"))

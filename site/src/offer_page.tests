@@ -2,9 +2,9 @@
 import random
 import shading { Vec2, vec2 }
 import test_tabs { BrowserTab, css, wait }
-import ./testing/disc { fed_figures, feed, flow, make_disc, press }
 import ./keeper { kept_world }
 import ./mosaic
+import ./testing/disc { fed_figures, feed, flow, make_disc, press }
 import ./testing/pair { left_disc, left_inlet }
 import ./testing/viewer { caption, drawing, figures, listed, open_page, point, stroke, tap }
 

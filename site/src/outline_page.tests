@@ -1,10 +1,10 @@
 // The outline is smoothed, but has to show whatever decides where vessels can go.
 import shading { Vec2, vec2 }
 import test_tabs { BrowserTab, css }
-import ./testing/audit
 import ./brush { Brush, Paint, Stroke }
 import ./mosaic
 import ./rules/sheet
+import ./testing/audit
 import ./testing/viewer { look, open_page, stroke }
 
 with test_tabs

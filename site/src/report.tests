@@ -1,9 +1,9 @@
 import random
-import shading { Vec2, vec2 }
-import ./brush { Brush, Paint }
+import shading { vec2 }
 import ./mosaic
-import ./testing/routes { route }
 import ./rules/sheet { CellId }
+import ./testing/routes { route }
+import ./testing/worlds { add_inlet, finish, stroke }
 
 // An inlet 16 mm long feeds two patches, at its middle and its end. Each has 125 of the hungriest
 // cells. 125 more cells that are half as hungry aren't fed.
@@ -58,31 +58,24 @@ const too_narrow = "Some tissue is too narrow for a branch. Widen it with the Ti
 const out_of_reach =
   "No vessel can reach the pale tissue. Paint a bridge to it, or give it an inlet."
 
-fn finish(edit world: World) {
-  while world.is_growing() { world.step(0.1) }
-}
-
-fn draw(edit world: World, paint: Paint, radius: F32, from: Vec2, to: Vec2) {
-  world.obey(:start_stroke(Brush { paint, radius }, from))
-  world.obey(:extend_stroke(to))
-  world.obey(:end_stroke)
-}
-
 test "a neck that's too narrow isn't said to be out of reach, and an island is" {
   var world = World(:blank, 1)
   (left, right) = (vec2(60, 112), vec2(200, 112))
-  for lobe in [left, right] { draw(edit world, :tissue, 32, lobe, lobe) }
-  draw(edit world, :tissue, 4, left, right)
-  for y in [F32(101), 123] { draw(edit world, :eraser, 10, vec2(105, y), vec2(155, y)) }
-  world.obey(:open_inlet(vec2(20, 112)))
+  for lobe in [left, right] { stroke(edit world, :tissue, 32, [lobe]) }
+  stroke(edit world, :tissue, 4, [left, right])
+  for y in [F32(101), 123] {
+    stroke(edit world, :eraser, 10, [vec2(105, y), vec2(155, y)])
+  }
+
+  add_inlet(edit world, vec2(20, 112))
   finish(edit world)
   expect caption(world) == too_narrow
 
-  draw(edit world, :tissue, 4, vec2(95, 112), vec2(165, 112))
+  stroke(edit world, :tissue, 4, [vec2(95, 112), vec2(165, 112)])
   finish(edit world)
   expect totals(world.organ()).percent_fed == 100
 
-  draw(edit world, :tissue, 14, vec2(130, 30), vec2(130, 30))
+  stroke(edit world, :tissue, 14, [vec2(130, 30)])
   finish(edit world)
   expect caption(world) == out_of_reach
 }
@@ -109,14 +102,14 @@ test "the caption gives the true reason for pale tissue, whatever the shape" (se
   set_time_limit(2m)
   var rng = random.new(seed), world = World(:blank, 1)
   hub = vec2(30, 30)
-  draw(edit world, :tissue, 6, hub, hub)
+  stroke(edit world, :tissue, 6, [hub])
   for _ in 0..2 {
     way = shading.direction(F32(rng.float()) * 6.3)
     (from, to) = (hub + way * F32(4 + rng.below(6)), hub + way * F32(10 + rng.below(20)))
-    draw(edit world, :tissue, 0.6 + F32(rng.float()) * 2, from, to)
+    stroke(edit world, :tissue, 0.6 + F32(rng.float()) * 2, [from, to])
   }
 
-  world.obey(:open_inlet(hub))
+  add_inlet(edit world, hub)
   expect caption(world).starts_with("Touch any branch")
   finish(edit world)
   expect caption(world) == expected_caption(world.organ())

@@ -1,7 +1,6 @@
 // Random sessions of all that a person can do, with plain checks of the world after each deed.
 import shading { Vec2, vec2 }
 import ./archive { Record }
-import ./testing/audit
 import ./brush { Brush, Level, Paint }
 import ./draft { Change, Draft }
 import ./growth/growth { Pace }
@@ -11,6 +10,7 @@ import ./rules/labels { Label, Number }
 import ./rules/network { SegmentId }
 import ./rules/organ { Cell, Hunger, Organ }
 import ./rules/sheet { CellId }
+import ./testing/audit
 import ./touch
 import ./world { Aim, Command, World }
 

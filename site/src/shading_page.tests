@@ -1,14 +1,14 @@
 // Compares the shading that a person sees with the territories of several vessels, from close up.
 import shading { Vec2, vec2 }
 import test_tabs { BrowserTab, wait }
-import ./testing/audit
-import ./brush { Brush }
 import ./mosaic
 import ./report
 import ./rules/network { SegmentId }
 import ./rules/organ { Organ }
-import ./touch
+import ./testing/audit
 import ./testing/viewer { caption, figures, look, open_page, paint_at, point, stroke, tap }
+import ./testing/worlds { midpoint }
+import ./touch
 import ./world { World }
 
 with test_tabs
@@ -32,10 +32,8 @@ fn set_up(tab: BrowserTab) -> World {
 
   var twin = World(:kidney, 1)
   twin.obey(:load(:blank))
-  twin.obey(:start_stroke(Brush { paint: :tissue, radius: 14 }, middle - vec2(3, 0)))
-  twin.obey(:extend_stroke(middle + vec2(3, 0)))
-  twin.obey(:end_stroke)
-  for mouth in [left, right] { twin.obey(:open_inlet(mouth)) }
+  worlds.stroke(edit twin, :tissue, 14, [middle - vec2(3, 0), middle + vec2(3, 0)])
+  for mouth in [left, right] { worlds.add_inlet(edit twin, mouth) }
   twin
 }
 
@@ -52,11 +50,6 @@ fn grow(tab: BrowserTab, edit twin: World, time: Duration) {
 fn shown_figures(organ: Organ) -> List<Text> {
   totals = report.totals(organ)
   ["{totals.branches}", "{totals.flow.to_fixed(1)} mL/min"]
-}
-
-fn midpoint(organ: Organ, id: SegmentId) -> Vec2 {
-  line = organ.network.segments[id].line
-  mosaic.place_of(line.from).mix(mosaic.place_of(line.to), 0.5)
 }
 
 // The first segment whose flow is in this range, and that no other vessel hides.

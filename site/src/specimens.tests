@@ -1,5 +1,5 @@
-import ./testing/audit
 import ./rules/organ { Cell }
+import ./testing/audit
 
 test "every specimen is fed to the last cell, and keeps its flows" {
   set_time_limit(2m)

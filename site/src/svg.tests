@@ -1,10 +1,11 @@
 import shading { vec2 }
-import ./testing/audit
 import ./contour { covered_by }
 import ./naming/callouts { do_cross, guess_width, scattered }
+import ./specimens { Specimen }
+import ./testing/audit
 import ./testing/pair
 import ./testing/routes { route }
-import ./specimens { Specimen }
+import ./testing/worlds
 import ./world { World }
 
 // The lines between a group's tags.
@@ -127,7 +128,7 @@ test "each cell and vessel of the pair is drawn once, under the last label that 
 test "so is each of a kidney's, half grown or finished, and its hunger is drawn cell for cell" {
   set_time_limit(5m)
   var world = World.opening()
-  if each(false, true) { pair.finish(edit world) }
+  if each(false, true) { worlds.finish(edit world) }
   expect_true_to(world.organ(), scattered(world.organ(), vec2(144, 100), 200, 9, 1))
 }
 

@@ -1,13 +1,14 @@
 // Compares the colors that a person sees with the labels' territories.
 import shading { Vec2, vec2 }
 import test_tabs { BrowserTab, wait }
-import ./testing/audit
 import ./mosaic
-import ./testing/pair { left_disc, right_disc, right_inlet }
 import ./rules/labels { Number }
+import ./testing/audit
+import ./testing/pair { left_disc, right_disc, right_inlet }
+import ./testing/viewer { look, open_page, paint_at, seen_at, tap }
+import ./testing/worlds { midpoint }
 import ./tints
 import ./touch
-import ./testing/viewer { look, open_page, paint_at, seen_at, tap }
 
 with test_tabs
 
@@ -26,13 +27,13 @@ test "each territory has its own color and a line round it, and dye shows on top
   tab = open_page()
   pair.paint_on(tab)
   pair.grow_on(tab)
-  for label in twin.labels.all { tap(tab, pair.midpoint(twin, label.vessel)) }
+  for label in twin.labels.all { tap(tab, midpoint(twin.organ(), label.vessel)) }
   look(tab)
   expect viewer.count_near(tab, right_disc + 6, :blush) > 12
-  expect paint_at(tab, pair.midpoint(twin, 4) + vec2(0, 0.5)) == :artery
+  expect paint_at(tab, midpoint(twin.organ(), 4) + vec2(0, 0.5)) == :artery
 
   tap(tab, right_inlet)
-  pair.label(edit twin, right_inlet)
+  worlds.label(edit twin, right_inlet)
   look(tab)
   organ = twin.organ()
   owner = List.filled_by(

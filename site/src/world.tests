@@ -2,6 +2,7 @@ import shading { vec2 }
 import ./draft { Refusal }
 import ./mosaic
 import ./report
+import ./testing/worlds { add_inlet, finish, offer_after, stroke }
 
 fn run_for(edit world: World, seconds: Int) {
   for _ in 0..seconds * 10 { world.step(0.1) }
@@ -79,13 +80,9 @@ test "an inlet is refused far from tissue, off the sheet, or on top of another" 
 }
 
 test "tissue that has vessels is only erased by growing a new tree" {
-  var world = World(:kidney, 1), offered: Change? = none
+  var world = World(:kidney, 1)
   end = world.draft.stalks[0].end
-  world.obey(:start_stroke(Brush { paint: :eraser, radius: 6 }, end))
-  world.obey(:end_stroke) catch refusal {
-    if refusal is :needs_regrowth(change) { offered = change }
-  }
-
+  offered = offer_after(edit world, :eraser, 6, [end])
   expect mosaic.cells_near(end, 6).any(id => world.organ().cells[id].hunger > 0)
   world.obey(:regrow(offered))
   expect mosaic.cells_near(end, 6).all(id => world.organ().cells[id].hunger == 0)
@@ -115,8 +112,7 @@ test "undo brings back the tree as it was before each change, fully drawn" {
   run_for(edit world, 2)
   expect not world.can_undo()
   first = copy world.draft
-  world.obey(:start_stroke(Brush { paint: :hunger(:double), radius: 30 }, vec2(144, 100)))
-  world.obey(:end_stroke)
+  stroke(edit world, :hunger(:double), 30, [vec2(144, 100)])
   run_for(edit world, 1)
   second = copy world.draft
   world.obey(:load(:hand))
@@ -165,39 +161,32 @@ test "a stroke that's cut short by another change is a step of its own" {
   expect world.draft == first and not world.can_undo()
 }
 
-// Presses once, and returns what's offered, if anything is.
-fn press(edit world: World, paint: brush.Paint, place: Vec2) -> ignorable Change? {
-  world.obey(:start_stroke(Brush { paint, radius: 14 }, place))
-  world.obey(:end_stroke) catch refusal {
-    if refusal is :needs_regrowth(change) { return change }
-  }
-
-  none
-}
-
 test "strokes that change nothing don't use up Undo, and erasing is still offered" {
   set_time_limit(2m)
   var world = World(:kidney, 1)
-  while world.is_growing() { world.step(0.1) }
+  finish(edit world)
   kidney = copy world.draft
   world.obey(:load(:blank))
-  for _ in 0..20 { press(edit world, :eraser, vec2(144, 100)) }
-  press(edit world, :hunger(:double), vec2(144, 100))
+  for _ in 0..20 { stroke(edit world, :eraser, 14, [vec2(144, 100)]) }
+  stroke(edit world, :hunger(:double), 14, [vec2(144, 100)])
   world.obey(:undo)
   is_back = world.draft == kidney
   expect is_back
 
-  expect press(edit world, :eraser, vec2(144, 100)) is some(:erase(_))
+  expect offer_after(edit world, :eraser, 14, [vec2(144, 100)]) is some(:erase(_))
   expect not world.can_undo()
 }
 
 test "an offer to tone tissue down doesn't bring back any that has been erased since" {
   var world = World(:blank, 1)
-  for paint in [brush.Paint.tissue, :hunger(:fourfold)] { press(edit world, paint, vec2(60, 60)) }
-  world.obey(:open_inlet(vec2(40, 60)))
-  while world.is_growing() { world.step(0.1) }
-  offer = press(edit world, :hunger(:plain), vec2(60, 60))
-  world.obey(:regrow(press(edit world, :eraser, vec2(80, 60))))
+  for paint in [brush.Paint.tissue, :hunger(:fourfold)] {
+    stroke(edit world, paint, 14, [vec2(60, 60)])
+  }
+
+  add_inlet(edit world, vec2(40, 60))
+  finish(edit world)
+  offer = offer_after(edit world, :hunger(:plain), 14, [vec2(60, 60)])
+  world.obey(:regrow(offer_after(edit world, :eraser, 14, [vec2(80, 60)])))
   expect world.obey(:regrow(offer)) fails Refusal.not_on_offer
 
   // Nor would it if it could still be taken.

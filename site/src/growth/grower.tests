@@ -1,9 +1,9 @@
 import math { pi }
 import shading { Vec2, vec2 }
-import ../testing/audit { discs, flows_from_cells, grow_fully, open_inlet, waiting_count }
 import ../rules/caliber
 import ../rules/lines { Line }
 import ../rules/network { Segment }
+import ../testing/audit { discs, flows_from_cells, grow_fully, open_inlet, waiting_count }
 
 fn tips_near(organ: Organ, place: Vec2, radius: F32) -> Int {
   Set.of(mosaic.cells_near(place, radius).filter_map(id => organ.cells[id].tip)).size

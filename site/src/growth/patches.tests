@@ -1,5 +1,5 @@
-import ../testing/routes { route }
 import ../rules/sheet
+import ../testing/routes { route }
 
 // The vessel ends in the corner of the strip's first cell that's farthest from the rest.
 test "a patch that's strung out along a thin strip is all within its tip's reach" {

@@ -1,7 +1,7 @@
 import random
-import ../testing/audit
 import ../rules/labels { Labels }
 import ../specimens { Specimen }
+import ../testing/audit
 
 // About what a serif face's letters take.
 pub fn guess_width(name: Str) -> F32 { F32(name.char_count()) * 0.48 }

@@ -1,7 +1,7 @@
 import shading { vec2 }
-import ../testing/audit { discs, open_inlet }
 import ../growth/grower { Grower }
 import ../rules/lines { Line }
+import ../testing/audit { discs, open_inlet }
 
 test "each route is sketched in its own verdict's color, and the green one is what's built" {
   var organ = discs([(vec2(60, 60), 12, 1)]), kinds_seen = Set<Kind>()

@@ -1,5 +1,4 @@
 // The shaders' own functions, run here on the CPU, which is quick enough to try every vessel.
-import ../testing/audit { discs, last_label, open_inlet, passes_through }
 import ../growth/grower { Grower }
 import ../growth/timeline { Timeline }
 import ../lens { Lens }
@@ -7,6 +6,7 @@ import ../rules/atlas { Atlas }
 import ../rules/labels { Labels }
 import ../rules/network { SegmentId }
 import ../rules/organ { Cell }
+import ../testing/audit { discs, last_label, open_inlet, passes_through }
 import ../world { Touched }
 import ./dye
 

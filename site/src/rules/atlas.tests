@@ -1,6 +1,6 @@
 import shading { vec2 }
-import ../testing/audit { discs, last_label, open_inlet }
 import ../growth/grower { Grower }
+import ../testing/audit { discs, last_label, open_inlet }
 import ../testing/routes { route }
 import ./sheet
 

@@ -1,4 +1,4 @@
-// The ticket's "disc", on a page. It's the pair's left one, with no inlet until it's fed.
+// One disc of tissue, on a page. It's the pair's left one, with no inlet until it's fed.
 import shading { Vec2 }
 import test_tabs { BrowserTab, wait }
 import ./pair { left_disc, left_inlet }

@@ -1,13 +1,12 @@
-// The ticket's "pair": two discs, each with an inlet. Places are in cells.
-import shading { Vec2, vec2 }
+// Two discs of tissue, each with an inlet, in a world or on a page. Places are in cells.
+import shading { vec2 }
 import test_tabs { BrowserTab, wait }
-import ./audit
-import ../brush { Brush, Paint }
-import ../mosaic
 import ../rules/network { SegmentId }
 import ../touch
+import ../world { World }
+import ./audit
 import ./viewer { figures, tap }
-import ../world { Aim, World }
+import ./worlds { add_inlet, finish, label, midpoint, stroke }
 
 pub const left_disc = vec2(70, 112)
 pub const right_disc = vec2(200, 112)
@@ -18,9 +17,9 @@ pub const right_inlet = vec2(230, 112)
 pub fn young() -> World {
   var world = World(:kidney, 1)
   world.obey(:load(:blank))
-  dab(edit world, :tissue, 32, left_disc)
-  dab(edit world, :tissue, 20, right_disc)
-  for mouth in [left_inlet, right_inlet] { world.obey(:open_inlet(mouth)) }
+  stroke(edit world, :tissue, 32, [left_disc])
+  stroke(edit world, :tissue, 20, [right_disc])
+  for mouth in [left_inlet, right_inlet] { add_inlet(edit world, mouth) }
 
   world
 }
@@ -56,28 +55,12 @@ pub fn grown() -> World {
   world
 }
 
-pub fn finish(edit world: World) {
-  while world.is_growing() { world.step(0.1) }
-}
-
-pub fn dab(edit world: World, paint: Paint, radius: F32, place: Vec2) {
-  world.obey(:start_stroke(Brush { paint, radius }, place))
-  world.obey(:end_stroke)
-}
-
-pub fn label(edit world: World, place: Vec2) { world.obey(:label(Aim { place, slack: 8.0 / 3 })) }
-
-pub fn midpoint(world: World, id: SegmentId) -> Vec2 {
-  line = world.organ().network.segments[id].line
-  mosaic.place_of(line.from).mix(mosaic.place_of(line.to), 0.5)
-}
-
 // The first segment beyond `trunk` that carries at most this much, and that nothing hides.
-pub fn branch_of(world: World, trunk: SegmentId, most: Int) -> SegmentId {
+fn branch_of(world: World, trunk: SegmentId, most: Int) -> SegmentId {
   for id, flow in world.organ().flows {
     if most / 2 < flow <= most
         and audit.passes_through(world.organ(), id, trunk)
-        and touch.vessel_at(world.organ(), midpoint(world, id), 0) == id {
+        and touch.vessel_at(world.organ(), midpoint(world.organ(), id), 0) == id {
       return id
     }
   }
@@ -91,8 +74,8 @@ pub fn nested() -> World {
   branch = branch_of(world, 0, 1200)
   for place in [
     left_inlet,
-    midpoint(world, branch),
-    midpoint(world, branch_of(world, branch, 150)),
+    midpoint(world.organ(), branch),
+    midpoint(world.organ(), branch_of(world, branch, 150)),
   ] {
     label(edit world, place)
   }
