@@ -15,13 +15,7 @@ pub type Change =
   | erase(List<CellId>)
   | tone_down(List<CellId>, Level)
 
-pub type Refusal =
-  | no_tissue
-  | in_the_way
-  | needs_regrowth(Change)
-  | not_on_offer
-  | too_many_labels
-  | already_labeled(Number)
+pub type Refusal = no_tissue | in_the_way | not_on_offer | too_many_labels | already_labeled(Number)
 
 // A stalk whose tissue has gone looks for some more, and is left out if it can't get to any.
 pub fn Draft.new(hungers: [Hunger], stalks: [Stalk]) -> Draft {
@@ -63,7 +57,6 @@ pub spec fn keeps_tissue(before: Organ, change: Change?, after: Organ) -> Bool {
 // The same work with nothing grown, and with one change if that's given.
 pub fn Draft.cleared(self, change: Change? = none) -> Draft {
   claim if succeeds { keeps_tissue(@organ, change, result.organ) }
-  claim never fails Refusal.needs_regrowth(_)
 
   var hungers = @organ.cells.map(cell => cell.hunger)
   if change is some(:erase(cells)) {
@@ -104,18 +97,19 @@ fn Draft.inlet_at(self, place: Vec2) -> Stalk? {
   if (nearest.mouth - place).length() < inlet_spacing { nearest } else { none }
 }
 
-pub fn Draft.open_inlet(edit self, mouth: Vec2) {
+// Opens an inlet, or else returns the change by which a new tree would do what she asks.
+pub fn Draft.open_inlet(edit self, mouth: Vec2) -> Change? {
   claim has_only_been_fed(old @organ, @organ)
-  claim if fails { identical(self, old self) }
-  claim never fails Refusal.needs_regrowth(:erase(_) | :tone_down(_, _))
+  claim if fails or result is not none { identical(self, old self) }
+  claim if succeeds { result is not some(:erase(_) | :tone_down(_, _)) }
 
-  if @inlet_at(mouth) is some(stalk) { fail Refusal.needs_regrowth(:remove_inlet(stalk)) }
+  if @inlet_at(mouth) is some(stalk) { return Change.remove_inlet(stalk) }
   stalk = inlets.propose(@organ, mouth) else fail Refusal.no_tissue
-  if @open(stalk) { return }
+  if @open(stalk) { return none }
 
   // This fails with the real reason, if a new tree wouldn't help.
   _ = @cleared(:add_inlet(mouth))
-  fail Refusal.needs_regrowth(:add_inlet(mouth))
+  Change.add_inlet(mouth)
 }
 
 fn Draft.open(edit self, stalk: Stalk) -> Bool {

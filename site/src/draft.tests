@@ -9,7 +9,7 @@ fn draft_of(all: [(Vec2, F32, Hunger)]) -> Draft { Draft { organ: discs(all), st
 
 test "an inlet can be opened along the edge of the sheet" {
   var draft = draft_of([(vec2(100, -2), 4, 1)])
-  expect draft.open_inlet(vec2(80, 0.25)) succeeds
+  expect draft.open_inlet(vec2(80, 0.25)) is none
 }
 
 fn between(edit rng: random.Rng, low: F32, high: F32) -> F32 {
@@ -26,7 +26,7 @@ test "a first inlet is never refused, if it's on the sheet and near tissue" (see
     center = pushed_onto_sheet(vec2(between(edit rng, -100, 388), between(edit rng, -100, 324)))
     away = shading.direction(between(edit rng, 0, 6.3)) * between(edit rng, 0, 21)
     var draft = draft_of([(center, between(edit rng, 3, 6), 1)])
-    expect draft.open_inlet(pushed_onto_sheet(center + away)) succeeds
+    expect draft.open_inlet(pushed_onto_sheet(center + away)) is none
   }
 }
 
@@ -37,7 +37,7 @@ fn Draft.is_fed_around(self, center: Vec2, radius: F32) -> Bool {
 test "an inlet beside a small island feeds it, though there's more tissue close by" {
   island = vec2(82, 60)
   var draft = draft_of([(middle, 16, 1), (island, 4, 1)])
-  draft.open_inlet(vec2(81, 55))
+  expect draft.open_inlet(vec2(81, 55)) is none
   audit.grow_fully(edit draft.organ)
   expect draft.is_fed_around(island, 4)
 }
@@ -51,7 +51,7 @@ test "an inlet feeds the piece of tissue that's nearest to its mouth" (seed: u16
   for k in 0..8 {
     mouth = island + shading.direction(F32(k) * 0.8) * between(edit rng, 0, small + 3)
     var draft = draft_of([(middle, large, 1), (island, small, 1)])
-    draft.open_inlet(mouth)
+    expect draft.open_inlet(mouth) is none
     audit.grow_fully(edit draft.organ)
     nearest = (mosaic.cells_near(middle, large) + mosaic.cells_near(island, small)).min_by(
       id => (mosaic.nucleus(id) - mouth).length()
@@ -69,7 +69,7 @@ test "an inlet feeds the piece of tissue that's nearest to its mouth" (seed: u16
 
 test "erasing the end of one inlet's stalk leaves the other inlet alone" {
   var draft = draft_of([(middle, 14, 1)])
-  for mouth in [vec2(40, 60), vec2(40, 66)] { draft.open_inlet(mouth) }
+  for mouth in [vec2(40, 60), vec2(40, 66)] { expect draft.open_inlet(mouth) is none }
   erased = mosaic.cells_near(draft.stalks[0].end, 2)
   expect erased.all(id => mosaic.cell_at(draft.stalks[1].end) != id)
   regrown = draft.cleared(:erase(erased))
@@ -83,7 +83,7 @@ test "regrowing keeps every stalk that still ends in tissue, just where it was" 
   var rng = random.new(seed), draft = draft_of([(middle, 8, 1)])
   for _ in 0..20 {
     mouth = middle + shading.direction(between(edit rng, 0, 4)) * between(edit rng, 8, 25)
-    draft.open_inlet(mouth) catch _ { continue }
+    _ = draft.open_inlet(mouth) catch _ { continue }
   }
 
   expect draft.stalks.size > 1 and draft.cleared().stalks == draft.stalks
@@ -98,15 +98,15 @@ test "regrowing keeps every stalk that still ends in tissue, just where it was" 
 
 test "a press on one of two inlets that are close together offers to remove that one" {
   var draft = draft_of([(middle, 14, 1)])
-  for mouth in [vec2(48, 57), vec2(48, 62.5)] { draft.open_inlet(mouth) }
+  for mouth in [vec2(48, 57), vec2(48, 62.5)] { expect draft.open_inlet(mouth) is none }
   pressed = copy draft.stalks[each(0, 1)]
   place = pressed.mouth + vec2(0, F32(each(-2..3)))
-  expect draft.open_inlet(place) fails Refusal.needs_regrowth(:remove_inlet(pressed))
+  expect draft.open_inlet(place) == :remove_inlet(pressed)
 }
 
 test "no regrowth is offered for an inlet that another's stalk would still be in the way of" {
   var draft = draft_of([(middle, 14, 1)])
-  draft.open_inlet(vec2(30, 60))
+  expect draft.open_inlet(vec2(30, 60)) is none
   expect draft.open_inlet(vec2(30, 66)) fails Refusal.in_the_way
 }
 
@@ -120,16 +120,14 @@ test "every offer can be had when it's made, and inlets stay apart whenever it's
 ) {
   set_time_limit(2m)
   var rng = random.new(seed), draft = draft_of([(middle, 8, 1)]), offers = List<Change>()
-  draft.open_inlet(vec2(36, 60))
+  expect draft.open_inlet(vec2(36, 60)) is none
   audit.grow_fully(edit draft.organ)
   for _ in 0..12 {
-    draft.open_inlet(vec2(between(edit rng, 40, 60), between(edit rng, 52, 68))) catch refusal {
-      if refusal is :needs_regrowth(change) {
-        expect draft.cleared(change).stalks.size
-          == draft.stalks.size + (if change is :add_inlet(_) { 1 } else { -1 })
-        offers.push(change)
-      }
-    }
+    mouth = vec2(between(edit rng, 40, 60), between(edit rng, 52, 68))
+    change = (draft.open_inlet(mouth) catch _ { none }) else continue
+    expect draft.cleared(change).stalks.size
+      == draft.stalks.size + (if change is :add_inlet(_) { 1 } else { -1 })
+    offers.push(change)
   }
 
   for change in offers {
@@ -145,7 +143,7 @@ test "an inlet can be put right on a speck of tissue" {
   speck = mosaic.nucleus(mosaic.cell_at(middle) else panic("it's on the sheet"))
   radius = each(F32(0.1), 1, 2)
   var draft = draft_of([(speck, radius, 1)])
-  expect draft.open_inlet(speck) succeeds
+  expect draft.open_inlet(speck) is none
   audit.grow_fully(edit draft.organ)
   expect draft.is_fed_around(speck, radius)
 }
@@ -157,7 +155,7 @@ test "a cell that hangs from an organ by a corner doesn't keep its inlet from it
     draft.organ.paint((50 + k / 10) * sheet.columns + 50 + k % 10, 1)
   }
 
-  draft.open_inlet(each(vec2(40, 40), vec2(49, 49)))
+  expect draft.open_inlet(each(vec2(40, 40), vec2(49, 49))) is none
   audit.grow_fully(edit draft.organ)
   expect draft.is_fed_around(vec2(55, 55), 5)
 }

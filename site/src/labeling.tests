@@ -77,7 +77,8 @@ test "a new tree drops the labels, and Undo brings them back with the old one" {
   set_time_limit(2m)
   var world = pair.nested()
   before = (copy world.draft, copy world.labels)
-  expect world.obey(:open_inlet(pair.right_inlet)) fails Refusal.needs_regrowth(:remove_inlet(_))
+  world.obey(:open_inlet(right_inlet))
+  expect world.offer is some(:remove_inlet(_))
   expect world.obey(:regrow(:add_inlet(vec2(3, 3)))) fails Refusal.not_on_offer
   world.obey(each(Command.regrow(none), :load(:hand), :regrow(:remove_inlet(before.0.stalks[1]))))
   expect listed(world) == []

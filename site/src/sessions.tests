@@ -46,14 +46,13 @@ type Session {
   offer: Change? = none,
 }
 
-// Returns false if the command is refused.
+// Returns false if the command is refused, or ends in an offer.
 fn Session.obey(edit self, command: Command) -> ignorable Bool {
-  @world.obey(command) catch refusal {
-    if refusal is :needs_regrowth(change) { @offer = change }
-    return false
-  }
-
-  true
+  offers_made = @world.offers_made
+  @world.obey(command) catch _ { return false }
+  is_offered = command is :end_stroke | :open_inlet(_) and @world.offers_made > offers_made
+  if is_offered { @offer = @world.offer else panic("one was made") }
+  not is_offered
 }
 
 fn Session.obey_undoably(edit self, command: Command) {

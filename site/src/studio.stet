@@ -138,7 +138,7 @@ fn pass_on_requests(edit world: World) {
   if @commands.is_empty() { @pacing = world.pacing }
   if @needs_gpu {
     world.interrupt()
-    show_offer.stop()
+    follow_offer(world)
   }
 
   if replace(edit @wants_download, false) {
@@ -152,10 +152,7 @@ fn pass_on_requests(edit world: World) {
 fn pass_on(edit world: World, command: Command) {
   labels = copy world.labels
   world.obey(command) catch refusal { explain(refusal) }
-
-  // A stroke puts the offer away, and a pinch brings it back.
-  if world.offer is none { show_offer.stop() }
-  if command is :cancel_stroke and world.offer is some(change) { show_offer(change) }
+  follow_offer(world)
   if world.labels == labels { return }
 
   // This doesn't wait for a frame, or a field would go back to its old name until then.
@@ -213,9 +210,16 @@ fn explain(refusal: Refusal) {
     :in_the_way => toasts.show("Another inlet is in the way.")
     :too_many_labels => toasts.show("A plate can have twelve labels.")
     :already_labeled(number) => Window.focus(name_field(number))
-    :needs_regrowth(change) => show_offer(change)
     :not_on_offer => toasts.show("That offer has been withdrawn.")
   }
+}
+
+var offers_shown = 0
+
+// The offer's message shows while the world has one, and its time starts whenever one is made.
+fn follow_offer(world: World) {
+  change = world.offer else return show_offer.stop()
+  if replace(edit @offers_shown, world.offers_made) != world.offers_made { show_offer(change) }
 }
 
 action show_offer(change: Change) {

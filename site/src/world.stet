@@ -49,8 +49,8 @@ pub data Edition { changes: Int = 0, spurts: Int = 0 }
 // A tree that's shown from this many seconds ago has all appeared.
 const long_ago = 600.0
 
-// `offer` is the one change that she can have by regrowing. `revision` goes up whenever there's
-// something new to draw.
+// `offer` is the one change that she can have by regrowing. `offers_made` goes up whenever one is
+// made, even if it's the same again, and `revision` whenever there's something new to draw.
 pub type World {
   pub readonly draft: Draft,
   pub readonly labels: Labels = Labels(),
@@ -58,6 +58,7 @@ pub type World {
   pub readonly pacing: Pacing = Pacing {},
   pub readonly touched: Touched? = none,
   pub readonly offer: Change? = none,
+  pub readonly offers_made: Int = 0,
   pub readonly time: F64 = 0.0,
   pub readonly revision: Int = 0,
   pub readonly edition: Edition = Edition {},
@@ -147,15 +148,18 @@ pub fn World.step(edit self, seconds: F64) {
   }
 }
 
-// Fails with a Refusal if some of the command can't be done.
+// Fails with a Refusal if the command can't be done.
 pub fn World.obey(edit self, command: Command) {
   spec is_undo = command is :undo or (command is :cancel_stroke and old @mark is not none)
   claim if fails or not (is_undo or command is :load(_) | :regrow(_)) {
     has_only_grown(old @draft.organ, @draft.organ)
   }
 
-  // Looking changes nothing, and nor does a command that's refused.
-  claim if fails or command is :hover(_) | :inject(_) | :set_pace(_) {
+  // Looking changes nothing, and nor does a command that's refused, or an inlet that's only
+  // offered.
+  claim if fails
+      or command is :hover(_) | :inject(_) | :set_pace(_)
+      or (command is :open_inlet(_) and @offers_made != old @offers_made) {
     identical(@draft, old @draft)
   }
 
@@ -246,29 +250,52 @@ pub fn World.obey(edit self, command: Command) {
     identical(mark.offer, old @mark?.offer)
   }
 
+  claim @offer is none or identical(@offer, old @offer) or @offers_made > old @offers_made
+
+  earlier_offer = @withdraw_offer(command)
   match command {
     :hover(aim) => if @touched?.injected_at is none { @shade(aim, injected_at: none) }
     :inject(aim) => @shade(aim, injected_at: @time)
-    :start_stroke(brush, place) => @start_stroke(brush, place)
+    :start_stroke(brush, place) => @start_stroke(brush, place, earlier_offer)
     :extend_stroke(place) => @extend_stroke(place)
-    :end_stroke => @end_stroke()
-    :cancel_stroke => @cancel_stroke()
-    :open_inlet(mouth) => @open_inlet(mouth)
+    :end_stroke => @make_offer(@end_stroke())
+    :cancel_stroke => @make_offer(@cancel_stroke())
+    :open_inlet(mouth) => @make_offer(@open_inlet(mouth))
     :label(aim) => @label(aim)
     :rename(number, typed) => @rename(number, typed)
     :unlabel(number) => @unlabel(number)
     :set_pace(pace) => @set_pace(pace)
     :load(specimen) => @start_over(specimen.draft(@seed + 1))
     :regrow(change) => {
-      if change is some(offered) { @take_offer(offered) }
+      if change is not none and earlier_offer is none { fail Refusal.not_on_offer }
       @start_over(@draft.cleared(change))
     }
-    :decline(change) => if @offer == change { @offer = none }
+    :decline(_) => {}
     :undo => @undo()
   }
+}
 
-  // An offer names cells or an inlet, which would mean something else in another organ.
-  if command is :load(_) | :undo { @offer = none }
+// An offer comes from a stroke or an inlet that vessels were in the way of, and comes back with a
+// pinch. It takes the place of any other.
+fn World.make_offer(edit self, take change: Change?) {
+  proved require change is none or @mark is none
+
+  if change is not none { (@offer, @offers_made) = (change, @offers_made + 1) }
+}
+
+// An offer goes just before one of these commands is carried out. Returns the one that went.
+fn World.withdraw_offer(edit self, command: Command) -> Change? {
+  goes = match command {
+    // The stroke holds it, to add to or give back. If the stroke is cut short, it's gone for good.
+    :start_stroke(_, _) => true
+    :regrow(some(change)) | :decline(change) => @offer == change
+
+    // It names cells or an inlet, which would mean something else in another organ.
+    :load(_) | :undo => true
+    else => false
+  }
+
+  if goes { @offer.take() } else { none }
 }
 
 // Withdraws any offer, and ends any stroke, which keeps what it has painted.
@@ -288,9 +315,11 @@ spec fn is_alike(a: Draft, b: Draft) -> Bool {
     and identical(a.stalks, b.stalks)
 }
 
-fn World.start_stroke(edit self, brush: Brush, place: Vec2) {
+fn World.start_stroke(edit self, brush: Brush, place: Vec2, take offer: Change?) {
+  proved require @offer is none
+
   @keep_stroke()
-  (before, offer) = (copy @draft, @offer.take())
+  before = copy @draft
   @mark = Mark { stroke: Stroke.start(edit @draft.organ, brush, place), before, offer }
   @revision += 1
 }
@@ -302,12 +331,12 @@ fn World.extend_stroke(edit self, place: Vec2) {
   }
 }
 
-fn World.end_stroke(edit self) {
-  mark = @mark else return
-  offer = mark.stroke.left_to_do(@draft.organ, mark.offer)
+// Returns what the stroke leaves for a new tree to do.
+fn World.end_stroke(edit self) -> Change? {
+  mark = try @mark
+  left = mark.stroke.left_to_do(@draft.organ, mark.offer)
   @keep_stroke()
-  @offer = offer
-  if @offer is some(change) { fail Refusal.needs_regrowth(change) }
+  left
 }
 
 // Ends any stroke that's being made, as a step for Undo if it changed anything.
@@ -317,22 +346,21 @@ fn World.keep_stroke(edit self) {
   @resume_growth()
 }
 
-fn World.cancel_stroke(edit self) {
-  mark = @mark.take() else return
-  (@draft, @offer) = (mark.before, mark.offer)
-  @revision += 1
+// Returns the offer that the stroke was holding.
+fn World.cancel_stroke(edit self) -> ignorable Change? {
+  Mark { before, offer, .. } = try @mark.take()
+  (@draft, @revision) = (before, @revision + 1)
+  offer
 }
 
-fn World.open_inlet(edit self, mouth: Vec2) {
+// Returns what's left for a new tree to do, if no inlet was opened.
+fn World.open_inlet(edit self, mouth: Vec2) -> Change? {
   @keep_stroke()
   before = copy @draft
-  @draft.open_inlet(mouth) catch refusal {
-    if refusal is :needs_regrowth(change) { @offer = change }
-    fail refusal
-  }
-
+  if @draft.open_inlet(mouth) is some(change) { return change }
   @record(Step { draft: before, labels: @labels })
   @resume_growth()
+  none
 }
 
 fn World.label(edit self, aim: Aim) {
@@ -392,11 +420,6 @@ fn World.set_pace(edit self, pace: Pace) {
   @revision += 1
 }
 
-fn World.take_offer(edit self, change: Change) {
-  if @offer != change { fail Refusal.not_on_offer }
-  @offer = none
-}
-
 fn World.start_over(edit self, take draft: Draft) {
   @keep_stroke()
   @touched = none
@@ -405,9 +428,8 @@ fn World.start_over(edit self, take draft: Draft) {
 }
 
 fn World.undo(edit self) {
-  if @mark is not none { return @cancel_stroke() }
   var step = Step { draft: none, labels: Labels() }
-  if @history.undo(edit step) { @take_back(step) }
+  if @mark is not none { @cancel_stroke() } else if @history.undo(edit step) { @take_back(step) }
 }
 
 // A tree comes back as it was, and isn't shown growing again.

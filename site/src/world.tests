@@ -64,6 +64,7 @@ test "nothing grows while the brush is down, and then new tissue is fed" {
   expect world.organ().flows.size == segments
 
   world.obey(:end_stroke)
+  expect world.offer is none
   run_for(edit world, 20)
   expect mosaic.cells_near(vec2(144, 8), 6).any(id => world.organ().cells[id].tip is not none)
 }
@@ -73,7 +74,8 @@ test "an inlet is refused far from tissue, off the sheet, or on top of another" 
   first = copy world.draft.stalks[0]
   expect world.obey(:open_inlet(vec2(3, 3))) fails Refusal.no_tissue
   expect world.obey(:open_inlet(vec2(144, -1))) fails Refusal.no_tissue
-  expect world.obey(:open_inlet(first.mouth + 1)) fails Refusal.needs_regrowth(:remove_inlet(first))
+  world.obey(:open_inlet(first.mouth + 1))
+  expect world.offer == :remove_inlet(first) and world.draft.stalks == [first]
   world.obey(:open_inlet(vec2(144, 100)))
   expect world.draft.stalks.size == 2
     and world.growth.timeline.segments.size == world.organ().flows.size

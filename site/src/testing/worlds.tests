@@ -16,11 +16,8 @@ pub fn finish(edit world: World) {
 pub fn offer_after(edit world: World, paint: Paint, radius: F32, path: [Vec2]) -> Change? {
   world.obey(:start_stroke(Brush { paint, radius }, path[0]))
   for place in path[1..] { world.obey(:extend_stroke(place)) }
-  world.obey(:end_stroke) catch refusal {
-    if refusal is :needs_regrowth(change) { return change }
-  }
-
-  none
+  world.obey(:end_stroke)
+  copy world.offer
 }
 
 // Makes a stroke that no vessel is in the way of.
@@ -29,8 +26,9 @@ pub fn stroke(edit world: World, paint: Paint, radius: F32, path: [Vec2]) {
 }
 
 pub fn add_inlet(edit world: World, mouth: Vec2) {
+  inlets = world.draft.stalks.size
   world.obey(:open_inlet(mouth))
-  expect world.draft.stalks.last()?.mouth == mouth
+  expect world.draft.stalks.size == inlets + 1
 }
 
 pub fn label(edit world: World, place: Vec2) { world.obey(:label(Aim { place, slack: 8.0 / 3 })) }
