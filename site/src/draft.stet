@@ -2,7 +2,6 @@
 import shading { Vec2 }
 import ./brush { Level }
 import ./growth/inlets { Stalk }
-import ./rules/labels { Number }
 import ./rules/organ { Hunger, Organ, has_only_been_fed }
 import ./rules/sheet { CellId }
 
@@ -15,7 +14,7 @@ pub type Change =
   | erase(List<CellId>)
   | tone_down(List<CellId>, Level)
 
-pub type Refusal = no_tissue | in_the_way | not_on_offer | too_many_labels | already_labeled(Number)
+pub type InletRefusal = no_tissue | in_the_way
 
 // A stalk whose tissue has gone looks for some more, and is left out if it can't get to any.
 pub fn Draft.new(hungers: [Hunger], stalks: [Stalk]) -> Draft {
@@ -82,8 +81,8 @@ pub fn Draft.cleared(self, change: Change? = none) -> Draft {
 
   var draft = Draft(hungers, @stalks.filter(stalk => change != :remove_inlet(stalk)))
   if change is some(:add_inlet(mouth)) {
-    stalk = inlets.propose(draft.organ, mouth) else fail Refusal.no_tissue
-    if not draft.open(stalk) { fail Refusal.in_the_way }
+    stalk = inlets.propose(draft.organ, mouth) else fail InletRefusal.no_tissue
+    if not draft.open(stalk) { fail InletRefusal.in_the_way }
   }
 
   draft
@@ -104,7 +103,7 @@ pub fn Draft.open_inlet(edit self, mouth: Vec2) -> Change? {
   claim if succeeds { result is not some(:erase(_) | :tone_down(_, _)) }
 
   if @inlet_at(mouth) is some(stalk) { return Change.remove_inlet(stalk) }
-  stalk = inlets.propose(@organ, mouth) else fail Refusal.no_tissue
+  stalk = inlets.propose(@organ, mouth) else fail InletRefusal.no_tissue
   if @open(stalk) { return none }
 
   // This fails with the real reason, if a new tree wouldn't help.

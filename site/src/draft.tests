@@ -107,12 +107,12 @@ test "a press on one of two inlets that are close together offers to remove that
 test "no regrowth is offered for an inlet that another's stalk would still be in the way of" {
   var draft = draft_of([(middle, 14, 1)])
   expect draft.open_inlet(vec2(30, 60)) is none
-  expect draft.open_inlet(vec2(30, 66)) fails Refusal.in_the_way
+  expect draft.open_inlet(vec2(30, 66)) fails InletRefusal.in_the_way
 }
 
 test "taking two offers can't put one inlet on top of another" {
   draft = draft_of([(middle, 14, 1)]).cleared(:add_inlet(vec2(48, 60)))
-  expect draft.cleared(:add_inlet(vec2(48, 63))) fails Refusal.in_the_way
+  expect draft.cleared(:add_inlet(vec2(48, 63))) fails InletRefusal.in_the_way
 }
 
 test "every offer can be had when it's made, and inlets stay apart whenever it's taken" (

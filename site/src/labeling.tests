@@ -1,12 +1,11 @@
 // Labels in a world, as it's painted, grown and undone.
 import shading { vec2 }
 import ./brush { Brush }
-import ./draft { Refusal }
 import ./mosaic
 import ./report
 import ./testing/pair { left_inlet, right_disc, right_inlet }
 import ./testing/worlds { finish, label, listed, midpoint, stroke }
-import ./world { Command, World }
+import ./world { Command, Refusal, World }
 
 fn names(world: World) -> List<Text> { world.labels.all.map(label => label.name) }
 

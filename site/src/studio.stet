@@ -7,7 +7,7 @@ import graphics
 import worker
 import extra/gestures { Motion }
 import widgets/toasts
-import ./draft { Change, Refusal }
+import ./draft { Change, InletRefusal }
 import ./growth/growth { Pace, Pacing }
 import ./keeper
 import ./lens { Lens }
@@ -19,7 +19,7 @@ import ./report { Entry, Totals }
 import ./rules/labels { Number }
 import ./svg
 import ./tools
-import ./world { Command, World }
+import ./world { Command, Refusal, World }
 
 // This is none while a GPU is being looked for.
 pub var has_gpu: Bool? = none
@@ -151,7 +151,13 @@ fn pass_on_requests(edit world: World) {
 
 fn pass_on(edit world: World, command: Command) {
   labels = copy world.labels
-  world.obey(command) catch refusal { explain(refusal) }
+  world.obey(command) catch failure {
+    match failure {
+      Refusal(refusal) => explain(refusal)
+      InletRefusal(refusal) => explain_inlet(refusal)
+    }
+  }
+
   follow_offer(world)
   if world.labels == labels { return }
 
@@ -204,10 +210,15 @@ fn publish(world: World) {
   @can_undo = world.can_undo()
 }
 
-fn explain(refusal: Refusal) {
+fn explain_inlet(refusal: InletRefusal) {
   match refusal {
     :no_tissue => toasts.show("An inlet has to be on the sheet, and near some tissue.")
     :in_the_way => toasts.show("Another inlet is in the way.")
+  }
+}
+
+fn explain(refusal: Refusal) {
+  match refusal {
     :too_many_labels => toasts.show("A plate can have twelve labels.")
     :already_labeled(number) => Window.focus(name_field(number))
     :not_on_offer => toasts.show("That offer has been withdrawn.")

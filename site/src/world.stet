@@ -2,7 +2,7 @@
 import shading { Vec2 }
 import extra/undo { History }
 import ./brush { Brush, Stroke, keeps_to_level }
-import ./draft { Change, Draft, Refusal, keeps_tissue }
+import ./draft { Change, Draft, keeps_tissue }
 import ./growth/growth { Growth, Pace, Pacing }
 import ./rules/atlas { Atlas, supply_the_same }
 import ./rules/labels { Labels, Number, name_from, none_has_moved }
@@ -31,6 +31,8 @@ pub type Command =
   | regrow(Change?)
   | decline(Change)
   | undo
+
+pub type Refusal = not_on_offer | too_many_labels | already_labeled(Number)
 
 // The vessel whose territory is shaded. If dye was injected there, it stays when the pointer moves.
 pub data Touched { vessel: SegmentId, injected_at: F64? }
@@ -148,7 +150,7 @@ pub fn World.step(edit self, seconds: F64) {
   }
 }
 
-// Fails with a Refusal if the command can't be done.
+// Fails with a Refusal or an InletRefusal if the command can't be done.
 pub fn World.obey(edit self, command: Command) {
   spec is_undo = command is :undo or (command is :cancel_stroke and old @mark is not none)
   claim if fails or not (is_undo or command is :load(_) | :regrow(_)) {

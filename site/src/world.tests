@@ -1,5 +1,5 @@
 import shading { vec2 }
-import ./draft { Refusal }
+import ./draft { InletRefusal }
 import ./mosaic
 import ./report
 import ./testing/worlds { add_inlet, finish, offer_after, stroke }
@@ -72,8 +72,8 @@ test "nothing grows while the brush is down, and then new tissue is fed" {
 test "an inlet is refused far from tissue, off the sheet, or on top of another" {
   var world = World(:kidney, 1)
   first = copy world.draft.stalks[0]
-  expect world.obey(:open_inlet(vec2(3, 3))) fails Refusal.no_tissue
-  expect world.obey(:open_inlet(vec2(144, -1))) fails Refusal.no_tissue
+  expect world.obey(:open_inlet(vec2(3, 3))) fails InletRefusal.no_tissue
+  expect world.obey(:open_inlet(vec2(144, -1))) fails InletRefusal.no_tissue
   world.obey(:open_inlet(first.mouth + 1))
   expect world.offer == :remove_inlet(first) and world.draft.stalks == [first]
   world.obey(:open_inlet(vec2(144, 100)))
@@ -94,7 +94,7 @@ test "an inlet that can't be had even by regrowing leaves the tree alone" {
   var world = World(:kidney, 1)
   run_for(edit world, 1)
   before = copy world.organ()
-  expect world.draft.cleared(:add_inlet(vec2(3, 3))) fails Refusal.no_tissue
+  expect world.draft.cleared(:add_inlet(vec2(3, 3))) fails InletRefusal.no_tissue
   expect world.obey(:regrow(:add_inlet(vec2(3, 3)))) fails Refusal.not_on_offer
   expect world.organ() == before
 }
