@@ -11,6 +11,8 @@ import ./rules/organ { Organ, has_only_been_fed, has_only_grown }
 import ./specimens { Specimen }
 import ./touch
 
+part promises
+
 // A place that's pointed at, and how many cells from it a vessel can be and still be meant.
 pub data Aim { place: Vec2, slack: F32 }
 
@@ -93,6 +95,9 @@ pub type World {
     has_only_grown(old @draft.organ, @draft.organ)
   }
 
+  // `step` counts growth apart from her changes.
+  claim every pub method except [step] { every_change_is_counted(old self, self) }
+
 pub fn World.new(specimen: Specimen, seed: Int) -> World {
   draft = specimen.draft(seed)
   World { growth: Growth(draft.organ, seed, 0.0), draft, seed }
@@ -152,107 +157,13 @@ pub fn World.step(edit self, seconds: F64) {
 
 // Fails with a Refusal or an InletRefusal if the command can't be done.
 pub fn World.obey(edit self, command: Command) {
-  spec is_undo = command is :undo or (command is :cancel_stroke and old @mark is not none)
-  claim if fails or not (is_undo or command is :load(_) | :regrow(_)) {
-    has_only_grown(old @draft.organ, @draft.organ)
-  }
-
-  // Looking changes nothing, and nor does a command that's refused, or an inlet that's only
-  // offered.
-  claim if fails
-      or command is :hover(_) | :inject(_) | :set_pace(_)
-      or (command is :open_inlet(_) and @offers_made != old @offers_made) {
-    identical(@draft, old @draft)
-  }
-
-  // Labeling never changes tissue or vessels, and doesn't disturb growth or a stroke.
-  spec is_labeling = command is :label(_) | :rename(_, _) | :unlabel(_)
-  claim if is_labeling {
-    identical(@draft, old @draft)
-      and identical(@growth, old @growth)
-      and identical(@mark, old @mark)
-      and none_has_moved(old @labels, @labels)
-  }
-
-  // A new tree has no labels. Painting, new inlets and refusals leave them as they are.
-  claim if succeeds and command is :load(_) | :regrow(_) {
-    @labels.all.is_empty()
-  } else if fails or not (is_labeling or command is :undo) {
-    @labels == old @labels
-  }
-
-  // Labeling that changes nothing is no step for Undo, and isn't a change of hers.
-  claim if is_labeling and @labels == old @labels {
-    identical(@history, old @history) and @edition == old @edition
-  }
-
-  // Until it ends, a stroke only changes the draft. So a pinch leaves the dye and Undo alone.
-  spec is_first_mark = command is :start_stroke(_, _) and old @mark is none
-  claim if is_first_mark or command is :extend_stroke(_) | :cancel_stroke {
-    identical(@touched, old @touched)
-      and identical(@history, old @history)
-      and identical(@growth, old @growth)
-  }
-
-  // A stroke that leaves every cell as it was is no step for Undo, and so can't push one out.
-  spec is_idle = old @settled().organ.cells == old @draft.organ.cells
-  claim if is_idle and command is :start_stroke(_, _) | :end_stroke {
-    identical(@history, old @history)
-  }
-
-  // A pinch brings back the draft that its stroke began with.
-  claim match command {
-    :start_stroke(_, _) => @mark is some(mark) and identical(mark.before, old @draft)
-    :extend_stroke(_) => identical(@mark?.before, old @mark?.before)
-    :cancel_stroke => identical(@draft, old (@mark?.before else @draft))
-    else => true
-  }
-
-  // A stroke keeps the paint that it began with, and lifting it changes no cell.
-  claim match command {
-    :start_stroke(brush, _) => @mark?.stroke.brush.paint == brush.paint
-    :extend_stroke(_) => @mark?.stroke.brush.paint == old @mark?.stroke.brush.paint
-    :end_stroke => identical(@draft, old @draft)
-    else => true
-  }
-
-  // No change to what's kept goes uncounted.
-  claim @edition.changes > old @edition.changes
-    or (@edition == old @edition
-      and @pacing == old @pacing
-      and @labels == old @labels
-      and is_alike(old @settled(), @settled()))
-
-  // Looking isn't a change, and nor is a stroke until it has ended and changed a cell.
-  spec is_stroke = command is :start_stroke(_, _) | :end_stroke
-  claim if command is :hover(_) | :inject(_) | :extend_stroke(_) | :cancel_stroke
-      or (is_stroke and is_idle) {
-    @edition == old @edition
-  }
-
-  // A new tree grows in the same tissue, but for any that was to be erased or toned down.
-  claim if command is :regrow(change) and succeeds {
-    keeps_tissue(old @draft.organ, change, @draft.organ)
-  }
-
-  // Only the offer that's up can be taken, and only once.
-  claim if command is :regrow(some(change)) and succeeds { old @offer == change and @offer is none }
-
-  // No offer outlasts a stroke that asked for something else, so none can overrule one.
-  claim match command {
-    :start_stroke(_, _) => identical(@mark?.offer, old @offer)
-    :end_stroke if old @mark is some(mark) => mark.stroke.stands_behind(mark.offer, @offer)
-    :cancel_stroke if old @mark is some(mark) => identical(@offer, mark.offer)
-    :open_inlet(_) if @offer is some(:add_inlet(_) | :remove_inlet(_)) => true
-    :load(_) | :undo => @offer is none
-    else => @offer is none or identical(@offer, old @offer)
-  }
-
-  claim if command is not :start_stroke(_, _) and @mark is some(mark) {
-    identical(mark.offer, old @mark?.offer)
-  }
-
-  claim @offer is none or identical(@offer, old @offer) or @offers_made > old @offers_made
+  claim vessels_never_move(old self, command, self, is_refused: fails)
+  claim looking_leaves_the_organ_alone(old self, command, self, is_refused: fails)
+  claim if succeeds { regrowing_keeps_the_tissue(old self, command, self) }
+  claim a_stroke_can_be_taken_back(old self, command, self)
+  claim no_offer_overrules_a_stroke(old self, command, self, is_refused: fails)
+  claim labels_stay_on_their_vessels(old self, command, self, is_refused: fails)
+  claim idle_work_is_no_change(old self, command, self)
 
   earlier_offer = @withdraw_offer(command)
   match command {
@@ -304,17 +215,9 @@ fn World.withdraw_offer(edit self, command: Command) -> Change? {
 pub fn World.interrupt(edit self) {
   claim identical(@draft, old @draft) and @labels == old @labels and @pacing == old @pacing
   claim @offer is none and @mark is none
-  claim @edition.changes > old @edition.changes
-    or (@edition == old @edition and is_alike(old @settled(), @settled()))
 
   @keep_stroke()
   @offer = none
-}
-
-spec fn is_alike(a: Draft, b: Draft) -> Bool {
-  a.organ.network.segments == b.organ.network.segments
-    and a.organ.cells == b.organ.cells
-    and identical(a.stalks, b.stalks)
 }
 
 fn World.start_stroke(edit self, brush: Brush, place: Vec2, take offer: Change?) {
