@@ -1,6 +1,6 @@
 // The keyboard's shortcuts.
 import widgets/shortcuts { Command }
-import ./studio
+import ./inbox
 import ./tools { Tool }
 
 type Deed = pick(Tool) | pause | regrow | undo
@@ -25,8 +25,8 @@ pub fn press(event: KeyEvent) {
   if event.repeat and deed != :undo { return }
   match deed {
     :pick(tool) => tools.pick(tool)
-    :pause => studio.pause_or_resume()
-    :regrow => studio.send(:regrow(none))
-    :undo => studio.send(:undo)
+    :pause => inbox.pause_or_resume()
+    :regrow => inbox.send(:regrow(none))
+    :undo => inbox.send(:undo)
   }
 }

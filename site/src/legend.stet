@@ -1,6 +1,8 @@
 // The list of labels, where they're renamed and removed.
 import icons { Icon }
 import widgets/shortcuts
+import ./gpu_search
+import ./inbox
 import ./report { Entry }
 import ./studio
 import ./tints
@@ -24,13 +26,13 @@ view Row(entry: Entry) {
 
   // With no GPU it couldn't be set, and the list has to give the name that the label has.
   task drop_typing {
-    run while studio.needs_gpu
+    run while gpu_search.state == :missing
 
     @typed = none
   }
 
   fn set_name() {
-    if @typed.take() is some(name) { studio.send(:rename(entry.label.number, name)) }
+    if @typed.take() is some(name) { inbox.send(:rename(entry.label.number, name)) }
   }
 
   fn press(event: KeyEvent) {
@@ -40,7 +42,7 @@ view Row(entry: Entry) {
     // With no typing to take back, this is the page's Undo, as it is everywhere else.
     if @typed is none and shortcuts.keys_of(event) == "mod+z" {
       event.prevent_default()
-      studio.send(:undo)
+      inbox.send(:undo)
     }
   }
 
@@ -53,7 +55,7 @@ view Row(entry: Entry) {
       aria-label="Name of label {number}"
       autocomplete="off"
       spellcheck="false"
-      disabled={studio.needs_gpu}
+      disabled={gpu_search.state == :missing}
       value={@typed else entry.label.name}
       on.input={@typed = value}
       on.keydown={press(event)}
@@ -63,8 +65,8 @@ view Row(entry: Entry) {
     <span class="share">{entry.share}</span>
     <button
       aria-label="Remove label {number}"
-      disabled={studio.needs_gpu}
-      on.click={studio.send(:unlabel(number))}
+      disabled={gpu_search.state == :missing}
+      on.click={inbox.send(:unlabel(number))}
     >
       <Icon name={icons.x}/>
     </button>

@@ -1,7 +1,9 @@
 // The controls and figures beside the picture.
 import icons { Icon }
 import ./brush { Level }
+import ./gpu_search
 import ./growth/growth { Pace }
+import ./inbox
 import ./legend { Legend }
 import ./specimens { Specimen }
 import ./studio
@@ -74,9 +76,9 @@ view Paces() {
     <div class="choices">
       for pace in Pace.all {
         <button
-          aria-pressed={studio.pacing.pace() == pace}
-          disabled={studio.needs_gpu}
-          on.click={studio.set_pace(pace)}
+          aria-pressed={inbox.pacing.pace() == pace}
+          disabled={gpu_search.state == :missing}
+          on.click={inbox.send(:set_pace(pace))}
         >
           {pace.title}
         </button>
@@ -86,13 +88,16 @@ view Paces() {
       <button
         data-tip="Grow a new tree in the same tissue"
         data-tip-keys="R"
-        disabled={studio.needs_gpu}
-        on.click={studio.send(:regrow(none))}
+        disabled={gpu_search.state == :missing}
+        on.click={inbox.send(:regrow(none))}
       >
         <Icon name={icons.sprout}/>
         "Regrow"
       </button>
-      <button disabled={studio.needs_gpu or not studio.can_undo} on.click={studio.send(:undo)}>
+      <button
+        disabled={gpu_search.state == :missing or not studio.can_undo}
+        on.click={inbox.send(:undo)}
+      >
         <Icon name={icons.undo_2}/>
         "Undo"
       </button>
@@ -102,7 +107,7 @@ view Paces() {
 
 // There's nothing to do on a blank sheet but paint.
 fn load(specimen: Specimen) {
-  studio.send(:load(specimen))
+  inbox.send(:load(specimen))
   if specimen == :blank { tools.pick(:tissue) }
 }
 
@@ -111,7 +116,9 @@ view Specimens() {
     <h2>"Start from"</h2>
     <div class="choices">
       for specimen in Specimen.all {
-        <button disabled={studio.needs_gpu} on.click={load(specimen)}>{specimen.title}</button>
+        <button disabled={gpu_search.state == :missing} on.click={load(specimen)}>
+          {specimen.title}
+        </button>
       }
     </div>
   </section>

@@ -3,7 +3,9 @@ import browser
 import shading { Vec2 }
 import extra/gestures { Motion }
 import extra/zoomable/buttons
+import ./gpu_search
 import ./hands { Hands, Pointer }
+import ./inbox
 import ./lens { most_zoom }
 import ./names { Names }
 import ./studio
@@ -31,12 +33,12 @@ var previewer: Pointer? = none
 
 fn hover(at: Vec2, pointer: Pointer) {
   @previewer = pointer
-  studio.send(:hover(if tools.held is :trace | :label { aim(at, pointer) } else { none }))
+  inbox.send(:hover(if tools.held is :trace | :label { aim(at, pointer) } else { none }))
 }
 
 fn end_preview() {
   @previewer = none
-  studio.send(:hover(none))
+  inbox.send(:hover(none))
 }
 
 // As the glass comes and goes, another vessel comes under a pointer that hasn't moved.
@@ -49,13 +51,13 @@ task follow_glass {
 }
 
 fn tap(at: Vec2, pointer: Pointer) {
-  if tools.held == :inlet { studio.send(:open_inlet(at)) }
+  if tools.held == :inlet { inbox.send(:open_inlet(at)) }
   aimed = aim(at, pointer) else return
-  if tools.held == :trace { studio.send(:inject(aimed)) }
+  if tools.held == :trace { inbox.send(:inject(aimed)) }
   if tools.held == :label {
     // The preview would hide the new color.
     end_preview()
-    studio.send(:label(aimed))
+    inbox.send(:label(aimed))
   }
 }
 
@@ -64,7 +66,7 @@ fn pointer_of(event: PointerEvent) -> Pointer {
 }
 
 fn start_painting(at: Vec2) {
-  if tools.brush is some(brush) { studio.send(:start_stroke(brush, at)) }
+  if tools.brush is some(brush) { inbox.send(:start_stroke(brush, at)) }
 }
 
 // With a brush, one pointer paints. A second finger or another button moves the sheet instead.
@@ -77,7 +79,7 @@ fn press(event: PointerEvent) {
     }
 
     // The first finger of a pinch has already made a mark.
-    :pinches => studio.send(:cancel_stroke)
+    :pinches => inbox.send(:cancel_stroke)
     :holds => {}
     :ignored => return
   }
@@ -92,7 +94,7 @@ fn move(event: PointerEvent) {
   @cursor = (event.x, event.y)
   motion = @pointers.move(event)
   if @is_painting {
-    studio.send(:extend_stroke(place(event)))
+    inbox.send(:extend_stroke(place(event)))
   } else if motion is some(drag) {
     studio.move_lens(drag)
   } else {
@@ -111,7 +113,7 @@ fn cancel(event: PointerEvent) {
 }
 
 fn release(pointer: Pointer) {
-  if @hands.lift(pointer) { studio.send(:end_stroke) }
+  if @hands.lift(pointer) { inbox.send(:end_stroke) }
 }
 
 fn leave() {
@@ -139,7 +141,7 @@ fn press_key(event: KeyEvent) {
   pixels = if event.shift { 3.0 } else { 12.0 }
   at = nudge(across * pixels, down * pixels)
   if @is_painting {
-    studio.send(:extend_stroke(at))
+    inbox.send(:extend_stroke(at))
   } else if is_button(event) and not event.repeat {
     if tools.brush is not none and @hands.press(:keys, true) == :paints { start_painting(at) }
     tap(at, :keys)
@@ -189,12 +191,12 @@ pub view Plate() {
       <p class="key-hint">
         "The arrows move the pointer, finely with Shift. Space presses, and is held to paint."
       </p>
-      if studio.has_gpu == true { <Names/> }
+      if gpu_search.state == :found { <Names/> }
       if @is_keyed and @cursor is some((x, y)) {
         <div class="brush-ring key-pointer" style.left="{x}px" style.top="{y}px"></div>
       }
       <BrushRing/>
-      if studio.needs_gpu { <p class="alert">"This page needs WebGPU."</p> }
+      if gpu_search.state == :missing { <p class="alert">"This page needs WebGPU."</p> }
     </div>
     <div class="zoom">
       <buttons.Buttons
@@ -204,7 +206,7 @@ pub view Plate() {
       />
     </div>
     <figcaption>
-      if not studio.needs_gpu { {studio.caption} }
+      if gpu_search.state != :missing { {studio.caption} }
     </figcaption>
   </figure>
 }

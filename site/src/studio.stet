@@ -2,13 +2,13 @@
 // a var, which is copied whenever it's edited. So commands are queued for the task that holds it,
 // and that reports back.
 import browser
-import gpu
 import graphics
 import worker
 import extra/gestures { Motion }
 import widgets/toasts
 import ./draft { Change, InletRefusal }
-import ./growth/growth { Pace, Pacing }
+import ./gpu_search
+import ./inbox
 import ./keeper
 import ./lens { Lens }
 import ./naming/callouts { Callout, Job, whole_sheet }
@@ -21,10 +21,6 @@ import ./svg
 import ./tools
 import ./world { Command, Refusal, World }
 
-// This is none while a GPU is being looked for.
-pub var has_gpu: Bool? = none
-pub live needs_gpu = @has_gpu == false
-
 pub var lens = Lens()
 pub var glass: Magnifier? = none
 pub var totals = Totals {}
@@ -32,15 +28,11 @@ pub var caption = ""
 pub var legend: List<Entry> = []
 pub var callouts: List<Callout> = []
 pub var can_undo = false
-pub var pacing = Pacing {}
 
 var screen: HTMLCanvasElement? = none
-var commands: List<Command> = []
 var wants_download = false
 
 pub fn attach(canvas: HTMLCanvasElement) { @screen = canvas }
-
-pub fn send(command: Command) { @commands.push(command) }
 
 pub fn download() { @wants_download = true }
 
@@ -49,28 +41,6 @@ pub fn name_field(number: Number) -> HtmlName { "label-{number}" }
 pub fn move_lens(motion: Motion) { @lens.follow(motion) }
 
 pub fn zoom(scale: F64) { @lens.zoom_about_middle(scale) }
-
-pub fn set_pace(chosen: Pace) {
-  @pacing.choose(chosen)
-  send(:set_pace(chosen))
-}
-
-pub fn pause_or_resume() {
-  set_pace(if @pacing.is_paused { @pacing.running } else { :paused })
-}
-
-// A browser may take its GPU away, as after a long sleep, and then have none for a while.
-task find_gpu {
-  loop {
-    @has_gpu = await gpu.start()
-    if @has_gpu == true {
-      await gpu.lost()
-      @has_gpu = none
-    }
-
-    await sleep(2s)
-  }
-}
 
 // Adding up the figures takes a while, so a growing tree only has that done this often.
 const seconds_between_reports = 0.15
@@ -87,14 +57,13 @@ task play {
     // A hidden tab gets no frames, so the gap is limited.
     seconds = min(now - last_frame, 100.0) / 1000.0
     last_frame = now
-    is_seen = @has_gpu == true
-    if is_seen { world.step(seconds) }
-    if world.revision != reported and (world.time >= report_due or not is_seen) {
+    if gpu_search.state == :found { world.step(seconds) }
+    if world.revision != reported and (world.time >= report_due or gpu_search.state != :found) {
       (reported, report_due) = (world.revision, world.time + seconds_between_reports)
       publish(world)
     }
 
-    if not is_seen {
+    if gpu_search.state != :found {
       picture = none
       continue
     }
@@ -108,9 +77,7 @@ task play {
   }
 }
 
-// Her commands wait until it's known whether she'll see what they do.
-live has_commands = @has_gpu is not none and not @commands.is_empty()
-live has_requests = @has_commands or @wants_download or keeper.wants_record
+live has_requests = inbox.is_ready or @wants_download or keeper.wants_record
 
 // Returns the next frame's time. Requests don't wait for that, since a tab that has been hidden
 // still has to keep its last change.
@@ -129,14 +96,12 @@ fn serve_until_frame(edit world: World) -> F64 {
 }
 
 fn pass_on_requests(edit world: World) {
-  if @has_commands {
-    for command in replace(edit @commands, []) {
-      if @has_gpu == true or command is :hover(_) { pass_on(edit world, command) }
-    }
+  for command in inbox.take_ready() {
+    if gpu_search.state == :found or command is :hover(_) { pass_on(edit world, command) }
   }
 
-  if @commands.is_empty() { @pacing = world.pacing }
-  if @needs_gpu {
+  inbox.follow(world)
+  if gpu_search.state == :missing {
     world.interrupt()
     follow_offer(world)
   }
@@ -238,7 +203,7 @@ action show_offer(change: Change) {
 
   (reason, button) = words_for(change)
   is_taken = await toasts.show_with_button(reason, button)
-  send(if is_taken { :regrow(change) } else { :decline(change) })
+  inbox.send(if is_taken { :regrow(change) } else { :decline(change) })
 }
 
 table words_for(change: Change) -> (Str, Str) {
