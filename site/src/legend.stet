@@ -3,18 +3,21 @@ import icons { Icon }
 import widgets/shortcuts
 import ./gpu_search
 import ./inbox
+import ./readout
 import ./report { Entry }
-import ./studio
+import ./rules/labels { Number }
 import ./tints
+
+pub fn name_field(number: Number) -> HtmlName { "label-{number}" }
 
 pub view Legend() {
   <section tabindex="-1">
     <h2>"Territories"</h2>
-    if studio.legend.is_empty() {
+    if readout.legend.is_empty() {
       <p class="no-labels">"None yet. Press a vessel with Label."</p>
     } else {
       <ul class="legend">
-        for entry in studio.legend key entry.label.number { <Row entry={entry}/> }
+        for entry in readout.legend key entry.label.number { <Row entry={entry}/> }
       </ul>
     }
   </section>
@@ -51,7 +54,7 @@ view Row(entry: Entry) {
   <li>
     <span class="swatch" style.background-color={tints.of(number)}></span>
     <input
-      id={studio.name_field(number)}
+      id={name_field(number)}
       aria-label="Name of label {number}"
       autocomplete="off"
       spellcheck="false"

@@ -1,12 +1,13 @@
 // The controls and figures beside the picture.
 import icons { Icon }
 import ./brush { Level }
+import ./download
 import ./gpu_search
 import ./growth/growth { Pace }
 import ./inbox
 import ./legend { Legend }
+import ./readout
 import ./specimens { Specimen }
-import ./studio
 import ./tools { Tool }
 
 pub view Panel() {
@@ -23,7 +24,7 @@ pub view Panel() {
     </div>
     <div class="results">
       <Figures/>
-      <button on.click={studio.download()}><Icon name={icons.download}/>"Save as SVG"</button>
+      <button on.click={download.request()}><Icon name={icons.download}/>"Save as SVG"</button>
     </div>
   </aside>
 }
@@ -95,7 +96,7 @@ view Paces() {
         "Regrow"
       </button>
       <button
-        disabled={gpu_search.state == :missing or not studio.can_undo}
+        disabled={gpu_search.state == :missing or not readout.can_undo}
         on.click={inbox.send(:undo)}
       >
         <Icon name={icons.undo_2}/>
@@ -125,7 +126,7 @@ view Specimens() {
 }
 
 view Figures() {
-  totals = studio.totals
+  totals = readout.totals
 
   <dl class="figures">
     <div><dt>"Tissue fed"</dt><dd>"{totals.percent_fed}%"</dd></div>

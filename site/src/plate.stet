@@ -8,8 +8,10 @@ import ./hands { Hands, Pointer }
 import ./inbox
 import ./lens { most_zoom }
 import ./names { Names }
+import ./readout
 import ./studio
 import ./tools
+import ./viewport
 import ./world { Aim }
 
 // Where the pointer is over the canvas, in pixels. It `is_keyed` if the keyboard put it there.
@@ -19,13 +21,13 @@ var pointers = gestures.Pointers.new()
 var hands = Hands()
 live is_painting = @hands.painter is not none
 
-fn place(event: PointerEvent) -> Vec2 { studio.lens.place_under(event.x, event.y) }
+fn place(event: PointerEvent) -> Vec2 { viewport.lens.place_under(event.x, event.y) }
 
 // A finger is blunter than a mouse, so it can be more pixels from a vessel and still touch it.
 fn aim(at: Vec2, pointer: Pointer) -> Aim? {
   pixels: F32 = if pointer is :finger(_) { 16 } else { 8 }
-  direct = Aim { place: at, slack: pixels * studio.lens.pixel() }
-  if studio.glass is some(glass) { glass.aim_through(direct) } else { direct }
+  direct = Aim { place: at, slack: pixels * viewport.lens.pixel() }
+  if viewport.glass is some(glass) { glass.aim_through(direct) } else { direct }
 }
 
 // The pointer whose vessel is being previewed.
@@ -43,10 +45,10 @@ fn end_preview() {
 
 // As the glass comes and goes, another vessel comes under a pointer that hasn't moved.
 task follow_glass {
-  restart on studio.glass
+  restart on viewport.glass
 
   if @previewer is some(pointer) and @cursor is some((x, y)) and @pointers.count() < 2 {
-    hover(studio.lens.place_under(x, y), pointer)
+    hover(viewport.lens.place_under(x, y), pointer)
   }
 }
 
@@ -96,7 +98,7 @@ fn move(event: PointerEvent) {
   if @is_painting {
     inbox.send(:extend_stroke(place(event)))
   } else if motion is some(drag) {
-    studio.move_lens(drag)
+    viewport.move(drag)
   } else {
     hover(place(event), pointer_of(event))
   }
@@ -152,12 +154,12 @@ fn press_key(event: KeyEvent) {
 
 // Moves the pointer, or at the window's edge the sheet, and returns the place that's then under it.
 fn nudge(dx: F64, dy: F64) -> Vec2 {
-  (width, height) = (F64(studio.lens.window.x), F64(studio.lens.window.y))
+  (width, height) = (F64(viewport.lens.window.x), F64(viewport.lens.window.y))
   (from_x, from_y) = @cursor else (width / 2.0, height / 2.0)
   (x, y) = ((from_x + dx).clamp(0.0, width), (from_y + dy).clamp(0.0, height))
-  studio.move_lens(Motion { x, y, dx: x - from_x - dx, dy: y - from_y - dy })
+  viewport.move(Motion { x, y, dx: x - from_x - dx, dy: y - from_y - dy })
   (@cursor, @is_keyed) = ((x, y), true)
-  studio.lens.place_under(x, y)
+  viewport.lens.place_under(x, y)
 }
 
 fn leave_by_key() {
@@ -182,7 +184,7 @@ pub view Plate() {
         on.pointercancel={cancel(event)}
         on.pointerleave={if not @is_painting { leave() }}
         on.touchend={if tools.held == :label { event.prevent_default() }}
-        on.wheel.prevent={studio.move_lens(gestures.wheel(event, always_zooms: true))}
+        on.wheel.prevent={viewport.move(gestures.wheel(event, always_zooms: true))}
         on.contextmenu.prevent={}
         on.keydown={press_key(event)}
         on.keyup={if is_button(event) { release(:keys) }}
@@ -200,20 +202,20 @@ pub view Plate() {
     </div>
     <div class="zoom">
       <buttons.Buttons
-        can_zoom_in={studio.lens.zoom < most_zoom}
-        can_zoom_out={studio.lens.zoom > 1}
-        on.zoom={studio.zoom(value)}
+        can_zoom_in={viewport.lens.zoom < most_zoom}
+        can_zoom_out={viewport.lens.zoom > 1}
+        on.zoom={viewport.zoom(value)}
       />
     </div>
     <figcaption>
-      if gpu_search.state != :missing { {studio.caption} }
+      if gpu_search.state != :missing { {readout.caption} }
     </figcaption>
   </figure>
 }
 
 view BrushRing() {
   if @cursor is some((x, y)) and tools.brush is some(brush) {
-    diameter = F64(2 * brush.radius / studio.lens.pixel())
+    diameter = F64(2 * brush.radius / viewport.lens.pixel())
     <div class="brush-ring" style.left="{x}px" style.top="{y}px" style.width="{diameter}px"></div>
   }
 }
