@@ -4,7 +4,7 @@ import shading { Vec2 }
 import extra/gestures { Motion }
 import extra/zoomable/buttons
 import ./gpu_search
-import ./hands { Hands, Pointer }
+import ./hands { Hands, Lift, Pointer }
 import ./inbox
 import ./lens { most_zoom }
 import ./names { Names }
@@ -17,7 +17,6 @@ import ./world { Aim }
 // Where the pointer is over the canvas, in pixels. It `is_keyed` if the keyboard put it there.
 var cursor: (F64, F64)? = none
 var is_keyed = false
-var pointers = gestures.Pointers.new()
 var hands = Hands()
 live is_painting = @hands.painter is not none
 
@@ -47,7 +46,7 @@ fn end_preview() {
 task follow_glass {
   restart on viewport.glass
 
-  if @previewer is some(pointer) and @cursor is some((x, y)) and @pointers.count() < 2 {
+  if @previewer is some(pointer) and @cursor is some((x, y)) and not @hands.is_pinched() {
     hover(viewport.lens.place_under(x, y), pointer)
   }
 }
@@ -63,22 +62,14 @@ fn tap(at: Vec2, pointer: Pointer) {
   }
 }
 
-fn pointer_of(event: PointerEvent) -> Pointer {
-  if event.touch { :finger(event.id) } else { :pen(event.id) }
-}
-
 fn start_painting(at: Vec2) {
   if tools.brush is some(brush) { inbox.send(:start_stroke(brush, at)) }
 }
 
 // With a brush, one pointer paints. A second finger or another button moves the sheet instead.
 fn press(event: PointerEvent) {
-  match @hands.press(pointer_of(event), event.button == 0 and tools.brush is not none) {
-    :paints => {
-      // Any fingers that were holding the sheet are now ignored.
-      @pointers = gestures.Pointers.new()
-      start_painting(place(event))
-    }
+  match @hands.press(event, event.button == 0 and tools.brush is not none) {
+    :paints => start_painting(place(event))
 
     // The first finger of a pinch has already made a mark.
     :pinches => inbox.send(:cancel_stroke)
@@ -87,35 +78,34 @@ fn press(event: PointerEvent) {
   }
 
   leave_by_key()
-  @pointers.press(event)
 }
 
 fn move(event: PointerEvent) {
-  if not @hands.heeds(pointer_of(event)) { return }
+  if not @hands.heeds(Pointer.of(event)) { return }
   leave_by_key()
   @cursor = (event.x, event.y)
-  motion = @pointers.move(event)
+  motion = @hands.move(event)
   if @is_painting {
     inbox.send(:extend_stroke(place(event)))
   } else if motion is some(drag) {
     viewport.move(drag)
   } else {
-    hover(place(event), pointer_of(event))
+    hover(place(event), Pointer.of(event))
   }
 }
 
 fn lift(event: PointerEvent) {
-  release(pointer_of(event))
-  if @pointers.lift(event) and event.button == 0 { tap(place(event), pointer_of(event)) }
+  Lift { ends_stroke, is_tap } = @hands.lift(event)
+  if ends_stroke { inbox.send(:end_stroke) }
+  if is_tap and event.button == 0 { tap(place(event), Pointer.of(event)) }
 }
 
 fn cancel(event: PointerEvent) {
-  release(pointer_of(event))
-  @pointers.cancel(event)
+  if @hands.cancel(event) { inbox.send(:end_stroke) }
 }
 
-fn release(pointer: Pointer) {
-  if @hands.lift(pointer) { inbox.send(:end_stroke) }
+fn lift_keys() {
+  if @hands.lift_keys() { inbox.send(:end_stroke) }
 }
 
 fn leave() {
@@ -136,7 +126,7 @@ fn is_button(event: KeyEvent) -> Bool { event.key is " " | "Enter" }
 // The arrows move the pointer, and Space or Enter is its button.
 fn press_key(event: KeyEvent) {
   is_ours = is_button(event) or arrow(event.key) is not none
-  if not is_ours or event.ctrl or event.alt or event.meta or @pointers.count() > 0 { return }
+  if not is_ours or event.ctrl or event.alt or event.meta or @hands.is_held() { return }
   event.prevent_default()
 
   (across, down) = arrow(event.key) else (0.0, 0.0)
@@ -145,7 +135,7 @@ fn press_key(event: KeyEvent) {
   if @is_painting {
     inbox.send(:extend_stroke(at))
   } else if is_button(event) and not event.repeat {
-    if tools.brush is not none and @hands.press(:keys, true) == :paints { start_painting(at) }
+    if tools.brush is not none and @hands.press_keys() { start_painting(at) }
     tap(at, :keys)
   } else {
     hover(at, :keys)
@@ -164,7 +154,7 @@ fn nudge(dx: F64, dy: F64) -> Vec2 {
 
 fn leave_by_key() {
   if not replace(edit @is_keyed, false) { return }
-  release(:keys)
+  lift_keys()
   leave()
 }
 
@@ -187,7 +177,7 @@ pub view Plate() {
         on.wheel.prevent={viewport.move(gestures.wheel(event, always_zooms: true))}
         on.contextmenu.prevent={}
         on.keydown={press_key(event)}
-        on.keyup={if is_button(event) { release(:keys) }}
+        on.keyup={if is_button(event) { lift_keys() }}
         on.blur={leave_by_key()}
       ></canvas>
       <p class="key-hint">
