@@ -1,8 +1,9 @@
 // The picture and its caption, and what the pointer and the arrow keys do there.
 import browser
 import shading { Vec2 }
-import extra/gestures { Motion }
+import extra/gestures
 import extra/zoomable/buttons
+import ./cursor
 import ./gpu_search
 import ./hands { Hands, Lift, Pointer }
 import ./inbox
@@ -12,52 +13,26 @@ import ./readout
 import ./studio
 import ./tools
 import ./viewport
-import ./world { Aim }
 
-// Where the pointer is over the canvas, in pixels. It `is_keyed` if the keyboard put it there.
-var cursor: (F64, F64)? = none
-var is_keyed = false
 var hands = Hands()
 live is_painting = @hands.painter is not none
 
 fn place(event: PointerEvent) -> Vec2 { viewport.lens.place_under(event.x, event.y) }
 
-// A finger is blunter than a mouse, so it can be more pixels from a vessel and still touch it.
-fn aim(at: Vec2, pointer: Pointer) -> Aim? {
-  pixels: F32 = if pointer is :finger(_) { 16 } else { 8 }
-  direct = Aim { place: at, slack: pixels * viewport.lens.pixel() }
-  if viewport.glass is some(glass) { glass.aim_through(direct) } else { direct }
-}
-
-// The pointer whose vessel is being previewed.
-var previewer: Pointer? = none
-
-fn hover(at: Vec2, pointer: Pointer) {
-  @previewer = pointer
-  inbox.send(:hover(if tools.held is :trace | :label { aim(at, pointer) } else { none }))
-}
-
-fn end_preview() {
-  @previewer = none
-  inbox.send(:hover(none))
-}
-
 // As the glass comes and goes, another vessel comes under a pointer that hasn't moved.
 task follow_glass {
   restart on viewport.glass
 
-  if @previewer is some(pointer) and @cursor is some((x, y)) and not @hands.is_pinched() {
-    hover(viewport.lens.place_under(x, y), pointer)
-  }
+  if not @hands.is_pinched() { cursor.refresh_preview() }
 }
 
 fn tap(at: Vec2, pointer: Pointer) {
   if tools.held == :inlet { inbox.send(:open_inlet(at)) }
-  aimed = aim(at, pointer) else return
+  aimed = cursor.aim(at, pointer) else return
   if tools.held == :trace { inbox.send(:inject(aimed)) }
   if tools.held == :label {
     // The preview would hide the new color.
-    end_preview()
+    cursor.end_preview()
     inbox.send(:label(aimed))
   }
 }
@@ -83,14 +58,14 @@ fn press(event: PointerEvent) {
 fn move(event: PointerEvent) {
   if not @hands.heeds(Pointer.of(event)) { return }
   leave_by_key()
-  @cursor = (event.x, event.y)
+  cursor.move_to(event.x, event.y)
   motion = @hands.move(event)
   if @is_painting {
     inbox.send(:extend_stroke(place(event)))
   } else if motion is some(drag) {
     viewport.move(drag)
   } else {
-    hover(place(event), Pointer.of(event))
+    cursor.preview(Pointer.of(event))
   }
 }
 
@@ -106,11 +81,6 @@ fn cancel(event: PointerEvent) {
 
 fn lift_keys() {
   if @hands.lift_keys() { inbox.send(:end_stroke) }
-}
-
-fn leave() {
-  @cursor = none
-  end_preview()
 }
 
 table arrow(key: Str) -> (F64, F64)? {
@@ -131,31 +101,21 @@ fn press_key(event: KeyEvent) {
 
   (across, down) = arrow(event.key) else (0.0, 0.0)
   pixels = if event.shift { 3.0 } else { 12.0 }
-  at = nudge(across * pixels, down * pixels)
+  at = cursor.nudge(across * pixels, down * pixels)
   if @is_painting {
     inbox.send(:extend_stroke(at))
   } else if is_button(event) and not event.repeat {
     if tools.brush is not none and @hands.press_keys() { start_painting(at) }
     tap(at, :keys)
   } else {
-    hover(at, :keys)
+    cursor.preview(:keys)
   }
 }
 
-// Moves the pointer, or at the window's edge the sheet, and returns the place that's then under it.
-fn nudge(dx: F64, dy: F64) -> Vec2 {
-  (width, height) = (F64(viewport.lens.window.x), F64(viewport.lens.window.y))
-  (from_x, from_y) = @cursor else (width / 2.0, height / 2.0)
-  (x, y) = ((from_x + dx).clamp(0.0, width), (from_y + dy).clamp(0.0, height))
-  viewport.move(Motion { x, y, dx: x - from_x - dx, dy: y - from_y - dy })
-  (@cursor, @is_keyed) = ((x, y), true)
-  viewport.lens.place_under(x, y)
-}
-
 fn leave_by_key() {
-  if not replace(edit @is_keyed, false) { return }
+  if not cursor.is_keyed { return }
   lift_keys()
-  leave()
+  cursor.leave()
 }
 
 // With Label, a finger's tap is kept from focusing the canvas, since it may have focused a name.
@@ -172,7 +132,7 @@ pub view Plate() {
         on.pointermove={move(event)}
         on.pointerup={lift(event)}
         on.pointercancel={cancel(event)}
-        on.pointerleave={if not @is_painting { leave() }}
+        on.pointerleave={if not @is_painting { cursor.leave() }}
         on.touchend={if tools.held == :label { event.prevent_default() }}
         on.wheel.prevent={viewport.move(gestures.wheel(event, always_zooms: true))}
         on.contextmenu.prevent={}
@@ -184,10 +144,7 @@ pub view Plate() {
         "The arrows move the pointer, finely with Shift. Space presses, and is held to paint."
       </p>
       if gpu_search.state == :found { <Names/> }
-      if @is_keyed and @cursor is some((x, y)) {
-        <div class="brush-ring key-pointer" style.left="{x}px" style.top="{y}px"></div>
-      }
-      <BrushRing/>
+      <cursor.Rings/>
       if gpu_search.state == :missing { <p class="alert">"This page needs WebGPU."</p> }
     </div>
     <div class="zoom">
@@ -201,11 +158,4 @@ pub view Plate() {
       if gpu_search.state != :missing { {readout.caption} }
     </figcaption>
   </figure>
-}
-
-view BrushRing() {
-  if @cursor is some((x, y)) and tools.brush is some(brush) {
-    diameter = F64(2 * brush.radius / viewport.lens.pixel())
-    <div class="brush-ring" style.left="{x}px" style.top="{y}px" style.width="{diameter}px"></div>
-  }
 }
