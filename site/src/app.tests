@@ -12,7 +12,10 @@ import ./svg
 import ./testing/audit
 import ./testing/disc
 import ./testing/pair
-import ./testing/viewer { caption, count_near, figures, look, open_page, paint_at, stroke, tap }
+import ./testing/viewer {
+  caption, chosen, count_near, dab, drawing, figures, grow_on, land, listed, look, open_page,
+  paint_at, point, stroke, tap,
+}
 import ./touch
 import ./world { World }
 
@@ -240,7 +243,7 @@ test "the keys pick tools and undo, and a pinch leaves no paint" {
   expect tab.is_disabled("Undo")
   tab.press("p")
   tab.press("2")
-  expect tab.texts(css("[aria-pressed=true]")) == ["Tissue", "Pause"]
+  expect chosen(tab) == ["Tissue", "Pause"]
   tap(tab, margin)
   look(tab)
   expect paint_at(tab, margin) == :starved
@@ -248,9 +251,8 @@ test "the keys pick tools and undo, and a pinch leaves no paint" {
   look(tab)
   expect paint_at(tab, margin) == :paper
 
-  (x, y) = viewer.pixel(margin)
-  tab.finger_down(css("canvas"), x, y)
-  tab.finger_down(css("canvas"), x + 100.0, y, finger: 2)
+  land(tab, margin)
+  land(tab, margin + vec2(33, 0), finger: 2)
   tab.finger_up(finger: 2)
   tab.finger_up()
   look(tab)
@@ -263,10 +265,9 @@ test "a pinch takes back only its own mark, and not the step before it" {
   tab.click("Pause")
   tab.click("Lungs")
   tab.click("Tissue")
-  (x, y) = viewer.pixel(margin)
-  tab.finger_down(css("canvas"), x, y)
+  land(tab, margin)
   tab.press("ctrl+z")
-  tab.finger_down(css("canvas"), x + 100.0, y, finger: 2)
+  land(tab, margin + vec2(33, 0), finger: 2)
   wait(300ms)
 
   // The lungs are still there, with their two stalks.
@@ -288,11 +289,11 @@ test "pointing at the stalk shades all that's fed, until another tool is held" {
   set_time_limit(3m)
   tab = open_page()
   tab.click("Pause")
-  viewer.point(tab, stalk)
+  point(tab, stalk)
   wait(300ms)
   expect caption(tab).contains("to {figures(tab)[1]} patches")
   tab.press("2")
-  viewer.point(tab, stalk + 0.5)
+  point(tab, stalk + 0.5)
   wait(300ms)
   expect caption(tab) == "Touch any branch to shade the territory that it supplies."
 }
@@ -337,7 +338,7 @@ test "a disc with a hungry middle is fed, labeled and saved" {
   set_time_limit(5m)
   tab = open_page()
   disc.make_disc(tab)
-  disc.press(tab, "Fourfold", 14, pair.left_disc)
+  dab(tab, "Fourfold", 14, pair.left_disc)
   _ = disc.feed(tab)
   expect figures(tab) == ["100%", "518", "50.6 mL/min", "66.5 µL"]
 
@@ -345,8 +346,8 @@ test "a disc with a hungry middle is fed, labeled and saved" {
   tap(tab, vec2(34, 112))
   tab.type("Name of label 1", "Hilar")
   tab.press("enter")
-  expect viewer.listed(tab) == ["Hilar, 50.56 mL/min, 100.0%"]
-  saved = viewer.drawing(tab)
+  expect listed(tab) == ["Hilar, 50.56 mL/min, 100.0%"]
+  saved = drawing(tab)
   expect saved.contains(">Hilar</text>")
   expect saved.contains(`id="hunger-4"`) and not saved.contains(`id="hunger-2"`)
 }
@@ -354,11 +355,11 @@ test "a disc with a hungry middle is fed, labeled and saved" {
 test "each specimen grows its own tree, to the last cell" {
   set_time_limit(10m)
   tab = open_page()
-  pair.grow_on(tab)
+  grow_on(tab)
   var grown = [figures(tab)].list()
   for specimen in ["Lungs", "Retina", "Hand", "Invented"] {
     tab.click(specimen)
-    pair.grow_on(tab)
+    grow_on(tab)
     grown.push(figures(tab))
   }
 

@@ -2,10 +2,10 @@
 import random
 import shading { Vec2, vec2 }
 import test_tabs { BrowserTab, css, wait }
-import ./keeper { kept_world }
 import ./mosaic
-import ./testing/disc
-import ./testing/viewer { caption, look, open_page, paint_at, pixel, point, tap }
+import ./testing/viewer {
+  caption, dab, kept_world, land, look, open_page, paint_at, point, seen_at, tap,
+}
 
 with test_tabs
 
@@ -47,9 +47,8 @@ test "a finger and the keys reach into the glass too, but a brush doesn't" {
   set_time_limit(5m)
   tab = open_glass()
   tab.press("6")
-  (x, y) = pixel(thickest)
   by_finger = flow_labeled(tab, () => {
-    tab.finger_down(css("canvas"), x, y)
+    land(tab, thickest)
     tab.finger_up()
   })
 
@@ -62,7 +61,7 @@ test "a finger and the keys reach into the glass too, but a brush doesn't" {
 
   // The glass shows the second of these places over the first.
   (under, shown) = (vec2(50, 160), vec2(69.5, 145))
-  disc.press(tab, "Fourfold", 4, under)
+  dab(tab, "Fourfold", 4, under)
   wait(1s)
   cells = kept_world(tab).organ().cells
   expect [under, shown].map(place => cells[mosaic.cells_near(place, 1)[0]].hunger) == [4, 1]
@@ -72,7 +71,7 @@ test "a finger and the keys reach into the glass too, but a brush doesn't" {
 fn is_clear(tab: BrowserTab, place: Vec2) -> Bool {
   List
     .filled_by(121, k => place + vec2(F32(k % 11 - 5), F32(k / 11 - 5)) / 1.5)
-    .all(near => viewer.seen_at(tab, near).0 > 0.72)
+    .all(near => seen_at(tab, near).0 > 0.72)
 }
 
 // It looks once the branch that's being studied has appeared, and before the glass fades.

@@ -2,26 +2,14 @@
 import random
 import shading { Vec2, vec2 }
 import test_tabs { BrowserTab, css, wait }
-import ./keeper { kept_world }
 import ./mosaic
 import ./sessions { distance_from_stroke }
-import ./testing/disc { flow }
 import ./testing/pair
-import ./testing/viewer { open_page, pixel, point }
+import ./testing/viewer { flow, grow_on, kept_world, land, open_page, point, slide, tap }
 
 with test_tabs
 
 const rest = vec2(220, 190)
-
-fn land(tab: BrowserTab, place: Vec2, finger: Int = 1) {
-  (x, y) = pixel(place)
-  tab.finger_down(css("canvas"), x, y, finger: finger)
-}
-
-fn slide(tab: BrowserTab, place: Vec2, finger: Int = 1) {
-  (x, y) = pixel(place)
-  tab.finger_move(css("canvas"), x, y, finger: finger)
-}
 
 fn tissue(tab: BrowserTab) -> List<Bool> {
   wait(1s)
@@ -32,7 +20,7 @@ test "a mouse that hovers while a finger is down paints nothing" {
   set_time_limit(5m)
   tab = open_page()
   pair.paint_on(tab)
-  pair.grow_on(tab)
+  grow_on(tab)
   var expected = tissue(tab)
   for id in mosaic.cells_near(rest, 14) { expected[id] = true }
   tab.click("Tissue")
@@ -183,7 +171,7 @@ test "two fingers still zoom, and an interrupted finger keeps its mark and frees
   tab.click("Blank sheet")
   land(tab, rest)
   tab.cancel_touch()
-  viewer.tap(tab, pair.left_disc)
+  tap(tab, pair.left_disc)
 
   land(tab, vec2(140, 50))
   land(tab, vec2(160, 50), finger: 2)
@@ -207,9 +195,9 @@ test "a finger that lands first keeps its stroke, and a mouse is ignored until i
   expect_painted(tab, [(rest, rest)], 14)
 
   tab.click("Inlet")
-  viewer.tap(tab, pair.left_inlet)
+  tap(tab, pair.left_inlet)
   expect tab.is_visible("An inlet has to be on the sheet, and near some tissue.")
-  viewer.tap(tab, vec2(200, 190))
-  pair.grow_on(tab)
+  tap(tab, vec2(200, 190))
+  grow_on(tab)
   expect flow(tab) == "6.2 mL/min"
 }

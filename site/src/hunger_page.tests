@@ -4,18 +4,16 @@ import test_tabs { BrowserTab, css, wait }
 import ./contour { covered_by }
 import ./mosaic
 import ./rules/sheet
-import ./testing/disc { feed, flow, make_disc, press }
+import ./testing/disc { feed, make_disc }
 import ./testing/pair { left_disc, left_inlet, right_disc, right_inlet }
-import ./testing/viewer { drawing, figures, listed, open_page, reload, tap }
+import ./testing/viewer {
+  branches, dab, drawing, figures, flow, grow_on, listed, open_page, reload, tap,
+}
 
 with test_tabs
 
-fn chosen(tab: BrowserTab) -> List<Text> {
+fn level_chosen(tab: BrowserTab) -> List<Text> {
   tab.texts(css(`[aria-label="Level of hunger"] [aria-pressed=true]`))
-}
-
-fn branches(tab: BrowserTab) -> Int {
-  figures(tab)[1].replace(",", "").to_int() else panic("it's a number")
 }
 
 // Which cells the SVG's shape for a level covers, if it has one.
@@ -31,7 +29,7 @@ fn is_within(id: Int, radius: F32, center: Vec2) -> Bool {
 fn open_pair() -> BrowserTab {
   tab = open_page()
   pair.paint_on(tab)
-  pair.grow_on(tab)
+  grow_on(tab)
   tab
 }
 
@@ -39,7 +37,7 @@ test "Double is chosen at first, and strokes that overlap leave no fourfold stri
   set_time_limit(5m)
   tab = open_page()
   make_disc(tab)
-  expect chosen(tab) == ["Double"]
+  expect level_chosen(tab) == ["Double"]
   tab.type("Brush size", "14")
   for x in [F32(62), 78] { tap(tab, vec2(x, 112)) }
   expect feed(tab) == "42.6 mL/min"
@@ -50,8 +48,8 @@ test "Plain cuts a hole in fourfold tissue" {
   set_time_limit(5m)
   tab = open_page()
   make_disc(tab)
-  press(tab, "Fourfold", 32, left_disc)
-  press(tab, "Plain", 14, left_disc)
+  dab(tab, "Fourfold", 32, left_disc)
+  dab(tab, "Plain", 14, left_disc)
   expect feed(tab) == "110.4 mL/min"
   is_ring = shape_of(tab, 4) == List.filled_by(
     sheet.cell_count,
@@ -65,12 +63,12 @@ test "Double tones fourfold tissue down, and Undo takes back the stroke but not 
   tab = open_page()
   for (is_undone, fed) in [(false, "64.4 mL/min"), (true, "128.8 mL/min")] {
     make_disc(tab)
-    for level in ["Fourfold", "Double"] { press(tab, level, 32, left_disc) }
+    for level in ["Fourfold", "Double"] { dab(tab, level, 32, left_disc) }
     wait(300ms)
     if is_undone { tab.click("Undo") }
     expect feed(tab) == fed
     tab.click("Hunger")
-    expect chosen(tab) == ["Double"]
+    expect level_chosen(tab) == ["Double"]
   }
 }
 
@@ -79,27 +77,27 @@ test "a fed disc that's made fourfold grows more twigs and is kept, but the choi
   tab = open_pair()
   for place in [left_inlet, right_inlet] { tap(tab, place) }
   before = branches(tab)
-  press(tab, "Fourfold", 32, right_disc)
-  pair.grow_on(tab)
+  dab(tab, "Fourfold", 32, right_disc)
+  grow_on(tab)
   list: List<Text> = ["Territory 1, 32.20 mL/min, 39.0%", "Territory 2, 50.36 mL/min, 61.0%"]
   expect figures(tab)[0] == "100%" and branches(tab) > before and listed(tab) == list
 
   wait(2s)
   reload(tab)
   tab.click("Hunger")
-  expect listed(tab) == list and chosen(tab) == ["Double"]
+  expect listed(tab) == list and level_chosen(tab) == ["Double"]
 }
 
 test "a stroke at the level that's there, or on bare paper, changes nothing and is no step" {
   set_time_limit(5m)
   tab = open_pair()
-  press(tab, "Double", 32, right_disc)
-  pair.grow_on(tab)
+  dab(tab, "Double", 32, right_disc)
+  grow_on(tab)
   expect flow(tab) == "57.4 mL/min"
   before = (figures(tab), drawing(tab))
-  press(tab, "Double", 32, right_disc)
-  press(tab, "Plain", 32, left_disc)
-  press(tab, "Fourfold", 14, vec2(140, 30))
+  dab(tab, "Double", 32, right_disc)
+  dab(tab, "Plain", 32, left_disc)
+  dab(tab, "Fourfold", 14, vec2(140, 30))
   wait(1s)
   is_same = (figures(tab), drawing(tab)) == before
   expect is_same and tab.count(css(".toast")) == 0
@@ -118,24 +116,24 @@ test "a level is chosen by keyboard, outlasts other tools, and is no change to t
   expect tab.is_focused("Fourfold")
   tab.press("space")
   tab.press("1")
-  expect chosen(tab) == [] and not tab.is_visible("Fourfold")
+  expect level_chosen(tab) == [] and not tab.is_visible("Fourfold")
   tab.press("3")
   wait(300ms)
-  expect chosen(tab) == ["Fourfold"] and tab.is_disabled("Undo") and figures(tab) == before
+  expect level_chosen(tab) == ["Fourfold"] and tab.is_disabled("Undo") and figures(tab) == before
 }
 
 test "fed tissue keeps its vessels when it's toned down, until she takes the offer of a new tree" {
   set_time_limit(5m)
   tab = open_page()
   make_disc(tab)
-  press(tab, "Double", 32, left_disc)
+  dab(tab, "Double", 32, left_disc)
   expect feed(tab) == "64.4 mL/min"
   before = figures(tab)
-  press(tab, "Plain", 32, left_disc)
+  dab(tab, "Plain", 32, left_disc)
   expect flow(tab) == "64.4 mL/min" and figures(tab) == before
 
   tab.click("Tone down and regrow")
-  pair.grow_on(tab)
+  grow_on(tab)
   expect flow(tab) == "32.2 mL/min" and shape_of(tab, 2) is none
   tab.click("Undo")
   expect flow(tab) == "64.4 mL/min" and figures(tab) == before

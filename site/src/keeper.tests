@@ -1,21 +1,15 @@
 import shading { Vec2, vec2 }
-import test_tabs { BrowserTab, css, wait }
+import test_tabs { BrowserTab, wait }
 import ./report
 import ./rules/network
 import ./rules/sheet
 import ./testing/viewer {
-  caption, count_near, drawing, figures, listed, look, open_page, paint_at, reload, stroke, tap,
+  branches, caption, chosen, count_near, drawing, figures, finish, kept_world, listed, look,
+  open_page, paint_at, point, reload, stroke, tap,
 }
 import ./testing/worlds
 
 with test_tabs
-
-fn chosen(tab: BrowserTab) -> List<Text> { tab.texts(css("[aria-pressed=true]")) }
-
-// The page's organ, as it would come back now.
-pub fn kept_world(tab: BrowserTab) -> World {
-  archive.restore(tab.stored_file(file_key)?.body else []) else panic("nothing sound is kept")
-}
 
 test "tissue with no inlet comes back" {
   set_time_limit(3m)
@@ -30,17 +24,8 @@ test "tissue with no inlet comes back" {
   expect chosen(tab) == ["Trace", "Grow"] and tab.is_disabled("Undo")
 }
 
-fn finish(tab: BrowserTab) {
-  for _ in 0..100 {
-    if figures(tab)[0] == "100%" { return }
-    wait(2s)
-  }
-
-  panic("it didn't finish")
-}
-
 fn touch(tab: BrowserTab, place: Vec2) -> Text {
-  viewer.point(tab, place)
+  point(tab, place)
   wait(300ms)
   caption(tab)
 }
@@ -109,10 +94,6 @@ test "P still goes back to One by one after a reload" {
   expect chosen(tab) == ["Trace", "One by one"]
 }
 
-fn branches(tab: BrowserTab) -> Int {
-  figures(tab)[1].replace(",", "").to_int() else panic("no figure")
-}
-
 test "a growing tree is never kept over five seconds behind, before or after a reload" {
   set_time_limit(5m)
   tab = open_page()
@@ -137,7 +118,7 @@ test "a change is kept though the tab is hidden, or the brush is down again, but
   tab = open_page()
   tab.click("Blank sheet")
   tap(tab, vec2(60, 60))
-  viewer.point(tab, vec2(200, 60))
+  point(tab, vec2(200, 60))
   tab.pointer_down()
   if each(false, true) { tab.hide() }
   for pause in [2s, 10s] {
@@ -155,10 +136,10 @@ test "a whole sheet of the hungriest tissue comes back" {
   for tool in ["Tissue", "Hunger"] {
     tab.click(tool)
     if tool == "Hunger" { tab.click("Fourfold") }
-    viewer.point(tab, vec2(2, 2))
+    point(tab, vec2(2, 2))
     tab.pointer_down()
     for y in [F32(2), 57, 112, 167, 222] {
-      for x in [F32(0), 288, 0] { viewer.point(tab, vec2(x, y)) }
+      for x in [F32(0), 288, 0] { point(tab, vec2(x, y)) }
     }
 
     tab.pointer_up()
@@ -166,7 +147,7 @@ test "a whole sheet of the hungriest tissue comes back" {
 
   tab.click("Inlet")
   tap(tab, vec2(2, 112))
-  finish(tab)
+  finish(tab, within_seconds: 200)
   wait(2s)
   before = (figures(tab), drawing(tab))
   reload(tab)

@@ -1,7 +1,9 @@
 import shading { vec2 }
 import test_tabs { BrowserTab, css, wait }
 import ./testing/pair { left_inlet, right_inlet }
-import ./testing/viewer { caption, figures, listed, open_page, tap }
+import ./testing/viewer {
+  caption, chosen, figures, grow_on, land, listed, look, open_page, paint_at, point, tap,
+}
 
 with test_tabs
 
@@ -25,9 +27,9 @@ test "Label previews a vessel, lists it, and finds its name when it's pressed ag
   set_time_limit(5m)
   tab = open_page()
   pair.paint_on(tab)
-  pair.grow_on(tab)
+  grow_on(tab)
   before = figures(tab)
-  viewer.point(tab, left_inlet)
+  point(tab, left_inlet)
   wait(300ms)
   expect caption(tab).ends_with("71.9% of the organ's demand.") and listed(tab) == []
 
@@ -38,8 +40,7 @@ test "Label previews a vessel, lists it, and finds its name when it's pressed ag
   expect listed(tab) == ["Territory 1, 32.20 mL/min, 71.9%", "Territory 2, 12.59 mL/min, 28.1%"]
   expect tab.is_focused(first_name) and figures(tab) == before
 
-  (x, y) = viewer.pixel(right_inlet)
-  tab.finger_down(css("canvas"), x, y)
+  land(tab, right_inlet)
   tab.finger_up()
   wait(300ms)
   expect tab.is_focused("Name of label 2")
@@ -47,14 +48,14 @@ test "Label previews a vessel, lists it, and finds its name when it's pressed ag
   tab.click("Hunger")
   tab.type("Brush size", "32")
   tap(tab, pair.right_disc)
-  pair.grow_on(tab)
+  grow_on(tab)
   expect listed(tab) == ["Territory 1, 32.20 mL/min, 56.1%", "Territory 2, 25.18 mL/min, 43.9%"]
 }
 
 test "Undo takes back a name and a label but no growth, and brings back those that Regrow drops" {
   set_time_limit(5m)
   tab = labeled_pair()
-  pair.grow_on(tab)
+  grow_on(tab)
   tree = figures(tab)
   expect name_after(tab, "Hilar", "enter") == "Hilar"
   tab.press("ctrl+z")
@@ -80,7 +81,7 @@ test "a name is set by Enter or by leaving it, and its keys aren't shortcuts" {
   tab.focus(first_name)
   for key in ["r", "2", "p"] { tab.press(key) }
   expect name_after(tab, "  {odd} ", "enter") == odd
-  expect tab.texts(css("[aria-pressed=true]")) == ["Label", "Pause"] and not tab.is_visible(dropped)
+  expect chosen(tab) == ["Label", "Pause"] and not tab.is_visible(dropped)
 
   expect name_after(tab, "", "enter") == odd and name_after(tab, "Polar", "escape") == odd
   expect name_after(tab, "abcde".repeat(9), "tab") == "abcde".repeat(8)
@@ -103,12 +104,12 @@ test "growth doesn't wipe what's being typed, and a stroke that leaves the field
   wait(2s)
   expect listed(tab) != early and tab.value(first_name) == "Hilar "
 
-  viewer.point(tab, vec2(140, 30))
+  point(tab, vec2(140, 30))
   tab.pointer_down()
-  viewer.point(tab, vec2(240, 30))
+  point(tab, vec2(240, 30))
   tab.pointer_up()
-  viewer.look(tab)
-  expect tab.value(first_name) == "Hilar" and viewer.paint_at(tab, vec2(240, 30)) == :starved
+  look(tab)
+  expect tab.value(first_name) == "Hilar" and paint_at(tab, vec2(240, 30)) == :starved
 }
 
 test "a label is added without a mouse" {
@@ -130,7 +131,7 @@ test "injected dye and its caption stay while Label points at another vessel, an
   set_time_limit(5m)
   tab = open_page()
   pair.paint_on(tab)
-  pair.grow_on(tab)
+  grow_on(tab)
   tab.click("Trace")
   tap(tab, vec2(34, 112))
   wait(300ms)
@@ -138,7 +139,7 @@ test "injected dye and its caption stay while Label points at another vessel, an
   expect dyed.contains("carries 32.20 mL a minute to 377 patches")
 
   tab.click("Label")
-  viewer.point(tab, vec2(228, 112))
+  point(tab, vec2(228, 112))
   wait(300ms)
   expect caption(tab) == dyed
   tap(tab, vec2(228, 112))

@@ -2,7 +2,7 @@ import shading { Vec2, vec2 }
 import test_tabs { BoundingBox, BrowserTab, css, wait }
 import ./naming/callouts { do_cross }
 import ./testing/pair
-import ./testing/viewer { drawing, listed, open_page, reload, tap }
+import ./testing/viewer { drawing, grow_on, listed, look, open_page, reload, stroke, tap }
 import ./testing/worlds
 import ./tints
 import ./tools { Tool }
@@ -59,7 +59,7 @@ fn upper_branches() -> List<Vec2> {
 test "twelve long names keep clear of each other in any window, and come back after a reload" {
   set_time_limit(10m)
   tab = open_page()
-  pair.grow_on(tab)
+  grow_on(tab)
   tab.click("Label")
   for place in upper_branches() { tap(tab, place) }
   expect listed(tab).size == 12 and tab.is_visible("A plate can have twelve labels.")
@@ -95,7 +95,7 @@ test "a name follows its label, and its leader stays on the vessel at any zoom" 
   set_time_limit(5m)
   tab = open_page()
   pair.paint_on(tab)
-  pair.grow_on(tab)
+  grow_on(tab)
 
   // This is on the stalk, clear of the pale ring at its mouth.
   tap(tab, pair.left_inlet + vec2(4, 0))
@@ -107,7 +107,7 @@ test "a name follows its label, and its leader stays on the vessel at any zoom" 
   (size, mark) = (tab.bounding_box(css(".names text")), tab.bounding_box(css(".names rect")))
 
   for _ in 0..4 {
-    viewer.look(tab)
+    look(tab)
     (from_x, from_y, _, _) = leaders(tab)[0]
     color = tab.color_at(css("canvas"), from_x, from_y)
     expect color.r > 2 * color.g
@@ -118,7 +118,7 @@ test "a name follows its label, and its leader stays on the vessel at any zoom" 
 
     // The sheet is dragged too, to keep the inlet in view.
     if tab.is_enabled("Zoom in") { tab.click("Zoom in") }
-    viewer.stroke(tab, "Label", vec2(50, 20), vec2(183, 25))
+    stroke(tab, "Label", vec2(50, 20), vec2(183, 25))
     wait(300ms)
     expect leaders(tab)[0].0 != from_x
   }
@@ -139,7 +139,7 @@ fn expect_results_in_view(tab: BrowserTab) {
 test "with twelve ordinary names, the figures and Save stay in view, and each row can be reached" {
   set_time_limit(10m)
   tab = open_page()
-  pair.grow_on(tab)
+  grow_on(tab)
   tab.click("Label")
   for place in [vec2(139, 186)] + upper_branches()[..11].list() { tap(tab, place) }
   for tool in Tool.all {

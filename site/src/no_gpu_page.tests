@@ -3,7 +3,7 @@ import shading { vec2 }
 import test_tabs { BrowserTab, css, open_tab, wait }
 import ./archive { Record }
 import ./testing/pair
-import ./testing/viewer { drawing, figures, listed, open_page, reload, stroke, tap }
+import ./testing/viewer { drawing, figures, grow_on, listed, open_page, point, reload, stroke, tap }
 import ./testing/worlds
 import ./tools { Tool }
 
@@ -19,7 +19,7 @@ test "with no GPU, the pair's figures are given, and it's still there when one c
   set_time_limit(5m)
   tab = open_page()
   pair.paint_on(tab)
-  pair.grow_on(tab)
+  grow_on(tab)
   before = figures(tab)
   expect (before[0], before[2]) == ("100%", "44.8 mL/min")
 
@@ -119,13 +119,13 @@ test "a stroke ends where it was when the GPU went, and is kept" {
   stroke(tab, "Tissue", vec2(100, 30), vec2(120, 30))
   painted = drawing(tab)
   tab.click("Undo")
-  viewer.point(tab, vec2(100, 30))
+  point(tab, vec2(100, 30))
   tab.pointer_down()
-  viewer.point(tab, vec2(120, 30))
+  point(tab, vec2(120, 30))
   lose_gpu(tab)
-  viewer.point(tab, vec2(200, 30))
+  point(tab, vec2(200, 30))
   await_gpu(tab)
-  viewer.point(tab, vec2(200, 60))
+  point(tab, vec2(200, 60))
   reload(tab)
   tab.pointer_up()
   is_same = drawing(tab) == painted

@@ -2,11 +2,12 @@
 import random
 import shading { Vec2, vec2 }
 import test_tabs { BrowserTab, css, wait }
-import ./keeper { kept_world }
 import ./mosaic
-import ./testing/disc { fed_figures, feed, flow, make_disc, press }
+import ./testing/disc { fed_figures, feed, make_disc }
 import ./testing/pair { left_disc, left_inlet }
-import ./testing/viewer { caption, drawing, figures, listed, open_page, point, stroke, tap }
+import ./testing/viewer {
+  caption, dab, drawing, figures, flow, grow_on, kept_world, listed, open_page, point, stroke, tap,
+}
 
 with test_tabs
 
@@ -22,7 +23,7 @@ fn offers(tab: BrowserTab) -> List<Text> {
 fn open_fed_disc(level: Str) -> BrowserTab {
   tab = open_page()
   make_disc(tab)
-  press(tab, level, 32, left_disc)
+  dab(tab, level, 32, left_disc)
   _ = feed(tab)
   tab
 }
@@ -32,14 +33,8 @@ fn accept(tab: BrowserTab, offer: Str) -> Text {
   expect offers(tab) == [offer]
   tab.click(offer)
   expect offers(tab) == []
-  pair.grow_on(tab)
+  grow_on(tab)
   flow(tab)
-}
-
-fn dab(tab: BrowserTab, tool: Str, size: Int, place: Vec2) {
-  tab.click(tool)
-  tab.type("Brush size", "{size}")
-  tap(tab, place)
 }
 
 fn pinch(tab: BrowserTab) {
@@ -54,16 +49,16 @@ fn pinch(tab: BrowserTab) {
 test "a stroke of another level withdraws the offer, and stays" {
   set_time_limit(5m)
   tab = open_fed_disc("Double")
-  press(tab, "Plain", 32, left_disc)
+  dab(tab, "Plain", 32, left_disc)
   expect offers(tab) == [tone_down]
-  press(tab, "Fourfold", 14, left_disc)
+  dab(tab, "Fourfold", 14, left_disc)
   expect offers(tab) == [] and drawing(tab).contains(`id="hunger-4"`)
 }
 
 test "only the last level is offered, and strokes of one level are one offer and one step" {
   set_time_limit(5m)
   tab = open_fed_disc("Fourfold")
-  for level in ["Double", "Plain"] { press(tab, level, 32, left_disc) }
+  for level in ["Double", "Plain"] { dab(tab, level, 32, left_disc) }
   expect accept(tab, tone_down) == "32.2 mL/min"
   tab.click("Undo")
 
@@ -87,7 +82,7 @@ test "more erasing adds to the offer and starts its time again, and taking it le
   for _ in 0..2 { dab(tab, "Erase", 14, left_disc) }
   expect accept(tab, erase) == "26.1 mL/min"
   dab(tab, "Tissue", 14, left_disc)
-  pair.grow_on(tab)
+  grow_on(tab)
   expect flow(tab) == "32.2 mL/min" and offers(tab) == []
 }
 
@@ -216,7 +211,7 @@ test "an offer outlasts a label and a pause, and Undo brings back all that it to
   tab.click(erase)
   expect listed(tab) == []
   expect tab.is_visible("The labels went with the old tree. Undo brings them back.")
-  pair.grow_on(tab)
+  grow_on(tab)
   expect flow(tab) == "30.2 mL/min"
 
   tab.click("Undo")
@@ -252,7 +247,7 @@ test "R cuts a stroke short, and leaves no offer" {
   point(tab, vec2(70, 140))
   tab.pointer_up()
   expect offers(tab) == []
-  pair.grow_on(tab)
+  grow_on(tab)
   expect figures(tab)[..3] == ["100%", "389", "32.2 mL/min"]
 }
 

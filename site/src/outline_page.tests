@@ -5,13 +5,13 @@ import ./brush { Brush, Paint, Stroke }
 import ./mosaic
 import ./rules/sheet
 import ./testing/audit
-import ./testing/viewer { look, open_page, stroke }
+import ./testing/viewer { look, open_page, pixel, stroke }
 
 with test_tabs
 
 // Whether there's ink within two cells above or below a place. Tissue and paper are much lighter.
 fn is_inked_near(tab: BrowserTab, place: Vec2) -> Bool {
-  (x, y) = viewer.pixel(place)
+  (x, y) = pixel(place)
   any down in -6..=6 { tab.color_at(css("canvas"), x, y + F64(down)).r < 180 }
 }
 

@@ -1,19 +1,8 @@
 // The page on small touch screens.
-import test_tabs { BoundingBox, BrowserTab, css, open_blank_tab, open_tab, wait }
+import test_tabs { BoundingBox, BrowserTab, css, open_tab, wait }
+import ./testing/viewer { open_page }
 
 with test_tabs
-
-fn open_phone(width: Int, height: Int) -> BrowserTab {
-  tab = open_blank_tab()
-  tab.add_gpu()
-  tab.add_touch_screen()
-  tab.resize(width, height)
-  tab.set_frame_rate(10)
-  tab.visit("/")
-  tab.set_gpu_drawing(false)
-  wait(200ms)
-  tab
-}
 
 fn is_on_screen(box: BoundingBox, width: Int, height: Int) -> Bool {
   box.x >= 0.0
@@ -38,7 +27,7 @@ fn swipe_to(tab: BrowserTab, target: Str, width: Int, height: Int) -> Bool {
 test "a small phone held sideways shows the whole sheet, and swipes reach the controls" {
   set_time_limit(5m)
   (width, height) = each((667, 375), (640, 360), (720, 360))
-  tab = open_phone(width, height)
+  tab = open_page(width: width, height: height, is_phone: true)
   tab.press("2")
   expect is_on_screen(tab.bounding_box(css("canvas")), width, height)
   for target in [css("figcaption"), "Trace", "Label", "Undo", "Save as SVG"] {

@@ -5,7 +5,7 @@ import ./mosaic
 import ./rules/labels { Number }
 import ./testing/audit
 import ./testing/pair { left_disc, right_disc, right_inlet }
-import ./testing/viewer { look, open_page, paint_at, seen_at, tap }
+import ./testing/viewer { count_near, grow_on, listed, look, open_page, paint_at, seen_at, tap }
 import ./testing/worlds { midpoint }
 import ./tints
 import ./touch
@@ -26,10 +26,10 @@ test "each territory has its own color and a line round it, and dye shows on top
   var twin = pair.nested()
   tab = open_page()
   pair.paint_on(tab)
-  pair.grow_on(tab)
+  grow_on(tab)
   for label in twin.labels.all { tap(tab, midpoint(twin.organ(), label.vessel)) }
   look(tab)
-  expect viewer.count_near(tab, right_disc + 6, :blush) > 12
+  expect count_near(tab, right_disc + 6, :blush) > 12
   expect paint_at(tab, midpoint(twin.organ(), 4) + vec2(0, 0.5)) == :artery
 
   tap(tab, right_inlet)
@@ -63,7 +63,7 @@ test "each territory has its own color and a line round it, and dye shows on top
   tap(tab, right_inlet)
   wait(2s)
   look(tab)
-  expect viewer.count_near(tab, right_disc + 6, :stain) > 12
+  expect count_near(tab, right_disc + 6, :stain) > 12
 }
 
 // The middle one of 25 places, a cell apart, so that a twig or two makes no difference.
@@ -80,11 +80,11 @@ test "a labeled kidney's three levels are far apart with Hunger in hand, and onl
   tab.click("Hunger")
   tab.click("Fourfold")
   tap(tab, marked)
-  pair.grow_on(tab)
+  grow_on(tab)
   tab.click("Label")
   tap(tab, vec2(139, 186))
   look(tab)
-  expect viewer.listed(tab)[0].ends_with("100.0%")
+  expect listed(tab)[0].ends_with("100.0%")
   expect lightness_near(tab, middle) - lightness_near(tab, rim) < 0.08
 
   tab.click("Hunger")

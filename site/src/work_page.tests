@@ -1,7 +1,7 @@
 // The ways that a person's work could be lost or spoiled on the page.
 import shading { vec2 }
 import test_tabs { BrowserTab, wait }
-import ./testing/viewer { figures, open_page, stroke, tap }
+import ./testing/viewer { figures, open_page, reload, stroke, tap }
 
 with test_tabs
 
@@ -88,7 +88,7 @@ test "the browser asks before the page is left, only while a change isn't kept y
       tab.click(deed)
       tap(tab, if deed == "Inlet" { vec2(15, 140) } else { vec2(4, 4) })
       wait(pause)
-      viewer.reload(tab)
+      reload(tab)
 
       // There's nothing to erase in the corner, and growth isn't a change of hers.
       if pause == 0s and deed is not "Trace" | "Erase" { questions += 1 }

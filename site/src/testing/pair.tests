@@ -1,11 +1,11 @@
 // Two discs of tissue, each with an inlet, in a world or on a page. Places are in cells.
 import shading { vec2 }
-import test_tabs { BrowserTab, wait }
+import test_tabs { BrowserTab }
 import ../rules/network { SegmentId }
 import ../touch
 import ../world { World }
 import ./audit
-import ./viewer { figures, tap }
+import ./viewer { tap }
 import ./worlds { add_inlet, finish, label, midpoint, stroke }
 
 pub const left_disc = vec2(70, 112)
@@ -36,17 +36,6 @@ pub fn paint_on(tab: BrowserTab) {
   tab.click("Inlet")
   for mouth in [left_inlet, right_inlet] { tap(tab, mouth) }
   tab.press("6")
-}
-
-pub fn grow_on(tab: BrowserTab) {
-  tab.click("Grow")
-  wait(300ms)
-  for _ in 0..60 {
-    if figures(tab)[0] == "100%" { return wait(3s) }
-    wait(1s)
-  }
-
-  panic("it didn't finish")
 }
 
 pub fn grown() -> World {

@@ -1,13 +1,17 @@
-// What page tests use to look at the picture. Places are in cells, as they are on the sheet.
+// What tests do on the page, and read from it. Places are in cells, as they are on the sheet.
 import colors
 import shading { Vec2 }
 import test_tabs { BrowserTab, TestColor, css, open_blank_tab, wait }
+import ../archive
+import ../brush { Level }
+import ../world { World }
 
 // The GPU is drawn in software, so frames are few, and are only drawn when a test looks.
-pub fn open_page() -> BrowserTab {
+pub fn open_page(width: Int = 1200, height: Int = 768, is_phone: Bool = false) -> BrowserTab {
   tab = open_blank_tab()
   tab.add_gpu()
-  tab.resize(1200, 768)
+  if is_phone { tab.add_touch_screen() }
+  tab.resize(width, height)
   tab.set_frame_rate(10)
   tab.visit("/")
   tab.set_gpu_drawing(false)
@@ -27,7 +31,7 @@ pub fn look(tab: BrowserTab) {
   tab.set_gpu_drawing(false)
 }
 
-// In this window the sheet is drawn three pixels to a cell, with six cells of margin.
+// In the usual window the sheet is drawn three pixels to a cell, with six cells of margin.
 pub fn pixel(place: Vec2) -> (F64, F64) { (F64(place.x + 6) * 3.0, F64(place.y + 6) * 3.0) }
 
 pub fn point(tab: BrowserTab, place: Vec2) {
@@ -41,6 +45,14 @@ pub fn tap(tab: BrowserTab, place: Vec2) {
   tab.pointer_up()
 }
 
+// Presses once with a brush, which is a tool's title or one of Hunger's levels.
+pub fn dab(tab: BrowserTab, brush: Str, size: Int, place: Vec2) {
+  if Level.all.any(level => level.title == brush) { tab.click("Hunger") }
+  tab.click(brush)
+  tab.type("Brush size", "{size}")
+  tap(tab, place)
+}
+
 // Picks a tool and drags it, and then takes the pointer off the picture.
 pub fn stroke(tab: BrowserTab, tool: Str, from: Vec2, to: Vec2) {
   tab.click(tool)
@@ -51,10 +63,51 @@ pub fn stroke(tab: BrowserTab, tool: Str, from: Vec2, to: Vec2) {
   tab.hover(css("h1"))
 }
 
+pub fn land(tab: BrowserTab, place: Vec2, finger: Int = 1) {
+  (x, y) = pixel(place)
+  tab.finger_down(css("canvas"), x, y, finger: finger)
+}
+
+pub fn slide(tab: BrowserTab, place: Vec2, finger: Int = 1) {
+  (x, y) = pixel(place)
+  tab.finger_move(css("canvas"), x, y, finger: finger)
+}
+
+// Waits until all the tissue is fed.
+pub fn finish(tab: BrowserTab, within_seconds: Int = 60) {
+  for _ in 0..within_seconds {
+    if figures(tab)[0] == "100%" { return }
+    wait(1s)
+  }
+
+  panic("it didn't finish")
+}
+
+// Presses Grow, and waits until the tree has finished, appeared and been kept.
+pub fn grow_on(tab: BrowserTab) {
+  tab.click("Grow")
+  wait(300ms)
+  finish(tab)
+  wait(3s)
+}
+
+// The tool, any level and the pace that are chosen.
+pub fn chosen(tab: BrowserTab) -> List<Text> { tab.texts(css("[aria-pressed=true]")) }
+
 pub fn caption(tab: BrowserTab) -> Text { tab.texts(css("figcaption")).join("") }
 
 // How much is fed, the branches, the flow and the blood that's held.
 pub fn figures(tab: BrowserTab) -> List<Text> { tab.texts(css(".figures dd")) }
+
+pub fn branches(tab: BrowserTab) -> Int {
+  figures(tab)[1].replace(",", "").to_int() else panic("it's a number")
+}
+
+// This waits for the figures to catch up.
+pub fn flow(tab: BrowserTab) -> Text {
+  wait(300ms)
+  figures(tab)[2]
+}
 
 pub fn drawing(tab: BrowserTab) -> Text {
   tab.click("Save as SVG")
@@ -69,6 +122,11 @@ pub fn listed(tab: BrowserTab) -> List<Text> {
     flows.size,
     k => "{tab.value(css(".legend li:nth-child({k + 1}) input"))}, {flows[k]}, {shares[k]}",
   )
+}
+
+// The page's organ, as it would come back now.
+pub fn kept_world(tab: BrowserTab) -> World {
+  archive.restore(tab.stored_file("organ")?.body else []) else panic("nothing sound is kept")
 }
 
 // The color at a place, in Oklab.
