@@ -180,6 +180,8 @@ fn move_joint(edit vessels: columns.Vessels, id: Int, x: Int, y: Int) {
   }
 }
 
+// The page's tests use these and `kept_before_labels`, which are here since Record's fields are
+// private.
 pub type Damage = cut_short | crossing | far_cell | stray_label | shared_number
 
 // All but the first have the right checksum, so only the rules can refuse them.

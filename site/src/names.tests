@@ -1,6 +1,6 @@
 import shading { Vec2, vec2 }
 import test_tabs { BoundingBox, BrowserTab, css, wait }
-import ./naming/callouts { do_cross }
+import ./testing/geometry { do_cross }
 import ./testing/pair
 import ./testing/viewer { drawing, grow_on, listed, look, open_page, reload, stroke, tap }
 import ./testing/worlds

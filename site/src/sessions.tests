@@ -11,6 +11,7 @@ import ./rules/network { SegmentId }
 import ./rules/organ { Cell, Hunger, Organ }
 import ./rules/sheet { CellId }
 import ./testing/audit
+import ./testing/geometry { distance_from_stroke }
 import ./touch
 import ./world { Aim, Command, World }
 
@@ -225,11 +226,6 @@ fn patches_of(organ: Organ) -> Patches {
 fn would_thin(patches: Patches, cell: Cell, level: Level) -> Bool {
   patch = patches.get(cell.tip else return false) else panic("a fed cell has a patch")
   patch.sum(((_, hunger)) => Int(hunger)) > patch.size * demand_at(level)
-}
-
-pub fn distance_from_stroke(id: CellId, from: Vec2, to: Vec2) -> F32 {
-  (at, way) = (mosaic.nucleus(id) - from, to - from)
-  (at - way * shading.saturate(at.dot(way) / max(way.length_squared(), 0.001))).length()
 }
 
 fn Session.check(self) {

@@ -1,10 +1,10 @@
 import shading { vec2 }
-import ./contour { covered_by }
-import ./naming/callouts { do_cross, guess_width, scattered }
 import ./specimens { Specimen }
 import ./testing/audit
+import ./testing/geometry { covered_by, do_cross }
 import ./testing/pair
 import ./testing/routes { route }
+import ./testing/sample_labels { guess_width, scattered }
 import ./testing/worlds
 import ./world { World }
 

@@ -2,25 +2,8 @@ import random
 import ../rules/labels { Labels }
 import ../specimens { Specimen }
 import ../testing/audit
-
-// About what a serif face's letters take.
-pub fn guess_width(name: Str) -> F32 { F32(name.char_count()) * 0.48 }
-
-// Whether two lines have any place in common, by solving for where they meet.
-pub fn do_cross(a: (F64, F64, F64, F64), b: (F64, F64, F64, F64)) -> Bool {
-  (ax, ay, bx, by) = (a.2 - a.0, a.3 - a.1, b.2 - b.0, b.3 - b.1)
-  (x, y, determinant) = (b.0 - a.0, b.1 - a.1, ax * by - ay * bx)
-  if determinant == 0.0 {
-    (start, end) = (x * ax + y * ay, (x + bx) * ax + (y + by) * ay)
-    return x * ay == y * ax and max(start, end) >= 0.0 and min(start, end) <= ax * ax + ay * ay
-  }
-
-  0.0 <= (x * by - y * bx) / determinant <= 1.0 and 0.0 <= (x * ay - y * ax) / determinant <= 1.0
-}
-
-pub fn ends_of(leader: Leader) -> (F64, F64, F64, F64) {
-  (F64(leader.from.x), F64(leader.from.y), F64(leader.to.x), F64(leader.to.y))
-}
+import ../testing/geometry { do_cross, ends_of }
+import ../testing/sample_labels { guess_width, scattered }
 
 fn expect_clear(organ: Organ, callouts: [Callout]) {
   for k, callout in callouts {
@@ -48,18 +31,6 @@ fn is_on_paper(organ: Organ, callout: Callout) -> Bool {
     center = mosaic.square_center(id)
     organ.cells[id].hunger == 0 or center.max(callout.box.low).min(callout.box.high) != center
   })
-}
-
-// Twelve labels on vessels within `spread` cells of a place, or on as many as there are.
-pub fn scattered(organ: Organ, center: Vec2, spread: F32, letters: Int, seed: Int) -> Labels {
-  var rng = random.new(seed), labels = Labels()
-  var near = List
-    .filled_by(organ.flows.size, id => id)
-    .filter(id => (place_of(organ.network.segments[id].line.to) - center).length() < spread)
-  rng.shuffle(edit near)
-  for id in near[..min(near.size, 12)] { expect labels.add(id) }
-  for number in 1..=12 { labels.rename(number, "n".repeat(letters)) }
-  labels
 }
 
 fn placed(organ: Organ, labels: Labels, least_em: F32 = 11.0 / 3) -> List<Callout> {

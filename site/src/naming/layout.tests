@@ -1,4 +1,4 @@
-import ./callouts { do_cross, ends_of }
+import ../testing/geometry { do_cross, ends_of }
 
 type Vessels = List<(u8, u8)> where it.size <= 12
 
