@@ -94,7 +94,7 @@ fn expect_painted(tab: BrowserTab, lines: [(Vec2, Vec2)], radius: F32) {
 
 const mouse = 0
 
-// The mouse and two fingers, by the ticket's rules. `heeded` are those that are down and aren't
+// The mouse and two fingers, by README.md's rules. `heeded` are those that are down and aren't
 // being ignored. `lines` are all that should have been painted, of which `settled` are for good.
 type Model {
   places: List<Vec2> = List.filled(3, Vec2.zero()),

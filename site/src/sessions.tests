@@ -140,67 +140,97 @@ fn Session.act(edit self, deed: Deed) {
 }
 
 fn Session.stroke(edit self, brush: Brush, from: Vec2, to: Vec2) {
-  before = copy @world.draft
-  still_asked = Set.of(match (@offer.take(), brush.paint) {
-    (some(:erase(cells)), :eraser) => cells
-    (some(:tone_down(cells, was)), :hunger(level)) if was == level => cells
-    else => []
-  })
-
-  @obey(:start_stroke(brush, from))
-  @obey(:extend_stroke(to))
-  @obey(:end_stroke)
-  if @world.organ().cells != before.organ.cells { @earlier.push((before, @labels)) }
-
-  spared = if @offer is some(:erase(cells)) { Set.of(cells) } else { Set<CellId>() }
-  patches = patches_of(before.organ)
-  for id, was in before.organ.cells {
-    if brush.paint == :eraser and still_asked.has(id) {
-      expect spared.has(id) or @world.organ().cells[id].hunger == 0
-    } else if spared.has(id) {
-      expect brush.paint == :eraser and distance_from_stroke(id, from, to) < brush.radius + 0.01
-    }
-
-    painted = match brush.paint {
-      :tissue => max(was.hunger, 1)
-      :hunger(level) => if was.hunger == 0 or would_thin(patches, was, level) {
-        was.hunger
-      } else {
-        demand_at(level)
-      }
-      :eraser => if spared.has(id) { was.hunger } else { 0 }
-    }
-
-    // A fed patch is marked all at once, so that can reach a patch's width beyond the brush.
-    (hunger, away) = (@world.organ().cells[id].hunger, distance_from_stroke(id, from, to))
-    if away < brush.radius - 0.2 {
-      expect hunger == painted
-    } else if away > brush.radius + (if brush.paint is :hunger(_) { 17 } else { 0.01 }) {
-      expect @world.organ().cells[id] == was
-    } else {
-      expect hunger == painted or hunger == was.hunger
-    }
+  (before, earlier_offer) = (copy @world.draft, @offer.take())
+  for command in [Command.start_stroke(brush, from), :extend_stroke(to), :end_stroke] {
+    @obey(command)
   }
 
-  if brush.paint is :hunger(level) {
-    offered = if @offer is some(:tone_down(cells, lower)) and lower == level { cells } else { [] }
-    for id, was in before.organ.cells {
-      is_spared = would_thin(patches, was, level)
-      if still_asked.has(id) {
-        expect offered.has(id) or @world.organ().cells[id].hunger == demand_at(level)
-      } else if offered.has(id) {
-        expect is_spared
-      }
+  if @world.organ().cells != before.organ.cells { @earlier.push((before, @labels)) }
+  sweep = Sweep { before: before.organ, after: @world.organ(), radius: brush.radius, from, to }
+  match brush.paint {
+    :tissue => sweep.expect_tissue(@offer)
+    :eraser => sweep.expect_erased(earlier_offer, @offer)
+    :hunger(level) => {
+      sweep.expect_level(level)
+      sweep.expect_offer_to_tone_down(level, earlier_offer, @offer)
+    }
+  }
+}
 
-      if is_spared and distance_from_stroke(id, from, to) < brush.radius - 0.2 {
-        expect was.hunger == demand_at(level) or offered.has(id)
-      }
+// Where a brush went, and the organ before and after that.
+data Sweep { before: read Organ, after: read Organ, radius: F32, from: Vec2, to: Vec2 }
+
+// How far a cell is outside the stroke, which is negative inside it.
+fn Sweep.distance_outside(self, id: CellId) -> F32 {
+  distance_from_stroke(id, @from, @to) - @radius
+}
+
+// Each cell under the brush is as `painted` says, and those over `reach` beyond it are untouched.
+fn Sweep.expect_cells(self, reach: F32, painted: fn(CellId, Cell) -> Hunger) {
+  for id, was in @before.cells {
+    (now, outside) = (@after.cells[id], @distance_outside(id))
+    if outside < -0.2 {
+      expect now.hunger == painted(id, was)
+    } else if outside > reach {
+      expect now == was
+    } else {
+      expect now.hunger == painted(id, was) or now.hunger == was.hunger
+    }
+  }
+}
+
+fn Sweep.expect_tissue(self, offer: Change?) {
+  @expect_cells(0.01, (_, was) => max(was.hunger, 1))
+  expect offer is none
+}
+
+fn cells_to_erase(offer: Change?) -> Set<CellId> {
+  if offer is some(:erase(cells)) { Set.of(cells) } else { Set() }
+}
+
+// What isn't erased is on offer, and so is what's left of an earlier offer to erase.
+fn Sweep.expect_erased(self, earlier: Change?, offer: Change?) {
+  (still_asked, spared) = (cells_to_erase(earlier), cells_to_erase(offer))
+  @expect_cells(0.01, (id, was) => if spared.has(id) { was.hunger } else { 0 })
+  for id in still_asked { expect spared.has(id) or @after.cells[id].hunger == 0 }
+  for id in spared { expect still_asked.has(id) or @distance_outside(id) < 0.01 }
+}
+
+// A fed patch is marked all at once or not at all, so that can reach a patch's width beyond the
+// brush.
+fn Sweep.expect_level(self, level: Level) {
+  patches = patches_of(@before)
+  @expect_cells(17, (_, was) => {
+    if was.hunger == 0 or would_thin(patches, was, level) { was.hunger } else { demand_at(level) }
+  })
+
+  for _, patch in patches {
+    marked = patch.map(((id, _)) => @after.cells[id].hunger)
+    expect marked == patch.map(((_, hunger)) => hunger)
+      or marked.all(hunger => hunger == demand_at(level))
+  }
+}
+
+fn cells_to_tone_down(offer: Change?, level: Level) -> Set<CellId> {
+  if offer is some(:tone_down(cells, lower)) and lower == level { Set.of(cells) } else { Set() }
+}
+
+// The patches that would get thinner are on offer, and so is what's left of an earlier offer for
+// this level.
+fn Sweep.expect_offer_to_tone_down(self, level: Level, earlier: Change?, offer: Change?) {
+  expect offer is not some(:erase(_))
+  (still_asked, offered) = (cells_to_tone_down(earlier, level), cells_to_tone_down(offer, level))
+  patches = patches_of(@before)
+  for id, was in @before.cells {
+    is_spared = would_thin(patches, was, level)
+    if still_asked.has(id) {
+      expect offered.has(id) or @after.cells[id].hunger == demand_at(level)
+    } else if offered.has(id) {
+      expect is_spared
     }
 
-    for _, patch in patches {
-      marked = patch.map(((id, _)) => @world.organ().cells[id].hunger)
-      expect marked == patch.map(((_, hunger)) => hunger)
-        or marked.all(hunger => hunger == demand_at(level))
+    if is_spared and @distance_outside(id) < -0.2 {
+      expect was.hunger == demand_at(level) or offered.has(id)
     }
   }
 }
@@ -292,7 +322,7 @@ test "the world stays sound, and the brushes and Undo do what they say" (deeds: 
   play(deeds)
 }
 
-test "a session that adds an inlet, whets, erases, regrows and then undoes it all" {
+test "a session that adds an inlet, paints hunger, erases, regrows and then undoes it all" {
   set_time_limit(3m)
   (left, middle, right) = (Spot { x: 15, y: 20 }, Spot { x: 30, y: 25 }, Spot { x: 55, y: 33 })
   deeds: List<Deed> = [
