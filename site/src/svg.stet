@@ -4,7 +4,7 @@ import shading { Vec2 }
 import ./contour
 import ./mosaic
 import ./naming/callouts { Callout, Job }
-import ./naming/figures { Rect }
+import ./naming/footprints { Rect }
 import ./naming/lettering
 import ./rules/atlas { Atlas }
 import ./rules/caliber

@@ -4,7 +4,7 @@ import ../mosaic { place_of }
 import ../rules/labels { Label }
 import ../rules/organ { Organ }
 import ./cover { Cover }
-import ./figures { Leader, Rect }
+import ./footprints { Leader, Rect }
 import ./layout { Spot }
 
 // `box` holds a mark of the label's color and then its name, in letters whose size is `em`.

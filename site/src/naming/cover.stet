@@ -2,7 +2,7 @@
 import ../mosaic
 import ../rules/organ { Organ }
 import ../rules/sheet { columns, rows }
-import ./figures { Rect }
+import ./footprints { Rect }
 
 // Has, for each corner of a cell, how many cells above it and to its left aren't bare.
 pub type Cover { counts: List<i32> }

@@ -2,7 +2,7 @@
 import random
 import shading { Vec2, vec2 }
 import ./cover { Cover }
-import ./figures { Leader, Rect }
+import ./footprints { Leader, Rect }
 
 // The room that a name takes up.
 pub data Spot { box: Rect, leader: Leader }

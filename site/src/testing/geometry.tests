@@ -1,7 +1,7 @@
 // Slow, plain geometry for tests, which shares nothing with the code that it checks.
 import shading { Vec2 }
 import ../mosaic
-import ../naming/figures { Leader }
+import ../naming/footprints { Leader }
 import ../rules/sheet { CellId }
 
 pub fn distance_from_stroke(id: CellId, from: Vec2, to: Vec2) -> F32 {

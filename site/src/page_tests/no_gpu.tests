@@ -1,11 +1,13 @@
 // The page while the browser has no GPU to give it.
 import shading { vec2 }
 import test_tabs { BrowserTab, css, open_tab, wait }
-import ./archive { Record }
-import ./testing/pair
-import ./testing/viewer { drawing, figures, grow_on, listed, open_page, point, reload, stroke, tap }
-import ./testing/worlds
-import ./tools { Tool }
+import ../archive { Record }
+import ../testing/pair
+import ../testing/viewer {
+  drawing, figures, grow_on, listed, open_page, point, reload, stroke, tap,
+}
+import ../testing/worlds
+import ../tools { Tool }
 
 with test_tabs
 

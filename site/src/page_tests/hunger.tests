@@ -1,12 +1,12 @@
 // Choosing the level that Hunger paints.
 import shading { Vec2, vec2 }
 import test_tabs { BrowserTab, css, wait }
-import ./mosaic
-import ./rules/sheet
-import ./testing/disc { feed, make_disc }
-import ./testing/geometry { covered_by }
-import ./testing/pair { left_disc, left_inlet, right_disc, right_inlet }
-import ./testing/viewer {
+import ../mosaic
+import ../rules/sheet
+import ../testing/disc { feed, make_disc }
+import ../testing/geometry { covered_by }
+import ../testing/pair { left_disc, left_inlet, right_disc, right_inlet }
+import ../testing/viewer {
   branches, dab, drawing, figures, flow, grow_on, listed, open_page, reload, tap,
 }
 

@@ -2,7 +2,7 @@
 // (144, 112), and in this window an arrow moves it four cells, or one with Shift.
 import shading { vec2 }
 import test_tabs { BrowserTab, css, wait }
-import ./testing/viewer { caption, count_near, figures, look, open_page, paint_at }
+import ../testing/viewer { caption, count_near, figures, look, open_page, paint_at }
 
 with test_tabs
 

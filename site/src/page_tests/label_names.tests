@@ -1,12 +1,13 @@
+// Where the labels' names go on the picture and in the panel.
 import shading { Vec2, vec2 }
 import test_tabs { BoundingBox, BrowserTab, css, wait }
-import ./testing/geometry { do_cross }
-import ./testing/pair
-import ./testing/viewer { drawing, grow_on, listed, look, open_page, reload, stroke, tap }
-import ./testing/worlds
-import ./tints
-import ./tools { Tool }
-import ./world { World }
+import ../testing/geometry { do_cross }
+import ../testing/pair
+import ../testing/viewer { drawing, grow_on, listed, look, open_page, reload, stroke, tap }
+import ../testing/worlds
+import ../tints
+import ../tools { Tool }
+import ../world { World }
 
 with test_tabs
 

@@ -2,10 +2,10 @@
 import random
 import shading { Vec2, vec2 }
 import test_tabs { BrowserTab, css, wait }
-import ./mosaic
-import ./testing/geometry { distance_from_stroke }
-import ./testing/pair
-import ./testing/viewer { flow, grow_on, kept_world, land, open_page, point, slide, tap }
+import ../mosaic
+import ../testing/geometry { distance_from_stroke }
+import ../testing/pair
+import ../testing/viewer { flow, grow_on, kept_world, land, open_page, point, slide, tap }
 
 with test_tabs
 

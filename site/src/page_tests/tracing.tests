@@ -1,15 +1,15 @@
 // Compares the shading that a person sees with the territories of several vessels, from close up.
 import shading { Vec2, vec2 }
 import test_tabs { BrowserTab, wait }
-import ./mosaic
-import ./report
-import ./rules/network { SegmentId }
-import ./rules/organ { Organ }
-import ./testing/audit
-import ./testing/viewer { caption, figures, look, open_page, paint_at, point, stroke, tap }
-import ./testing/worlds { midpoint }
-import ./touch
-import ./world { World }
+import ../mosaic
+import ../report
+import ../rules/network { SegmentId }
+import ../rules/organ { Organ }
+import ../testing/audit
+import ../testing/viewer { caption, figures, look, open_page, paint_at, point, stroke, tap }
+import ../testing/worlds { midpoint }
+import ../touch
+import ../world { World }
 
 with test_tabs
 

@@ -1,7 +1,8 @@
+// Adding labels, and naming them in the list.
 import shading { vec2 }
 import test_tabs { BrowserTab, css, wait }
-import ./testing/pair { left_inlet, right_inlet }
-import ./testing/viewer {
+import ../testing/pair { left_inlet, right_inlet }
+import ../testing/viewer {
   caption, chosen, figures, grow_on, land, listed, look, open_page, paint_at, point, tap,
 }
 

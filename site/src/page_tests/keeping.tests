@@ -1,13 +1,16 @@
+// What the browser keeps, and brings back after a reload.
 import shading { Vec2, vec2 }
 import test_tabs { BrowserTab, wait }
-import ./report
-import ./rules/network
-import ./rules/sheet
-import ./testing/viewer {
+import ../archive { Record }
+import ../report
+import ../rules/network
+import ../rules/sheet
+import ../testing/viewer {
   branches, caption, chosen, count_near, drawing, figures, finish, kept_world, listed, look,
   open_page, paint_at, point, reload, stroke, tap,
 }
-import ./testing/worlds
+import ../testing/worlds
+import ../world { World }
 
 with test_tabs
 
@@ -167,13 +170,13 @@ test "a damaged organ isn't used, and the page says so and opens as on a first v
   expect not tab.is_visible(lost)
 
   for damage in archive.Damage.all {
-    tab.store_file(file_key, archive.damaged(kidney, damage))
+    tab.store_file("organ", archive.damaged(kidney, damage))
     reload(tab)
     expect tab.is_visible(lost) and figures(tab) == first
   }
 
   for written in [Record.of(kidney).write(), archive.kept_before_labels(kidney)] {
-    tab.store_file(file_key, written)
+    tab.store_file("organ", written)
     reload(tab)
     expect not tab.is_visible(lost) and figures(tab)[0] == "100%" and listed(tab) == []
   }

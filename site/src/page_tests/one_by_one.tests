@@ -2,8 +2,8 @@
 import random
 import shading { Vec2, vec2 }
 import test_tabs { BrowserTab, css, wait }
-import ./mosaic
-import ./testing/viewer {
+import ../mosaic
+import ../testing/viewer {
   caption, dab, kept_world, land, look, open_page, paint_at, point, seen_at, tap,
 }
 

@@ -2,10 +2,10 @@
 import random
 import shading { Vec2, vec2 }
 import test_tabs { BrowserTab, css, wait }
-import ./mosaic
-import ./testing/disc { fed_figures, feed, make_disc }
-import ./testing/pair { left_disc, left_inlet }
-import ./testing/viewer {
+import ../mosaic
+import ../testing/disc { fed_figures, feed, make_disc }
+import ../testing/pair { left_disc, left_inlet }
+import ../testing/viewer {
   caption, dab, drawing, figures, flow, grow_on, kept_world, listed, open_page, point, stroke, tap,
 }
 

@@ -1,7 +1,7 @@
 // Two tabs, which share the one organ that the browser keeps.
 import shading { vec2 }
 import test_tabs { BrowserTab, wait }
-import ./testing/viewer { figures, open_page, reload, stroke, tap }
+import ../testing/viewer { figures, open_page, reload, stroke, tap }
 
 with test_tabs
 

@@ -1,14 +1,14 @@
 // Compares the colors that a person sees with the labels' territories.
 import shading { Vec2, vec2 }
 import test_tabs { BrowserTab, wait }
-import ./mosaic
-import ./rules/labels { Number }
-import ./testing/audit
-import ./testing/pair { left_disc, right_disc, right_inlet }
-import ./testing/viewer { count_near, grow_on, listed, look, open_page, paint_at, seen_at, tap }
-import ./testing/worlds { midpoint }
-import ./tints
-import ./touch
+import ../mosaic
+import ../rules/labels { Number }
+import ../testing/audit
+import ../testing/pair { left_disc, right_disc, right_inlet }
+import ../testing/viewer { count_near, grow_on, listed, look, open_page, paint_at, seen_at, tap }
+import ../testing/worlds { midpoint }
+import ../tints
+import ../touch
 
 with test_tabs
 

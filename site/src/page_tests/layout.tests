@@ -1,6 +1,6 @@
 // The page on small touch screens.
 import test_tabs { BoundingBox, BrowserTab, css, open_tab, wait }
-import ./testing/viewer { open_page }
+import ../testing/viewer { open_page }
 
 with test_tabs
 

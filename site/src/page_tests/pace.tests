@@ -1,8 +1,8 @@
 // Choosing the pace, by its buttons and by P.
 import random
 import test_tabs { BrowserTab, css, wait }
-import ./growth/growth { Pace }
-import ./testing/viewer { open_page }
+import ../growth/growth { Pace }
+import ../testing/viewer { open_page }
 
 with test_tabs
 

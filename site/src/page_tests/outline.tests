@@ -1,11 +1,11 @@
 // The outline is smoothed, but has to show whatever decides where vessels can go.
 import shading { Vec2, vec2 }
 import test_tabs { BrowserTab, css }
-import ./brush { Brush, Paint, Stroke }
-import ./mosaic
-import ./rules/sheet
-import ./testing/audit
-import ./testing/viewer { look, open_page, pixel, stroke }
+import ../brush { Brush, Paint, Stroke }
+import ../mosaic
+import ../rules/sheet
+import ../testing/audit
+import ../testing/viewer { look, open_page, pixel, stroke }
 
 with test_tabs
 
