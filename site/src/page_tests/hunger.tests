@@ -4,22 +4,15 @@ import test_tabs { BrowserTab, css, wait }
 import ../mosaic
 import ../rules/sheet
 import ../testing/disc { feed, make_disc }
-import ../testing/geometry { covered_by }
 import ../testing/pair { left_disc, left_inlet, right_disc, right_inlet }
 import ../testing/viewer {
-  branches, dab, drawing, figures, flow, grow_on, listed, open_page, reload, tap,
+  branches, dab, drawing, figures, flow, grow_on, hunger_shape, listed, open_page, reload, tap,
 }
 
 with test_tabs
 
 fn level_chosen(tab: BrowserTab) -> List<Text> {
   tab.texts(css(`[aria-label="Level of hunger"] [aria-pressed=true]`))
-}
-
-// Which cells the SVG's shape for a level covers, if it has one.
-fn shape_of(tab: BrowserTab, hunger: Int) -> List<Bool>? {
-  rest = try drawing(tab).cut_text("<path id=\"hunger-{hunger}\"").1
-  covered_by((try rest.cut_text(` d="`).1).cut('"').0)
 }
 
 fn is_within(id: Int, radius: F32, center: Vec2) -> Bool {
@@ -41,7 +34,7 @@ test "Double is chosen at first, and strokes that overlap leave no fourfold stri
   tab.type("Brush size", "14")
   for x in [F32(62), 78] { tap(tab, vec2(x, 112)) }
   expect feed(tab) == "42.6 mL/min"
-  expect shape_of(tab, 2) is not none and shape_of(tab, 4) is none
+  expect hunger_shape(tab, 2) is not none and hunger_shape(tab, 4) is none
 }
 
 test "Plain cuts a hole in fourfold tissue" {
@@ -51,11 +44,11 @@ test "Plain cuts a hole in fourfold tissue" {
   dab(tab, "Fourfold", 32, left_disc)
   dab(tab, "Plain", 14, left_disc)
   expect feed(tab) == "110.4 mL/min"
-  is_ring = shape_of(tab, 4) == List.filled_by(
+  is_ring = hunger_shape(tab, 4) == List.filled_by(
     sheet.cell_count,
     id => is_within(id, 32, left_disc) and not is_within(id, 14, left_disc),
   )
-  expect is_ring and shape_of(tab, 2) is none
+  expect is_ring and hunger_shape(tab, 2) is none
 }
 
 test "Double tones fourfold tissue down, and Undo takes back the stroke but not the choice" {
@@ -120,21 +113,4 @@ test "a level is chosen by keyboard, outlasts other tools, and is no change to t
   tab.press("3")
   wait(300ms)
   expect level_chosen(tab) == ["Fourfold"] and tab.is_disabled("Undo") and figures(tab) == before
-}
-
-test "fed tissue keeps its vessels when it's toned down, until she takes the offer of a new tree" {
-  set_time_limit(5m)
-  tab = open_page()
-  make_disc(tab)
-  dab(tab, "Double", 32, left_disc)
-  expect feed(tab) == "64.4 mL/min"
-  before = figures(tab)
-  dab(tab, "Plain", 32, left_disc)
-  expect flow(tab) == "64.4 mL/min" and figures(tab) == before
-
-  tab.click("Tone down and regrow")
-  grow_on(tab)
-  expect flow(tab) == "32.2 mL/min" and shape_of(tab, 2) is none
-  tab.click("Undo")
-  expect flow(tab) == "64.4 mL/min" and figures(tab) == before
 }

@@ -207,3 +207,24 @@ test "if the browser won't store it, the page says so once, works on, and asks b
   expect tab.browser_messages().has("Leave site?") == not has_room
   expect figures(tab)[0] == (if has_room { "100%" } else { "0%" }) and not tab.is_visible(lost)
 }
+
+test "the browser asks before the page is left, only while a change isn't kept yet" {
+  set_time_limit(5m)
+  tab = open_page()
+  var questions = 0
+  for pause in [0s, 2s] {
+    for deed in ["Trace", "Erase", "Tissue", "Inlet", "Regrow", "One by one"] {
+      tab.click("Grow")
+      tab.click("Lungs")
+      wait(2s)
+      tab.click(deed)
+      tap(tab, if deed == "Inlet" { vec2(15, 140) } else { vec2(4, 4) })
+      wait(pause)
+      reload(tab)
+
+      // There's nothing to erase in the corner, and growth isn't a change of hers.
+      if pause == 0s and deed is not "Trace" | "Erase" { questions += 1 }
+      expect tab.browser_messages() == List.filled(questions, "Leave site?")
+    }
+  }
+}

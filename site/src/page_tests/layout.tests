@@ -1,4 +1,4 @@
-// The page on small touch screens.
+// How the page fits windows of every size, and small touch screens.
 import test_tabs { BoundingBox, BrowserTab, css, open_tab, wait }
 import ../testing/viewer { open_page }
 
@@ -62,4 +62,16 @@ test "an upright phone and a desk have the picture where it always was" {
   tab.resize(1200, 768)
   expect tab.bounding_box(css("canvas"))
     == BoundingBox { x: 300.0, y: 0.0, width: 900.0, height: 708.0 }
+}
+
+test "the zoom buttons are clear of the picture and its caption, in any window" {
+  set_time_limit(3m)
+  tab = open_page()
+  for (width, height) in [(1200, 768), (1920, 1080), (900, 700), (390, 800)] {
+    tab.resize(width, height)
+    for button in ["Zoom in", "Zoom out", "Show all"].map(name => tab.bounding_box(name)) {
+      expect ["canvas", "figcaption"].all(part => not button.overlaps(tab.bounding_box(css(part))))
+      expect button.x + button.width < F64(width) and button.y + button.height < F64(height)
+    }
+  }
 }

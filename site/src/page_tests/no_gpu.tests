@@ -2,9 +2,11 @@
 import shading { vec2 }
 import test_tabs { BrowserTab, css, open_tab, wait }
 import ../archive { Record }
+import ../testing/kidney { margin, rim }
 import ../testing/pair
 import ../testing/viewer {
-  drawing, figures, grow_on, listed, open_page, point, reload, stroke, tap,
+  count_near, drawing, figures, grow_on, listed, look, open_page, paint_at, point, reload, stroke,
+  tap,
 }
 import ../testing/worlds
 import ../tools { Tool }
@@ -146,4 +148,15 @@ test "what she does before the page knows if there's a GPU only counts if there 
   wait(3s)
   is_same = work(tab) == before
   expect is_same == not is_back_soon and listed(tab).is_empty() == is_back_soon
+}
+
+test "a browser that has no GPU is told so" { expect open_tab("/").is_visible(needs_gpu) }
+
+test "the picture comes back after the GPU is lost" {
+  set_time_limit(3m)
+  tab = open_page()
+  tab.lose_gpu(missing_for: 1s)
+  wait(3s)
+  look(tab)
+  expect paint_at(tab, margin) == :paper and count_near(tab, rim, :amber) > 15
 }

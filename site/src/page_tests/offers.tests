@@ -4,9 +4,11 @@ import shading { Vec2, vec2 }
 import test_tabs { BrowserTab, css, wait }
 import ../mosaic
 import ../testing/disc { fed_figures, feed, make_disc }
+import ../testing/kidney { stalk_end }
 import ../testing/pair { left_disc, left_inlet }
 import ../testing/viewer {
-  caption, dab, drawing, figures, flow, grow_on, kept_world, listed, open_page, point, stroke, tap,
+  caption, dab, drawing, figures, flow, grow_on, hunger_shape, kept_world, listed, open_page, point,
+  stroke, tap,
 }
 
 with test_tabs
@@ -281,4 +283,77 @@ test "an offer's time starts again with a pinch or the same press, and not with 
     wait(6s)
     expect offers(tab).is_empty() == (deed is "refused inlet" | "regrow")
   }
+}
+
+test "fed tissue keeps its vessels when it's toned down, until she takes the offer of a new tree" {
+  set_time_limit(5m)
+  tab = open_page()
+  make_disc(tab)
+  dab(tab, "Double", 32, left_disc)
+  expect feed(tab) == "64.4 mL/min"
+  before = figures(tab)
+  dab(tab, "Plain", 32, left_disc)
+  expect flow(tab) == "64.4 mL/min" and figures(tab) == before
+
+  tab.click(tone_down)
+  grow_on(tab)
+  expect flow(tab) == "32.2 mL/min" and hunger_shape(tab, 2) is none
+  tab.click("Undo")
+  expect flow(tab) == "64.4 mL/min" and figures(tab) == before
+}
+
+test "the offer to erase some of a kidney isn't made of the hand that replaces it" {
+  set_time_limit(3m)
+  tab = open_page()
+  tab.click("Pause")
+  stroke(tab, "Erase", stalk_end, stalk_end + 1)
+  wait(300ms)
+  expect tab.is_visible(erase)
+  tab.click("Hand")
+  wait(1s)
+  expect not tab.is_visible(erase)
+}
+
+test "every offer lasts while its organ is regrown, and goes when that's replaced" {
+  set_time_limit(3m)
+  tab = open_page()
+  tab.click("Blank sheet")
+  stroke(tab, "Tissue", vec2(60, 160), vec2(61, 160))
+  tab.click("Inlet")
+  tap(tab, vec2(30, 160))
+  wait(3s)
+  replacement = each("Lungs", "Undo")
+  for (tool, place) in [
+    ("Inlet", vec2(90, 160)), ("Inlet", vec2(30, 160)), ("Erase", vec2(60, 140)),
+  ] {
+    tab.click(tool)
+    tap(tab, place)
+    tab.click("Regrow")
+    wait(500ms)
+    expect offers(tab).size == 1
+
+    tab.click(replacement)
+    expect offers(tab) == []
+    if replacement == "Lungs" {
+      for _ in 0..2 { tab.click("Undo") }
+    }
+  }
+}
+
+test "erasing that takes nothing is offered a new tree, and leaves Undo disabled" {
+  set_time_limit(5m)
+  tab = open_page()
+  wait(40s)
+  kidney = figures(tab)
+  tab.click("Blank sheet")
+  tab.click("Erase")
+  for _ in 0..20 { tap(tab, vec2(144, 100)) }
+  tab.click("Hunger")
+  tap(tab, vec2(144, 100))
+  tab.click("Undo")
+  tab.click("Erase")
+  tap(tab, vec2(144, 100))
+  wait(300ms)
+  expect figures(tab) == kidney and kidney[0] == "100%"
+  expect tab.is_visible(erase) and tab.is_disabled("Undo")
 }

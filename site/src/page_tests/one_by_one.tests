@@ -1,11 +1,13 @@
-// Touching vessels while the magnifying glass shows.
+// Watching a patch choose its route, and touching vessels while the magnifying glass shows.
 import random
 import shading { Vec2, vec2 }
 import test_tabs { BrowserTab, css, wait }
 import ../mosaic
+import ../report
 import ../testing/viewer {
-  caption, dab, kept_world, land, look, open_page, paint_at, point, seen_at, tap,
+  caption, dab, figures, kept_world, land, look, open_page, paint_at, point, seen_at, stroke, tap,
 }
+import ../world { World }
 
 with test_tabs
 
@@ -106,4 +108,49 @@ test "what's shaded follows what's under a pointer that stays still, as the glas
   tab.press("p")
   wait(500ms)
   expect caption(tab).contains("carries 0.08 mL")
+}
+
+// The test grows a world of its own in step with the page's, to know where the trial will be.
+test "a studied patch sketches its routes, and the green one grows" {
+  set_time_limit(3m)
+  var twin = World(:kidney, 1)
+  twin.obey(:set_pace(:study))
+  twin.obey(:load(:retina))
+  twin.step(0.1)
+  trial = twin.growth.showings[0].trial
+  midway = mosaic.place_of(trial.built().lines[trial.built().lines.size / 2].to)
+
+  tab = open_page()
+  tab.click("One by one")
+  tab.click("Retina")
+  wait(1100ms)
+  look(tab)
+  expect caption(tab) == report.caption(twin) and caption(tab).starts_with("This patch tried")
+  expect paint_at(tab, midway) == :green
+
+  tab.click("Pause")
+  wait(5s)
+  look(tab)
+  expect paint_at(tab, midway) is not :green | :starved | :amber and figures(tab)[1] == "3"
+}
+
+// The blob is 9 cells in radius, so it only reaches 24 cells from its center if it's magnified.
+test "a small trial is seen through a magnifying glass" {
+  set_time_limit(3m)
+  tab = open_page()
+  tab.click("Pause")
+  tab.click("Blank sheet")
+  tab.type("Brush size", "9")
+  stroke(tab, "Tissue", vec2(144, 112), vec2(145, 112))
+  tab.click("Inlet")
+  tap(tab, vec2(130, 112))
+  across = List.filled_by(16, k => vec2(144, 112) + shading.direction(F32(k) * 0.39) * 24)
+  look(tab)
+  expect across.all(place => paint_at(tab, place) == :paper)
+
+  tab.click("One by one")
+  wait(1s)
+  look(tab)
+  expect across.count(place => paint_at(tab, place) != :paper) > 4
+  expect paint_at(tab, vec2(20, 112)) == :paper
 }

@@ -58,3 +58,11 @@ test "a pace shows as it's chosen while a GPU is looked for, and goes back if no
     expect pace_shown(tab) == expected
   }
 }
+
+test "holding P down pauses once" {
+  set_time_limit(3m)
+  tab = open_page()
+  tab.key_down("p")
+  tab.key_repeat("p")
+  expect tab.attribute("Pause", "aria-pressed") == "true"
+}

@@ -5,6 +5,7 @@ import test_tabs { BrowserTab, TestColor, css, open_blank_tab, wait }
 import ../archive
 import ../brush { Level }
 import ../world { World }
+import ./geometry { covered_by }
 
 // The GPU is drawn in software, so frames are few, and are only drawn when a test looks.
 pub fn open_page(width: Int = 1200, height: Int = 768, is_phone: Bool = false) -> BrowserTab {
@@ -113,6 +114,12 @@ pub fn drawing(tab: BrowserTab) -> Text {
   tab.click("Save as SVG")
   wait(100ms)
   tab.downloads().last()?.text() else panic("nothing was saved")
+}
+
+// Which cells the SVG's shape for a level of hunger covers, if it has one.
+pub fn hunger_shape(tab: BrowserTab, hunger: Int) -> List<Bool>? {
+  rest = try drawing(tab).cut_text("<path id=\"hunger-{hunger}\"").1
+  covered_by((try rest.cut_text(` d="`).1).cut('"').0)
 }
 
 // Each label's name, flow and share.
