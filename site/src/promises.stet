@@ -15,7 +15,7 @@ spec fn vessels_never_move(
   }
 }
 
-// So does choosing a pace, a command that's refused, and an inlet that's only offered.
+// So do choosing a pace, a command that's refused, and an inlet that's only offered.
 spec fn looking_leaves_the_organ_alone(
   before: World,
   command: Command,
@@ -84,7 +84,7 @@ spec fn no_offer_overrules_a_stroke(
     else => is_unchanged
   }
 
-  // The page goes by this count, so it never shows one offer while the world has another.
+  // The page goes by this count to tell that there's a new one to show.
   is_counted = is_unchanged or after.offers_made > before.offers_made
   is_taken_once and is_held and is_fair and is_counted
 }

@@ -196,7 +196,8 @@ fn World.make_offer(edit self, take change: Change?) {
   if change is not none { (@offer, @offers_made) = (change, @offers_made + 1) }
 }
 
-// An offer goes just before one of these commands is carried out. Returns the one that went.
+// An offer goes just before one of these commands is carried out, and otherwise only by
+// `interrupt`. Returns the one that went.
 fn World.withdraw_offer(edit self, command: Command) -> Change? {
   goes = match command {
     // The stroke holds it, to add to or give back. If the stroke is cut short, it's gone for good.
