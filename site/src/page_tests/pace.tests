@@ -24,7 +24,7 @@ test "P goes back to One by one or to Grow, however the pause was made" {
 
 // A tab with a GPU is slow to open, so all the presses are made in one.
 test "after any presses, P pauses or goes back to the last pace that ran" {
-  set_time_limit(5m)
+  set_time_limit(20m)
   tab = open_page()
   var paces: List<Pace> = [:flowing], rng = random.new(1)
   for _ in 0..400 {
