@@ -15,7 +15,8 @@ spec fn vessels_never_move(
   }
 }
 
-// So do choosing a pace, a command that's refused, and an inlet that's only offered.
+// Looking leaves the organ alone. So do choosing a pace, a command that's refused, and an inlet
+// that's only offered.
 spec fn looking_leaves_the_organ_alone(
   before: World,
   command: Command,
@@ -28,7 +29,7 @@ spec fn looking_leaves_the_organ_alone(
   }
 }
 
-// A new tree grows in the same tissue, but for any that was to be erased or toned down.
+// Regrowing keeps the tissue and its hunger, but for any that was to be erased or toned down.
 spec fn regrowing_keeps_the_tissue(before: World, command: Command, after: World) -> Bool {
   if command is :regrow(change) { keeps_tissue(before.draft.organ, change, after.draft.organ) }
 }
